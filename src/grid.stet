@@ -1,0 +1,20 @@
+// A table's numbers: two axes, and a cell wherever their points cross.
+import bytes { Bytes }
+import ./axis { Axis }
+import ./fixed { Fixed }
+
+pub data Axes { temperature: Axis, speed: Axis }
+
+// There's a row for each speed, and in it a column for each temperature.
+pub type Grid { pub readonly axes: Axes, pub readonly rows: List<List<Fixed>> }
+  claim @rows.size == @axes.speed.points.size
+  claim every row in @rows { row.size == @axes.temperature.points.size }
+
+pub Grid is Bytes, Equal
+
+// Returns none if the rows don't match the axes.
+pub fn Grid.of(take axes: Axes, take rows: List<List<Fixed>>) -> Grid? {
+  if rows.size != axes.speed.size() { return none }
+  if rows.any(row => row.size != axes.temperature.size()) { return none }
+  Grid { axes, rows }
+}

@@ -1,0 +1,25 @@
+// Parses a line into a request. README.md lists the commands.
+import ./grid { Grid }
+import ./rejection { Rejection }
+import ./words { Name, read_grid, read_name }
+
+pub type Request = query(Query) | command(Command)
+
+pub type Query = | show
+
+pub type Command = | create(name: Name, grid: Grid)
+
+pub fn parse(line: [u8]) -> Request {
+  text = line.utf8() else fail Rejection(:unknown, "a request is a line of text")
+  match text.words().list()[..] {
+    ["CREATE", name, temperatures, speeds, rows] =>
+      :command(:create(read_name(name), read_grid(temperatures, speeds, rows)))
+    ["SHOW"] => :query(:show)
+    [verb, ..] if usage(verb) is some(expected) => fail Rejection(:args, "usage: {expected}")
+    else => fail Rejection(:unknown, "there's no such command")
+  }
+}
+
+const usages: List<Text> = ["CREATE table temperatures speeds rows", "SHOW"]
+
+fn usage(verb: Str) -> Text? { usages.first_where(line => line.cut(' ').0 == verb) }

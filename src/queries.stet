@@ -1,0 +1,22 @@
+// The commands that only read.
+import ./protocol { Query }
+import ./state { State }
+import ./words
+
+// Returns the reply.
+pub fn run(state: State, query: Query) -> Text {
+  match query {
+    :show => listing("OK {state.revision}", everything(state))
+  }
+}
+
+// The first line ends with the number of lines that follow it.
+fn listing(heading: Str, lines: [Text]) -> Text {
+  var reply = "{heading} {lines.size}"
+  for line in lines { reply.add("\n{line}") }
+  reply
+}
+
+fn everything(state: State) -> List<Text> {
+  state.tables.all().map(row => "TABLE {row.key()} {words.grid_text(row.value())}")
+}

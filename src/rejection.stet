@@ -1,0 +1,17 @@
+// Why a request was refused. The client gets "ERR", the reason's name and the detail.
+
+pub type Reason =
+  | unknown  // There's no such command.
+  | args     // It has the wrong number of arguments.
+  | bad      // An argument is malformed or out of range.
+  | missing  // What it names doesn't exist.
+  | exists   // What it would add is there already.
+  | full     // A quota has been reached.
+
+pub data Rejection { reason: Reason, detail: Text }
+
+pub fn Rejection.new(reason: Reason, take detail: Text) -> Rejection {
+  Rejection { reason, detail }
+}
+
+pub fn Rejection.reply(self) -> Text { "ERR {@reason.name} {@detail}" }

@@ -1,0 +1,38 @@
+// The stored data, and the rules that every change to it has to follow.
+import server/saved_state
+import server/store
+import ./grid { Grid }
+import ./rejection { Rejection }
+import ./words { Name }
+
+const max_tables = 64
+
+// Counts the accepted changes, from 0 in a new store.
+pub type Revision = distinct Int
+
+pub type State {
+  pub readonly revision: Revision = 0,
+  pub readonly tables: store.Table<Name, Grid> = store.Table(),
+}
+
+pub State is store.Tables
+
+pub const database = saved_state.Database<State>.new()
+
+pub fn State.new() -> State { State {} }
+
+pub State is saved_state.Stored {
+  // This runs after every change, and nothing is saved if a rule is broken.
+  fn rules(_before: State, _after: State, edit _tx: saved_state.Tx) {}
+}
+
+// Every command begins with this, so `revision` is that of the change that's being made.
+pub fn State.begin_revision(edit self) { @revision += 1 }
+
+// ## Tables
+
+pub fn State.create_table(edit self, name: Name, grid: Grid) {
+  if @tables.has(name) { fail Rejection(:exists, "there's already a table {name}") }
+  if @tables.size() >= max_tables { fail Rejection(:full, "there are {max_tables} tables") }
+  @tables.insert(name, grid)
+}

@@ -1,0 +1,48 @@
+// How names, numbers and grids are written in a line, in both directions.
+import ./axis { Axis }
+import ./fixed { Fixed }
+import ./grid { Axes, Grid }
+import ./rejection { Rejection }
+
+// The largest grid takes about 55 KB.
+pub const max_line_size = 64 << 10
+
+pub type Name = Text where is_name(it)
+
+fn is_name(text: Str) -> Bool {
+  1 <= text.size <= 32 and text.bytes.all(c => c is 'a'..='z' | '0'..='9' | '-' | '_')
+}
+
+pub fn read_name(word: Str) -> Name {
+  Name.of(word) else fail Rejection(:bad, "a name is 1 to 32 of a-z, 0-9, - and _")
+}
+
+pub fn read_number(word: Str) -> Fixed {
+  fixed.read(word)
+    else fail Rejection(:bad, "a number has at most 3 decimals, and is within 1000000 of 0")
+}
+
+fn read_numbers(word: Str) -> List<Fixed> { word.split(',').map(part => read_number(part)) }
+
+fn read_axis(word: Str) -> Axis {
+  Axis.of(read_numbers(word))
+    else fail Rejection(:bad, "an axis has 1 to {axis.max_points} points that increase strictly")
+}
+
+pub fn read_grid(temperatures: Str, speeds: Str, rows: Str) -> Grid {
+  axes = Axes { temperature: read_axis(temperatures), speed: read_axis(speeds) }
+  Grid.of(axes, rows.split('/').map(row => read_numbers(row)))
+    else fail Rejection(:bad, "a table has a row for each speed, and a column for each temperature")
+}
+
+pub fn numbers_text(numbers: [Fixed]) -> Text {
+  numbers.map(number => fixed.text(number)).join(",")
+}
+
+pub fn rows_text(rows: [List<Fixed>]) -> Text { rows.map(row => numbers_text(row)).join("/") }
+
+pub fn grid_text(grid: Grid) -> Text {
+  temperatures = numbers_text(grid.axes.temperature.points)
+  speeds = numbers_text(grid.axes.speed.points)
+  "{temperatures} {speeds} {rows_text(grid.rows)}"
+}
