@@ -39,3 +39,63 @@ fn increases(points: [Fixed]) -> Bool {
 }
 
 pub fn Axis.size(self) -> Size { @points.size }
+
+// ## Segments
+// The n points of an axis cut the number line into n + 1 segments. Segment k runs from point k - 1
+// to point k, so the first and the last are beyond the ends of the axis, where a table is flat.
+
+// Where a coordinate is: `offset` of the `width` thousandths from point `low` to point `high`.
+pub data Position { low: Size, high: Size, offset: Distance, width: Distance }
+  where offset <= width, width >= 1
+
+pub type Distance = Int where 0 <= it <= 2_000_000_000
+
+pub fn Axis.segment_of(self, at: Fixed) -> Size {
+  claim @covers(result, at.units)
+  claim result == @points.size or at < @points[result]
+
+  @points.partition_point(point => point <= at)
+}
+
+pub fn Axis.locate(self, at: Fixed) -> Position {
+  spec segment = @segment_of(at)
+  claim result.low == @low(segment) and result.high == @high(segment)
+  claim result.offset == @offset(segment, at.units) and result.width == @width(segment)
+  claim result.low <= result.high < @points.size
+
+  high = @segment_of(at)
+  if high == 0 { return Position { low: 0, high: 0, offset: 0, width: 1 } }
+
+  low = high - 1
+  if high == @size() { return Position { low, high: low, offset: 0, width: 1 } }
+  start = @points[low].units
+  Position { low, high, offset: at.units - start, width: @points[high].units - start }
+}
+
+// The terms below are for claims, and count in thousandths.
+
+pub spec fn Axis.point(self, index: Int) -> Int {
+  if 0 <= index < @points.size { @points[index].units } else { 0 }
+}
+
+// A segment includes both of its ends, so two of them cover each point of the axis.
+pub spec fn Axis.covers(self, segment: Int, at: Int) -> Bool {
+  0 <= segment <= @points.size
+    and (segment == 0 or @point(segment - 1) <= at)
+    and (segment == @points.size or at <= @point(segment))
+}
+
+pub spec fn Axis.low(self, segment: Int) -> Int { max(segment - 1, 0) }
+pub spec fn Axis.high(self, segment: Int) -> Int { min(segment, @points.size - 1) }
+
+pub spec fn Axis.width(self, segment: Int) -> Int {
+  claim result >= 1
+
+  if 0 < segment < @points.size { @point(segment) - @point(segment - 1) } else { 1 }
+}
+
+pub spec fn Axis.offset(self, segment: Int, at: Int) -> Int {
+  claim if @covers(segment, at) { 0 <= result <= @width(segment) }
+
+  if 0 < segment < @points.size { at - @point(segment - 1) } else { 0 }
+}

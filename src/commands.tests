@@ -57,3 +57,9 @@ test "there are at most 64 tables, and an axis has at most 64 points" {
   for i in 1..=64 { expect send(edit state, "CREATE t{i} 0 0 0") == "OK {i}" }
   expect_refusals(state, [(create_fan, "full")])
 }
+
+test "LOOKUP interpolates" {
+  var state = state_after([create_fan])
+  expect send(edit state, "LOOKUP fan 90 25") == "OK 62.5"
+  expect_refusals(state, [("LOOKUP pump 90 25", "missing"), ("LOOKUP fan hot 25", "bad")])
+}

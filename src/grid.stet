@@ -18,3 +18,8 @@ pub fn Grid.of(take axes: Axes, take rows: List<List<Fixed>>) -> Grid? {
   if rows.any(row => row.size != axes.temperature.size()) { return none }
   Grid { axes, rows }
 }
+
+// A cell in thousandths, for claims.
+pub spec fn Grid.cell(self, column: Int, row: Int) -> Int {
+  if 0 <= row < @rows.size and 0 <= column < @rows[row].size { @rows[row][column].units } else { 0 }
+}

@@ -1,11 +1,12 @@
 // Parses a line into a request. README.md lists the commands.
+import ./fixed { Fixed }
 import ./grid { Grid }
 import ./rejection { Rejection }
-import ./words { Name, read_grid, read_name }
+import ./words { Name, read_grid, read_name, read_number }
 
 pub type Request = query(Query) | command(Command)
 
-pub type Query = | show
+pub type Query = show | lookup(name: Name, temperature: Fixed, speed: Fixed)
 
 pub type Command = | create(name: Name, grid: Grid)
 
@@ -15,11 +16,17 @@ pub fn parse(line: [u8]) -> Request {
     ["CREATE", name, temperatures, speeds, rows] =>
       :command(:create(read_name(name), read_grid(temperatures, speeds, rows)))
     ["SHOW"] => :query(:show)
+    ["LOOKUP", name, temperature, speed] =>
+      :query(:lookup(read_name(name), read_number(temperature), read_number(speed)))
     [verb, ..] if usage(verb) is some(expected) => fail Rejection(:args, "usage: {expected}")
     else => fail Rejection(:unknown, "there's no such command")
   }
 }
 
-const usages: List<Text> = ["CREATE table temperatures speeds rows", "SHOW"]
+const usages: List<Text> = [
+  "CREATE table temperatures speeds rows",
+  "SHOW",
+  "LOOKUP table temperature speed",
+]
 
 fn usage(verb: Str) -> Text? { usages.first_where(line => line.cut(' ').0 == verb) }

@@ -1,12 +1,16 @@
 // The commands that only read.
+import ./fixed
 import ./protocol { Query }
 import ./state { State }
+import ./surface
 import ./words
 
 // Returns the reply.
 pub fn run(state: State, query: Query) -> Text {
   match query {
     :show => listing("OK {state.revision}", everything(state))
+    :lookup(name, temperature, speed) =>
+      "OK {fixed.text(surface.output(state.table_named(name), temperature, speed))}"
   }
 }
 

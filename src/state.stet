@@ -31,6 +31,10 @@ pub fn State.begin_revision(edit self) { @revision += 1 }
 
 // ## Tables
 
+pub fn State.table_named(self, name: Name) -> Grid {
+  @tables.get(name) else fail Rejection(:missing, "there's no table {name}")
+}
+
 pub fn State.create_table(edit self, name: Name, grid: Grid) {
   if @tables.has(name) { fail Rejection(:exists, "there's already a table {name}") }
   if @tables.size() >= max_tables { fail Rejection(:full, "there are {max_tables} tables") }
