@@ -40,6 +40,23 @@ fn increases(points: [Fixed]) -> Bool {
 
 pub fn Axis.size(self) -> Size { @points.size }
 
+// Returns none if the axis has that point already, or has no room for it.
+pub fn Axis.with_point(self, point: Fixed) -> Axis? {
+  claim (result is none) == (@points.has(point) or @points.size == max_points)
+  claim if result is some(finer) {
+    finer.refines(self) and finer.points.has(point) and finer.points.size == @points.size + 1
+  }
+
+  if @points.has(point) or @size() == max_points { return none }
+  var points = copy @points
+  points.insert(@segment_of(point), point)
+  Axis { points }
+}
+
+pub spec fn Axis.refines(self, coarser: Axis) -> Bool {
+  every point in coarser.points { @points.has(point) }
+}
+
 // ## Segments
 // The n points of an axis cut the number line into n + 1 segments. Segment k runs from point k - 1
 // to point k, so the first and the last are beyond the ends of the axis, where a table is flat.
@@ -51,7 +68,7 @@ pub data Position { low: Size, high: Size, offset: Distance, width: Distance }
 pub type Distance = Int where 0 <= it <= 2_000_000_000
 
 pub fn Axis.segment_of(self, at: Fixed) -> Size {
-  claim @covers(result, at.units)
+  claim @covers(result, at)
   claim result == @points.size or at < @points[result]
 
   @points.partition_point(point => point <= at)
@@ -60,7 +77,7 @@ pub fn Axis.segment_of(self, at: Fixed) -> Size {
 pub fn Axis.locate(self, at: Fixed) -> Position {
   spec segment = @segment_of(at)
   claim result.low == @low(segment) and result.high == @high(segment)
-  claim result.offset == @offset(segment, at.units) and result.width == @width(segment)
+  claim result.offset == @offset(segment, at) and result.width == @width(segment)
   claim result.low <= result.high < @points.size
 
   high = @segment_of(at)
@@ -79,10 +96,10 @@ pub spec fn Axis.point(self, index: Int) -> Int {
 }
 
 // A segment includes both of its ends, so two of them cover each point of the axis.
-pub spec fn Axis.covers(self, segment: Int, at: Int) -> Bool {
+pub spec fn Axis.covers(self, segment: Int, at: Fixed) -> Bool {
   0 <= segment <= @points.size
-    and (segment == 0 or @point(segment - 1) <= at)
-    and (segment == @points.size or at <= @point(segment))
+    and (segment == 0 or @point(segment - 1) <= at.units)
+    and (segment == @points.size or at.units <= @point(segment))
 }
 
 pub spec fn Axis.low(self, segment: Int) -> Int { max(segment - 1, 0) }
@@ -94,8 +111,8 @@ pub spec fn Axis.width(self, segment: Int) -> Int {
   if 0 < segment < @points.size { @point(segment) - @point(segment - 1) } else { 1 }
 }
 
-pub spec fn Axis.offset(self, segment: Int, at: Int) -> Int {
+pub spec fn Axis.offset(self, segment: Int, at: Fixed) -> Int {
   claim if @covers(segment, at) { 0 <= result <= @width(segment) }
 
-  if 0 < segment < @points.size { at - @point(segment - 1) } else { 0 }
+  if 0 < segment < @points.size { at.units - @point(segment - 1) } else { 0 }
 }

@@ -63,3 +63,16 @@ test "LOOKUP interpolates" {
   expect send(edit state, "LOOKUP fan 90 25") == "OK 62.5"
   expect_refusals(state, [("LOOKUP pump 90 25", "missing"), ("LOOKUP fan hot 25", "bad")])
 }
+
+test "INSERT interpolates between points, and repeats the edge beyond them" {
+  var state = state_after([create_fan, "INSERT fan temperature 90", "INSERT fan speed -10"])
+  expect send(edit state, "SHOW")
+    == "OK 3 1\nTABLE fan 60,80,90,100 -10,0,100 0,40,70,100/0,40,70,100/0,20,40,60"
+  expect_refusals(state, [("INSERT fan speed 100", "exists"), ("INSERT fan load 5", "bad")])
+
+  for point in 1..=61 {
+    expect send(edit state, "INSERT fan speed {point}").starts_with("OK")
+  }
+
+  expect_refusals(state, [("INSERT fan speed 99", "full")])
+}

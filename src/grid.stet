@@ -3,7 +3,23 @@ import bytes { Bytes }
 import ./axis { Axis }
 import ./fixed { Fixed }
 
+pub type Direction = temperature | speed
+
 pub data Axes { temperature: Axis, speed: Axis }
+
+pub fn Axes.along(self, direction: Direction) -> read Axis {
+  match direction {
+    :temperature => @temperature
+    :speed => @speed
+  }
+}
+
+pub fn Axes.with_axis(self, direction: Direction, take axis: Axis) -> Axes {
+  match direction {
+    :temperature => Axes { ..self, temperature: axis }
+    :speed => Axes { ..self, speed: axis }
+  }
+}
 
 // There's a row for each speed, and in it a column for each temperature.
 pub type Grid { pub readonly axes: Axes, pub readonly rows: List<List<Fixed>> }

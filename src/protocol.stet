@@ -1,20 +1,24 @@
 // Parses a line into a request. README.md lists the commands.
 import ./fixed { Fixed }
-import ./grid { Grid }
+import ./grid { Direction, Grid }
 import ./rejection { Rejection }
-import ./words { Name, read_grid, read_name, read_number }
+import ./words { Name, read_direction, read_grid, read_name, read_number }
 
 pub type Request = query(Query) | command(Command)
 
 pub type Query = show | lookup(name: Name, temperature: Fixed, speed: Fixed)
 
-pub type Command = | create(name: Name, grid: Grid)
+pub type Command =
+  | create(name: Name, grid: Grid)
+  | insert(name: Name, direction: Direction, point: Fixed)
 
 pub fn parse(line: [u8]) -> Request {
   text = line.utf8() else fail Rejection(:unknown, "a request is a line of text")
   match text.words().list()[..] {
     ["CREATE", name, temperatures, speeds, rows] =>
       :command(:create(read_name(name), read_grid(temperatures, speeds, rows)))
+    ["INSERT", name, direction, point] =>
+      :command(:insert(read_name(name), read_direction(direction), read_number(point)))
     ["SHOW"] => :query(:show)
     ["LOOKUP", name, temperature, speed] =>
       :query(:lookup(read_name(name), read_number(temperature), read_number(speed)))
@@ -25,6 +29,7 @@ pub fn parse(line: [u8]) -> Request {
 
 const usages: List<Text> = [
   "CREATE table temperatures speeds rows",
+  "INSERT table axis point",
   "SHOW",
   "LOOKUP table temperature speed",
 ]

@@ -40,3 +40,5 @@ pub fn State.create_table(edit self, name: Name, grid: Grid) {
   if @tables.size() >= max_tables { fail Rejection(:full, "there are {max_tables} tables") }
   @tables.insert(name, grid)
 }
+
+pub fn State.replace_table(edit self, name: Name, grid: Grid) { @tables.put(name, grid) }

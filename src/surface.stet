@@ -1,87 +1,115 @@
 // A grid's output at any temperature and speed, by bilinear interpolation.
-import ./axis
+part proofs/surface
+
+import ./axis { Axis, Position }
 import ./fixed { Fixed, Thousandths }
-import ./grid { Grid }
+import ./grid { Axes, Grid }
+
+const max_units = 1_000_000_000  // The largest Fixed, in thousandths.
 
 // An exact output, which is `total / scale` thousandths.
-pub data Exact { total: i128, scale: i128 }
-  where 1 <= scale <= 4_000_000_000_000_000_000
-    and -1_000_000_000 * scale <= total <= 1_000_000_000 * scale
+pub data Exact { total: i128, scale: Int }
+  where 1 <= scale <= 4 * max_units * max_units and -max_units * scale <= total <= max_units * scale
 
 // Returns the output to the nearest thousandth. A tie goes up whatever its sign, so that raising a
 // whole table raises every output by just as much.
 pub fn output(grid: Grid, temperature: Fixed, speed: Fixed) -> Fixed {
-  spec column = grid.axes.temperature.segment_of(temperature)
-  spec row = grid.axes.speed.segment_of(speed)
+  spec patch = patch_at(grid, temperature, speed)
 
   // **Interpolation.** An output is the exact bilinear value, rounded once.
-  claim rounds_to(
-    total(grid, column, row, temperature.units, speed.units),
-    scale(grid, column, row),
-    result.units,
-  )
+  claim rounds_to(patch.total(temperature, speed), patch.scale(), result.units)
+  claim never panics
 
   exact_output(grid, temperature, speed).rounded()
 }
 
 pub fn exact_output(grid: Grid, temperature: Fixed, speed: Fixed) -> Exact {
-  spec column = grid.axes.temperature.segment_of(temperature)
-  spec row = grid.axes.speed.segment_of(speed)
-  claim result.total == total(grid, column, row, temperature.units, speed.units)
-  claim result.scale == scale(grid, column, row)
+  spec patch = patch_at(grid, temperature, speed)
+  claim result.total == patch.total(temperature, speed) and result.scale == patch.scale()
+  claim never panics
 
   x = grid.axes.temperature.locate(temperature)
   y = grid.axes.speed.locate(speed)
   below = along_row(grid.rows[y.low], x)
   above = along_row(grid.rows[y.high], x)
-  Exact { total: below * (y.width - y.offset) + above * y.offset, scale: i128(x.width) * y.width }
+  proof mix_is_between(below, above, y.offset, y.width, -max_units * x.width, max_units * x.width)
+  Exact {
+    total: i128(below) * (y.width - y.offset) + i128(above) * y.offset,
+    scale: x.width * y.width,
+  }
 }
 
-fn along_row(row: [Fixed], x: axis.Position) -> i128 {
-  i128(row[x.low].units) * (x.width - x.offset) + i128(row[x.high].units) * x.offset
+fn along_row(row: [Fixed], x: Position) -> Int {
+  require x.low < row.size, x.high < row.size
+  claim result == mix(row[x.low].units, row[x.high].units, x.offset, x.width)
+  claim -max_units * x.width <= result <= max_units * x.width
+
+  row[x.low].units * (x.width - x.offset) + row[x.high].units * x.offset
 }
 
 fn Exact.rounded(self) -> Fixed {
   claim rounds_to(@total, @scale, result.units)
 
-  Thousandths.units(Int((2 * @total + @scale).floor_div(2 * @scale)))
+  Thousandths.units(Int((2 * @total + @scale).floor_div(2 * i128(@scale))))
+}
+
+// Returns the grid on other axes, with its outputs at their crossings as the cells.
+pub fn resampled(grid: Grid, axes: Axes) -> Grid {
+  claim result.axes == axes and is_sampled_from(result, grid)
+
+  rows = axes.speed.points.map(speed => {
+    axes.temperature.points.map(temperature => output(grid, temperature, speed))
+  })
+
+  Grid.of(axes, rows) else panic("there's a cell for each crossing")
+}
+
+pub spec fn is_sampled_from(samples: Grid, source: Grid) -> Bool {
+  every row, speed in samples.axes.speed.points {
+    every column, temperature in samples.axes.temperature.points {
+      samples.rows[row][column] == output(source, temperature, speed)
+    }
+  }
 }
 
 // ## What an output is
-// These terms are for claims. They count in thousandths, and `column` and `row` are the segments of
-// the two axes that cover the temperature and the speed.
+// These terms are for claims, and count in thousandths.
+
+// The part of a grid that one segment of each axis covers.
+pub spec data Patch { grid: Grid, column: Int, row: Int }
+
+pub spec fn patch_at(grid: Grid, temperature: Fixed, speed: Fixed) -> Patch {
+  Patch {
+    grid,
+    column: grid.axes.temperature.segment_of(temperature),
+    row: grid.axes.speed.segment_of(speed),
+  }
+}
+
+// The exact output is `total / scale`.
+pub spec fn Patch.total(self, temperature: Fixed, speed: Fixed) -> Int {
+  y = @grid.axes.speed
+  below = @row_total(y.low(@row), temperature)
+  above = @row_total(y.high(@row), temperature)
+  mix(below, above, y.offset(@row, speed), y.width(@row))
+}
+
+pub spec fn Patch.scale(self) -> Int {
+  claim result >= 1
+
+  @grid.axes.temperature.width(@column) * @grid.axes.speed.width(@row)
+}
+
+pub spec fn Patch.row_total(self, row: Int, temperature: Fixed) -> Int {
+  x = @grid.axes.temperature
+  left = @grid.cell(x.low(@column), row)
+  right = @grid.cell(x.high(@column), row)
+  mix(left, right, x.offset(@column, temperature), x.width(@column))
+}
 
 // The value that is `offset` of `width` on the way from `low` to `high`, times `width`.
 pub spec fn mix(low: Int, high: Int, offset: Int, width: Int) -> Int {
   low * (width - offset) + high * offset
-}
-
-// One row's value at a temperature, times the segment's width.
-pub spec fn row_total(grid: Grid, index: Int, column: Int, temperature: Int) -> Int {
-  x = grid.axes.temperature
-  mix(
-    grid.cell(x.low(column), index),
-    grid.cell(x.high(column), index),
-    x.offset(column, temperature),
-    x.width(column),
-  )
-}
-
-// The exact output is `total / scale`.
-pub spec fn total(grid: Grid, column: Int, row: Int, temperature: Int, speed: Int) -> Int {
-  y = grid.axes.speed
-  mix(
-    row_total(grid, y.low(row), column, temperature),
-    row_total(grid, y.high(row), column, temperature),
-    y.offset(row, speed),
-    y.width(row),
-  )
-}
-
-pub spec fn scale(grid: Grid, column: Int, row: Int) -> Int {
-  claim result >= 1
-
-  grid.axes.temperature.width(column) * grid.axes.speed.width(row)
 }
 
 pub spec fn rounds_to(numerator: Int, denominator: Int, nearest: Int) -> Bool {

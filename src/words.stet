@@ -1,7 +1,7 @@
 // How names, numbers and grids are written in a line, in both directions.
 import ./axis { Axis }
 import ./fixed { Fixed }
-import ./grid { Axes, Grid }
+import ./grid { Axes, Direction, Grid }
 import ./rejection { Rejection }
 
 // The largest grid takes about 55 KB.
@@ -20,6 +20,10 @@ pub fn read_name(word: Str) -> Name {
 pub fn read_number(word: Str) -> Fixed {
   fixed.read(word)
     else fail Rejection(:bad, "a number has at most 3 decimals, and is within 1000000 of 0")
+}
+
+pub fn read_direction(word: Str) -> Direction {
+  Direction.from_name(word) else fail Rejection(:bad, "the axes are temperature and speed")
 }
 
 fn read_numbers(word: Str) -> List<Fixed> { word.split(',').map(part => read_number(part)) }
