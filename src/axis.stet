@@ -102,6 +102,12 @@ pub spec fn Axis.covers(self, segment: Int, at: Fixed) -> Bool {
     and (segment == @points.size or at.units <= @point(segment))
 }
 
+// Whether the cells at this point have any part in the output at a coordinate.
+pub spec fn Axis.is_next_to(self, index: Int, at: Fixed) -> Bool {
+  (index == 0 or @point(index - 1) < at.units)
+    and (index == @points.size - 1 or at.units < @point(index + 1))
+}
+
 pub spec fn Axis.low(self, segment: Int) -> Int { max(segment - 1, 0) }
 pub spec fn Axis.high(self, segment: Int) -> Int { min(segment, @points.size - 1) }
 

@@ -1,7 +1,9 @@
 // The commands that write. Each one edits a draft of the State, which is discarded if the command
 // is refused, so a command doesn't have to undo its earlier edits.
 import ./edits
-import ./protocol { Command }
+import ./protocol { Command, Selection }
+import ./region { Region }
+import ./rejection { Rejection }
 import ./state { Revision, State }
 
 // Returns the revision that the command made.
@@ -11,7 +13,18 @@ pub fn run(edit state: State, command: Command) -> Revision {
     :create(name, grid) => state.create_table(name, grid)
     :insert(name, direction, point) =>
       state.replace_table(name, edits.with_point(state.table_named(name), direction, point))
+    :raise(selection, amount) => {
+      grid = state.table_named(selection.name)
+      state.replace_table(selection.name, edits.raised(grid, region_of(state, selection), amount))
+    }
   }
 
   state.revision
+}
+
+// Translates columns and rows into the temperatures and speeds that their author saw there.
+fn region_of(state: State, selection: Selection) -> Region {
+  seen = state.axes_at(selection.name, selection.seen)
+  Region.of(seen, selection.columns, selection.rows)
+    else fail Rejection(:bad, "the table had no such cells at revision {selection.seen}")
 }

@@ -76,3 +76,46 @@ test "INSERT interpolates between points, and repeats the edge beyond them" {
 
   expect_refusals(state, [("INSERT fan speed 99", "full")])
 }
+
+// Returns the axes and rows of the table named fan, after these commands have edited it.
+fn fan_after(lines: [Str]) -> Text {
+  var state = state_after([create_fan])
+  for line in lines { expect send(edit state, line) == "OK {state.revision}" }
+
+  send(edit state, "SHOW").lines()[1].trim_prefix("TABLE fan ")
+}
+
+test "two increases that were made on the same revision both count" {
+  expect fan_after(["RAISE fan 1 0-1 0-1 5", "RAISE fan 1 1-2 1 -0.5"])
+    == "60,80,100 0,100 5,45,100/5,24.5,59.5"
+}
+
+test "an older increase lands on the temperatures that its author selected" {
+  inserts = ["INSERT fan temperature 50", "INSERT fan temperature 75", "INSERT fan temperature 90"]
+  expect fan_after([inserts[0], inserts[1], inserts[2], "RAISE fan 1 1-2 0 8"])
+    == "50,60,75,80,90,100 0,100 0,0,36,48,78,108/0,0,15,20,40,60"
+
+  // The same column numbers mean other temperatures at each revision.
+  expect fan_after([inserts[0], inserts[1], inserts[2], "RAISE fan 2 1-2 0 8"])
+    == "50,60,75,80,90,100 0,100 0,8,38,48,74,100/0,0,15,20,40,60"
+}
+
+test "an increase and an insertion give the same table in either order" {
+  raise = "RAISE fan 1 2 1 10"
+  insert = each("INSERT fan temperature 85", "INSERT fan temperature 120", "INSERT fan speed 25")
+  expect fan_after([raise, insert]) == fan_after([insert, raise])
+}
+
+test "an increase has to name cells that its author could have seen" {
+  expect_refusals(state_after([create_fan, "INSERT fan speed 50"]), [
+    ("RAISE pump 1 0 0 1", "missing"),
+    ("RAISE fan 0 0 0 1", "stale"),
+    ("RAISE fan 3 0 0 1", "missing"),
+    ("RAISE fan 1 0 2 1", "bad"),
+    ("RAISE fan 2 0-3 0 1", "bad"),
+    ("RAISE fan 2 1-0 0 1", "bad"),
+    ("RAISE fan 2 -1 0 1", "bad"),
+    ("RAISE fan 99999999999999999999 0 0 1", "bad"),
+    ("RAISE fan 2 0-2 0 999950", "range"),
+  ])
+}

@@ -35,6 +35,14 @@ pub fn Grid.of(take axes: Axes, take rows: List<List<Fixed>>) -> Grid? {
   Grid { axes, rows }
 }
 
+// `cell` is given each crossing's temperature and speed.
+pub inline fn Grid.filled_by(axes: Axes, cell: fn(Fixed, Fixed) -> Fixed) -> Grid {
+  rows = axes.speed.points.map(
+    speed => axes.temperature.points.map(temperature => cell(temperature, speed))
+  )
+  Grid { axes, rows }
+}
+
 // A cell in thousandths, for claims.
 pub spec fn Grid.cell(self, column: Int, row: Int) -> Int {
   if 0 <= row < @rows.size and 0 <= column < @rows[row].size { @rows[row][column].units } else { 0 }

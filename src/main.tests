@@ -1,4 +1,5 @@
 // These tests run the real main on a simulated network, disk and clock.
+import tasks
 import server/scenarios { checkpoint, power_loss, send_sigterm, set_disk_fault, start, write_bytes }
 
 with scenarios
@@ -60,5 +61,15 @@ test "a shutdown doesn't wait for an idle client" {
     send_sigterm()
     expect since.exit_codes() == [0]
     expect checkpoint().at - since.at < 1000
+  })
+}
+
+test "increases and an insertion that arrive at once all count, in any order" {
+  with_server(() => {
+    expect send("ann", create_fan) == "OK 1"
+    requests = ["RAISE fan 1 1-2 0 4", "RAISE fan 1 1-2 0 6", "INSERT fan temperature 70"]
+    replies = simulate(only: [], () => tasks.map_index(3, i => send("engineer-{i}", requests[i])))
+    expect replies.sorted() == ["OK 2", "OK 3", "OK 4"]
+    expect send("ann", "SHOW") == "OK 4 1\nTABLE fan 60,70,80,100 0,100 0,25,50,110/0,10,20,60"
   })
 }

@@ -1,8 +1,10 @@
 // Parses a line into a request. README.md lists the commands.
 import ./fixed { Fixed }
 import ./grid { Direction, Grid }
+import ./region { Indexes }
 import ./rejection { Rejection }
-import ./words { Name, read_direction, read_grid, read_name, read_number }
+import ./state { Revision }
+import ./words { Name, read_count, read_direction, read_grid, read_indexes, read_name, read_number }
 
 pub type Request = query(Query) | command(Command)
 
@@ -11,6 +13,10 @@ pub type Query = show | lookup(name: Name, temperature: Fixed, speed: Fixed)
 pub type Command =
   | create(name: Name, grid: Grid)
   | insert(name: Name, direction: Direction, point: Fixed)
+  | raise(selection: Selection, amount: Fixed)
+
+// Some cells of a table, as its columns and rows were numbered at revision `seen`.
+pub data Selection { name: Name, seen: Revision, columns: Indexes, rows: Indexes }
 
 pub fn parse(line: [u8]) -> Request {
   text = line.utf8() else fail Rejection(:unknown, "a request is a line of text")
@@ -19,6 +25,8 @@ pub fn parse(line: [u8]) -> Request {
       :command(:create(read_name(name), read_grid(temperatures, speeds, rows)))
     ["INSERT", name, direction, point] =>
       :command(:insert(read_name(name), read_direction(direction), read_number(point)))
+    ["RAISE", name, seen, columns, rows, amount] =>
+      :command(:raise(read_selection(name, seen, columns, rows), read_number(amount)))
     ["SHOW"] => :query(:show)
     ["LOOKUP", name, temperature, speed] =>
       :query(:lookup(read_name(name), read_number(temperature), read_number(speed)))
@@ -27,9 +35,21 @@ pub fn parse(line: [u8]) -> Request {
   }
 }
 
+fn read_revision(word: Str) -> Revision { Revision(read_count(word)) }
+
+fn read_selection(name: Str, seen: Str, columns: Str, rows: Str) -> Selection {
+  Selection {
+    name: read_name(name),
+    seen: read_revision(seen),
+    columns: read_indexes(columns),
+    rows: read_indexes(rows),
+  }
+}
+
 const usages: List<Text> = [
   "CREATE table temperatures speeds rows",
   "INSERT table axis point",
+  "RAISE table revision columns rows amount",
   "SHOW",
   "LOOKUP table temperature speed",
 ]

@@ -6,6 +6,8 @@ pub type Reason =
   | bad      // An argument is malformed or out of range.
   | missing  // What it names doesn't exist.
   | exists   // What it would add is there already.
+  | range    // An output would go out of the range of a number.
+  | stale    // The table didn't exist at the revision that the edit names.
   | full     // A quota has been reached.
 
 pub data Rejection { reason: Reason, detail: Text }

@@ -1,7 +1,7 @@
 // The stored data, and the rules that every change to it has to follow.
 import server/saved_state
 import server/store
-import ./grid { Grid }
+import ./grid { Axes, Grid }
 import ./rejection { Rejection }
 import ./words { Name }
 
@@ -13,6 +13,10 @@ pub type Revision = distinct Int
 pub type State {
   pub readonly revision: Revision = 0,
   pub readonly tables: store.Table<Name, Grid> = store.Table(),
+
+  // All the axes that each table has had, by the revision that made them. Points are only ever
+  // added, so a table has at most 127 of these.
+  past_axes: store.Table<(Name, Revision), Axes> = store.Table(),
 }
 
 pub State is store.Tables
@@ -39,6 +43,22 @@ pub fn State.create_table(edit self, name: Name, grid: Grid) {
   if @tables.has(name) { fail Rejection(:exists, "there's already a table {name}") }
   if @tables.size() >= max_tables { fail Rejection(:full, "there are {max_tables} tables") }
   @tables.insert(name, grid)
+  @past_axes.insert((name, @revision), grid.axes)
 }
 
-pub fn State.replace_table(edit self, name: Name, grid: Grid) { @tables.put(name, grid) }
+pub fn State.replace_table(edit self, name: Name, grid: Grid) {
+  if grid.axes != @table_named(name).axes { @past_axes.insert((name, @revision), grid.axes) }
+  @tables.put(name, grid)
+}
+
+// Returns the axes that a table had at an earlier revision than the one that's being made.
+pub fn State.axes_at(self, name: Name, revision: Revision) -> Axes {
+  if revision >= @revision {
+    fail Rejection(:missing, "there's no revision {revision} yet")
+  }
+
+  var earlier = @past_axes.all().under(name).through((name, revision)).reversed()
+  latest =
+    earlier.next() else fail Rejection(:stale, "{name} was created after revision {revision}")
+  latest.value()
+}

@@ -57,11 +57,7 @@ fn Exact.rounded(self) -> Fixed {
 pub fn resampled(grid: Grid, axes: Axes) -> Grid {
   claim result.axes == axes and is_sampled_from(result, grid)
 
-  rows = axes.speed.points.map(speed => {
-    axes.temperature.points.map(temperature => output(grid, temperature, speed))
-  })
-
-  Grid.of(axes, rows) else panic("there's a cell for each crossing")
+  Grid.filled_by(axes, (temperature, speed) => output(grid, temperature, speed))
 }
 
 pub spec fn is_sampled_from(samples: Grid, source: Grid) -> Bool {

@@ -2,6 +2,7 @@
 import ./axis { Axis }
 import ./fixed { Fixed }
 import ./grid { Axes, Direction, Grid }
+import ./region { Indexes }
 import ./rejection { Rejection }
 
 // The largest grid takes about 55 KB.
@@ -24,6 +25,19 @@ pub fn read_number(word: Str) -> Fixed {
 
 pub fn read_direction(word: Str) -> Direction {
   Direction.from_name(word) else fail Rejection(:bad, "the axes are temperature and speed")
+}
+
+pub fn read_count(word: Str) -> Size {
+  if word.parse_digits(10) is some(number) and Size.of(number) is some(count) { return count }
+  fail Rejection(:bad, "expected a whole number")
+}
+
+// Reads `2-5`, or `2` for `2-2`.
+pub fn read_indexes(word: Str) -> Indexes {
+  (before, after) = word.cut('-')
+  (first, last) = (read_count(before), read_count(after else before))
+  if first > last { fail Rejection(:bad, "a selection ends before it starts") }
+  Indexes { first, last }
 }
 
 fn read_numbers(word: Str) -> List<Fixed> { word.split(',').map(part => read_number(part)) }

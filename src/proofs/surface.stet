@@ -26,6 +26,64 @@ pub proof fn finer_axes_keep_outputs(coarse: Grid, fine: Grid, temperature: Fixe
   )
 }
 
+// An output is in any range that the cells around it are in.
+pub proof fn output_is_between(
+  grid: Grid,
+  least: Fixed,
+  most: Fixed,
+  temperature: Fixed,
+  speed: Fixed,
+) {
+  require every row in 0..grid.rows.size {
+    every column in 0..grid.axes.temperature.points.size {
+      if grid.axes.speed.is_next_to(row, speed)
+          and grid.axes.temperature.is_next_to(column, temperature) {
+        least <= grid.rows[row][column] <= most
+      }
+    }
+  }
+
+  claim least <= output(grid, temperature, speed) <= most
+
+  patch = patch_at(grid, temperature, speed)
+  (x, y) = (grid.axes.temperature, grid.axes.speed)
+  row_is_between(patch, y.low(patch.row), least, most, temperature)
+  if y.offset(patch.row, speed) > 0 {
+    row_is_between(patch, y.high(patch.row), least, most, temperature)
+  }
+
+  mix_is_between(
+    patch.row_total(y.low(patch.row), temperature),
+    patch.row_total(y.high(patch.row), temperature),
+    y.offset(patch.row, speed),
+    y.width(patch.row),
+    least.units * x.width(patch.column),
+    most.units * x.width(patch.column),
+  )
+}
+
+proof fn row_is_between(patch: Patch, row: Int, least: Fixed, most: Fixed, temperature: Fixed) {
+  spec x = patch.grid.axes.temperature
+
+  require 0 <= row < patch.grid.rows.size, x.covers(patch.column, temperature)
+  require every column, cell in patch.grid.rows[row] {
+    if x.is_next_to(column, temperature) { least <= cell <= most }
+  }
+
+  claim least.units * x.width(patch.column)
+    <= patch.row_total(row, temperature)
+    <= most.units * x.width(patch.column)
+
+  mix_is_between(
+    patch.grid.cell(x.low(patch.column), row),
+    patch.grid.cell(x.high(patch.column), row),
+    x.offset(patch.column, temperature),
+    x.width(patch.column),
+    least.units,
+    most.units,
+  )
+}
+
 // ## A patch is bilinear
 
 // A coordinate, `at`, as a mix of two others.
@@ -227,7 +285,8 @@ proof fn samples_mix_closely(patch: Patch, x: Span, y: Span) {
 // ## Arithmetic
 
 proof fn mix_is_between(low: Int, high: Int, offset: Int, width: Int, least: Int, most: Int) {
-  require 0 <= offset <= width, least <= low <= most, least <= high <= most
+  require 0 <= offset <= width
+  require offset == width or least <= low <= most, offset == 0 or least <= high <= most
   claim least * width <= mix(low, high, offset, width) <= most * width
 }
 

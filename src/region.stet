@@ -1,0 +1,44 @@
+// The cells that an engineer selected, as temperatures and speeds. A region keeps the axes that its
+// author saw, so it means the same however the table's axes have changed since.
+import ./axis { Axis }
+import ./fixed { Fixed }
+import ./grid { Axes }
+
+// Some neighbouring columns or rows, counted from 0. Both ends are included.
+pub data Indexes { first: Size, last: Size } where first <= last
+
+pub data Extent { axis: Axis, indexes: Indexes } where indexes.last < axis.points.size
+
+pub fn Extent.contains(self, at: Fixed) -> Bool {
+  @axis.points[@indexes.first] <= at <= @axis.points[@indexes.last]
+}
+
+// Changing the selected cells changes outputs up to the next point on each side, or without end if
+// there's no such point.
+pub spec fn Extent.reaches(self, at: Fixed) -> Bool {
+  (@indexes.first == 0 or at > @axis.points[@indexes.first - 1])
+    and (@indexes.last == @axis.points.size - 1 or at < @axis.points[@indexes.last + 1])
+}
+
+pub data Region { temperatures: Extent, speeds: Extent }
+
+// Returns none if the axes don't have those columns and rows.
+pub fn Region.of(seen: Axes, columns: Indexes, rows: Indexes) -> Region? {
+  if columns.last >= seen.temperature.size() or rows.last >= seen.speed.size() { return none }
+  Region {
+    temperatures: Extent { axis: seen.temperature, indexes: columns },
+    speeds: Extent { axis: seen.speed, indexes: rows },
+  }
+}
+
+pub fn Region.seen(self) -> Axes {
+  Axes { temperature: @temperatures.axis, speed: @speeds.axis }
+}
+
+pub fn Region.contains(self, temperature: Fixed, speed: Fixed) -> Bool {
+  @temperatures.contains(temperature) and @speeds.contains(speed)
+}
+
+pub spec fn Region.reaches(self, temperature: Fixed, speed: Fixed) -> Bool {
+  @temperatures.reaches(temperature) and @speeds.reaches(speed)
+}
