@@ -17,6 +17,10 @@ pub fn run(edit state: State, command: Command) -> Revision {
       grid = state.table_named(selection.name)
       state.replace_table(selection.name, edits.raised(grid, region_of(state, selection), amount))
     }
+    :smooth(selection) => {
+      grid = state.table_named(selection.name)
+      state.replace_table(selection.name, edits.smoothed(grid, region_of(state, selection)))
+    }
   }
 
   state.revision

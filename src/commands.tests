@@ -119,3 +119,27 @@ test "an increase has to name cells that its author could have seen" {
     ("RAISE fan 2 0-2 0 999950", "range"),
   ])
 }
+
+test "SMOOTH halves a spike, and leaves cells outside the selection alone" {
+  var state = state_after([
+    "CREATE fan 0,1,2,3,4 0,1,2 0,0,0,0,0/0,0,8,0,0/0,0,0,0,0",
+    "SMOOTH fan 1 2-4 0-2",
+  ])
+  expect send(edit state, "SHOW")
+    == "OK 2 1\nTABLE fan 0,1,2,3,4 0,1,2 0,0,0,0,0/0,0,4,1,0/0,0,0,0,0"
+}
+
+test "SMOOTH leaves an even slope alone, however its points are spaced" {
+  plane = "0,1,10 0,7,8 0,2,20/7,9,27/8,10,28"
+  var state = state_after(["CREATE fan {plane}", "SMOOTH fan 1 0-2 0-2"])
+  expect send(edit state, "SHOW") == "OK 2 1\nTABLE fan {plane}"
+}
+
+test "an older SMOOTH covers the points and the increases that its author hadn't seen" {
+  expect fan_after([
+    "INSERT fan temperature 70",
+    "INSERT fan temperature 90",
+    "RAISE fan 3 3 0 8",
+    "SMOOTH fan 1 1-2 0",
+  ]) == "60,70,80,90,100 0,100 0,20,42.25,76,100/0,10,20,40,60"
+}

@@ -1,7 +1,7 @@
 // What engineers do to a grid. Each edit returns a new one.
-import ./axis
+import ./axis { Axis }
 import ./fixed { Fixed }
-import ./grid { Direction, Grid }
+import ./grid { Axes, Direction, Grid }
 import ./rejection { Rejection }
 import ./region { Region }
 import ./surface { output }
@@ -129,4 +129,59 @@ pub proof fn both_increases_count(
       }
     }
   }
+}
+
+// ## Smoothing
+
+// Smooths the cells that are in the region now, including any that its author hadn't seen.
+pub fn smoothed(grid: Grid, region: Region) -> Grid {
+  claim result.axes == grid.axes
+  claim every row, speed in grid.axes.speed.points {
+    every column, temperature in grid.axes.temperature.points {
+      result.rows[row][column]
+        == if region.contains(temperature, speed) {
+          smoothed_cell(grid, column, row)
+        } else {
+          grid.rows[row][column]
+        }
+    }
+  }
+
+  Axes { temperature: xs, speed: ys } = grid.axes
+  rows = List.filled_by(ys.size(), row => List.filled_by(xs.size(), column => {
+    is_selected = region.contains(xs.points[column], ys.points[row])
+    if is_selected { smoothed_cell(grid, column, row) } else { grid.rows[row][column] }
+  }))
+
+  Grid.of(grid.axes, rows) else panic("there's a cell for each crossing")
+}
+
+// Half of the result is the cell itself, and a quarter comes from its neighbours on each axis.
+fn smoothed_cell(grid: Grid, column: Size, row: Size) -> Fixed {
+  require column < grid.axes.temperature.points.size, row < grid.axes.speed.points.size
+
+  // Smoothing makes no new peak or dip.
+  spec around = [
+    grid.rows[row][column],
+    grid.rows[row][max(column - 1, 0)],
+    grid.rows[row][min(column + 1, grid.rows[row].size - 1)],
+    grid.rows[max(row - 1, 0)][column],
+    grid.rows[min(row + 1, grid.rows.size - 1)][column],
+  ]
+  claim around.any(cell => cell <= result) and around.any(cell => cell >= result)
+
+  by_temperature = between_neighbours(grid.axes.temperature, column, at => grid.rows[row][at])
+  by_speed = between_neighbours(grid.axes.speed, row, at => grid.rows[at][column])
+  (grid.rows[row][column] * 2 + by_temperature + by_speed).div(4, :half_even)
+}
+
+// Returns the value that would put a cell on the straight line between its neighbours. That goes by
+// their distances, so smoothing leaves an even slope alone, however its points are spaced.
+inline fn between_neighbours(axis: Axis, index: Size, cell: fn(Size) -> Fixed) -> Fixed {
+  if index == 0 or index + 1 == axis.size() { return cell(index) }
+
+  start = axis.points[index - 1].units
+  offset = axis.points[index].units - start
+  width = axis.points[index + 1].units - start
+  surface.interpolate(cell(index - 1), cell(index + 1), offset, width)
 }

@@ -14,6 +14,7 @@ pub type Command =
   | create(name: Name, grid: Grid)
   | insert(name: Name, direction: Direction, point: Fixed)
   | raise(selection: Selection, amount: Fixed)
+  | smooth(selection: Selection)
 
 // Some cells of a table, as its columns and rows were numbered at revision `seen`.
 pub data Selection { name: Name, seen: Revision, columns: Indexes, rows: Indexes }
@@ -27,6 +28,8 @@ pub fn parse(line: [u8]) -> Request {
       :command(:insert(read_name(name), read_direction(direction), read_number(point)))
     ["RAISE", name, seen, columns, rows, amount] =>
       :command(:raise(read_selection(name, seen, columns, rows), read_number(amount)))
+    ["SMOOTH", name, seen, columns, rows] =>
+      :command(:smooth(read_selection(name, seen, columns, rows)))
     ["SHOW"] => :query(:show)
     ["LOOKUP", name, temperature, speed] =>
       :query(:lookup(read_name(name), read_number(temperature), read_number(speed)))
@@ -50,6 +53,7 @@ const usages: List<Text> = [
   "CREATE table temperatures speeds rows",
   "INSERT table axis point",
   "RAISE table revision columns rows amount",
+  "SMOOTH table revision columns rows",
   "SHOW",
   "LOOKUP table temperature speed",
 ]

@@ -1,7 +1,7 @@
 // A grid's output at any temperature and speed, by bilinear interpolation.
 part proofs/surface
 
-import ./axis { Axis, Position }
+import ./axis { Axis, Distance, Position }
 import ./fixed { Fixed, Thousandths }
 import ./grid { Axes, Grid }
 
@@ -37,6 +37,17 @@ pub fn exact_output(grid: Grid, temperature: Fixed, speed: Fixed) -> Exact {
     total: i128(below) * (y.width - y.offset) + i128(above) * y.offset,
     scale: x.width * y.width,
   }
+}
+
+// Returns the value that is `offset` of `width` on the way from `low` to `high`.
+pub fn interpolate(low: Fixed, high: Fixed, offset: Distance, width: Distance) -> Fixed {
+  require offset <= width, width >= 1
+  claim min(low, high) <= result <= max(low, high)
+
+  Exact {
+    total: along_row([low, high], Position { low: 0, high: 1, offset, width }),
+    scale: width,
+  }.rounded()
 }
 
 fn along_row(row: [Fixed], x: Position) -> Int {
