@@ -12,15 +12,17 @@ pub fn run(edit state: State, command: Command) -> Revision {
   match command {
     :create(name, grid) => state.create_table(name, grid)
     :insert(name, direction, point) =>
-      state.replace_table(name, edits.with_point(state.table_named(name), direction, point))
+      state.replace_grid(name, edits.with_point(state.table_named(name).grid, direction, point))
     :raise(selection, amount) => {
-      grid = state.table_named(selection.name)
-      state.replace_table(selection.name, edits.raised(grid, region_of(state, selection), amount))
+      grid = state.table_named(selection.name).grid
+      state.replace_grid(selection.name, edits.raised(grid, region_of(state, selection), amount))
     }
     :smooth(selection) => {
-      grid = state.table_named(selection.name)
-      state.replace_table(selection.name, edits.smoothed(grid, region_of(state, selection)))
+      grid = state.table_named(selection.name).grid
+      state.replace_grid(selection.name, edits.smoothed(grid, region_of(state, selection)))
     }
+    :limit(name, limit) => state.set_limit(name, limit)
+    :unlimit(name, kind) => state.remove_limit(name, kind)
   }
 
   state.revision

@@ -143,3 +143,51 @@ test "an older SMOOTH covers the points and the increases that its author hadn't
     "SMOOTH fan 1 1-2 0",
   ]) == "60,70,80,90,100 0,100 0,20,42.25,76,100/0,10,20,40,60"
 }
+
+test "an edit may reach a limit, but not pass it" {
+  var state = state_after([
+    create_fan,
+    "LIMIT fan output 0 100",
+    "LIMIT fan temperature_slope 0 3",
+    "LIMIT fan speed_slope -0.5 0",
+  ])
+  expect send(edit state, "RAISE fan 4 0-2 0-1 0.001") == "ERR limit output at 100 0"
+  expect send(edit state, "RAISE fan 4 0 0-1 -0.001") == "ERR limit output at 60 0"
+  expect send(edit state, "RAISE fan 4 1 0 -0.001") == "ERR limit temperature_slope at 80 0"
+  expect send(edit state, "RAISE fan 4 0 0-1 20.001") == "ERR limit temperature_slope at 60 100"
+  expect send(edit state, "RAISE fan 4 2 1 -10.001") == "ERR limit speed_slope at 100 0"
+  expect send(edit state, "RAISE fan 4 2 1 -10") == "OK 5"
+  expect send(edit state, "RAISE fan 4 0 0-1 20") == "OK 6"
+}
+
+test "of two increases that only break a limit together, the second is refused" {
+  var state = state_after([create_fan, "LIMIT fan output 0 110", "RAISE fan 2 2 0 6"])
+  expect send(edit state, "RAISE fan 2 2 0 6") == "ERR limit output at 100 0"
+}
+
+test "smoothing and the rounding in an insertion can't break a limit either" {
+  var state = state_after(["CREATE pump 0,2 0 0,1", "LIMIT pump temperature_slope 0 0.5"])
+  expect send(edit state, "INSERT pump temperature 0.001") == "ERR limit temperature_slope at 0 0"
+  expect send(edit state, "INSERT pump temperature 0.002") == "OK 3"
+
+  state = state_after(["CREATE fan 0,1,2 0,1 0,8,8/0,8,8", "LIMIT fan speed_slope 0 0"])
+  expect send(edit state, "SMOOTH fan 2 1 1") == "ERR limit speed_slope at 1 0"
+}
+
+test "a limit has to hold when it's declared, and can be replaced or removed" {
+  var state = state_after([
+    create_fan,
+    "LIMIT fan output 0 100",
+    "LIMIT fan speed_slope -1 1",
+    "LIMIT fan output -5 120",
+  ])
+  expect_refusals(state, [
+    ("LIMIT fan output 0 99", "limit"),
+    ("LIMIT fan output 1 0", "bad"),
+    ("LIMIT fan noise 0 1", "bad"),
+    ("LIMIT pump output 0 1", "missing"),
+    ("UNLIMIT fan temperature_slope", "missing"),
+  ])
+  expect send(edit state, "UNLIMIT fan speed_slope") == "OK 5"
+  expect send(edit state, "SHOW").lines()[2..] == ["LIMIT fan output -5 120"]
+}

@@ -1,10 +1,14 @@
 // Parses a line into a request. README.md lists the commands.
 import ./fixed { Fixed }
 import ./grid { Direction, Grid }
+import ./limits { Kind, Limit }
 import ./region { Indexes }
 import ./rejection { Rejection }
 import ./state { Revision }
-import ./words { Name, read_count, read_direction, read_grid, read_indexes, read_name, read_number }
+import ./words {
+  Name, read_count, read_direction, read_grid, read_indexes, read_kind, read_limit, read_name,
+  read_number,
+}
 
 pub type Request = query(Query) | command(Command)
 
@@ -15,6 +19,8 @@ pub type Command =
   | insert(name: Name, direction: Direction, point: Fixed)
   | raise(selection: Selection, amount: Fixed)
   | smooth(selection: Selection)
+  | limit(name: Name, limit: Limit)
+  | unlimit(name: Name, kind: Kind)
 
 // Some cells of a table, as its columns and rows were numbered at revision `seen`.
 pub data Selection { name: Name, seen: Revision, columns: Indexes, rows: Indexes }
@@ -30,6 +36,9 @@ pub fn parse(line: [u8]) -> Request {
       :command(:raise(read_selection(name, seen, columns, rows), read_number(amount)))
     ["SMOOTH", name, seen, columns, rows] =>
       :command(:smooth(read_selection(name, seen, columns, rows)))
+    ["LIMIT", name, kind, least, most] =>
+      :command(:limit(read_name(name), read_limit(kind, least, most)))
+    ["UNLIMIT", name, kind] => :command(:unlimit(read_name(name), read_kind(kind)))
     ["SHOW"] => :query(:show)
     ["LOOKUP", name, temperature, speed] =>
       :query(:lookup(read_name(name), read_number(temperature), read_number(speed)))
@@ -54,6 +63,8 @@ const usages: List<Text> = [
   "INSERT table axis point",
   "RAISE table revision columns rows amount",
   "SMOOTH table revision columns rows",
+  "LIMIT table kind least most",
+  "UNLIMIT table kind",
   "SHOW",
   "LOOKUP table temperature speed",
 ]

@@ -10,7 +10,7 @@ pub fn run(state: State, query: Query) -> Text {
   match query {
     :show => listing("OK {state.revision}", everything(state))
     :lookup(name, temperature, speed) =>
-      "OK {fixed.text(surface.output(state.table_named(name), temperature, speed))}"
+      "OK {fixed.text(surface.output(state.table_named(name).grid, temperature, speed))}"
   }
 }
 
@@ -22,5 +22,12 @@ fn listing(heading: Str, lines: [Text]) -> Text {
 }
 
 fn everything(state: State) -> List<Text> {
-  state.tables.all().map(row => "TABLE {row.key()} {words.grid_text(row.value())}")
+  var lines = List<Text>()
+  for row in state.tables.all() {
+    (name, table) = (row.key(), row.value())
+    lines.push("TABLE {name} {words.grid_text(table.grid)}")
+    for limit in table.limits { lines.push("LIMIT {name} {words.limit_text(limit)}") }
+  }
+
+  lines
 }

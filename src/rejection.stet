@@ -6,6 +6,7 @@ pub type Reason =
   | bad      // An argument is malformed or out of range.
   | missing  // What it names doesn't exist.
   | exists   // What it would add is there already.
+  | limit    // A table would break one of its limits, at this temperature and speed.
   | range    // An output would go out of the range of a number.
   | stale    // The table didn't exist at the revision that the edit names.
   | full     // A quota has been reached.

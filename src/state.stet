@@ -2,6 +2,7 @@
 import server/saved_state
 import server/store
 import ./grid { Axes, Grid }
+import ./limits { Kind, Limit, Table }
 import ./rejection { Rejection }
 import ./words { Name }
 
@@ -12,7 +13,7 @@ pub type Revision = distinct Int
 
 pub type State {
   pub readonly revision: Revision = 0,
-  pub readonly tables: store.Table<Name, Grid> = store.Table(),
+  pub readonly tables: store.Table<Name, Table> = store.Table(),
 
   // All the axes that each table has had, by the revision that made them. Points are only ever
   // added, so a table has at most 127 of these.
@@ -35,20 +36,34 @@ pub fn State.begin_revision(edit self) { @revision += 1 }
 
 // ## Tables
 
-pub fn State.table_named(self, name: Name) -> Grid {
+pub fn State.table_named(self, name: Name) -> Table {
   @tables.get(name) else fail Rejection(:missing, "there's no table {name}")
 }
 
 pub fn State.create_table(edit self, name: Name, grid: Grid) {
   if @tables.has(name) { fail Rejection(:exists, "there's already a table {name}") }
   if @tables.size() >= max_tables { fail Rejection(:full, "there are {max_tables} tables") }
-  @tables.insert(name, grid)
+  @tables.insert(name, Table(grid))
   @past_axes.insert((name, @revision), grid.axes)
 }
 
-pub fn State.replace_table(edit self, name: Name, grid: Grid) {
-  if grid.axes != @table_named(name).axes { @past_axes.insert((name, @revision), grid.axes) }
-  @tables.put(name, grid)
+pub fn State.replace_grid(edit self, name: Name, grid: Grid) {
+  before = @table_named(name)
+  @tables.put(name, before.with_grid(grid))
+  if grid.axes != before.grid.axes { @past_axes.insert((name, @revision), grid.axes) }
+}
+
+pub fn State.set_limit(edit self, name: Name, limit: Limit) {
+  @tables.put(name, @table_named(name).with_limit(limit))
+}
+
+pub fn State.remove_limit(edit self, name: Name, kind: Kind) {
+  before = @table_named(name)
+  if not before.limits.any(limit => limit.kind == kind) {
+    fail Rejection(:missing, "{name} has no {kind.name} limit")
+  }
+
+  @tables.put(name, before.without_limit(kind))
 }
 
 // Returns the axes that a table had at an earlier revision than the one that's being made.

@@ -2,6 +2,7 @@
 import ./axis { Axis }
 import ./fixed { Fixed }
 import ./grid { Axes, Direction, Grid }
+import ./limits { Kind, Limit }
 import ./region { Indexes }
 import ./rejection { Rejection }
 
@@ -51,6 +52,21 @@ pub fn read_grid(temperatures: Str, speeds: Str, rows: Str) -> Grid {
   axes = Axes { temperature: read_axis(temperatures), speed: read_axis(speeds) }
   Grid.of(axes, rows.split('/').map(row => read_numbers(row)))
     else fail Rejection(:bad, "a table has a row for each speed, and a column for each temperature")
+}
+
+pub fn read_kind(word: Str) -> Kind {
+  Kind.from_name(word)
+    else fail Rejection(:bad, "the limits are output, temperature_slope and speed_slope")
+}
+
+pub fn read_limit(kind: Str, least: Str, most: Str) -> Limit {
+  limit = Limit { kind: read_kind(kind), least: read_number(least), most: read_number(most) }
+  if limit.least > limit.most { fail Rejection(:bad, "a limit's least is above its most") }
+  limit
+}
+
+pub fn limit_text(limit: Limit) -> Text {
+  "{limit.kind.name} {fixed.text(limit.least)} {fixed.text(limit.most)}"
 }
 
 pub fn numbers_text(numbers: [Fixed]) -> Text {
