@@ -11,6 +11,7 @@ pub fn run(edit state: State, command: Command) -> Revision {
   state.begin_revision()
   match command {
     :create(name, grid) => state.create_table(name, grid)
+    :drop(name) => state.drop_table(name)
     :insert(name, direction, point) =>
       state.replace_grid(name, edits.with_point(state.table_named(name).grid, direction, point))
     :raise(selection, amount) => {
@@ -23,6 +24,8 @@ pub fn run(edit state: State, command: Command) -> Revision {
     }
     :limit(name, limit) => state.set_limit(name, limit)
     :unlimit(name, kind) => state.remove_limit(name, kind)
+    :relate(lower, upper, gap) => state.relate(lower, upper, gap)
+    :unrelate(lower, upper) => state.unrelate(lower, upper)
   }
 
   state.revision

@@ -191,3 +191,43 @@ test "a limit has to hold when it's declared, and can be replaced or removed" {
   expect send(edit state, "UNLIMIT fan speed_slope") == "OK 5"
   expect send(edit state, "SHOW").lines()[2..] == ["LIMIT fan output -5 120"]
 }
+
+const create_boost = "CREATE boost 60,100 0 10,110"
+
+test "an edit to either table can't break a relation" {
+  var state = state_after([create_fan, create_boost, "RELATE fan boost 5"])
+  expect send(edit state, "RAISE fan 3 1 0 15.001") == "ERR relation fan boost at 80 0"
+  expect send(edit state, "RAISE boost 3 1 0 -5.001") == "ERR relation fan boost at 100 0"
+  expect send(edit state, "RAISE boost 3 1 0 -5") == "OK 4"
+  expect send(edit state, "RELATE fan boost 6") == "ERR relation fan boost at 100 0"
+  expect send(edit state, "SHOW").ends_with("\nRELATE fan boost 5")
+
+  expect send(edit state, "UNRELATE fan boost") == "OK 5"
+  expect send(edit state, "RAISE fan 3 1 0 50") == "OK 6"
+}
+
+test "a relation needs two tables, and keeps them from being dropped" {
+  expect_refusals(state_after([create_fan, create_boost, "RELATE fan boost 0"]), [
+    ("RELATE fan fan 0", "bad"),
+    ("RELATE fan pump 0", "missing"),
+    ("RELATE boost fan 0", "relation"),
+    ("UNRELATE boost fan", "missing"),
+    ("DROP fan", "used"),
+    ("DROP boost", "used"),
+    ("DROP pump", "missing"),
+  ])
+}
+
+test "there are at most 64 relations" {
+  var state = State.new()
+  for i in 0..9 { _ = send(edit state, "CREATE t{i} 0 0 0") }
+  for i in 0..81 { _ = send(edit state, "RELATE t{i / 9} t{i % 9} 0") }
+  expect state.relations.size() == 64
+  expect_refusals(state, [("RELATE t8 t1 0", "full")])
+  expect send(edit state, "RELATE t0 t1 -1").starts_with("OK")
+}
+
+test "an edit of a dropped table isn't carried to a new one with its name" {
+  state = state_after([create_fan, "INSERT fan speed 50", "DROP fan", create_fan])
+  expect_refusals(state, [("RAISE fan 2 0 0 1", "stale"), ("SMOOTH fan 3 0 0", "stale")])
+}

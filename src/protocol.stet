@@ -16,11 +16,14 @@ pub type Query = show | lookup(name: Name, temperature: Fixed, speed: Fixed)
 
 pub type Command =
   | create(name: Name, grid: Grid)
+  | drop(name: Name)
   | insert(name: Name, direction: Direction, point: Fixed)
   | raise(selection: Selection, amount: Fixed)
   | smooth(selection: Selection)
   | limit(name: Name, limit: Limit)
   | unlimit(name: Name, kind: Kind)
+  | relate(lower: Name, upper: Name, gap: Fixed)
+  | unrelate(lower: Name, upper: Name)
 
 // Some cells of a table, as its columns and rows were numbered at revision `seen`.
 pub data Selection { name: Name, seen: Revision, columns: Indexes, rows: Indexes }
@@ -30,6 +33,7 @@ pub fn parse(line: [u8]) -> Request {
   match text.words().list()[..] {
     ["CREATE", name, temperatures, speeds, rows] =>
       :command(:create(read_name(name), read_grid(temperatures, speeds, rows)))
+    ["DROP", name] => :command(:drop(read_name(name)))
     ["INSERT", name, direction, point] =>
       :command(:insert(read_name(name), read_direction(direction), read_number(point)))
     ["RAISE", name, seen, columns, rows, amount] =>
@@ -39,6 +43,9 @@ pub fn parse(line: [u8]) -> Request {
     ["LIMIT", name, kind, least, most] =>
       :command(:limit(read_name(name), read_limit(kind, least, most)))
     ["UNLIMIT", name, kind] => :command(:unlimit(read_name(name), read_kind(kind)))
+    ["RELATE", lower, upper, gap] =>
+      :command(:relate(read_name(lower), read_name(upper), read_number(gap)))
+    ["UNRELATE", lower, upper] => :command(:unrelate(read_name(lower), read_name(upper)))
     ["SHOW"] => :query(:show)
     ["LOOKUP", name, temperature, speed] =>
       :query(:lookup(read_name(name), read_number(temperature), read_number(speed)))
@@ -60,11 +67,14 @@ fn read_selection(name: Str, seen: Str, columns: Str, rows: Str) -> Selection {
 
 const usages: List<Text> = [
   "CREATE table temperatures speeds rows",
+  "DROP table",
   "INSERT table axis point",
   "RAISE table revision columns rows amount",
   "SMOOTH table revision columns rows",
   "LIMIT table kind least most",
   "UNLIMIT table kind",
+  "RELATE lower upper gap",
+  "UNRELATE lower upper",
   "SHOW",
   "LOOKUP table temperature speed",
 ]

@@ -29,5 +29,10 @@ fn everything(state: State) -> List<Text> {
     for limit in table.limits { lines.push("LIMIT {name} {words.limit_text(limit)}") }
   }
 
+  for row in state.relations.all() {
+    (lower, upper) = row.key()
+    lines.push("RELATE {lower} {upper} {fixed.text(row.value())}")
+  }
+
   lines
 }

@@ -1,12 +1,15 @@
 // The stored data, and the rules that every change to it has to follow.
 import server/saved_state
 import server/store
+import ./fixed { Fixed }
 import ./grid { Axes, Grid }
 import ./limits { Kind, Limit, Table }
 import ./rejection { Rejection }
+import ./relations
 import ./words { Name }
 
 const max_tables = 64
+const max_relations = 64
 
 // Counts the accepted changes, from 0 in a new store.
 pub type Revision = distinct Int
@@ -14,6 +17,9 @@ pub type Revision = distinct Int
 pub type State {
   pub readonly revision: Revision = 0,
   pub readonly tables: store.Table<Name, Table> = store.Table(),
+
+  // The gap between each related pair of tables, by the lower one's name and the upper one's.
+  pub readonly relations: store.Table<(Name, Name), Fixed> = store.Table(),
 
   // All the axes that each table has had, by the revision that made them. Points are only ever
   // added, so a table has at most 127 of these.
@@ -47,9 +53,20 @@ pub fn State.create_table(edit self, name: Name, grid: Grid) {
   @past_axes.insert((name, @revision), grid.axes)
 }
 
+pub fn State.drop_table(edit self, name: Name) {
+  _ = @table_named(name)
+  if @relations_of(name).first() is some((lower, upper)) {
+    fail Rejection(:used, "{lower} is related to {upper}")
+  }
+
+  @tables.remove(name)
+  for key in @past_axes.all().under(name).keys() { @past_axes.remove(key) }
+}
+
 pub fn State.replace_grid(edit self, name: Name, grid: Grid) {
   before = @table_named(name)
   @tables.put(name, before.with_grid(grid))
+  for (lower, upper) in @relations_of(name) { @check_relation(lower, upper) }
   if grid.axes != before.grid.axes { @past_axes.insert((name, @revision), grid.axes) }
 }
 
@@ -76,4 +93,37 @@ pub fn State.axes_at(self, name: Name, revision: Revision) -> Axes {
   latest =
     earlier.next() else fail Rejection(:stale, "{name} was created after revision {revision}")
   latest.value()
+}
+
+// ## Relations
+
+// The gap replaces any that the pair had.
+pub fn State.relate(edit self, lower: Name, upper: Name, gap: Fixed) {
+  if lower == upper { fail Rejection(:bad, "a relation is between two tables") }
+  @relations.put((lower, upper), gap)
+  if @relations.size() > max_relations {
+    fail Rejection(:full, "there are {max_relations} relations")
+  }
+
+  @check_relation(lower, upper)
+}
+
+pub fn State.unrelate(edit self, lower: Name, upper: Name) {
+  if not @relations.has((lower, upper)) {
+    fail Rejection(:missing, "{lower} isn't related to {upper}")
+  }
+
+  @relations.remove((lower, upper))
+}
+
+fn State.relations_of(self, name: Name) -> List<(Name, Name)> {
+  @relations.all().keys().filter(((lower, upper)) => lower == name or upper == name)
+}
+
+fn State.check_relation(self, lower: Name, upper: Name) {
+  gap = @relations.get((lower, upper)) else panic("the tables are related")
+  breach = relations.find_breach(@table_named(lower).grid, @table_named(upper).grid, gap)
+  if breach is some((temperature, speed)) {
+    fail Rejection(:relation, "{lower} {upper} at {fixed.text(temperature)} {fixed.text(speed)}")
+  }
 }
