@@ -1,12 +1,14 @@
 // calibration --listen HOST:PORT [--data DIR]
 //
 // A server where engineers tune shared lookup tables together. README.md lists the commands.
+// ENGINEERS holds their `name:token` pairs, with commas between them.
 import cli
 import net
 import system
 import tasks
 import server/listener
 import server/saved_state
+import ./people { Roster }
 import ./state { database }
 import ./talk
 
@@ -15,13 +17,13 @@ data Options is cli.Cli {
   data: cli.File?,      // the folder that holds the tables (data by default)
 }
 
-fn listen(address: net.Address) {
+fn listen(address: net.Address, roster: Roster) {
   has_listened = listener.serve(
     address.host,
     address.port,
     talk.options,
     port => Console.line("listening on {address.line_with_port(port)}"),
-    connection => talk.handle_connection(edit connection),
+    connection => talk.handle_connection(edit connection, roster),
     talk.send_goodbye,
   )
   if not has_listened { tasks.quit(1) }
@@ -32,8 +34,9 @@ fn listen(address: net.Address) {
 fn main() {
   system.private_file_modes()  // so that this machine's other users can't read what it saves
   options = cli.read<Options>("calibration")
+  roster = people.read_roster()
   data: Path = options.data?.path() else "data"
   with saved_state.Store = database.open_in(data) {
-    database.upkeep().run(() => listen(options.listen))
+    database.upkeep().run(() => listen(options.listen, roster))
   }
 }

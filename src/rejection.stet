@@ -2,6 +2,8 @@
 
 pub type Reason =
   | unknown   // There's no such command.
+  | denied    // The caller may not do that.
+  | later     // The caller has to wait before signing in.
   | args      // It has the wrong number of arguments.
   | bad       // An argument is malformed or out of range.
   | missing   // What it names doesn't exist.

@@ -5,11 +5,12 @@ import net
 import server/listener
 import server/rules
 import ./commands
+import ./people { Roster }
 import ./protocol
 import ./queries
 import ./rejection { Rejection }
 import ./state { database }
-import ./words
+import ./words { Name }
 
 pub const options: listener.Options = listener.Options {
   idle_timeout: 30m,
@@ -18,7 +19,22 @@ pub const options: listener.Options = listener.Options {
   files_per_connection: 0,
 }
 
-pub fn handle_connection(edit connection: listener.Connection) {
+pub fn handle_connection(edit connection: listener.Connection, roster: Roster) {
+  connection.idle_timeout = 30s
+  connection.mark_idle()
+  greeting = connection.read_line(people.max_greeting_size)
+  caller = roster.sign_in(connection.socket, greeting) catch refusal {
+    return connection.send("{refusal.reply()}\n")
+  }
+
+  connection.idle_timeout = options.idle_timeout
+  match caller {
+    :engineer(name) => serve_engineer(edit connection, name)
+  }
+}
+
+fn serve_engineer(edit connection: listener.Connection, engineer: Name) {
+  connection.send("OK {engineer}\n")
   loop {
     connection.mark_idle()  // A shutdown doesn't wait for a connection that is between requests.
     line = connection.read_line(words.max_line_size)
