@@ -1,34 +1,70 @@
 // The commands that write. Each one edits a draft of the State, which is discarded if the command
 // is refused, so a command doesn't have to undo its earlier edits.
 import ./edits
+import ./facts
+import ./grid { Grid }
 import ./protocol { Command, Selection }
 import ./region { Region }
 import ./rejection { Rejection }
-import ./state { Revision, State }
+import ./state { Change, Revision, State }
+import ./words { Name }
 
 // Returns the revision that the command made.
-pub fn run(edit state: State, command: Command) -> Revision {
+pub fn run(edit state: State, author: Name, command: Command) -> Revision {
   state.begin_revision()
-  match command {
-    :create(name, grid) => state.create_table(name, grid)
-    :drop(name) => state.drop_table(name)
-    :insert(name, direction, point) =>
-      state.replace_grid(name, edits.with_point(state.table_named(name).grid, direction, point))
-    :raise(selection, amount) => {
-      grid = state.table_named(selection.name).grid
-      state.replace_grid(selection.name, edits.raised(grid, region_of(state, selection), amount))
-    }
-    :smooth(selection) => {
-      grid = state.table_named(selection.name).grid
-      state.replace_grid(selection.name, edits.smoothed(grid, region_of(state, selection)))
-    }
-    :limit(name, limit) => state.set_limit(name, limit)
-    :unlimit(name, kind) => state.remove_limit(name, kind)
-    :relate(lower, upper, gap) => state.relate(lower, upper, gap)
-    :unrelate(lower, upper) => state.unrelate(lower, upper)
-  }
-
+  fact = apply(edit state, command)
+  state.record(Change { author, fact })
   state.revision
+}
+
+// Returns the line that tells editors what changed.
+fn apply(edit state: State, command: Command) -> Text {
+  match command {
+    :create(name, grid) => {
+      state.create_table(name, grid)
+      facts.new_table(name, grid)
+    }
+    :drop(name) => {
+      state.drop_table(name)
+      "DROP {name}"
+    }
+    :insert(name, direction, point) => {
+      refined = edits.with_point(state.table_named(name).grid, direction, point)
+      state.replace_grid(name, refined)
+      facts.new_point(name, refined, direction, point)
+    }
+    :raise(selection, amount) =>
+      edit_cells(edit state, selection, (grid, region) => edits.raised(grid, region, amount))
+    :smooth(selection) =>
+      edit_cells(edit state, selection, (grid, region) => edits.smoothed(grid, region))
+    :limit(name, limit) => {
+      state.set_limit(name, limit)
+      facts.limit(name, limit)
+    }
+    :unlimit(name, kind) => {
+      state.remove_limit(name, kind)
+      "UNLIMIT {name} {kind.name}"
+    }
+    :relate(lower, upper, gap) => {
+      state.relate(lower, upper, gap)
+      facts.relation(lower, upper, gap)
+    }
+    :unrelate(lower, upper) => {
+      state.unrelate(lower, upper)
+      "UNRELATE {lower} {upper}"
+    }
+  }
+}
+
+fn edit_cells(
+  edit state: State,
+  selection: Selection,
+  edited: fn(Grid, Region) -> Grid fails Rejection,
+) -> Text {
+  before = state.table_named(selection.name).grid
+  after = edited(before, region_of(state, selection))
+  state.replace_grid(selection.name, after)
+  facts.changed_cells(selection.name, before, after)
 }
 
 // Translates columns and rows into the temperatures and speeds that their author saw there.

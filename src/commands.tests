@@ -13,7 +13,8 @@ fn send(edit state: State, line: Str) -> Text {
 fn respond(edit state: State, line: Str) -> Text {
   match protocol.parse(line) {
     :query(query) => queries.run(state, query)
-    :command(command) => "OK {run(edit state, command)}"
+    :command(command) => "OK {run(edit state, "ann", command)}"
+    :watch(_) => panic("WATCH needs a connection")
   }
 }
 

@@ -1,7 +1,8 @@
 // These tests run the real main on a simulated network, disk and clock.
 import tasks
 import server/scenarios {
-  checkpoint, close, run_command, power_loss, send_sigterm, set_disk_fault, start, write_bytes,
+  checkpoint, close, run_command, power_loss, send_sigterm, set_disk_fault, start, wait,
+  write_bytes, write_bytes_until,
 }
 
 with scenarios
@@ -112,5 +113,63 @@ test "nothing is run for a caller who hasn't signed in" {
 test "the server doesn't start with a name that would break a line" {
   scenarios.run(main, autostart: false, () => {
     expect run_command("'ENGINEERS=a b:{token_of("a")}' --listen 127.0.0.1:8090").exit_code == 2
+  })
+}
+
+// Returns what has been pushed to a connection.
+fn receive(connection: Str) -> Text {
+  write_bytes(connection, "", 1s).bytes().utf8_lossy().trim_end()
+}
+
+test "an editor gets a snapshot, and then each accepted change, including its own" {
+  with_server(() => {
+    expect send("ann", create_fan) == "OK 1"
+    expect send("bob", "WATCH") == "OK\nSNAPSHOT 1 1\n{fan}"
+    expect send("ann", "INSERT fan temperature 70") == "OK 2"
+    expect send("ann", "LIMIT fan output 0 110") == "OK 3"
+    expect send("ann", "RAISE fan 1 2 0 11") == "ERR limit output at 100 0"
+    expect receive("bob").lines()
+      == ["CHANGE 2 ann POINT fan temperature 1 70 20,10", "CHANGE 3 ann LIMIT fan output 0 110"]
+    expect send("bob", "RAISE fan 1 1 1 4") == "OK 4\nCHANGE 4 bob CELLS fan 1 1 12,24"
+
+    wait(2h)
+    expect send("bob", "RAISE fan 1 1 1 0") == "OK 5\nCHANGE 5 bob UNCHANGED fan"
+  })
+}
+
+test "an editor can carry on from its revision after a restart" {
+  with_server(() => {
+    for request in [create_fan, "DROP fan"] { expect send("ann", request).starts_with("OK") }
+    power_loss()
+    start([])
+    reconnect("bob")
+    expect send("bob", "WATCH 3") == "ERR missing there's no revision 3 yet"
+    expect send("bob", "WATCH 1") == "OK\nCHANGE 2 ann DROP fan"
+  })
+}
+
+test "an editor isn't told of a change that couldn't be saved" {
+  with_server(() => {
+    expect send("bob", "WATCH 0") == "OK"
+    set_disk_fault(:full)
+    expect send("ann", create_fan) == "ERR down nothing was saved"
+    expect receive("bob") == ""
+  })
+}
+
+test "an editor that stops reading holds up nobody, and gets a snapshot if it falls too far behind" {
+  set_time_limit(120s)
+  with_server(() => {
+    expect send("bob", "WATCH 0") == "OK"
+    expect send("ann", create_fan) == "OK 1"
+    requests = "RAISE fan 1 0-2 0-1 0.001\n".repeat(3_500)
+    replies = write_bytes_until("ann", requests, 50s, reply => reply.bytes().ends_with("OK 3501\n"))
+    expect replies.bytes().ends_with("OK 3501\n")
+
+    pushed = receive("bob").lines().map(line => copy line)
+    changes = pushed[..pushed.size - 2]
+    for i, line in changes { expect line.starts_with("CHANGE {i + 1} ann ") }
+    expect pushed.last_items(2)
+      == ["SNAPSHOT 3501 1", "TABLE fan 60,80,100 0,100 3.5,43.5,103.5/3.5,23.5,63.5"]
   })
 }

@@ -10,7 +10,7 @@ import ./words {
   read_number,
 }
 
-pub type Request = query(Query) | command(Command)
+pub type Request = query(Query) | command(Command) | watch(after: Revision?)
 
 pub type Query = show | lookup(name: Name, temperature: Fixed, speed: Fixed)
 
@@ -49,6 +49,8 @@ pub fn parse(line: [u8]) -> Request {
     ["SHOW"] => :query(:show)
     ["LOOKUP", name, temperature, speed] =>
       :query(:lookup(read_name(name), read_number(temperature), read_number(speed)))
+    ["WATCH"] => :watch(none)
+    ["WATCH", after] => :watch(read_revision(after))
     [verb, ..] if usage(verb) is some(expected) => fail Rejection(:args, "usage: {expected}")
     else => fail Rejection(:unknown, "there's no such command")
   }
@@ -77,6 +79,7 @@ const usages: List<Text> = [
   "UNRELATE lower upper",
   "SHOW",
   "LOOKUP table temperature speed",
+  "WATCH [revision]",
 ]
 
 fn usage(verb: Str) -> Text? { usages.first_where(line => line.cut(' ').0 == verb) }

@@ -10,9 +10,13 @@ import ./words { Name }
 
 const max_tables = 64
 const max_relations = 64
+const kept_changes: Revision = 2_000
 
 // Counts the accepted changes, from 0 in a new store.
 pub type Revision = distinct Int
+
+// `fact` is the line that tells editors what changed.
+pub data Change { author: Name, fact: Text }
 
 pub type State {
   pub readonly revision: Revision = 0,
@@ -24,6 +28,9 @@ pub type State {
   // All the axes that each table has had, by the revision that made them. Points are only ever
   // added, so a table has at most 127 of these.
   past_axes: store.Table<(Name, Revision), Axes> = store.Table(),
+
+  // The latest changes, for editors to catch up on.
+  pub readonly changes: store.Table<Revision, Change> = store.Table(),
 }
 
 pub State is store.Tables
@@ -34,11 +41,25 @@ pub fn State.new() -> State { State {} }
 
 pub State is saved_state.Stored {
   // This runs after every change, and nothing is saved if a rule is broken.
-  fn rules(_before: State, _after: State, edit _tx: saved_state.Tx) {}
+  fn rules(before: State, after: State, edit tx: saved_state.Tx) {
+    is_recorded = after.revision == before.revision + 1 and after.changes.has(after.revision)
+    edits_nothing = after.tables.all_changes(before.tables, (_, _, _) => false)
+      and after.relations.all_changes(before.relations, (_, _, _) => false)
+    tx.guard_rule(
+      "editors are told of every change",
+      is_recorded or (after.revision == before.revision and edits_nothing),
+    )
+  }
 }
 
 // Every command begins with this, so `revision` is that of the change that's being made.
 pub fn State.begin_revision(edit self) { @revision += 1 }
+
+// Every command ends with this.
+pub fn State.record(edit self, take change: Change) {
+  @changes.insert(@revision, change)
+  @changes.remove(@revision - kept_changes)
+}
 
 // ## Tables
 

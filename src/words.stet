@@ -65,10 +65,6 @@ pub fn read_limit(kind: Str, least: Str, most: Str) -> Limit {
   limit
 }
 
-pub fn limit_text(limit: Limit) -> Text {
-  "{limit.kind.name} {fixed.text(limit.least)} {fixed.text(limit.most)}"
-}
-
 pub fn numbers_text(numbers: [Fixed]) -> Text {
   numbers.map(number => fixed.text(number)).join(",")
 }

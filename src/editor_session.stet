@@ -1,0 +1,113 @@
+// Serves one engineer. A write gets its reply only once it's on disk, and reads and the feed show
+// only what's on disk.
+import error
+import server/listener
+import server/rules
+import ./commands
+import ./feed
+import ./protocol
+import ./queries
+import ./rejection { Rejection }
+import ./state { database, Revision }
+import ./words { Name }
+
+// The memory that it takes to write out all the tables at their largest.
+pub const listing_memory = 12 << 20
+
+// What the engineer's editor has been sent of the feed.
+type Mirror = off | empty | at(Revision)
+
+pub fn serve(edit connection: listener.Connection, engineer: Name) {
+  connection.idle_timeout = 30m
+  connection.send("OK {engineer}\n")
+  var mirror = Mirror.off
+  loop {
+    line = next_line(edit connection, edit mirror)
+    reply = respond(edit connection, edit mirror, engineer, line) catch e {
+      match e {
+        // The client has lost its way, so its later lines mustn't run as commands.
+        Rejection(refusal) if refusal.reason is :unknown =>
+          return connection.send("{refusal.reply()}\n")
+        Rejection(refusal) => refusal.reply()
+        error.Error(failure) => unsaved_reply(failure)
+        listener.EndReason(reason) => fail reason
+      }
+    }
+
+    connection.send("{reply}\n")
+  }
+}
+
+// Sends the feed, if it's on, until a request arrives.
+fn next_line(edit connection: listener.Connection, edit mirror: Mirror) -> List<u8> {
+  if mirror is :off {
+    connection.mark_idle()  // A shutdown doesn't wait for a connection that is between requests.
+    return connection.read_line(words.max_line_size)
+  }
+
+  connection.idle_timeout = forever  // An editor may only listen. TCP keepalive drops a dead one.
+  loop {
+    sent = send_update(edit connection, mirror)
+    mirror = :at(sent)
+    news = database.watch(state => state.revision > sent) catch _ {
+      fail listener.EndReason.aborted
+    }
+
+    connection.mark_idle()
+    return connection.read_line_or(words.max_line_size, news.key, () => news.is_due()) else continue
+  }
+}
+
+// Returns the revision that the editor has been brought up to.
+fn send_update(edit connection: listener.Connection, mirror: Mirror) -> Revision {
+  changes = if mirror is :at(seen) { feed.changes_after(database.state(), seen) } else { none }
+  update = changes else {
+    connection.reserve_memory(listing_memory)
+    feed.snapshot(database.state())
+  }
+
+  connection.send(update.text)
+  update.revision
+}
+
+fn respond(
+  edit connection: listener.Connection,
+  edit mirror: Mirror,
+  engineer: Name,
+  line: [u8],
+) -> Text {
+  match protocol.parse(line) {
+    :query(query) => {
+      if query is not :lookup(_, _, _) { connection.reserve_memory(listing_memory) }
+      queries.run(database.state(), query)
+    }
+    :command(command) => {
+      revision = database.change(
+        rules.no_caller(),
+        (state, _) => commands.run(edit state, engineer, command),
+      )
+      "OK {revision}"
+    }
+    :watch(none) => {
+      mirror = :empty
+      "OK"
+    }
+    :watch(some(seen)) => {
+      if seen > database.state().revision {
+        fail Rejection(:missing, "there's no revision {seen} yet")
+      }
+
+      mirror = :at(seen)
+      "OK"
+    }
+  }
+}
+
+fn unsaved_reply(failure: error.Error) -> Text {
+  Log.line("can't save a change: {failure}")
+  if failure.had_no_effect() {
+    "ERR down nothing was saved"
+  } else {
+    "ERR unsure it may have been saved"
+  }
+}

@@ -1,0 +1,48 @@
+// The lines that an editor mirrors. A snapshot is a list of them, and each change is one more. They
+// give results and not operations, so an editor needs no arithmetic of its own.
+import ./fixed { Fixed }
+import ./grid { Direction, Grid }
+import ./limits { Limit, Table }
+import ./words { Name }
+
+pub fn new_table(name: Name, grid: Grid) -> Text { "TABLE {name} {words.grid_text(grid)}" }
+
+pub fn limit(name: Name, declared: Limit) -> Text {
+  "LIMIT {name} {declared.kind.name} {fixed.text(declared.least)} {fixed.text(declared.most)}"
+}
+
+pub fn relation(lower: Name, upper: Name, gap: Fixed) -> Text {
+  "RELATE {lower} {upper} {fixed.text(gap)}"
+}
+
+pub fn whole_table(name: Name, table: Table) -> List<Text> {
+  [new_table(name, table.grid)] + table.limits.map(declared => limit(name, declared))
+}
+
+// Gives the column or row that `grid` has at a point that was just inserted.
+pub fn new_point(name: Name, grid: Grid, direction: Direction, point: Fixed) -> Text {
+  index = grid.axes.along(direction).points.find(point) else panic("the point was inserted")
+  cells: List<Fixed> = match direction {
+    :temperature => grid.rows.map(row => row[index])
+    :speed => grid.rows[index]
+  }
+
+  "POINT {name} {direction.name} {index} {fixed.text(point)} {words.numbers_text(cells)}"
+}
+
+// Gives the smallest block of cells that has all those that differ. The axes have to be the same.
+pub fn changed_cells(name: Name, before: Grid, after: Grid) -> Text {
+  var columns = List<Int>(), rows = List<Int>()
+  for row, cells in after.rows {
+    for column, cell in cells {
+      if cell == before.rows[row][column] { continue }
+      columns.push(column)
+      rows.push(row)
+    }
+  }
+
+  (some(left), some(right), some(first), some(last)) =
+    (columns.min(), columns.max(), rows.min(), rows.max()) else return "UNCHANGED {name}"
+  block = after.rows[first..=last].map(cells => copy cells[left..=right])
+  "CELLS {name} {left} {first} {words.rows_text(block)}"
+}
