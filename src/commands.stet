@@ -4,6 +4,7 @@ import ./edits
 import ./facts
 import ./grid { Grid }
 import ./protocol { Command, Selection }
+import ./receipts { Ticket }
 import ./region { Region }
 import ./rejection { Rejection }
 import ./state { Change, Revision, State }
@@ -15,6 +16,14 @@ pub fn run(edit state: State, author: Name, command: Command) -> Revision {
   fact = apply(edit state, command)
   state.record(Change { author, fact })
   state.revision
+}
+
+// Like `run`, but a repeat changes nothing, and gets the first one's revision.
+pub fn run_once(edit state: State, author: Name, ticket: Ticket, command: Command) -> Revision {
+  if state.receipts.find(author, ticket) is some(earlier) { return earlier }
+  revision = run(edit state, author, command)
+  state.receipts.add(author, ticket, revision)
+  revision
 }
 
 // Returns the line that tells editors what changed.

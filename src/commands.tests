@@ -3,17 +3,18 @@ import ./queries
 const create_fan = "CREATE fan 60,80,100 0,100 0,40,100/0,20,60"
 
 // Handles a request as talk.stet does, but without a disk. A refused request's draft is discarded.
-fn send(edit state: State, line: Str) -> Text {
+fn send(edit state: State, line: Str, author: Name = "ann") -> Text {
   var draft = copy state
-  reply = respond(edit draft, line) catch e { return e.reply() }
+  reply = respond(edit draft, line, author) catch e { return e.reply() }
   state = draft
   reply
 }
 
-fn respond(edit state: State, line: Str) -> Text {
+fn respond(edit state: State, line: Str, author: Name) -> Text {
   match protocol.parse(line) {
     :query(query) => queries.run(state, query)
-    :command(command) => "OK {run(edit state, "ann", command)}"
+    :command(command) => "OK {run(edit state, author, command)}"
+    :once(ticket, command) => "OK {run_once(edit state, author, ticket, command)}"
     :watch(_) => panic("WATCH needs a connection")
   }
 }
@@ -231,4 +232,26 @@ test "there are at most 64 relations" {
 test "an edit of a dropped table isn't carried to a new one with its name" {
   state = state_after([create_fan, "INSERT fan speed 50", "DROP fan", create_fan])
   expect_refusals(state, [("RAISE fan 2 0 0 1", "stale"), ("SMOOTH fan 3 0 0", "stale")])
+}
+
+test "a command that's sent again with ONCE counts once, and each engineer has their own keys" {
+  var state = state_after([create_fan, "ONCE k1 RAISE fan 1 0 0 5", "RAISE fan 1 0 0 1"])
+  expect send(edit state, "ONCE k1  RAISE fan 1 0 0 5") == "OK 2"
+  expect send(edit state, "ONCE k1 RAISE fan 1 0 0 5", "bob") == "OK 4"
+  expect send(edit state, "LOOKUP fan 60 0") == "OK 11"
+  expect_refusals(state, [
+    ("ONCE k1 RAISE fan 1 0 0 6", "exists"),
+    ("ONCE k2 SHOW", "bad"),
+    ("ONCE K2 DROP fan", "bad"),
+    ("ONCE k2", "args"),
+    ("ONCE k2 ONCE k3 DROP fan", "args"),
+  ])
+}
+
+test "an engineer's last 1,000 keys are remembered, however busy the others are" {
+  var state = state_after([create_fan, "ONCE first RAISE fan 1 0 0 5"])
+  for i in 1..=1_001 { _ = send(edit state, "ONCE k{i} RAISE fan 1 0 0 1", "bob") }
+  expect send(edit state, "ONCE first RAISE fan 1 0 0 5") == "OK 2"
+  expect send(edit state, "ONCE k2 RAISE fan 1 0 0 1", "bob") == "OK 4"
+  expect send(edit state, "ONCE k1 RAISE fan 1 0 0 1", "bob") == "OK 1004"
 }

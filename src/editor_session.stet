@@ -8,7 +8,7 @@ import ./feed
 import ./protocol
 import ./queries
 import ./rejection { Rejection }
-import ./state { database, Revision }
+import ./state { database, Revision, State }
 import ./words { Name }
 
 // The memory that it takes to write out all the tables at their largest.
@@ -81,13 +81,9 @@ fn respond(
       if query is not :lookup(_, _, _) { connection.reserve_memory(listing_memory) }
       queries.run(database.state(), query)
     }
-    :command(command) => {
-      revision = database.change(
-        rules.no_caller(),
-        (state, _) => commands.run(edit state, engineer, command),
-      )
-      "OK {revision}"
-    }
+    :command(command) => save(state => commands.run(edit state, engineer, command))
+    :once(ticket, command) =>
+      save(state => commands.run_once(edit state, engineer, ticket, command))
     :watch(none) => {
       mirror = :empty
       "OK"
@@ -101,6 +97,11 @@ fn respond(
       "OK"
     }
   }
+}
+
+// Runs `change` on a draft of the State, and returns the reply once its edits are on disk.
+fn save(change: pure fn(edit State) -> Revision fails Rejection uses nothing) -> Text {
+  "OK {database.change(rules.no_caller(), (state, _) => change(edit state))}"
 }
 
 fn unsaved_reply(failure: error.Error) -> Text {

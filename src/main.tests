@@ -173,3 +173,21 @@ test "an editor that stops reading holds up nobody, and gets a snapshot if it fa
       == ["SNAPSHOT 3501 1", "TABLE fan 60,80,100 0,100 3.5,43.5,103.5/3.5,23.5,63.5"]
   })
 }
+
+// This runs many times, each with a different crash, power loss or disk fault inside `simulate`.
+test "whatever fails, two increases that are retried with ONCE each count exactly once" {
+  with_server(() => {
+    expect send("ann", create_fan) == "OK 1"
+    requests = ["ONCE k RAISE fan 1 0 0 1", "ONCE k RAISE fan 1 0 0 10"]
+    first_replies = simulate(() => tasks.map_index(2, i => send(engineers[i], requests[i])))
+
+    for i, request in requests {
+      reconnect(engineers[i])
+      reply = send(engineers[i], request)
+      expect reply is "OK 2" | "OK 3"
+      if first_replies[i].starts_with("OK") { expect reply == first_replies[i] }
+    }
+
+    expect send("ann", "LOOKUP fan 60 0") == "OK 11"
+  })
+}

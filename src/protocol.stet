@@ -1,7 +1,9 @@
 // Parses a line into a request. README.md lists the commands.
+import sha256
 import ./fixed { Fixed }
 import ./grid { Direction, Grid }
 import ./limits { Kind, Limit }
+import ./receipts { Ticket }
 import ./region { Indexes }
 import ./rejection { Rejection }
 import ./state { Revision }
@@ -10,7 +12,7 @@ import ./words {
   read_number,
 }
 
-pub type Request = query(Query) | command(Command) | watch(after: Revision?)
+pub type Request = query(Query) | command(Command) | once(Ticket, Command) | watch(after: Revision?)
 
 pub type Query = show | lookup(name: Name, temperature: Fixed, speed: Fixed)
 
@@ -30,7 +32,16 @@ pub data Selection { name: Name, seen: Revision, columns: Indexes, rows: Indexes
 
 pub fn parse(line: [u8]) -> Request {
   text = line.utf8() else fail Rejection(:unknown, "a request is a line of text")
-  match text.words().list()[..] {
+  parts = text.words().list()
+  if parts[..] is not ["ONCE", _, _, ..] { return parse_words(parts) }
+
+  :command(command) =
+    parse_words(parts[2..]) else fail Rejection(:bad, "ONCE is for a command that writes")
+  :once(Ticket { key: read_name(parts[1]), digest: sha256.sha256(parts[2..].join(" ")) }, command)
+}
+
+fn parse_words(parts: [Str]) -> Request {
+  match parts {
     ["CREATE", name, temperatures, speeds, rows] =>
       :command(:create(read_name(name), read_grid(temperatures, speeds, rows)))
     ["DROP", name] => :command(:drop(read_name(name)))
@@ -77,6 +88,7 @@ const usages: List<Text> = [
   "UNLIMIT table kind",
   "RELATE lower upper gap",
   "UNRELATE lower upper",
+  "ONCE key command",
   "SHOW",
   "LOOKUP table temperature speed",
   "WATCH [revision]",

@@ -4,6 +4,7 @@ import server/store
 import ./fixed { Fixed }
 import ./grid { Axes, Grid }
 import ./limits { Kind, Limit, Table }
+import ./receipts { Receipts }
 import ./rejection { Rejection }
 import ./relations
 import ./words { Name }
@@ -31,6 +32,7 @@ pub type State {
 
   // The latest changes, for editors to catch up on.
   pub readonly changes: store.Table<Revision, Change> = store.Table(),
+  pub receipts: Receipts = Receipts.new(),
 }
 
 pub State is store.Tables
