@@ -13,7 +13,7 @@ import ./words { Name }
 // Returns the revision that the command made.
 pub fn run(edit state: State, author: Name, command: Command) -> Revision {
   state.begin_revision()
-  fact = apply(edit state, command)
+  fact = apply(edit state, author, command)
   state.record(Change { author, fact })
   state.revision
 }
@@ -27,7 +27,7 @@ pub fn run_once(edit state: State, author: Name, ticket: Ticket, command: Comman
 }
 
 // Returns the line that tells editors what changed.
-fn apply(edit state: State, command: Command) -> Text {
+fn apply(edit state: State, author: Name, command: Command) -> Text {
   match command {
     :create(name, grid) => {
       state.create_table(name, grid)
@@ -61,6 +61,18 @@ fn apply(edit state: State, command: Command) -> Text {
     :unrelate(lower, upper) => {
       state.unrelate(lower, upper)
       "UNRELATE {lower} {upper}"
+    }
+    :propose => {
+      state.sets.propose(state.revision, author, state.contents())
+      facts.proposal(state.revision, author)
+    }
+    :approve(id) => {
+      state.sets.approve(id, author)
+      facts.approval(id, author)
+    }
+    :discard(id) => {
+      state.sets.discard(id)
+      "DISCARD {id}"
     }
   }
 }

@@ -255,3 +255,38 @@ test "an engineer's last 1,000 keys are remembered, however busy the others are"
   expect send(edit state, "ONCE k2 RAISE fan 1 0 0 1", "bob") == "OK 4"
   expect send(edit state, "ONCE k1 RAISE fan 1 0 0 1", "bob") == "OK 1004"
 }
+
+test "a set keeps all the tables, limits and relations as they were when it was proposed" {
+  var state =
+    state_after([create_fan, create_boost, "LIMIT fan output 0 100", "RELATE fan boost 5"])
+  tables = send(edit state, "SHOW").trim_prefix("OK 4 4")
+  expect send(edit state, "PROPOSE") == "OK 5"
+  for line in ["UNRELATE fan boost", "DROP boost", "RAISE fan 1 0 0 1"] {
+    expect send(edit state, line).starts_with("OK")
+  }
+
+  expect send(edit state, "REVIEW 5") == "OK 5 4{tables}"
+}
+
+test "a set is approved once, by someone other than its proposer" {
+  var state = state_after([create_fan, "PROPOSE"])
+  expect_refusals(state, [
+    ("APPROVE 2", "denied"),
+    ("APPROVE 1", "missing"),
+    ("REVIEW 1", "missing"),
+  ])
+  expect send(edit state, "APPROVE 2", "bob") == "OK 3"
+  expect send(edit state, "APPROVE 2", "cy") == "ERR exists bob has approved set 2"
+  expect send(edit state, "SHOW").ends_with("\nSET 2 ann\nAPPROVED 2 bob")
+}
+
+test "a set can't be empty, and discarding one makes room for another" {
+  expect_refusals(State.new(), [("PROPOSE", "missing")])
+
+  var state = state_after([create_fan])
+  for id in 2..=101 { expect send(edit state, "PROPOSE") == "OK {id}" }
+  expect_refusals(state, [("PROPOSE", "full")])
+  expect send(edit state, "DISCARD 7") == "OK 102"
+  expect_refusals(state, [("DISCARD 7", "missing"), ("REVIEW 7", "missing")])
+  expect send(edit state, "PROPOSE") == "OK 103"
+}

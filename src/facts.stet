@@ -2,7 +2,9 @@
 // give results and not operations, so an editor needs no arithmetic of its own.
 import ./fixed { Fixed }
 import ./grid { Direction, Grid }
-import ./limits { Limit, Table }
+import ./limits { Limit }
+import ./sets { Contents, SetId }
+import ./state { State }
 import ./words { Name }
 
 pub fn new_table(name: Name, grid: Grid) -> Text { "TABLE {name} {words.grid_text(grid)}" }
@@ -15,8 +17,32 @@ pub fn relation(lower: Name, upper: Name, gap: Fixed) -> Text {
   "RELATE {lower} {upper} {fixed.text(gap)}"
 }
 
-pub fn whole_table(name: Name, table: Table) -> List<Text> {
-  [new_table(name, table.grid)] + table.limits.map(declared => limit(name, declared))
+pub fn proposal(id: SetId, proposer: Name) -> Text { "SET {id} {proposer}" }
+
+pub fn approval(id: SetId, approver: Name) -> Text { "APPROVED {id} {approver}" }
+
+pub fn of_contents(contents: Contents) -> List<Text> {
+  var lines = List<Text>()
+  for (name, table) in contents.tables {
+    lines.push(new_table(name, table.grid))
+    for declared in table.limits { lines.push(limit(name, declared)) }
+  }
+
+  for related in contents.relations {
+    lines.push(relation(related.lower, related.upper, related.gap))
+  }
+
+  lines
+}
+
+pub fn of_state(state: State) -> List<Text> {
+  var lines = of_contents(state.contents())
+  for (id, status) in state.sets.statuses.all().to_list() {
+    lines.push(proposal(id, status.proposer))
+    if status.approver is some(approver) { lines.push(approval(id, approver)) }
+  }
+
+  lines
 }
 
 // Gives the column or row that `grid` has at a point that was just inserted.

@@ -1,5 +1,6 @@
 // What a watching editor is sent. The feed is read from the saved changes, so it has each of them
 // in order, and a slow editor holds up nobody.
+import ./facts
 import ./queries
 import ./state { Revision, State }
 
@@ -9,7 +10,7 @@ const batch_size = 32 << 10
 pub data Update { text: Text, revision: Revision }
 
 pub fn snapshot(state: State) -> Update {
-  lines = queries.everything(state)
+  lines = facts.of_state(state)
   Update {
     text: "{queries.listing("SNAPSHOT {state.revision}", lines)}\n",
     revision: state.revision,

@@ -6,6 +6,7 @@ import ./limits { Kind, Limit }
 import ./receipts { Ticket }
 import ./region { Indexes }
 import ./rejection { Rejection }
+import ./sets { SetId }
 import ./state { Revision }
 import ./words {
   Name, read_count, read_direction, read_grid, read_indexes, read_kind, read_limit, read_name,
@@ -14,7 +15,7 @@ import ./words {
 
 pub type Request = query(Query) | command(Command) | once(Ticket, Command) | watch(after: Revision?)
 
-pub type Query = show | lookup(name: Name, temperature: Fixed, speed: Fixed)
+pub type Query = show | lookup(name: Name, temperature: Fixed, speed: Fixed) | review(SetId)
 
 pub type Command =
   | create(name: Name, grid: Grid)
@@ -26,6 +27,9 @@ pub type Command =
   | unlimit(name: Name, kind: Kind)
   | relate(lower: Name, upper: Name, gap: Fixed)
   | unrelate(lower: Name, upper: Name)
+  | propose
+  | approve(SetId)
+  | discard(SetId)
 
 // Some cells of a table, as its columns and rows were numbered at revision `seen`.
 pub data Selection { name: Name, seen: Revision, columns: Indexes, rows: Indexes }
@@ -57,6 +61,10 @@ fn parse_words(parts: [Str]) -> Request {
     ["RELATE", lower, upper, gap] =>
       :command(:relate(read_name(lower), read_name(upper), read_number(gap)))
     ["UNRELATE", lower, upper] => :command(:unrelate(read_name(lower), read_name(upper)))
+    ["PROPOSE"] => :command(:propose)
+    ["APPROVE", id] => :command(:approve(read_revision(id)))
+    ["DISCARD", id] => :command(:discard(read_revision(id)))
+    ["REVIEW", id] => :query(:review(read_revision(id)))
     ["SHOW"] => :query(:show)
     ["LOOKUP", name, temperature, speed] =>
       :query(:lookup(read_name(name), read_number(temperature), read_number(speed)))
@@ -88,6 +96,10 @@ const usages: List<Text> = [
   "UNLIMIT table kind",
   "RELATE lower upper gap",
   "UNRELATE lower upper",
+  "PROPOSE",
+  "REVIEW set",
+  "APPROVE set",
+  "DISCARD set",
   "ONCE key command",
   "SHOW",
   "LOOKUP table temperature speed",

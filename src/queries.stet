@@ -8,7 +8,8 @@ import ./surface
 // Returns the reply.
 pub fn run(state: State, query: Query) -> Text {
   match query {
-    :show => listing("OK {state.revision}", everything(state))
+    :show => listing("OK {state.revision}", facts.of_state(state))
+    :review(id) => listing("OK {id}", facts.of_contents(state.sets.contents_of(id)))
     :lookup(name, temperature, speed) =>
       "OK {fixed.text(surface.output(state.table_named(name).grid, temperature, speed))}"
   }
@@ -19,15 +20,4 @@ pub fn listing(heading: Str, lines: [Text]) -> Text {
   var reply = "{heading} {lines.size}"
   for line in lines { reply.add("\n{line}") }
   reply
-}
-
-pub fn everything(state: State) -> List<Text> {
-  var lines = List<Text>()
-  for row in state.tables.all() { lines.append(facts.whole_table(row.key(), row.value())) }
-  for row in state.relations.all() {
-    (lower, upper) = row.key()
-    lines.push(facts.relation(lower, upper, row.value()))
-  }
-
-  lines
 }

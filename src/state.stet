@@ -7,6 +7,7 @@ import ./limits { Kind, Limit, Table }
 import ./receipts { Receipts }
 import ./rejection { Rejection }
 import ./relations
+import ./sets { Contents, Relation, Sets }
 import ./words { Name }
 
 const max_tables = 64
@@ -32,6 +33,7 @@ pub type State {
 
   // The latest changes, for editors to catch up on.
   pub readonly changes: store.Table<Revision, Change> = store.Table(),
+  pub sets: Sets = Sets.new(),
   pub receipts: Receipts = Receipts.new(),
 }
 
@@ -51,6 +53,8 @@ pub State is saved_state.Stored {
       "editors are told of every change",
       is_recorded or (after.revision == before.revision and edits_nothing),
     )
+
+    after.sets.check_rules(before.sets, edit tx)
   }
 }
 
@@ -61,6 +65,15 @@ pub fn State.begin_revision(edit self) { @revision += 1 }
 pub fn State.record(edit self, take change: Change) {
   @changes.insert(@revision, change)
   @changes.remove(@revision - kept_changes)
+}
+
+pub fn State.contents(self) -> Contents {
+  Contents {
+    tables: @tables.all().to_list(),
+    relations: @relations.all()
+      .to_list()
+      .map((((lower, upper), gap)) => Relation { lower, upper, gap }),
+  }
 }
 
 // ## Tables
