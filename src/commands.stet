@@ -70,6 +70,10 @@ fn apply(edit state: State, author: Name, command: Command) -> Text {
       state.sets.approve(id, author)
       facts.approval(id, author)
     }
+    :switch(id, benches) => {
+      state.sets.switch(id, benches)
+      facts.switch(id, benches)
+    }
     :discard(id) => {
       state.sets.discard(id)
       "DISCARD {id}"

@@ -290,3 +290,12 @@ test "a set can't be empty, and discarding one makes room for another" {
   expect_refusals(state, [("DISCARD 7", "missing"), ("REVIEW 7", "missing")])
   expect send(edit state, "PROPOSE") == "OK 103"
 }
+
+test "a bench is only switched to an approved set, which then can't be discarded" {
+  var state = state_after([create_fan, "PROPOSE"])
+  expect_refusals(state, [("SWITCH 2 rig1", "unapproved"), ("SWITCH 1 rig1", "missing")])
+  expect send(edit state, "APPROVE 2", "bob") == "OK 3"
+  expect send(edit state, "SWITCH 2 rig2,rig1") == "OK 4"
+  expect_refusals(state, [("DISCARD 2", "used"), ("SWITCH 2 rig1,", "bad")])
+  expect send(edit state, "SHOW").ends_with("\nSWITCH 2 rig1\nSWITCH 2 rig2")
+}

@@ -4,26 +4,25 @@ import error
 import server/listener
 import server/rules
 import ./commands
+import ./facts
 import ./feed
-import ./protocol
+import ./people { Roster }
+import ./protocol { Command }
 import ./queries
 import ./rejection { Rejection }
 import ./state { database, Revision, State }
 import ./words { Name }
 
-// The memory that it takes to write out all the tables at their largest.
-pub const listing_memory = 12 << 20
-
 // What the engineer's editor has been sent of the feed.
 type Mirror = off | empty | at(Revision)
 
-pub fn serve(edit connection: listener.Connection, engineer: Name) {
+pub fn serve(edit connection: listener.Connection, roster: Roster, engineer: Name) {
   connection.idle_timeout = 30m
   connection.send("OK {engineer}\n")
   var mirror = Mirror.off
   loop {
     line = next_line(edit connection, edit mirror)
-    reply = respond(edit connection, edit mirror, engineer, line) catch e {
+    reply = respond(edit connection, edit mirror, roster, engineer, line) catch e {
       match e {
         // The client has lost its way, so its later lines mustn't run as commands.
         Rejection(refusal) if refusal.reason is :unknown =>
@@ -62,7 +61,7 @@ fn next_line(edit connection: listener.Connection, edit mirror: Mirror) -> List<
 fn send_update(edit connection: listener.Connection, mirror: Mirror) -> Revision {
   changes = if mirror is :at(seen) { feed.changes_after(database.state(), seen) } else { none }
   update = changes else {
-    connection.reserve_memory(listing_memory)
+    connection.reserve_memory(facts.listing_memory)
     feed.snapshot(database.state())
   }
 
@@ -73,17 +72,23 @@ fn send_update(edit connection: listener.Connection, mirror: Mirror) -> Revision
 fn respond(
   edit connection: listener.Connection,
   edit mirror: Mirror,
+  roster: Roster,
   engineer: Name,
   line: [u8],
 ) -> Text {
   match protocol.parse(line) {
     :query(query) => {
-      if query is not :lookup(_, _, _) { connection.reserve_memory(listing_memory) }
+      if query is not :lookup(_, _, _) { connection.reserve_memory(facts.listing_memory) }
       queries.run(database.state(), query)
     }
-    :command(command) => save(state => commands.run(edit state, engineer, command))
-    :once(ticket, command) =>
+    :command(command) => {
+      check_benches(command, roster)
+      save(state => commands.run(edit state, engineer, command))
+    }
+    :once(ticket, command) => {
+      check_benches(command, roster)
       save(state => commands.run_once(edit state, engineer, ticket, command))
+    }
     :watch(none) => {
       mirror = :empty
       "OK"
@@ -95,6 +100,17 @@ fn respond(
 
       mirror = :at(seen)
       "OK"
+    }
+  }
+}
+
+// A misspelled name would leave the real bench on its old set. A bench that has lost its token can
+// still be switched, or its last set could never be discarded.
+fn check_benches(command: Command, roster: Roster) {
+  :switch(_, benches) = command else return
+  for bench in benches {
+    if not roster.benches.has(bench) and not database.state().sets.benches.has(bench) {
+      fail Rejection(:missing, "there's no bench {bench}")
     }
   }
 }

@@ -7,6 +7,9 @@ import ./sets { Contents, SetId }
 import ./state { State }
 import ./words { Name }
 
+// The memory that it takes to write out all the tables at their largest.
+pub const listing_memory = 12 << 20
+
 pub fn new_table(name: Name, grid: Grid) -> Text { "TABLE {name} {words.grid_text(grid)}" }
 
 pub fn limit(name: Name, declared: Limit) -> Text {
@@ -20,6 +23,8 @@ pub fn relation(lower: Name, upper: Name, gap: Fixed) -> Text {
 pub fn proposal(id: SetId, proposer: Name) -> Text { "SET {id} {proposer}" }
 
 pub fn approval(id: SetId, approver: Name) -> Text { "APPROVED {id} {approver}" }
+
+pub fn switch(id: SetId, benches: [Name]) -> Text { "SWITCH {id} {benches.join(",")}" }
 
 pub fn of_contents(contents: Contents) -> List<Text> {
   var lines = List<Text>()
@@ -42,6 +47,7 @@ pub fn of_state(state: State) -> List<Text> {
     if status.approver is some(approver) { lines.push(approval(id, approver)) }
   }
 
+  for (bench, id) in state.sets.benches.all().to_list() { lines.push(switch(id, [bench])) }
   lines
 }
 

@@ -1,7 +1,7 @@
 // calibration --listen HOST:PORT [--data DIR]
 //
 // A server where engineers tune shared lookup tables together. README.md lists the commands.
-// ENGINEERS holds their `name:token` pairs, with commas between them.
+// ENGINEERS and BENCHES hold `name:token` pairs, with commas between them.
 import cli
 import net
 import system

@@ -11,6 +11,7 @@ const create_fan = "CREATE fan 60,80,100 0,100 0,40,100/0,20,60"
 const fan = "TABLE fan 60,80,100 0,100 0,40,100/0,20,60"
 
 const engineers: List<Text> = ["ann", "bob", "cy"]
+const benches: List<Text> = ["rig1", "rig2"]
 
 fn token_of(name: Str) -> Text { "the-test-token-of-{name}" }
 
@@ -20,7 +21,12 @@ fn tokens_of(names: [Text]) -> Text { names.map(name => "{name}:{token_of(name)}
 fn with_server(scenario: fn()) {
   scenarios.run(
     main,
-    settings: ["--listen", "127.0.0.1:8090", "ENGINEERS={tokens_of(engineers)}"],
+    settings: [
+      "--listen",
+      "127.0.0.1:8090",
+      "ENGINEERS={tokens_of(engineers)}",
+      "BENCHES={tokens_of(benches)}",
+    ],
     () => {
       for name in engineers { sign_in(name) }
       scenario()
@@ -189,5 +195,72 @@ test "whatever fails, two increases that are retried with ONCE each count exactl
     }
 
     expect send("ann", "LOOKUP fan 60 0") == "OK 11"
+  })
+}
+
+// Makes sets 3 and 7, in which both tables are all 1 and all 2.
+fn approve_two_sets() {
+  for request in ["CREATE fan 0 0 1", "CREATE pump 0 0 1", "PROPOSE"] { _ = send("ann", request) }
+  expect send("bob", "APPROVE 3") == "OK 4"
+  for request in ["RAISE fan 4 0 0 1", "RAISE pump 4 0 0 1", "PROPOSE"] { _ = send("ann", request) }
+  expect send("bob", "APPROVE 7") == "OK 8"
+}
+
+const set_3 = "BEGIN 3 2\nLOAD 3 fan 0 0 1\nLOAD 3 pump 0 0 1\nEND 3"
+const set_7 = "BEGIN 7 2\nLOAD 7 fan 0 0 2\nLOAD 7 pump 0 0 2\nEND 7"
+
+fn connect_bench(bench: Str) -> Text { send(bench, "BENCH {token_of(bench)}") }
+
+test "a bench is sent its whole set when it's switched and when it connects, and nothing else" {
+  with_server(() => {
+    expect connect_bench("rig1") == "OK rig1"
+    approve_two_sets()
+    expect receive("rig1") == ""
+    expect send("ann", "SWITCH 3 rig1,rig3") == "ERR missing there's no bench rig3"
+    expect send("ann", "SWITCH 3 rig1,rig2") == "OK 9"
+    expect receive("rig1") == set_3
+    expect connect_bench("rig2") == "OK rig2\n{set_3}"
+
+    expect send("ann", "SWITCH 7 rig2") == "OK 10"
+    expect receive("rig2") == set_7
+    expect receive("rig1") == ""
+    wait(10s)
+    expect receive("rig1") == "IDLE"
+  })
+}
+
+test "a bench can't edit, and an engineer can't pass for a bench" {
+  with_server(() => {
+    expect connect_bench("rig1") == "OK rig1"
+    expect send("rig1", create_fan) == "ERR denied a bench only listens"
+    expect send("first", "ENGINEER {token_of("rig1")}") == "ERR denied that token is wrong"
+    expect send("second", "BENCH {token_of("ann")}") == "ERR denied that token is wrong"
+  })
+}
+
+test "when switches and a discard race, a bench gets only whole sets, and ends on its saved one" {
+  with_server(() => {
+    approve_two_sets()
+    expect connect_bench("rig1") == "OK rig1"
+    requests = ["SWITCH 3 rig1", "SWITCH 7 rig1", "DISCARD 3"]
+    _ = simulate(only: [], () => tasks.map_index(3, i => send(engineers[i], requests[i])))
+
+    pushed = receive("rig1")
+    if send("ann", "SHOW").ends_with("SWITCH 3 rig1") {
+      expect pushed == set_3 or pushed == "{set_7}\n{set_3}"
+    } else {
+      expect pushed == set_7 or pushed == "{set_3}\n{set_7}"
+    }
+  })
+}
+
+test "whatever fails, benches are switched together or not at all" {
+  with_server(() => {
+    approve_two_sets()
+    expect send("ann", "SWITCH 3 rig1,rig2") == "OK 9"
+    reply = simulate(() => send("ann", "SWITCH 7 rig1,rig2"))
+
+    pushed = benches.map(bench => connect_bench(bench).trim_prefix("OK {bench}\n") + "")
+    expect pushed == [set_7, set_7] or (pushed == [set_3, set_3] and reply != "OK 10")
   })
 }

@@ -29,6 +29,7 @@ pub type Command =
   | unrelate(lower: Name, upper: Name)
   | propose
   | approve(SetId)
+  | switch(SetId, benches: List<Name>)
   | discard(SetId)
 
 // Some cells of a table, as its columns and rows were numbered at revision `seen`.
@@ -63,6 +64,8 @@ fn parse_words(parts: [Str]) -> Request {
     ["UNRELATE", lower, upper] => :command(:unrelate(read_name(lower), read_name(upper)))
     ["PROPOSE"] => :command(:propose)
     ["APPROVE", id] => :command(:approve(read_revision(id)))
+    ["SWITCH", id, benches] =>
+      :command(:switch(read_revision(id), benches.split(',').map(name => read_name(name))))
     ["DISCARD", id] => :command(:discard(read_revision(id)))
     ["REVIEW", id] => :query(:review(read_revision(id)))
     ["SHOW"] => :query(:show)
@@ -99,6 +102,7 @@ const usages: List<Text> = [
   "PROPOSE",
   "REVIEW set",
   "APPROVE set",
+  "SWITCH set benches",
   "DISCARD set",
   "ONCE key command",
   "SHOW",

@@ -1,19 +1,20 @@
 // Why a request was refused. The client gets "ERR", the reason's name and the detail.
 
 pub type Reason =
-  | unknown   // There's no such command.
-  | denied    // The caller may not do that.
-  | later     // The caller has to wait before signing in.
-  | args      // It has the wrong number of arguments.
-  | bad       // An argument is malformed or out of range.
-  | missing   // What it names doesn't exist.
-  | exists    // What it would add is there already.
-  | limit     // A table would break one of its limits, at this temperature and speed.
-  | relation  // A relation would be broken, at this temperature and speed.
-  | used      // Something else depends on what it would remove.
-  | range     // An output would go out of the range of a number.
-  | stale     // The table didn't exist at the revision that the edit names.
-  | full      // A quota has been reached.
+  | unknown     // There's no such command.
+  | denied      // The caller may not do that.
+  | later       // The caller has to wait before signing in.
+  | args        // It has the wrong number of arguments.
+  | bad         // An argument is malformed or out of range.
+  | missing     // What it names doesn't exist.
+  | exists      // What it would add is there already.
+  | limit       // A table would break one of its limits, at this temperature and speed.
+  | relation    // A relation would be broken, at this temperature and speed.
+  | unapproved  // The set hasn't been approved.
+  | used        // Something else depends on what it would remove.
+  | range       // An output would go out of the range of a number.
+  | stale       // The table didn't exist at the revision that the edit names.
+  | full        // A quota has been reached.
 
 pub data Rejection { reason: Reason, detail: Text }
 

@@ -1,4 +1,5 @@
-// A set is a frozen copy of all the tables, which a second engineer may approve.
+// A set is a frozen copy of all the tables, which a second engineer may approve. Benches are
+// switched from one approved set to another.
 import server/saved_state
 import server/store
 import ./fixed { Fixed }
@@ -22,6 +23,7 @@ pub data Status { proposer: Name, approver: Name? = none }
 pub type Sets {
   pub readonly statuses: store.Table<SetId, Status> = store.Table(),
   contents: store.Table<SetId, Contents> = store.Table(),
+  pub readonly benches: store.Table<Name, SetId> = store.Table(),
 }
 
 pub Sets is store.Tables
@@ -31,6 +33,14 @@ pub fn Sets.new() -> Sets { Sets {} }
 pub fn Sets.check_rules(self, before: Sets, edit tx: saved_state.Tx) {
   are_frozen = @contents.all_changes(before.contents, (_, was, now) => was is none or now is none)
   tx.guard_rule("a set's tables never change", are_frozen)
+
+  // This can be broken by switching a bench, or by changing or removing the set that it has.
+  are_approved = @benches.all_new_values(before.benches, id => id, id => @is_approved(id))
+    and @statuses.all_changes(
+      before.statuses,
+      (id, _, _) => @is_approved(id) or @bench_with(id) is none,
+    )
+  tx.guard_rule("a bench only has an approved set", are_approved)
 }
 
 pub fn Sets.contents_of(self, id: SetId) -> Contents { @contents.get(id) else fail no_such_set(id) }
@@ -56,8 +66,36 @@ pub fn Sets.approve(edit self, id: SetId, approver: Name) {
   @statuses.put(id, Status { ..status, approver })
 }
 
+fn Sets.is_approved(self, id: SetId) -> Bool { @statuses.get(id)?.approver is not none }
+
+// The benches are all switched in one change.
+pub fn Sets.switch(edit self, id: SetId, benches: [Name]) {
+  _ = @status_of(id)
+  if not @is_approved(id) { fail Rejection(:unapproved, "set {id} hasn't been approved") }
+  for bench in benches { @benches.put(bench, id) }
+}
+
+// Returns none until the bench is first switched.
+pub fn Sets.set_for(self, bench: Name) -> (SetId, Contents)? {
+  // **Only an approved set is handed out for a bench,** and it's the one that it was switched to.
+  claim if result is some((id, contents)) {
+    @benches.row(bench) == id
+      and @contents.row(id) == contents
+      and @statuses.row(id)?.approver is not none
+  }
+
+  id = try @benches.get(bench)
+  if not @is_approved(id) { panic("a bench only has an approved set") }
+  (id, @contents.get(id) else panic("a set's tables are kept as long as its status"))
+}
+
+fn Sets.bench_with(self, id: SetId) -> Name? {
+  @benches.all().to_list().first_where(((_, set)) => set == id)?.0
+}
+
 pub fn Sets.discard(edit self, id: SetId) {
   _ = @status_of(id)
+  if @bench_with(id) is some(bench) { fail Rejection(:used, "{bench} has set {id}") }
   @statuses.remove(id)
   @contents.remove(id)
 }

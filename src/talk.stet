@@ -1,6 +1,7 @@
 // Signs a connection in, and hands it to the session for its kind of caller.
 import net
 import server/listener
+import ./bench_session
 import ./editor_session
 import ./people { Roster }
 
@@ -20,7 +21,8 @@ pub fn handle_connection(edit connection: listener.Connection, roster: Roster) {
   }
 
   match caller {
-    :engineer(name) => editor_session.serve(edit connection, name)
+    :engineer(name) => editor_session.serve(edit connection, roster, name)
+    :bench(name) => bench_session.serve(edit connection, name)
   }
 }
 

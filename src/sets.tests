@@ -1,0 +1,32 @@
+// These tests break each rule in `check_rules` on purpose, which the commands never do.
+import ./words
+
+fn one_table(cell: Str) -> Contents {
+  Contents { tables: [("fan", Table(words.read_grid("0", "0", cell)))], relations: [] }
+}
+
+// Starts with set 1 approved and on a bench, and set 2 only proposed.
+fn is_allowed(make_edit: fn(edit Sets) fails Rejection) -> Bool {
+  var before = Sets.new()
+  before.propose(1, "ann", one_table("1"))
+  before.approve(1, "bob")
+  before.switch(1, ["rig1"])
+  before.propose(2, "ann", one_table("2"))
+
+  var after = copy before, tx = saved_state.fake_tx("", Moment.epoch())
+  make_edit(edit after)
+  after.check_rules(before, edit tx)
+  tx.broken_rule is none
+}
+
+test "a set's tables can't be changed" {
+  expect is_allowed(sets => sets.discard(2))
+  expect not is_allowed(sets => sets.contents.put(2, one_table("3")))
+}
+
+test "a bench can't be left with a set that isn't approved" {
+  expect is_allowed(sets => sets.switch(1, ["rig2"]))
+  expect not is_allowed(sets => sets.benches.put("rig1", 2))
+  expect not is_allowed(sets => sets.statuses.put(1, Status { proposer: "ann" }))
+  expect not is_allowed(sets => sets.statuses.remove(1))
+}
