@@ -1,9 +1,10 @@
 // Serves one bench. It only listens, and is sent its whole set when it connects and after each
 // switch. One that's slow skips ahead to its latest set.
 import server/listener
+import ./delivery
 import ./facts
 import ./rejection { Rejection }
-import ./sets { Contents, SetId }
+import ./sets { SetId }
 import ./state { database }
 import ./words { Name }
 
@@ -19,7 +20,7 @@ pub fn serve(edit connection: listener.Connection, bench: Name) {
 
       // One read gives the id and the tables, so a switch can't come between them.
       (id, contents) = database.state().sets.set_for(bench) else panic("a bench always keeps a set")
-      connection.send(delivery(id, contents))
+      connection.send(delivery.text(id, contents))
       sent = id
     }
 
@@ -30,19 +31,8 @@ pub fn serve(edit connection: listener.Connection, bench: Name) {
     connection.mark_idle()
     match connection.wait_for_input_or(news.key, heartbeat_interval, () => news.is_due()) {
       :condition_met => {}
-      :timed_out => connection.send("IDLE\n")
+      :timed_out => connection.send(delivery.heartbeat)
       :input => return connection.send("{Rejection(:denied, "a bench only listens").reply()}\n")
     }
   }
-}
-
-// Every line names its set, so a bench can check for itself that it mixes none.
-fn delivery(id: SetId, contents: Contents) -> Text {
-  var text = "BEGIN {id} {contents.tables.size}\n"
-  for (name, table) in contents.tables {
-    text.add("LOAD {id} {name} {words.grid_text(table.grid)}\n")
-  }
-
-  text.add("END {id}\n")
-  text
 }

@@ -1,8 +1,8 @@
 // These tests run the real main on a simulated network, disk and clock.
 import tasks
 import server/scenarios {
-  checkpoint, close, run_command, power_loss, send_sigterm, set_disk_fault, start, wait,
-  write_bytes, write_bytes_until,
+  HostProcess, checkpoint, listen_at, start_command, close, run_command, power_loss, send_sigterm,
+  set_disk_fault, start, wait, write_bytes, write_bytes_until,
 }
 
 with scenarios
@@ -22,6 +22,7 @@ fn with_server(scenario: fn()) {
   scenarios.run(
     main,
     settings: [
+      "serve",
       "--listen",
       "127.0.0.1:8090",
       "ENGINEERS={tokens_of(engineers)}",
@@ -118,7 +119,8 @@ test "nothing is run for a caller who hasn't signed in" {
 
 test "the server doesn't start with a name that would break a line" {
   scenarios.run(main, autostart: false, () => {
-    expect run_command("'ENGINEERS=a b:{token_of("a")}' --listen 127.0.0.1:8090").exit_code == 2
+    expect run_command("'ENGINEERS=a b:{token_of("a")}' serve --listen 127.0.0.1:8090").exit_code
+      == 2
   })
 }
 
@@ -262,5 +264,81 @@ test "whatever fails, benches are switched together or not at all" {
 
     pushed = benches.map(bench => connect_bench(bench).trim_prefix("OK {bench}\n") + "")
     expect pushed == [set_7, set_7] or (pushed == [set_3, set_3] and reply != "OK 10")
+  })
+}
+
+fn start_bench(name: Str, port: Int = 8090) -> HostProcess {
+  start_command("BENCH_TOKEN={token_of(name)} bench --server 127.0.0.1:{port}")
+}
+
+// Asks the bench for a reading, and returns what it prints.
+fn reading(rig: HostProcess) -> Text {
+  printed = rig.stdout().size
+  rig.type_text("90 25\n")
+  wait(1s)
+  rig.stdout()[printed..].trim_end()
+}
+
+// The scene's `kill` would end the bench as well, so this server is a process of its own.
+fn start_server() -> HostProcess {
+  tokens = "ENGINEERS={tokens_of(engineers)} BENCHES={tokens_of(benches)}"
+  server = start_command("{tokens} serve --listen 127.0.0.1:8090")
+  wait(1s)
+  server
+}
+
+test "a simulated bench waits for a set, follows switches, and outlasts the server" {
+  scenarios.run(main, autostart: false, () => {
+    server = start_server()
+    for name in engineers { sign_in(name) }
+    approve_two_sets()
+    rig = start_bench("rig1")
+    expect reading(rig) == ""
+    expect send("ann", "SWITCH 3 rig1") == "OK 9"
+    expect reading(rig) == "set 3: fan=1 pump=1"
+
+    wait(5m)
+    expect not rig.stderr().contains("lost the server")
+    server.signal(:kill)
+    expect reading(rig) == "set 3: fan=1 pump=1"
+
+    _ = start_server()
+    reconnect("ann")
+    expect send("ann", "SWITCH 7 rig1") == "OK 10"
+    wait(5s)
+    expect reading(rig) == "set 7: fan=2 pump=2"
+
+    rig.close_input()
+    expect rig.wait_for_exit(1s) == 0
+  })
+}
+
+test "a simulated bench keeps its set when the next one is cut off at any line" {
+  scenarios.run(main, autostart: false, () => {
+    listen_at("server", 9000)
+    rig = start_bench("rig1", 9000)
+    expect receive("server") == "BENCH {token_of("rig1")}"
+    lines = set_7.lines()
+    cut = each(1..4)
+    _ = send("server", "OK rig1\n{set_3}\n{lines[..cut].join("\n")}")
+    expect reading(rig) == "set 3: fan=1 pump=1"
+
+    // The rest arrives on a new connection, and mustn't be joined to the first part.
+    listen_at("server", 9000)
+    _ = send("server", "OK rig1\n{lines[cut..].join("\n")}")
+    expect reading(rig) == "set 3: fan=1 pump=1"
+    expect rig.stderr().contains("can't use what the server sent")
+  })
+}
+
+test "a simulated bench stops if its token is refused, or its input is wrong" {
+  with_server(() => {
+    expect start_bench("ann").wait_for_exit(5s) == 2
+
+    approve_two_sets()
+    expect send("ann", "SWITCH 3 rig1") == "OK 9"
+    rig = start_bench("rig1")
+    rig.type_text("hot fast\n")
+    expect rig.wait_for_exit(5s) == 1
   })
 }
