@@ -1,0 +1,231 @@
+// Three engineers send random commands, while an editor mirrors the feed. The editor is written
+// from README.md and uses none of the server's code, so it also serves as a plain model of the
+// rules.
+import sim
+import ./commands
+import ./protocol
+import ./words
+
+data MirroredTable { temperatures: List<F64>, speeds: List<F64>, rows: List<List<F64>> }
+
+data Mirror {
+  tables: Map<Text, MirroredTable> = Map(),
+  limits: Map<(Text, Text), (F64, F64)> = Map(),
+  relations: Map<(Text, Text), F64> = Map(),
+  sets: Map<Text, List<Text>> = Map(),  // The proposer, and then the approver.
+  benches: Map<Text, Text> = Map(),
+}
+
+fn number(word: Str) -> F64 { word.to_float() else panic("not a number") }
+fn index(word: Str) -> Int { word.to_int() else panic("not an index") }
+fn numbers(word: Str) -> List<F64> { word.split(',').map(part => number(part)) }
+fn block(word: Str) -> List<List<F64>> { word.split('/').map(row => numbers(row)) }
+
+fn Mirror.apply(edit self, fact: [Str]) {
+  match fact {
+    ["TABLE", name, temperatures, speeds, rows] => @tables[name] = MirroredTable {
+      temperatures: numbers(temperatures),
+      speeds: numbers(speeds),
+      rows: block(rows),
+    }
+    ["DROP", name] => {
+      @tables.swap_remove(name)
+      @limits.retain((key, _) => key.0 != name)
+    }
+    ["POINT", name, "temperature", at, point, cells] => {
+      edit table = @tables[name]
+      table.temperatures.insert(index(at), number(point))
+      for row, cell in numbers(cells) { table.rows[row].insert(index(at), cell) }
+    }
+    ["POINT", name, "speed", at, point, cells] => {
+      edit table = @tables[name]
+      table.speeds.insert(index(at), number(point))
+      table.rows.insert(index(at), numbers(cells))
+    }
+    ["CELLS", name, left, first, rows] => {
+      edit table = @tables[name]
+      for row, cells in block(rows) {
+        for column, cell in cells { table.rows[index(first) + row][index(left) + column] = cell }
+      }
+    }
+    ["UNCHANGED", _] => {}
+    ["LIMIT", name, kind, least, most] => @limits[(name, kind)] = (number(least), number(most))
+    ["UNLIMIT", name, kind] => _ = @limits.swap_remove((name, kind))
+    ["RELATE", lower, upper, gap] => @relations[(lower, upper)] = number(gap)
+    ["UNRELATE", lower, upper] => _ = @relations.swap_remove((lower, upper))
+    ["SET", id, proposer] => @sets[id] = [proposer]
+    ["APPROVED", id, approver] => @sets[id].push(approver)
+    ["DISCARD", id] => _ = @sets.swap_remove(id)
+    ["SWITCH", id, benches] => for bench in benches.split(',') { @benches[bench] = id }
+    else => panic("the editor doesn't know this fact")
+  }
+}
+
+fn mirror_of_snapshot(state: State) -> Mirror {
+  var mirror = Mirror {}
+  text = snapshot(state).text
+  for line in text.lines()[1..] { mirror.apply(line.words().list()) }
+  mirror
+}
+
+// ## The plain model
+
+fn along(points: [F64], values: [F64], at: F64) -> F64 {
+  if at <= points[0] { return values[0] }
+  for i in 1..points.size {
+    if at <= points[i] {
+      return values[i - 1]
+        + (values[i] - values[i - 1]) * (at - points[i - 1]) / (points[i] - points[i - 1])
+    }
+  }
+
+  values[values.size - 1]
+}
+
+fn MirroredTable.at(self, temperature: F64, speed: F64) -> F64 {
+  along(@speeds, @rows.map(row => along(@temperatures, row, temperature)), speed)
+}
+
+const float_error = 1e-9
+const half_a_thousandth = 0.0005 + float_error
+
+fn places() -> List<(F64, F64)> {
+  List.filled_by(81, i => (F64(i % 9) * 3.1 - 2.0, F64(i / 9) * 3.1 - 2.0))
+}
+
+fn slopes(points: [F64], values: [F64]) -> List<F64> {
+  List.filled_by(points.size - 1, i => (values[i + 1] - values[i]) / (points[i + 1] - points[i]))
+}
+
+fn Mirror.expect_rules(self) {
+  for _, table in @tables {
+    for points in [table.temperatures, table.speeds] {
+      for i in 1..points.size { expect points[i - 1] < points[i] }
+    }
+  }
+
+  for (name, kind), (least, most) in @limits {
+    table = @tables[name]
+    limited = match kind {
+      "output" => table.rows.flat_map(row => row)
+      "temperature_slope" => table.rows.flat_map(row => slopes(table.temperatures, row))
+      else => List
+        .filled_by(
+          table.temperatures.size,
+          i => slopes(table.speeds, table.rows.map(row => row[i])),
+        )
+        .flat_map(column => column)
+    }
+
+    expect limited.all(value => least - float_error <= value <= most + float_error)
+  }
+
+  for (lower, upper), gap in @relations {
+    for (x, y) in places() {
+      expect @tables[lower].at(x, y) + gap <= @tables[upper].at(x, y) + float_error
+    }
+  }
+
+  for _, id in @benches {
+    expect @sets[id] is [proposer, approver] and proposer != approver
+  }
+}
+
+// An increase adds what it would have added to the outputs of the table that its author saw.
+fn expect_increase(
+  seen: MirroredTable,
+  before: MirroredTable,
+  after: MirroredTable,
+  request: [Str],
+) {
+  increase = MirroredTable {
+    ..seen,
+    rows: List.filled_by(seen.speeds.size, row => List.filled_by(seen.temperatures.size, column => {
+      if selects(request[3], column) and selects(request[4], row) {
+        number(request[5])
+      } else {
+        0.0
+      }
+    })),
+  }
+
+  for row, y in before.speeds {
+    for column, x in before.temperatures {
+      added = after.rows[row][column] - before.rows[row][column]
+      expect (added - increase.at(x, y)).abs() <= half_a_thousandth
+    }
+  }
+}
+
+fn selects(word: Str, at: Int) -> Bool {
+  (first, last) = word.cut('-')
+  index(first) <= at <= index(last else first)
+}
+
+// ## Random sessions
+
+fn pick(choices: [Text]) -> Text { choices[Sim.below(choices.size)] }
+
+fn random_indexes() -> Text {
+  first = Sim.below(3)
+  "{first}-{first + Sim.below(3)}"
+}
+
+fn random_request(revision: Int, mirror: Mirror) -> Text {
+  (name, other) = (pick(["a", "b"]), pick(["a", "b"]))
+  selection = "{name} {max(revision - Sim.below(12), 0)} {random_indexes()} {random_indexes()}"
+  kind = pick(["output", "temperature_slope", "speed_slope"])
+  set = pick(mirror.sets.keys() + ["0"])
+  match Sim.below(24) {
+    0..=1 => "CREATE {name} {pick(["0,7,20", "1,3,18"])} 0,11,20 0,1,2/1,2,3/2,3,4"
+    2..=5 => "INSERT {name} {pick(["temperature", "speed"])} {Sim.below(25) - 2}.{Sim.below(1000)}"
+    6..=12 => "RAISE {selection} {Sim.below(9) - 4}.{Sim.below(1000)}"
+    13..=14 => "SMOOTH {selection}"
+    15..=16 => "LIMIT {name} {kind} -{Sim.below(4)} {1 + Sim.below(8)}"
+    17..=18 => "RELATE {name} {other} -{Sim.below(4)}"
+    19 => pick(["UNLIMIT {name} {kind}", "UNRELATE {name} {other}", "DROP {name}", "DISCARD {set}"])
+    20 => "PROPOSE"
+    21 => "APPROVE {set}"
+    else => "SWITCH {set} {pick(["rig1", "rig1,rig2"])}"
+  }
+}
+
+test "an editor's mirror always equals the server's tables, and keeps the rules" {
+  simulate(() => {
+    var state = State.new(), history: List<Mirror> = [Mirror {}]
+    for _ in 0..80 {
+      before = history[history.size - 1]
+      request = random_request(history.size - 1, before)
+      var draft = copy state
+      :command(command) = protocol.parse(request) else panic("these are all commands")
+      author = words.read_name(pick(["ann", "bob", "cy"]))
+      _ = commands.run(edit draft, author, command) catch _ { continue }
+
+      update = changes_after(draft, state.revision) else panic("the change is kept")
+      expect update.text.starts_with("CHANGE {history.size} {author} ")
+      var after = copy before
+      after.apply(update.text.words().list()[3..])
+      expect after == mirror_of_snapshot(draft)
+      after.expect_rules()
+
+      parts = request.words().list()
+      if parts[0] == "RAISE" {
+        name = parts[1]
+        expect_increase(
+          history[index(parts[2])].tables[name],
+          before.tables[name],
+          after.tables[name],
+          parts,
+        )
+      } else if parts[0] == "INSERT" {
+        for (x, y) in places() {
+          expect (after.tables[parts[1]].at(x, y) - before.tables[parts[1]].at(x, y)).abs()
+            <= half_a_thousandth
+        }
+      }
+
+      history.push(after)
+      state = draft
+    }
+  })
+}
