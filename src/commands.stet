@@ -12,6 +12,9 @@ import ./words { Name }
 
 // Returns the revision that the command made.
 pub fn run(edit state: State, author: Name, command: Command) -> Revision {
+  // **No accepted command breaks a relation.**
+  claim if succeeds and (old state).keeps_relations() { state.keeps_relations() }
+
   state.begin_revision()
   fact = apply(edit state, author, command)
   state.record(Change { author, fact })
@@ -20,6 +23,8 @@ pub fn run(edit state: State, author: Name, command: Command) -> Revision {
 
 // Like `run`, but a repeat changes nothing, and gets the first one's revision.
 pub fn run_once(edit state: State, author: Name, ticket: Ticket, command: Command) -> Revision {
+  claim if succeeds and (old state).keeps_relations() { state.keeps_relations() }
+
   if state.receipts.find(author, ticket) is some(earlier) { return earlier }
   revision = run(edit state, author, command)
   state.receipts.add(author, ticket, revision)

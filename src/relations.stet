@@ -74,6 +74,7 @@ fn is_at_most(a: i128, a_scale: Int, b: i128, b_scale: Int) -> Bool {
 // ## What a relation means
 
 pub spec fn holds(lower: Grid, upper: Grid, gap: Fixed) -> Bool {
+  opaque
   every temperature: Fixed {
     every speed: Fixed {
       output(lower, temperature, speed) + gap <= output(upper, temperature, speed)

@@ -83,6 +83,8 @@ pub fn State.table_named(self, name: Name) -> Table {
 }
 
 pub fn State.create_table(edit self, name: Name, grid: Grid) {
+  claim if succeeds and (old self).keeps_relations() { @keeps_relations() }
+
   if @tables.has(name) { fail Rejection(:exists, "there's already a table {name}") }
   if @tables.size() >= max_tables { fail Rejection(:full, "there are {max_tables} tables") }
   @tables.insert(name, Table(grid))
@@ -90,6 +92,8 @@ pub fn State.create_table(edit self, name: Name, grid: Grid) {
 }
 
 pub fn State.drop_table(edit self, name: Name) {
+  claim if succeeds and (old self).keeps_relations() { @keeps_relations() }
+
   _ = @table_named(name)
   if @relations_of(name).first() is some((lower, upper)) {
     fail Rejection(:used, "{lower} is related to {upper}")
@@ -100,17 +104,29 @@ pub fn State.drop_table(edit self, name: Name) {
 }
 
 pub fn State.replace_grid(edit self, name: Name, grid: Grid) {
+  claim if succeeds and (old self).keeps_relations() { @keeps_relations() }
+
   before = @table_named(name)
   @tables.put(name, before.with_grid(grid))
-  for (lower, upper) in @relations_of(name) { @check_relation(lower, upper) }
+  related = @relations_of(name)
+  for done, (lower, upper) in related {
+    invariant every pair in related[..done] { @keeps_relation(pair.0, pair.1) }
+
+    @check_relation(lower, upper)
+  }
+
   if grid.axes != before.grid.axes { @past_axes.insert((name, @revision), grid.axes) }
 }
 
 pub fn State.set_limit(edit self, name: Name, limit: Limit) {
+  claim if succeeds and (old self).keeps_relations() { @keeps_relations() }
+
   @tables.put(name, @table_named(name).with_limit(limit))
 }
 
 pub fn State.remove_limit(edit self, name: Name, kind: Kind) {
+  claim if succeeds and (old self).keeps_relations() { @keeps_relations() }
+
   before = @table_named(name)
   if not before.limits.any(limit => limit.kind == kind) {
     fail Rejection(:missing, "{name} has no {kind.name} limit")
@@ -135,6 +151,8 @@ pub fn State.axes_at(self, name: Name, revision: Revision) -> Axes {
 
 // The gap replaces any that the pair had.
 pub fn State.relate(edit self, lower: Name, upper: Name, gap: Fixed) {
+  claim if succeeds and (old self).keeps_relations() { @keeps_relations() }
+
   if lower == upper { fail Rejection(:bad, "a relation is between two tables") }
   @relations.put((lower, upper), gap)
   if @relations.size() > max_relations {
@@ -145,6 +163,8 @@ pub fn State.relate(edit self, lower: Name, upper: Name, gap: Fixed) {
 }
 
 pub fn State.unrelate(edit self, lower: Name, upper: Name) {
+  claim if succeeds and (old self).keeps_relations() { @keeps_relations() }
+
   if not @relations.has((lower, upper)) {
     fail Rejection(:missing, "{lower} isn't related to {upper}")
   }
@@ -153,13 +173,40 @@ pub fn State.unrelate(edit self, lower: Name, upper: Name) {
 }
 
 fn State.relations_of(self, name: Name) -> List<(Name, Name)> {
+  claim every lower: Name {
+    every upper: Name {
+      if @relations.row((lower, upper)) is not none and (lower == name or upper == name) {
+        result.has((lower, upper))
+      }
+    }
+  }
+
   @relations.all().keys().filter(((lower, upper)) => lower == name or upper == name)
 }
 
 fn State.check_relation(self, lower: Name, upper: Name) {
+  claim if succeeds { @keeps_relation(lower, upper) }
+
   gap = @relations.get((lower, upper)) else panic("the tables are related")
   breach = relations.find_breach(@table_named(lower).grid, @table_named(upper).grid, gap)
   if breach is some((temperature, speed)) {
     fail Rejection(:relation, "{lower} {upper} at {fixed.text(temperature)} {fixed.text(speed)}")
   }
 }
+
+// Every relation is between two tables that exist, and holds at every temperature and speed.
+pub spec fn State.keeps_relations(self) -> Bool {
+  every lower: Name {
+    every upper: Name { @keeps_relation(lower, upper) }
+  }
+}
+
+pub spec fn State.keeps_relation(self, lower: Name, upper: Name) -> Bool {
+  if @relations.row((lower, upper)) is some(gap) {
+    @tables.row(lower) is some(low)
+      and @tables.row(upper) is some(high)
+      and relations.holds(low.grid, high.grid, gap)
+  }
+}
+
+pub proof fn new_state_keeps_relations() { claim State {}.keeps_relations() }
