@@ -1,0 +1,123 @@
+#!/usr/bin/env python3
+# Runs the built server and bench on real sockets, with the largest tables that the limits allow
+# and many clients at once. Tests of behavior, races and failures are in src/main.tests.
+import os
+import socket
+import subprocess
+import time
+
+PROGRAM, PORT = os.environ["PROGRAM"], int(os.environ["PORT"])
+ADDRESS = f"127.0.0.1:{PORT}"
+TOKENS = {name: f"the-test-token-of-{name}" for name in ["ann", "bob", "rig"]}
+ENV = {
+    **os.environ,
+    "ENGINEERS": f"ann:{TOKENS['ann']},bob:{TOKENS['bob']}",
+    "BENCHES": f"rig:{TOKENS['rig']}",
+    "BENCH_TOKEN": TOKENS["rig"],
+}
+
+
+class Engineer:
+    def __init__(self, name):
+        self.socket = socket.create_connection(("127.0.0.1", PORT), timeout=120)
+        self.lines = self.socket.makefile()
+        self.ok(f"ENGINEER {TOKENS[name]}")
+
+    def send(self, request):
+        self.socket.sendall(f"{request}\n".encode())
+
+    def read(self):
+        return self.lines.readline().split()
+
+    def ok(self, request):
+        started = time.monotonic()
+        self.send(request)
+        reply = self.read()
+        assert reply[0] == "OK", (request[:40], reply)
+        verb = request.split()[0]
+        slowest[verb] = max(slowest.get(verb, 0), time.monotonic() - started)
+        return reply[1:]
+
+    def listing(self, request):
+        return [self.read() for _ in range(int(self.ok(request)[1]))]
+
+
+def start_server():
+    server = subprocess.Popen([PROGRAM, "serve", "--listen", ADDRESS], env=ENV, stdout=subprocess.PIPE)
+    servers.append(server)
+    assert server.stdout.readline().startswith(b"listening")
+    return server
+
+
+# Each table has axes of its own, and every number is as long as a number can be.
+def create(number, cell, temperature_count=64):
+    def axis(count):
+        return ",".join(f"-{999000 - 14000 * i - number}.125" for i in range(count))
+
+    rows = "/".join([",".join([cell] * temperature_count)] * 64)
+    return f"CREATE t{number} {axis(temperature_count)} {axis(64)} {rows}"
+
+
+def check_largest_tables(ann, bob):
+    ann.ok(create(0, "-900000.125", temperature_count=63))
+    for number in range(1, 64):
+        ann.ok(create(number, "-800000.125"))
+        ann.ok(f"RELATE t0 t{number} 1000")
+    ann.ok("RELATE t1 t0 -200000")
+    for kind in ["output", "temperature_slope", "speed_slope"]:
+        ann.ok(f"LIMIT t0 {kind} -1000000 1000000")
+
+    # Each of these edits has to be checked against all 64 relations.
+    ann.ok("INSERT t0 temperature -500000")
+    ann.ok("RAISE t0 1 0-62 0-63 0.125")
+    ann.ok("SMOOTH t0 1 0-62 0-63")
+    assert ann.ok("LOOKUP t0 -500000 0") == ["-900000"]
+
+    [set_id] = ann.ok("PROPOSE")
+    assert len(bob.listing(f"REVIEW {set_id}")) == 64 + 3 + 64
+    bob.ok(f"APPROVE {set_id}")
+    bob.ok(f"SWITCH {set_id} rig")
+    bench = subprocess.run(
+        [PROGRAM, "bench", "--server", ADDRESS], env=ENV, input="90 25\n", text=True, capture_output=True, timeout=120
+    )
+    outputs = {f"t{number}=-800000.125" for number in range(1, 64)} | {"t0=-900000"}
+    assert bench.returncode == 0 and bench.stdout.startswith(f"set {set_id}: "), bench
+    assert set(bench.stdout.split()[2:]) == outputs
+
+
+def check_many_editors(ann):
+    ann.ok("UNRELATE t0 t63")
+    ann.ok("DROP t63")
+    [created] = ann.ok("CREATE fan 60,100 0 0,0")
+    editors = [Engineer("bob") for _ in range(200)]
+    for editor in editors:
+        editor.ok(f"WATCH {created}")
+    for editor in editors:
+        editor.send(f"RAISE fan {created} 0 0 1")
+
+    # Every editor gets its own reply, and all 200 changes in order.
+    for editor in editors:
+        lines = [editor.read() for _ in range(201)]
+        cells = [line[-1] for line in lines if line[0] == "CHANGE"]
+        assert cells == [str(total) for total in range(1, 201)], cells
+
+
+servers, slowest = [], {}
+try:
+    server = start_server()
+    ann = Engineer("ann")
+    check_largest_tables(ann, Engineer("bob"))
+    check_many_editors(ann)
+
+    everything = ann.listing("SHOW")
+    server.kill()
+    server.wait()
+    server = start_server()
+    assert Engineer("ann").listing("SHOW") == everything
+
+    server.terminate()
+    assert server.wait(30) == 0
+    print("slowest replies:", ", ".join(f"{verb} {seconds * 1000:.0f} ms" for verb, seconds in slowest.items()))
+finally:
+    for server in servers:
+        server.kill()
