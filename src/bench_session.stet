@@ -14,6 +14,9 @@ pub const heartbeat_interval = 10s
 pub fn serve(edit connection: listener.Connection, bench: Name) {
   connection.send("OK {bench}\n")
   var sent: SetId? = none
+
+  // Any engineer's change ends the wait below, so it can't start the interval afresh each time.
+  var next_heartbeat = Clock.monotonic() + heartbeat_interval
   loop {
     if database.state().sets.benches.get(bench) != sent {
       connection.reserve_memory(facts.listing_memory)
@@ -29,10 +32,12 @@ pub fn serve(edit connection: listener.Connection, bench: Name) {
     }
 
     connection.mark_idle()
-    match connection.wait_for_input_or(news.key, heartbeat_interval, () => news.is_due()) {
-      :condition_met => {}
-      :timed_out => connection.send(delivery.heartbeat)
-      :input => return connection.send("{Rejection(:denied, "a bench only listens").reply()}\n")
+    time_left = next_heartbeat - Clock.monotonic()
+    if time_left <= 0s {
+      connection.send(delivery.heartbeat)
+      next_heartbeat = Clock.monotonic() + heartbeat_interval
+    } else if connection.wait_for_input_or(news.key, time_left, () => news.is_due()) is :input {
+      return connection.send("{Rejection(:denied, "a bench only listens").reply()}\n")
     }
   }
 }

@@ -342,3 +342,16 @@ test "a simulated bench stops if its token is refused, or its input is wrong" {
     expect rig.wait_for_exit(5s) == 1
   })
 }
+
+test "a bench gets its heartbeat while engineers keep editing" {
+  with_server(() => {
+    expect connect_bench("rig1") == "OK rig1"
+    expect send("ann", create_fan) == "OK 1"
+    for _ in 0..5 {
+      wait(5s)
+      expect send("ann", "RAISE fan 1 0 0 1").starts_with("OK")
+    }
+
+    expect receive("rig1") == "IDLE\nIDLE"
+  })
+}
