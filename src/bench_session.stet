@@ -22,8 +22,8 @@ pub fn serve(edit connection: listener.Connection, bench: Name) {
       connection.reserve_memory(facts.listing_memory)
 
       // One read gives the id and the tables, so a switch can't come between them.
-      (id, contents) = database.state().sets.set_for(bench) else panic("a bench always keeps a set")
-      connection.send(delivery.text(id, contents))
+      (id, tables) = database.state().sets.set_for(bench) else panic("a bench always keeps a set")
+      connection.send(delivery.text(id, tables))
       sent = id
     }
 

@@ -1,8 +1,9 @@
 // How a set travels to a bench, and how the bench puts it together again. Every line names its set,
 // so a bench checks for itself that it has all of one set and nothing of another.
 import ./grid { Grid }
+import ./limits { Table }
 import ./rejection { Rejection }
-import ./sets { Contents, SetId }
+import ./sets { SetId }
 import ./state { Revision }
 import ./words { Name }
 
@@ -12,9 +13,9 @@ pub type Message = begin(set: SetId, table_count: Size) | load(Part) | end(set: 
 
 pub const heartbeat = "IDLE\n"
 
-pub fn text(id: SetId, contents: Contents) -> Text {
-  var lines = "BEGIN {id} {contents.tables.size}\n"
-  for (name, table) in contents.tables {
+pub fn text(id: SetId, tables: [(Name, Table)]) -> Text {
+  var lines = "BEGIN {id} {tables.size}\n"
+  for (name, table) in tables {
     lines.add("LOAD {id} {name} {words.grid_text(table.grid)}\n")
   }
 

@@ -22,7 +22,8 @@ pub data Status { proposer: Name, approver: Name? = none }
 
 pub type Sets {
   pub readonly statuses: store.Table<SetId, Status> = store.Table(),
-  contents: store.Table<SetId, Contents> = store.Table(),
+  tables: store.Table<(SetId, Name), Table> = store.Table(),
+  relations: store.Table<SetId, List<Relation>> = store.Table(),
   pub readonly benches: store.Table<Name, SetId> = store.Table(),
 }
 
@@ -31,7 +32,15 @@ pub Sets is store.Tables
 pub fn Sets.new() -> Sets { Sets {} }
 
 pub fn Sets.check_rules(self, before: Sets, edit tx: saved_state.Tx) {
-  are_frozen = @contents.all_changes(before.contents, (_, was, now) => was is none or now is none)
+  // A set's rows are only written when it's proposed or discarded.
+  are_frozen = @tables.all_changes(
+    before.tables,
+    ((id, _), _, _) => @statuses.has(id) != before.statuses.has(id),
+  )
+    and @relations.all_changes(
+      before.relations,
+      (id, _, _) => @statuses.has(id) != before.statuses.has(id),
+    )
   tx.guard_rule("a set's tables never change", are_frozen)
 
   // This can be broken by switching a bench, or by changing or removing the set that it has.
@@ -43,7 +52,14 @@ pub fn Sets.check_rules(self, before: Sets, edit tx: saved_state.Tx) {
   tx.guard_rule("a bench only has an approved set", are_approved)
 }
 
-pub fn Sets.contents_of(self, id: SetId) -> Contents { @contents.get(id) else fail no_such_set(id) }
+pub fn Sets.contents_of(self, id: SetId) -> Contents {
+  relations = @relations.get(id) else fail no_such_set(id)
+  Contents { tables: @tables_of(id), relations }
+}
+
+fn Sets.tables_of(self, id: SetId) -> List<(Name, Table)> {
+  @tables.all().under(id).to_list().map((((_, name), table)) => (name, table))
+}
 
 fn Sets.status_of(self, id: SetId) -> Status { @statuses.get(id) else fail no_such_set(id) }
 
@@ -53,7 +69,8 @@ pub fn Sets.propose(edit self, id: SetId, proposer: Name, take contents: Content
   if contents.tables.is_empty() { fail Rejection(:missing, "there are no tables") }
   if @statuses.size() >= max_sets { fail Rejection(:full, "there are {max_sets} sets") }
   @statuses.insert(id, Status { proposer })
-  @contents.insert(id, contents)
+  @relations.insert(id, contents.relations)
+  for (name, table) in contents.tables { @tables.insert((id, name), table) }
 }
 
 pub fn Sets.approve(edit self, id: SetId, approver: Name) {
@@ -76,17 +93,17 @@ pub fn Sets.switch(edit self, id: SetId, benches: [Name]) {
 }
 
 // Returns none until the bench is first switched.
-pub fn Sets.set_for(self, bench: Name) -> (SetId, Contents)? {
+pub fn Sets.set_for(self, bench: Name) -> (SetId, List<(Name, Table)>)? {
   // **Only an approved set is handed out for a bench,** and it's the one that it was switched to.
-  claim if result is some((id, contents)) {
+  claim if result is some((id, tables)) {
     @benches.row(bench) == id
-      and @contents.row(id) == contents
+      and every (name, table) in tables { @tables.row((id, name)) == table }
       and @statuses.row(id)?.approver is not none
   }
 
   id = try @benches.get(bench)
   if not @is_approved(id) { panic("a bench only has an approved set") }
-  (id, @contents.get(id) else panic("a set's tables are kept as long as its status"))
+  (id, @tables_of(id))
 }
 
 fn Sets.bench_with(self, id: SetId) -> Name? {
@@ -97,5 +114,6 @@ pub fn Sets.discard(edit self, id: SetId) {
   _ = @status_of(id)
   if @bench_with(id) is some(bench) { fail Rejection(:used, "{bench} has set {id}") }
   @statuses.remove(id)
-  @contents.remove(id)
+  @relations.remove(id)
+  for key in @tables.all().under(id).keys() { @tables.remove(key) }
 }

@@ -21,7 +21,13 @@ fn is_allowed(make_edit: fn(edit Sets) fails Rejection) -> Bool {
 
 test "a set's tables can't be changed" {
   expect is_allowed(sets => sets.discard(2))
-  expect not is_allowed(sets => sets.contents.put(2, one_table("3")))
+  (_, other) = one_table("3").tables[0]
+  expect not is_allowed(sets => sets.tables.put((2, "fan"), other))
+  expect not is_allowed(sets => sets.tables.put((2, "pump"), other))
+  expect not is_allowed(sets => sets.tables.remove((2, "fan")))
+  expect not is_allowed(sets => sets.relations.put(2, [
+    Relation { lower: "a", upper: "b", gap: 0 },
+  ]))
 }
 
 test "a bench can't be left with a set that isn't approved" {
