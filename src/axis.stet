@@ -1,4 +1,6 @@
 // The temperatures or the speeds at which a table has cells.
+must only panic explicitly
+
 import bytes { Bytes }
 import ./fixed { Fixed }
 

@@ -1,5 +1,7 @@
 // How a set travels to a bench, and how the bench puts it together again. Every line names its set,
 // so a bench checks for itself that it has all of one set and nothing of another.
+must only panic explicitly
+
 import ./grid { Grid }
 import ./limits { Table }
 import ./rejection { Rejection }

@@ -1,4 +1,6 @@
 // What engineers do to a grid. Each edit returns a new one.
+must only panic explicitly
+
 import ./axis { Axis }
 import ./fixed { Fixed }
 import ./grid { Axes, Direction, Grid }
@@ -11,7 +13,12 @@ import ./surface { output }
 pub fn with_point(grid: Grid, direction: Direction, point: Fixed) -> Grid {
   spec points = grid.axes.along(direction).points
   claim succeeds == (not points.has(point) and points.size < axis.max_points)
-  claim if succeeds { result.axes.along(direction).points.has(point) }
+
+  // The axis gains that point and no other, and the other axis stays as it was.
+  claim if succeeds {
+    grid.axes.along(direction).with_point(point) is some(longer)
+      and result.axes == grid.axes.with_axis(direction, longer)
+  }
 
   // **Inserting a point** changes no output, anywhere, by more than rounding.
   claim if succeeds {

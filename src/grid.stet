@@ -1,4 +1,6 @@
 // A table's numbers: two axes, and a cell wherever their points cross.
+must only panic explicitly
+
 import bytes { Bytes }
 import ./axis { Axis }
 import ./fixed { Fixed }

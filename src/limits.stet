@@ -1,4 +1,6 @@
 // A table: a grid that's within the limits that were declared for it.
+must only panic explicitly
+
 import bytes { Bytes }
 import ./fixed { Fixed }
 import ./grid { Grid }

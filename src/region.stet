@@ -1,5 +1,7 @@
 // The cells that an engineer selected, as temperatures and speeds. A region keeps the axes that its
 // author saw, so it means the same however the table's axes have changed since.
+must only panic explicitly
+
 import ./axis { Axis }
 import ./fixed { Fixed }
 import ./grid { Axes }

@@ -1,5 +1,7 @@
 // A relation says that one table's output stays at least some gap below another's, at every
 // temperature and speed. The two tables may have different axes.
+must only panic explicitly
+
 part proofs/relations
 
 import ./axis { Axis }

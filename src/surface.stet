@@ -1,4 +1,6 @@
 // A grid's output at any temperature and speed, by bilinear interpolation.
+must only panic explicitly
+
 part proofs/surface
 
 import ./axis { Axis, Distance, Position }
