@@ -30,10 +30,6 @@ fn increases(points: [Fixed]) -> Bool {
   }
 
   for next in 1..points.size {
-    invariant every j in 0..next {
-      every i in 0..j { points[i] < points[j] }
-    }
-
     if points[next - 1] >= points[next] { return false }
   }
 

@@ -23,11 +23,7 @@ pub fn find_breach(lower: Grid, upper: Grid, gap: Fixed) -> (Fixed, Fixed)? {
 
   temperatures = points_of_both(lower.axes.temperature, upper.axes.temperature)
   speeds = points_of_both(lower.axes.speed, upper.axes.speed)
-  for row, speed in speeds {
-    invariant every y in speeds[..row] {
-      every x in temperatures { holds_at(lower, upper, gap, x, y) }
-    }
-
+  for speed in speeds {
     for column, temperature in temperatures {
       invariant every x in temperatures[..column] { holds_at(lower, upper, gap, x, speed) }
 

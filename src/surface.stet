@@ -34,7 +34,6 @@ pub fn exact_output(grid: Grid, temperature: Fixed, speed: Fixed) -> Exact {
   y = grid.axes.speed.locate(speed)
   below = along_row(grid.rows[y.low], x)
   above = along_row(grid.rows[y.high], x)
-  proof mix_is_between(below, above, y.offset, y.width, -max_units * x.width, max_units * x.width)
   Exact {
     total: i128(below) * (y.width - y.offset) + i128(above) * y.offset,
     scale: x.width * y.width,

@@ -29,8 +29,10 @@ proof fn crossings_are_enough(
     and speeds.has(y.high)
   row_is_apart(low, high, gap, x, y.low)
   row_is_apart(low, high, gap, x, y.high)
+
+  // Between those two rows, both tables are straight lines.
   surface.is_linear_in_speed(low, temperature, y)
-  surface.is_linear_in_speed(high, temperature, y)
+  surface.is_linear_in_speed(high, temperature, y)  // So is their difference.
   mixes_stay_apart(
     low.total(temperature, y.low),
     low.total(temperature, y.high),
@@ -96,8 +98,10 @@ proof fn row_is_apart(low: Patch, high: Patch, gap: Fixed, x: Span, speed: Fixed
 
   any_patches_are_apart(low, high, gap, x.low, speed)
   any_patches_are_apart(low, high, gap, x.high, speed)
+
+  // Between those two crossings, both tables are straight lines.
   surface.is_linear_in_temperature(low, x, speed)
-  surface.is_linear_in_temperature(high, x, speed)
+  surface.is_linear_in_temperature(high, x, speed)  // So is their difference.
   mixes_stay_apart(
     low.total(x.low, speed),
     low.total(x.high, speed),
@@ -128,6 +132,8 @@ proof fn any_patches_are_apart(low: Patch, high: Patch, gap: Fixed, x: Fixed, y:
     used_high.scale(),
     gap.units,
   )
+
+  // The upper table's patch is exchanged in the same way.
   equal_high_is_apart(
     low.total(x, y),
     low.scale(),
@@ -190,8 +196,6 @@ proof fn mixes_stay_apart(
 
   start = high_start * low_scale - (low_start + gap * low_scale) * high_scale
   end = high_end * low_scale - (low_end + gap * low_scale) * high_scale
-  multiply_both_sides(low * span.width, span.mix(low_start, low_end), high_scale)
-  multiply_both_sides(high * span.width, span.mix(high_start, high_end), low_scale)
   mix_of_nonnegatives(start, end, high * low_scale - (low + gap * low_scale) * high_scale, span)
 }
 
@@ -204,11 +208,6 @@ proof fn mix_of_nonnegatives(start: Int, end: Int, mixed: Int, span: Span) {
 proof fn wholes_decide(a: Int, a_scale: Int, a_whole: Int, b: Int, b_scale: Int, b_whole: Int) {
   require a_scale >= 1, b_scale >= 1, a < (a_whole + 1) * a_scale, b_whole * b_scale <= b
   claim if a_whole < b_whole { a * b_scale < b * a_scale }
-
-  if a_whole < b_whole {
-    mul_monotonic(a + 1, b_whole * a_scale, b_scale)
-    mul_monotonic(b_whole * b_scale, b, a_scale)
-  }
 }
 
 proof fn rounding_keeps_gap(

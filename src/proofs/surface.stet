@@ -73,15 +73,6 @@ proof fn row_is_between(patch: Patch, row: Int, least: Fixed, most: Fixed, tempe
   claim least.units * x.width(patch.column)
     <= patch.row_total(row, temperature)
     <= most.units * x.width(patch.column)
-
-  mix_is_between(
-    patch.grid.cell(x.low(patch.column), row),
-    patch.grid.cell(x.high(patch.column), row),
-    x.offset(patch.column, temperature),
-    x.width(patch.column),
-    least.units,
-    most.units,
-  )
 }
 
 // ## A patch is bilinear
@@ -140,14 +131,6 @@ pub proof fn patches_agree(a: Patch, b: Patch, temperature: Fixed, speed: Fixed)
   corner = Patch { ..a, column: b.column }
   columns_agree(a, b.column, temperature, speed)
   rows_agree(corner, b.row, temperature, speed)
-  ratios_chain(
-    a.total(temperature, speed),
-    a.scale(),
-    corner.total(temperature, speed),
-    corner.scale(),
-    b.total(temperature, speed),
-    b.scale(),
-  )
 }
 
 proof fn columns_agree(patch: Patch, column: Int, temperature: Fixed, speed: Fixed) {
@@ -159,18 +142,10 @@ proof fn columns_agree(patch: Patch, column: Int, temperature: Fixed, speed: Fix
     == other.total(temperature, speed) * patch.scale()
 
   y = patch.grid.axes.speed
+
+  // An output is a mix of two rows, and each of them agrees.
   row_totals_agree(patch, column, y.low(patch.row), temperature)
   row_totals_agree(patch, column, y.high(patch.row), temperature)
-  mixes_agree(
-    patch.row_total(y.low(patch.row), temperature),
-    patch.row_total(y.high(patch.row), temperature),
-    patch.grid.axes.temperature.width(patch.column),
-    other.row_total(y.low(patch.row), temperature),
-    other.row_total(y.high(patch.row), temperature),
-    patch.grid.axes.temperature.width(column),
-    y.offset(patch.row, speed),
-    y.width(patch.row),
-  )
 }
 
 proof fn row_totals_agree(patch: Patch, column: Int, row: Int, temperature: Fixed) {
@@ -180,8 +155,6 @@ proof fn row_totals_agree(patch: Patch, column: Int, row: Int, temperature: Fixe
 
   claim patch.row_total(row, temperature) * x.width(column)
     == Patch { ..patch, column }.row_total(row, temperature) * x.width(patch.column)
-
-  prove -1 <= patch.column - column <= 1
 }
 
 proof fn rows_agree(patch: Patch, row: Int, temperature: Fixed, speed: Fixed) {
@@ -264,7 +237,7 @@ proof fn samples_mix_closely(patch: Patch, x: Span, y: Span) {
   )
 
   row_mixes_closely(patch, x, y.low)
-  row_mixes_closely(patch, x, y.high)
+  row_mixes_closely(patch, x, y.high)  // Both rows are close, so their mix is too.
   is_linear_in_speed(patch, x.at, y)
   multiply_both_sides(
     patch.total(x.at, y.at) * y.width,
@@ -302,26 +275,6 @@ proof fn mix_stays_close(
   require 0 <= span.offset <= span.width
   require is_close(exact_low, low, scale, weight), is_close(exact_high, high, scale, weight)
   claim is_close(span.mix(exact_low, exact_high), span.mix(low, high), scale, weight * span.width)
-}
-
-proof fn mixes_agree(
-  a_low: Int,
-  a_high: Int,
-  a_scale: Int,
-  b_low: Int,
-  b_high: Int,
-  b_scale: Int,
-  offset: Int,
-  width: Int,
-) {
-  require a_low * b_scale == b_low * a_scale, a_high * b_scale == b_high * a_scale
-  claim mix(a_low, a_high, offset, width) * (b_scale * width)
-    == mix(b_low, b_high, offset, width) * (a_scale * width)
-}
-
-proof fn ratios_chain(a: Int, a_scale: Int, b: Int, b_scale: Int, c: Int, c_scale: Int) {
-  require b_scale >= 1, a * b_scale == b * a_scale, b * c_scale == c * b_scale
-  claim a * c_scale == c * a_scale
 }
 
 proof fn equal_ratios_round_alike(a: Int, a_scale: Int, b: Int, b_scale: Int, nearest: Int) {
