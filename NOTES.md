@@ -19,3 +19,24 @@ SPEC.md is a short brief. These are the choices that its owner is most likely to
 5. When two of us raise a table at once, both increases count, and each counts once.
 6. My editor shows what the server has: it misses no change, and sees none that wasn't saved.
 7. A bench runs one complete, approved set, and never mixes tables from different sets.
+
+## Other rules
+- A point that was inserted beside an older increase gets the share that it would have had if the
+  increase had come first, to within rounding.
+- An older SMOOTH works on today's cells in its region, including increases that its author hadn't
+  seen. Each cell keeps half of its value, and takes a quarter from its neighbours on each axis. At
+  the end of an axis, that quarter is its own.
+- An edit that names a revision from before its table was created is refused as `stale`.
+- An output that's halfway between two thousandths is rounded up, whatever its sign.
+- A limit or a relation has to hold when it's declared, and replaces any earlier one of its kind.
+  Relations compare outputs before rounding. A related table can't be dropped.
+- Any engineer may change any table, limit, relation or bench. A set can't be empty, and can't be
+  approved twice. Switching to an older approved set is how to roll back.
+- OK to a SWITCH means that it's saved. A bench that's away gets its set when it connects, and a slow
+  one skips to its latest. SWITCH refuses a bench that has no token, unless it already has a set.
+- The latest 2,000 changes are kept. An editor that's further behind gets a new snapshot.
+- ONCE remembers each engineer's last 1,000 accepted keys. A refused command doesn't use up its key,
+  and a key that comes with a different command is refused.
+- A caller has 30 seconds to sign in, and an engineer who isn't watching may be silent for 30 minutes.
+- The simulated bench waits for its first set, and keeps its set while it reconnects. It exits with 2
+  if its token is refused, and with 1 at a line that isn't two numbers.

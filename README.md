@@ -1,4 +1,126 @@
 # Joint Calibration Tables
 
-A TCP server where engineers tune shared lookup tables together. SPEC.md has the brief, and NOTES.md
-the rules.
+A TCP server where engineers tune shared lookup tables together. A table gives an output, such as a
+cooling fan's duty, for each temperature and speed. Edits that were made on older axes are carried
+to the current ones, limits are enforced, editors mirror every change, and test benches are switched
+to complete, approved sets. The same program is also a simulated bench.
+
+## Running it
+
+    stet build
+    export ENGINEERS=ann:ann-0123456789abcdef,bob:bob-0123456789abcdef
+    export BENCHES=rig1:rig1-0123456789abcdef
+    tmp/main serve --listen 127.0.0.1:7000 --data data
+
+Use random tokens of your own. Nothing is encrypted, so beyond a trusted network, use a tunnel.
+Connect with any line client, such as `nc 127.0.0.1 7000`. Here `>` marks what Ann sends:
+
+    > ENGINEER ann-0123456789abcdef
+    OK ann
+    > CREATE fan 60,80,100 0,100 0,40,100/0,20,60
+    OK 1
+    > LIMIT fan output 0 100
+    OK 2
+    > INSERT fan temperature 70
+    OK 3
+    > RAISE fan 1 1 0-1 10
+    OK 4
+    > SHOW
+    OK 4 2
+    TABLE fan 60,70,80,100 0,100 0,25,50,100/0,15,30,60
+    LIMIT fan output 0 100
+    > RAISE fan 4 3 0 1
+    ERR limit output at 100 0
+    > PROPOSE
+    OK 5
+
+Her first RAISE names column 1 as it was at revision 1, so it lands on 80 degrees, and the newer
+point at 70 gets half of it. Then Bob approves her set, and switches a bench to it:
+
+    > ENGINEER bob-0123456789abcdef
+    OK bob
+    > APPROVE 5
+    OK 6
+    > SWITCH 5 rig1
+    OK 7
+
+The simulated bench reads a temperature and a speed from each line, and prints every table's output:
+
+    $ echo 90 25 | BENCH_TOKEN=rig1-0123456789abcdef tmp/main bench --server 127.0.0.1:7000
+    set 5: fan=67.5
+
+## The protocol
+A request is a line of words, and the first is `ENGINEER token` or `BENCH token`. The reply is `OK …`
+or `ERR reason detail` (src/rejection.stet lists the reasons). A refused request changes nothing, and
+one that isn't a command closes the connection. Each accepted write makes the next *revision*, and
+gets `OK revision` once it's on disk. If it can't be saved, it gets `ERR down`, or `ERR unsure` if it
+may have been.
+
+A number has up to three decimals, and is within 1,000,000 of 0. Lists have commas, and rows have
+slashes between them. There's a row for each speed, and a column for each temperature. Outputs are
+interpolated bilinearly, and are flat beyond the ends of an axis. Names are 1 to 32 of `a-z0-9-_`.
+
+| Request | What it does |
+|-|-|
+| `CREATE table temperatures speeds rows`, `DROP table` | Adds or removes a table. |
+| `RAISE table revision columns rows amount` | Adds an amount, which may be negative. Columns and rows are `2` or `2-5`, counted from 0 as they were at that revision. |
+| `SMOOTH table revision columns rows` | Moves each cell toward the straight lines between its neighbours. |
+| `INSERT table axis point` | Adds a `temperature` or a `speed`, with interpolated cells. |
+| `LIMIT table kind least most`, `UNLIMIT table kind` | Bounds the `output`, the `temperature_slope` or the `speed_slope`. A slope is output per unit of the axis. |
+| `RELATE lower upper gap`, `UNRELATE lower upper` | Keeps `lower + gap <= upper` at every temperature and speed. |
+| `PROPOSE` | Freezes all the tables as a set, which is named by its revision. |
+| `APPROVE set`, `DISCARD set` | Approves a colleague's set, or removes one that no bench has. |
+| `SWITCH set benches` | Moves the benches to an approved set, in one change. |
+| `ONCE key command` | Runs a write that's safe to send again. A repeat gets the first one's revision. |
+| `LOOKUP table temperature speed` | Replies `OK output`. |
+| `SHOW`, `REVIEW set` | Replies `OK revision n`, and then n facts about the present or the set. |
+| `WATCH`, `WATCH revision` | Turns on the feed, from a snapshot or from after that revision. |
+
+**The feed** comes between replies. `SNAPSHOT revision n` is followed by n facts, which replace all
+that the editor has. Then each revision brings `CHANGE revision author fact`. The facts are:
+
+    TABLE table temperatures speeds rows      DROP table  (its limits go too)
+    CELLS table first-column first-row rows   UNCHANGED table
+    POINT table axis index point cells
+    LIMIT table kind least most               UNLIMIT table kind
+    RELATE lower upper gap                    UNRELATE lower upper
+    SET set proposer      APPROVED set approver      SWITCH set benches      DISCARD set
+
+**A bench** only listens. When it connects, and after each switch, it's sent `BEGIN set n`, then n of
+`LOAD set table temperatures speeds rows`, and `END set`. It has to keep its old set until that END.
+It also gets `IDLE` every 10 seconds.
+
+There's room for 64 tables of 64 by 64 cells, 64 relations and 100 sets. The slowest edit that those
+allow takes about 0.15 s, in which other clients wait.
+
+## What's proved
+- Every axis increases strictly.
+- An output is the exact bilinear value, rounded once to the nearest 0.001. The arithmetic of
+  outputs, edits, limits and relations never overflows.
+- Inserting a point changes no output by more than 0.001, at any temperature and speed.
+- No table breaks its limits. Its range holds for every output, and its slopes between all
+  neighbouring cells. A table's limits refuse only an edit that really breaks one.
+- No accepted command breaks a relation, at any temperature and speed, even between tables with
+  different axes. This relies on the store's tables working as documented.
+- An increase adds all of its amount to each cell in the selected region, nothing beyond the next
+  points that its author saw, and a part of it in between. Two increases add up. Finding the region
+  from a revision's column and row numbers is only tested.
+- Smoothing changes no cell outside its region, and leaves each cell within the range of itself and
+  its four neighbours.
+- The simulated bench only holds a set that has as many tables as were announced, all different and
+  all marked as from that set. That the server sends every table of the set is only tested.
+
+**Checked on every change,** which isn't saved if one is broken: an edit of a table or a relation is
+recorded for the feed, a set's tables never change, and a bench is only given an approved set. The
+last is checked again on every delivery.
+
+**Only tested:** the parsing and writing of lines, that each command calls the right edit, that an
+editor's mirror equals the server's tables, sign-in, approval, ONCE, and that confirmed writes
+survive crashes and power failures.
+
+## Where things are
+- **The arithmetic:** axis, grid and surface (interpolation), region and edits, limits and relations.
+  The lemmas are in src/proofs/.
+- **The stored data:** state, sets and receipts.
+- **The protocol:** words, protocol, commands, queries, facts, feed and delivery, none of which wait.
+- **The connections:** talk, people, editor_session and bench_session. bench is the simulated bench.
