@@ -10,6 +10,7 @@ SPEC.md is a short brief. These are the choices that its owner is most likely to
 - **What if two increases are each within the limits, but not together?** The limit wins. The second
   to arrive is refused, and its author is told.
 - **What if the rounding in an inserted point would break a limit?** The limit wins here too.
+- **How does SMOOTH round?** The brief doesn't say. Here, as an output does: once, with a tie going up.
 
 ## Rules that must always hold
 1. An axis always increases strictly.
@@ -27,7 +28,8 @@ SPEC.md is a short brief. These are the choices that its owner is most likely to
   seen. Each cell keeps half of its value, and takes a quarter from its neighbours on each axis. At
   the end of an axis, that quarter is its own.
 - An edit that names a revision from before its table was created is refused as `stale`.
-- An output that's halfway between two thousandths is rounded up, whatever its sign.
+- An output, an inserted cell, a share of an increase and a smoothed cell are each worked out exactly
+  and rounded once. One that's halfway between two thousandths is rounded up, whatever its sign.
 - A limit or a relation has to hold when it's declared, and replaces any earlier one of its kind.
   Relations compare outputs before rounding. A related table can't be dropped.
 - Any engineer may change any table, limit, relation or bench. A set can't be empty, and can't be

@@ -137,6 +137,26 @@ test "SMOOTH leaves an even slope alone, however its points are spaced" {
   expect send(edit state, "SHOW") == "OK 2 1\nTABLE fan {plane}"
 }
 
+test "SMOOTH rounds once, and a tie goes up whatever its sign" {
+  (cells, middle) = each(
+    ("0,0,0.004", "0.001"),  // The exact value is 0.0005.
+    ("0,0,-0.004", "0"),
+    ("0,0,-0.012", "-0.001"),
+    ("0,0,0.011", "0.001"),  // It's 0.001375, but 0.0015 if the line's 0.0055 is rounded first.
+  )
+  var state = state_after(["CREATE s 0,1,2 0 {cells}", "SMOOTH s 1 1 0"])
+  expect send(edit state, "LOOKUP s 1 0") == "OK {middle}"
+}
+
+test "SMOOTH doesn't overflow on the widest axes and the largest cells" {
+  (points, low) = ("-1000000,0,1000000", "-1000000,-1000000,-1000000")
+  var state = state_after([
+    "CREATE s {points} {points} {low}/-1000000,1000000,-1000000/{low}",
+    "SMOOTH s 1 0-2 0-2",
+  ])
+  expect send(edit state, "LOOKUP s 0 0") == "OK 0"
+}
+
 test "an older SMOOTH covers the points and the increases that its author hadn't seen" {
   expect fan_after([
     "INSERT fan temperature 70",

@@ -1,12 +1,12 @@
 // What engineers do to a grid. Each edit returns a new one.
 must only panic explicitly
 
-import ./axis { Axis }
+import ./axis { Axis, Distance }
 import ./fixed { Fixed }
 import ./grid { Axes, Direction, Grid }
 import ./rejection { Rejection }
 import ./region { Region }
-import ./surface { output }
+import ./surface { mix, output }
 
 // ## Inserting
 
@@ -142,17 +142,7 @@ pub proof fn both_increases_count(
 
 // Smooths the cells that are in the region now, including any that its author hadn't seen.
 pub fn smoothed(grid: Grid, region: Region) -> Grid {
-  claim result.axes == grid.axes
-  claim every row, speed in grid.axes.speed.points {
-    every column, temperature in grid.axes.temperature.points {
-      result.rows[row][column]
-        == if region.contains(temperature, speed) {
-          smoothed_cell(grid, column, row)
-        } else {
-          grid.rows[row][column]
-        }
-    }
-  }
+  claim is_smoothed(grid, result, region)
 
   Axes { temperature: xs, speed: ys } = grid.axes
   rows = List.filled_by(ys.size(), row => List.filled_by(xs.size(), column => {
@@ -163,9 +153,9 @@ pub fn smoothed(grid: Grid, region: Region) -> Grid {
   Grid.of(grid.axes, rows) else panic("there's a cell for each crossing")
 }
 
-// Half of the result is the cell itself, and a quarter comes from its neighbours on each axis.
 fn smoothed_cell(grid: Grid, column: Size, row: Size) -> Fixed {
   require column < grid.axes.temperature.points.size, row < grid.axes.speed.points.size
+  claim smooths_to(grid, column, row, result.units)
 
   // Smoothing makes no new peak or dip.
   spec around = [
@@ -179,16 +169,139 @@ fn smoothed_cell(grid: Grid, column: Size, row: Size) -> Fixed {
 
   by_temperature = between_neighbours(grid.axes.temperature, column, at => grid.rows[row][at])
   by_speed = between_neighbours(grid.axes.speed, row, at => grid.rows[at][column])
-  (grid.rows[row][column] * 2 + by_temperature + by_speed).div(4, :half_even)
+  blend(grid.rows[row][column], by_temperature, by_speed)
+}
+
+// The value that is `offset` of `width` on the way from `low` to `high`, with nothing rounded.
+data Between { low: Fixed, high: Fixed, offset: Distance, width: Distance }
+  where offset <= width, width >= 1
+
+// Returns the value in thousandths, times `width`.
+fn Between.total(self) -> Int {
+  claim result == mix(@low.units, @high.units, @offset, @width)
+  claim min(@low, @high).units * @width <= result <= max(@low, @high).units * @width
+
+  @low.units * (@width - @offset) + @high.units * @offset
 }
 
 // Returns the value that would put a cell on the straight line between its neighbours. That goes by
 // their distances, so smoothing leaves an even slope alone, however its points are spaced.
-inline fn between_neighbours(axis: Axis, index: Size, cell: fn(Size) -> Fixed) -> Fixed {
-  if index == 0 or index + 1 == axis.size() { return cell(index) }
+inline fn between_neighbours(axis: Axis, index: Size, cell: fn(Size) -> Fixed) -> Between {
+  if index == 0 or index + 1 == axis.size() {
+    return Between { low: cell(index), high: cell(index), offset: 0, width: 1 }
+  }
 
   start = axis.points[index - 1].units
   offset = axis.points[index].units - start
   width = axis.points[index + 1].units - start
-  surface.interpolate(cell(index - 1), cell(index + 1), offset, width)
+  Between { low: cell(index - 1), high: cell(index + 1), offset, width }
+}
+
+// Returns half of `cell` and a quarter each of `x` and `y`.
+fn blend(cell: Fixed, x: Between, y: Between) -> Fixed {
+  spec least = min(cell, min(min(x.low, x.high), min(y.low, y.high)))
+  spec most = max(cell, max(max(x.low, x.high), max(y.low, y.high)))
+  claim blends_to(
+    cell.units,
+    Fraction { total: x.total(), scale: x.width },
+    Fraction { total: y.total(), scale: y.width },
+    result.units,
+  )
+  claim least <= result <= most
+
+  area = i128(x.width) * y.width
+  total = 2 * area * cell.units + i128(x.total()) * y.width + i128(y.total()) * x.width
+  prove least.units * x.width <= x.total() <= most.units * x.width
+  prove least.units * y.width <= y.total() <= most.units * y.width
+  prove least.units * area <= x.total() * y.width <= most.units * area
+  prove least.units * area <= y.total() * x.width <= most.units * area
+  prove least.units * area <= cell.units * area <= most.units * area
+  prove least.units * 4 * area <= total <= most.units * 4 * area
+  surface.rounded(total, 4 * area)
+}
+
+// ## What smoothing means
+// These terms are for claims, and count in thousandths.
+
+pub spec fn is_smoothed(before: Grid, after: Grid, region: Region) -> Bool {
+  after.axes == before.axes and every row, speed in before.axes.speed.points {
+    every column, temperature in before.axes.temperature.points {
+      if region.contains(temperature, speed) {
+        smooths_to(before, column, row, after.rows[row][column].units)
+      } else {
+        after.rows[row][column] == before.rows[row][column]
+      }
+    }
+  }
+}
+
+// **Smoothing** keeps half of a cell, and takes a quarter from the straight line between its
+// neighbours on each axis. The exact sum is rounded once, and a tie goes up.
+pub spec fn smooths_to(grid: Grid, column: Int, row: Int, smooth: Int) -> Bool {
+  opaque
+  cell = grid.cell(column, row)
+  blends_to(cell, line_in_row(grid, column, row), line_in_column(grid, column, row), smooth)
+}
+
+pub spec data Fraction { total: Int, scale: Int }
+
+pub spec fn blends_to(cell: Int, x: Fraction, y: Fraction, nearest: Int) -> Bool {
+  area = x.scale * y.scale
+  surface.rounds_to(2 * area * cell + x.total * y.scale + y.total * x.scale, 4 * area, nearest)
+}
+
+pub spec fn line_in_row(grid: Grid, column: Int, row: Int) -> Fraction {
+  (left, right) = (grid.cell(column - 1, row), grid.cell(column + 1, row))
+  line_at(grid.axes.temperature, column, left, grid.cell(column, row), right)
+}
+
+pub spec fn line_in_column(grid: Grid, column: Int, row: Int) -> Fraction {
+  (below, above) = (grid.cell(column, row - 1), grid.cell(column, row + 1))
+  line_at(grid.axes.speed, row, below, grid.cell(column, row), above)
+}
+
+// At the end of an axis there's no line, and the cell stands in for it.
+pub spec fn line_at(axis: Axis, index: Int, previous: Int, cell: Int, next: Int) -> Fraction {
+  if index == 0 or index == axis.points.size - 1 { return Fraction { total: cell, scale: 1 } }
+
+  (start, at, end) = (axis.point(index - 1), axis.point(index), axis.point(index + 1))
+  Fraction { total: previous * (end - at) + next * (at - start), scale: end - start }
+}
+
+// **Smoothing doesn't bend an even slope.**
+pub proof fn even_slope_stays(grid: Grid, column: Size, row: Size) {
+  spec cell = grid.cell(column, row)
+  spec x = line_in_row(grid, column, row)
+  spec y = line_in_column(grid, column, row)
+
+  require column < grid.axes.temperature.points.size, row < grid.axes.speed.points.size
+  require x.total == cell * x.scale, y.total == cell * y.scale
+
+  claim smoothed_cell(grid, column, row).units == cell
+}
+
+// **Smoothing takes at least half off a spike,** but for rounding.
+pub proof fn spike_is_halved(grid: Grid, column: Size, row: Size, level: Fixed) {
+  require 0 < column < grid.axes.temperature.points.size - 1,
+    0 < row < grid.axes.speed.points.size - 1
+  require grid.rows[row][column - 1] <= level, grid.rows[row][column + 1] <= level
+  require grid.rows[row - 1][column] <= level, grid.rows[row + 1][column] <= level
+  claim 2 * smoothed_cell(grid, column, row).units <= grid.cell(column, row) + level.units + 1
+
+  (x, y) = (line_in_row(grid, column, row), line_in_column(grid, column, row))
+  prove x.scale >= 1 and x.total <= level.units * x.scale
+  prove y.scale >= 1 and y.total <= level.units * y.scale
+  blend_is_at_most(
+    grid.cell(column, row),
+    x,
+    y,
+    level.units,
+    smoothed_cell(grid, column, row).units,
+  )
+}
+
+proof fn blend_is_at_most(cell: Int, x: Fraction, y: Fraction, level: Int, nearest: Int) {
+  require x.scale >= 1, x.total <= level * x.scale, y.scale >= 1, y.total <= level * y.scale
+  require blends_to(cell, x, y, nearest)
+  claim 2 * nearest <= cell + level + 1
 }

@@ -162,6 +162,39 @@ fn selects(word: Str, at: Int) -> Bool {
   index(first) <= at <= index(last else first)
 }
 
+// Smoothing works on today's cells, between the temperatures and speeds that its author selected.
+fn expect_smoothing(
+  seen: MirroredTable,
+  before: MirroredTable,
+  after: MirroredTable,
+  request: [Str],
+) {
+  for row, y in before.speeds {
+    for column, x in before.temperatures {
+      cell = before.rows[row][column]
+      if spans(request[3], seen.temperatures, x) and spans(request[4], seen.speeds, y) {
+        in_row = without_cell(before.temperatures, before.rows[row], column)
+        in_column = without_cell(before.speeds, before.rows.map(cells => cells[column]), row)
+        exact = cell / 2.0 + in_row / 4.0 + in_column / 4.0
+        expect (after.rows[row][column] - exact).abs() <= half_a_thousandth
+      } else {
+        expect after.rows[row][column] == cell
+      }
+    }
+  }
+}
+
+fn spans(word: Str, points: [F64], at: F64) -> Bool {
+  (first, last) = word.cut('-')
+  points[index(first)] <= at <= points[index(last else first)]
+}
+
+// Returns what a cell's neighbours would give in its place, or the cell itself at an end.
+fn without_cell(points: [F64], values: [F64], i: Int) -> F64 {
+  if i == 0 or i == points.size - 1 { return values[i] }
+  along([points[i - 1], points[i + 1]], [values[i - 1], values[i + 1]], points[i])
+}
+
 // ## Random sessions
 
 fn pick(choices: [Text]) -> Text { choices[Sim.below(choices.size)] }
@@ -209,10 +242,16 @@ test "an editor's mirror always equals the server's tables, and keeps the rules"
       after.expect_rules()
 
       parts = request.words().list()
-      if parts[0] == "RAISE" {
-        name = parts[1]
+      if parts[..] is ["RAISE", name, seen, ..] {
         expect_increase(
-          history[index(parts[2])].tables[name],
+          history[index(seen)].tables[name],
+          before.tables[name],
+          after.tables[name],
+          parts,
+        )
+      } else if parts[..] is ["SMOOTH", name, seen, ..] {
+        expect_smoothing(
+          history[index(seen)].tables[name],
           before.tables[name],
           after.tables[name],
           parts,

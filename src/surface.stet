@@ -22,7 +22,8 @@ pub fn output(grid: Grid, temperature: Fixed, speed: Fixed) -> Fixed {
   claim rounds_to(patch.total(temperature, speed), patch.scale(), result.units)
   claim never panics
 
-  exact_output(grid, temperature, speed).rounded()
+  exact = exact_output(grid, temperature, speed)
+  rounded(exact.total, exact.scale)
 }
 
 pub fn exact_output(grid: Grid, temperature: Fixed, speed: Fixed) -> Exact {
@@ -40,17 +41,6 @@ pub fn exact_output(grid: Grid, temperature: Fixed, speed: Fixed) -> Exact {
   }
 }
 
-// Returns the value that is `offset` of `width` on the way from `low` to `high`.
-pub fn interpolate(low: Fixed, high: Fixed, offset: Distance, width: Distance) -> Fixed {
-  require offset <= width, width >= 1
-  claim min(low, high) <= result <= max(low, high)
-
-  Exact {
-    total: along_row([low, high], Position { low: 0, high: 1, offset, width }),
-    scale: width,
-  }.rounded()
-}
-
 fn along_row(row: [Fixed], x: Position) -> Int {
   require x.low < row.size, x.high < row.size
   claim result == mix(row[x.low].units, row[x.high].units, x.offset, x.width)
@@ -59,10 +49,12 @@ fn along_row(row: [Fixed], x: Position) -> Int {
   row[x.low].units * (x.width - x.offset) + row[x.high].units * x.offset
 }
 
-fn Exact.rounded(self) -> Fixed {
-  claim rounds_to(@total, @scale, result.units)
+// Returns the number that's nearest to `total / scale` thousandths.
+pub fn rounded(total: i128, scale: i128) -> Fixed {
+  require 1 <= scale <= 1 << 64, -max_units * scale <= total <= max_units * scale
+  claim rounds_to(total, scale, result.units)
 
-  Thousandths.units(Int((2 * @total + @scale).floor_div(2 * i128(@scale))))
+  Thousandths.units(Int((2 * total + scale).floor_div(2 * scale)))
 }
 
 // Returns the grid on other axes, with its outputs at their crossings as the cells.
