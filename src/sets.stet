@@ -52,6 +52,13 @@ pub fn Sets.check_rules(self, before: Sets, edit tx: saved_state.Tx) {
   tx.guard_rule("a bench only has an approved set", are_approved)
 }
 
+pub fn Sets.is_unchanged(self, before: Sets) -> Bool {
+  @statuses.all_changes(before.statuses, (_, _, _) => false)
+    and @tables.all_changes(before.tables, (_, _, _) => false)
+    and @relations.all_changes(before.relations, (_, _, _) => false)
+    and @benches.all_changes(before.benches, (_, _, _) => false)
+}
+
 pub fn Sets.contents_of(self, id: SetId) -> Contents {
   relations = @relations.get(id) else fail no_such_set(id)
   Contents { tables: @tables_of(id), relations }

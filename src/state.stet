@@ -46,15 +46,36 @@ pub fn State.new() -> State { State {} }
 pub State is saved_state.Stored {
   // This runs after every change, and nothing is saved if a rule is broken.
   fn rules(before: State, after: State, edit tx: saved_state.Tx) {
-    is_recorded = after.revision == before.revision + 1 and after.changes.has(after.revision)
-    edits_nothing = after.tables.all_changes(before.tables, (_, _, _) => false)
-      and after.relations.all_changes(before.relations, (_, _, _) => false)
-    tx.guard_rule(
-      "editors are told of every change",
-      is_recorded or (after.revision == before.revision and edits_nothing),
-    )
+    // A new table won't compile until it's listed here. Editors don't see those that are ignored.
+    State {
+      revision,
+      tables,
+      relations: gaps,
+      changes,
+      sets: all_sets,
+      past_axes: _,
+      receipts: _,
+    } = after
 
-    after.sets.check_rules(before.sets, edit tx)
+    is_recorded = revision == before.revision + 1 and changes.has(revision)
+    edits_nothing = tables.all_changes(before.tables, (_, _, _) => false)
+      and gaps.all_changes(before.relations, (_, _, _) => false)
+      and all_sets.is_unchanged(before.sets)
+    kept_told = tx.keeps_rule(
+      "editors are told of every change",
+      is_recorded or (revision == before.revision and edits_nothing),
+    )
+    proved require kept_told
+
+    // An old change may be removed, since an editor that needs it gets a snapshot.
+    is_only_extended = changes.all_changes(
+      before.changes,
+      (at, _, change) => change is none or before.revision < at <= revision,
+    )
+    kept_history = tx.keeps_rule("the feed's past is never rewritten", is_only_extended)
+    proved require kept_history
+
+    all_sets.check_rules(before.sets, edit tx)
   }
 }
 
