@@ -1,6 +1,5 @@
 // A set is a frozen copy of all the tables, which a second engineer may approve. Benches are
 // switched from one approved set to another.
-import server/saved_state
 import server/store
 import ./fixed { Fixed }
 import ./limits { Table }
@@ -30,34 +29,6 @@ pub type Sets {
 pub Sets is store.Tables
 
 pub fn Sets.new() -> Sets { Sets {} }
-
-pub fn Sets.check_rules(self, before: Sets, edit tx: saved_state.Tx) {
-  // A set's rows are only written when it's proposed or discarded.
-  are_frozen = @tables.all_changes(
-    before.tables,
-    ((id, _), _, _) => @statuses.has(id) != before.statuses.has(id),
-  )
-    and @relations.all_changes(
-      before.relations,
-      (id, _, _) => @statuses.has(id) != before.statuses.has(id),
-    )
-  tx.guard_rule("a set's tables never change", are_frozen)
-
-  // This can be broken by switching a bench, or by changing or removing the set that it has.
-  are_approved = @benches.all_new_values(before.benches, id => id, id => @is_approved(id))
-    and @statuses.all_changes(
-      before.statuses,
-      (id, _, _) => @is_approved(id) or @bench_with(id) is none,
-    )
-  tx.guard_rule("a bench only has an approved set", are_approved)
-}
-
-pub fn Sets.is_unchanged(self, before: Sets) -> Bool {
-  @statuses.all_changes(before.statuses, (_, _, _) => false)
-    and @tables.all_changes(before.tables, (_, _, _) => false)
-    and @relations.all_changes(before.relations, (_, _, _) => false)
-    and @benches.all_changes(before.benches, (_, _, _) => false)
-}
 
 pub fn Sets.contents_of(self, id: SetId) -> Contents {
   relations = @relations.get(id) else fail no_such_set(id)
@@ -123,4 +94,61 @@ pub fn Sets.discard(edit self, id: SetId) {
   @statuses.remove(id)
   @relations.remove(id)
   for key in @tables.all().under(id).keys() { @tables.remove(key) }
+}
+
+// ## Rules for every change
+
+// A set's rows are only added when it's proposed, and only removed when it's discarded.
+pub fn Sets.stay_frozen(self, before: Sets) -> Bool {
+  @tables.all_changes(
+    before.tables,
+    ((id, _), _, table) => @comes_or_goes(before, id, table is not none),
+  )
+    and @relations.all_changes(
+      before.relations,
+      (id, _, gaps) => @comes_or_goes(before, id, gaps is not none),
+    )
+}
+
+fn Sets.comes_or_goes(self, before: Sets, id: SetId, comes: Bool) -> Bool {
+  @statuses.has(id) == comes and before.statuses.has(id) != comes
+}
+
+pub fn Sets.are_approved_fairly(self, before: Sets) -> Bool {
+  @statuses.all_changes(before.statuses, (_, earlier, later) => match (earlier, later) {
+    (_, none) => true
+    (none, some(status)) => status.approver is none
+    (some(was), some(status)) => was.approver is none
+      and status.proposer == was.proposer
+      and status.approver != status.proposer
+  })
+}
+
+// This can be broken by switching a bench, or by changing or removing the set that it has.
+pub fn Sets.keep_benches_approved(self, before: Sets) -> Bool {
+  @benches.all_changes(before.benches, (_, _, set) => set is some(id) and @is_approved(id))
+    and @statuses.all_changes(
+      before.statuses,
+      (id, _, _) => @is_approved(id) or @bench_with(id) is none,
+    )
+}
+
+pub fn Sets.are_unchanged(self, before: Sets) -> Bool {
+  // A new table won't compile until it's listed here.
+  Sets { statuses, tables, relations, benches } = self
+  statuses.all_changes(before.statuses, (_, _, _) => false)
+    and tables.all_changes(before.tables, (_, _, _) => false)
+    and relations.all_changes(before.relations, (_, _, _) => false)
+    and benches.all_changes(before.benches, (_, _, _) => false)
+}
+
+// ## What's true of the sets between changes
+
+pub spec fn Sets.is_valid(self) -> Bool {
+  (every id: SetId {
+    if @statuses.row(id) is some(status) { status.approver != status.proposer }
+  })
+    and every bench: Name {
+      if @benches.row(bench) is some(id) { @statuses.row(id)?.approver is not none }
+    }
 }

@@ -60,7 +60,7 @@ pub State is saved_state.Stored {
     is_recorded = revision == before.revision + 1 and changes.has(revision)
     edits_nothing = tables.all_changes(before.tables, (_, _, _) => false)
       and gaps.all_changes(before.relations, (_, _, _) => false)
-      and all_sets.is_unchanged(before.sets)
+      and all_sets.are_unchanged(before.sets)
     kept_told = tx.keeps_rule(
       "editors are told of every change",
       is_recorded or (revision == before.revision and edits_nothing),
@@ -75,9 +75,29 @@ pub State is saved_state.Stored {
     kept_history = tx.keeps_rule("the feed's past is never rewritten", is_only_extended)
     proved require kept_history
 
-    all_sets.check_rules(before.sets, edit tx)
+    kept_frozen = tx.keeps_rule("a set's tables never change", all_sets.stay_frozen(before.sets))
+    proved require kept_frozen
+
+    kept_fair = tx.keeps_rule(
+      "a set is approved once, and not by its proposer",
+      all_sets.are_approved_fairly(before.sets),
+    )
+    proved require kept_fair
+
+    are_approved = all_sets.keep_benches_approved(before.sets)
+    tx.guard_rule("a bench only has an approved set", are_approved)
+
+    if not tx.skips_proof {
+      proved require if before.is_valid() { are_approved }
+      proved require if before.is_valid() { after.is_valid() }
+    }
   }
 }
+
+// What's true of a new store, and stays true through every change. Nothing tests it at run time.
+pub spec fn State.is_valid(self) -> Bool { @keeps_relations() and @sets.is_valid() }
+
+pub proof fn new_state_is_valid() { claim State {}.is_valid() }
 
 // Every command begins with this, so `revision` is that of the change that's being made.
 pub fn State.begin_revision(edit self) { @revision += 1 }
@@ -229,5 +249,3 @@ pub spec fn State.keeps_relation(self, lower: Name, upper: Name) -> Bool {
       and relations.holds(low.grid, high.grid, gap)
   }
 }
-
-pub proof fn new_state_keeps_relations() { claim State {}.keeps_relations() }
