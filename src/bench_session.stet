@@ -12,6 +12,11 @@ import ./words { Name }
 pub const heartbeat_interval = 10s
 
 pub fn serve(edit connection: listener.Connection, bench: Name) {
+  // What's written out for a bench is just what `set_for` gave for that bench.
+  claim before delivery.text(id, tables) {
+    last sets.Sets.set_for(_, bench) returned some((found, all)) and found == id and all == tables
+  }
+
   connection.send("OK {bench}\n")
   var sent: SetId? = none
 

@@ -1,6 +1,7 @@
 // The commands that write. Each one edits a draft of the State, which is discarded if the command
 // is refused, so a command doesn't have to undo its earlier edits.
 import ./edits
+import ./effects
 import ./facts
 import ./grid { Grid }
 import ./protocol { Command, Selection }
@@ -14,6 +15,14 @@ import ./words { Name }
 pub fn run(edit state: State, author: Name, command: Command) -> Revision {
   // **No accepted command breaks a relation.**
   claim if succeeds and (old state).keeps_relations() { state.keeps_relations() }
+  claim if succeeds {
+    result == state.revision and result == (old state).revision + 1
+  }
+
+  claim if succeeds and (old state).is_valid() { state.is_valid() }
+  claim if succeeds and (old state).is_valid() {
+    effects.is_carried_out(old state, state, author, command)
+  }
 
   state.begin_revision()
   fact = apply(edit state, author, command)
@@ -24,6 +33,7 @@ pub fn run(edit state: State, author: Name, command: Command) -> Revision {
 // Like `run`, but a repeat changes nothing, and gets the first one's revision.
 pub fn run_once(edit state: State, author: Name, ticket: Ticket, command: Command) -> Revision {
   claim if succeeds and (old state).keeps_relations() { state.keeps_relations() }
+  claim if succeeds and (old state).is_valid() { state.is_valid() }
 
   if state.receipts.find(author, ticket) is some(earlier) { return earlier }
   revision = run(edit state, author, command)
@@ -33,6 +43,13 @@ pub fn run_once(edit state: State, author: Name, ticket: Ticket, command: Comman
 
 // Returns the line that tells editors what changed.
 fn apply(edit state: State, author: Name, command: Command) -> Text {
+  claim if succeeds and (old state).sets.is_valid() {
+    effects.set_tables_follow(old state, state, command)
+  }
+
+  claim if succeeds { effects.statuses_follow(old state, state, author, command) }
+  claim if succeeds { effects.benches_follow(old state, state, command) }
+
   match command {
     :create(name, grid) => {
       state.create_table(name, grid)

@@ -1,3 +1,5 @@
+import ./fixed { Fixed }
+
 // Returns the ids of the sets that these lines complete.
 fn sets_in(lines: Str) -> List<SetId> {
   var arrival: Arrival? = none, ids = List<SetId>()
@@ -28,4 +30,23 @@ test "a set that's short, long or mixed is refused" {
     "LOAD 3 a 0 0 1",
   )
   expect sets_in(lines) fails Rejection { reason: :bad, .. }
+}
+
+test "a bench ends up with every table that was sent, as it was sent" (
+  cells: List<(Fixed, Fixed)>,
+) {
+  tables = List.filled_by(cells.size, i => {
+    row = words.numbers_text([cells[i].0, cells[i].1])
+    (words.read_name("t{i}"), Table(words.read_grid("-0.5,{i}", "0,7.125", "{row}/1,2")))
+  })
+
+  var arrival: Arrival? = none, received: WholeSet? = none
+  lines = text(7, tables)
+  for line in lines.lines() {
+    expect received is none
+    received = receive(edit arrival, parse(line))
+  }
+
+  sent = tables.map(((name, table)) => Part { set: 7, name, grid: table.grid })
+  expect received is some(set) and set.id == 7 and set.parts == sent
 }

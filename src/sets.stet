@@ -31,12 +31,27 @@ pub Sets is store.Tables
 pub fn Sets.new() -> Sets { Sets {} }
 
 pub fn Sets.contents_of(self, id: SetId) -> Contents {
+  // A reviewer sees just the tables that a bench would get.
+  claim if succeeds { @is_listed_in(id, result.tables) }
+
   relations = @relations.get(id) else fail no_such_set(id)
   Contents { tables: @tables_of(id), relations }
 }
 
 fn Sets.tables_of(self, id: SetId) -> List<(Name, Table)> {
-  @tables.all().under(id).to_list().map((((_, name), table)) => (name, table))
+  claim @is_listed_in(id, result)
+
+  rows = @tables.all().under(id).to_list()
+  prove every row in rows { row.0.0 == id }
+  prove every j in 0..rows.size {
+    every i in 0..j { rows[i].0 < rows[j].0 }
+  }
+
+  prove every j in 0..rows.size {
+    every i in 0..j { rows[i].0.1 != rows[j].0.1 }
+  }
+
+  rows.map((((_, name), table)) => (name, table))
 }
 
 fn Sets.status_of(self, id: SetId) -> Status { @statuses.get(id) else fail no_such_set(id) }
@@ -44,6 +59,27 @@ fn Sets.status_of(self, id: SetId) -> Status { @statuses.get(id) else fail no_su
 fn no_such_set(id: SetId) -> Rejection { Rejection(:missing, "there's no set {id}") }
 
 pub fn Sets.propose(edit self, id: SetId, proposer: Name, take contents: Contents) {
+  claim if succeeds and (old self).is_valid() { @is_valid() }
+  claim if succeeds {
+    (old @statuses).row(id) is none
+      and @statuses.row(id) == Status { proposer }
+      and @statuses.differs_only_at(old @statuses, id)
+  }
+
+  claim succeeds == (contents.tables.size > 0 and (old self).statuses.count_in(:all) < 100)
+  claim if succeeds {
+    every (name, table) in contents.tables { @table_in(id, name) == table }
+  }
+
+  claim if succeeds {
+    every other: SetId {
+      every name: Name {
+        @table_in(other, name) == (old self).table_in(other, name)
+          or (other == id and contents.tables.any(entry => entry.0 == name))
+      }
+    }
+  }
+
   if contents.tables.is_empty() { fail Rejection(:missing, "there are no tables") }
   if @statuses.size() >= max_sets { fail Rejection(:full, "there are {max_sets} sets") }
   @statuses.insert(id, Status { proposer })
@@ -52,6 +88,13 @@ pub fn Sets.propose(edit self, id: SetId, proposer: Name, take contents: Content
 }
 
 pub fn Sets.approve(edit self, id: SetId, approver: Name) {
+  claim if succeeds and (old self).is_valid() { @is_valid() }
+  claim succeeds
+    == ((old @statuses).row(id) is some(was) and was.approver is none and was.proposer != approver)
+  claim if succeeds and (old @statuses).row(id) is some(was) {
+    @statuses.row(id) == Status { ..was, approver } and @statuses.differs_only_at(old @statuses, id)
+  }
+
   status = @status_of(id)
   if status.approver is some(earlier) { fail Rejection(:exists, "{earlier} has approved set {id}") }
   if status.proposer == approver {
@@ -65,6 +108,14 @@ fn Sets.is_approved(self, id: SetId) -> Bool { @statuses.get(id)?.approver is no
 
 // The benches are all switched in one change.
 pub fn Sets.switch(edit self, id: SetId, benches: [Name]) {
+  claim if succeeds and (old self).is_valid() { @is_valid() }
+  claim succeeds == (@statuses.row(id)?.approver is not none)
+  claim if succeeds {
+    every bench: Name {
+      @benches.row(bench) == if benches.has(bench) { some(id) } else { (old @benches).row(bench) }
+    }
+  }
+
   _ = @status_of(id)
   if not @is_approved(id) { fail Rejection(:unapproved, "set {id} hasn't been approved") }
   for bench in benches { @benches.put(bench, id) }
@@ -72,11 +123,19 @@ pub fn Sets.switch(edit self, id: SetId, benches: [Name]) {
 
 // Returns none until the bench is first switched.
 pub fn Sets.set_for(self, bench: Name) -> (SetId, List<(Name, Table)>)? {
-  // **Only an approved set is handed out for a bench,** and it's the one that it was switched to.
+  // **A bench is handed all of one approved set,** and it's the one that it was switched to.
+  claim (result is none) == (@benches.row(bench) is none)
   claim if result is some((id, tables)) {
     @benches.row(bench) == id
-      and every (name, table) in tables { @tables.row((id, name)) == table }
+      and @is_listed_in(id, tables)
       and @statuses.row(id)?.approver is not none
+  }
+
+  // It takes two engineers to put a table on a bench.
+  claim if @is_valid() and result is some((id, _)) {
+    @statuses.row(id) is some(status)
+      and status.approver is some(approver)
+      and approver != status.proposer
   }
 
   id = try @benches.get(bench)
@@ -89,11 +148,38 @@ fn Sets.bench_with(self, id: SetId) -> Name? {
 }
 
 pub fn Sets.discard(edit self, id: SetId) {
+  claim if succeeds and (old self).is_valid() { @is_valid() }
+  claim succeeds
+    == ((old @statuses).row(id) is not none and every bench: Name { @benches.row(bench) != id })
+  claim if succeeds {
+    @statuses.row(id) is none and @statuses.differs_only_at(old @statuses, id)
+  }
+
+  claim if succeeds {
+    every other: SetId {
+      every name: Name {
+        @table_in(other, name) == if other == id { none } else { (old self).table_in(other, name) }
+      }
+    }
+  }
+
   _ = @status_of(id)
   if @bench_with(id) is some(bench) { fail Rejection(:used, "{bench} has set {id}") }
   @statuses.remove(id)
   @relations.remove(id)
-  for key in @tables.all().under(id).keys() { @tables.remove(key) }
+  keys = @tables.all().under(id).keys()
+  prove every key in keys { key.0 == id }
+  prove every name: Name {
+    if @table_in(id, name) is not none { keys.has((id, name)) }
+  }
+
+  for done, key in keys {
+    invariant every other: (SetId, Name) {
+      @tables.row(other) == if keys[..done].has(other) { none } else { (old @tables).row(other) }
+    }
+
+    @tables.remove(key)
+  }
 }
 
 // ## Rules for every change
@@ -126,6 +212,14 @@ pub fn Sets.are_approved_fairly(self, before: Sets) -> Bool {
 
 // This can be broken by switching a bench, or by changing or removing the set that it has.
 pub fn Sets.keep_benches_approved(self, before: Sets) -> Bool {
+  spec none_loses_its_set = every bench: Name {
+    if before.benches.row(bench) is not none { @benches.row(bench) is not none }
+  }
+
+  claim if @is_valid() and none_loses_its_set and @benches.has_same_origin(before.benches) {
+    result
+  }
+
   @benches.all_changes(before.benches, (_, _, set) => set is some(id) and @is_approved(id))
     and @statuses.all_changes(
       before.statuses,
@@ -142,13 +236,35 @@ pub fn Sets.are_unchanged(self, before: Sets) -> Bool {
     and benches.all_changes(before.benches, (_, _, _) => false)
 }
 
-// ## What's true of the sets between changes
+// ## Terms for claims
+
+pub spec fn Sets.table_in(self, id: SetId, name: Name) -> Table? { @tables.row((id, name)) }
+
+// The list has each of the set's tables once, and no others.
+pub spec fn Sets.is_listed_in(self, id: SetId, tables: [(Name, Table)]) -> Bool {
+  (every (name, table) in tables { @table_in(id, name) == table })
+    and (every name: Name {
+      if @table_in(id, name) is not none { tables.any(entry => entry.0 == name) }
+    })
+    and every j in 0..tables.size {
+      every i in 0..j { tables[i].0 != tables[j].0 }
+    }
+}
 
 pub spec fn Sets.is_valid(self) -> Bool {
-  (every id: SetId {
+  none_is_self_approved = every id: SetId {
     if @statuses.row(id) is some(status) { status.approver != status.proposer }
-  })
-    and every bench: Name {
-      if @benches.row(bench) is some(id) { @statuses.row(id)?.approver is not none }
+  }
+
+  benches_are_approved = every bench: Name {
+    if @benches.row(bench) is some(id) { @statuses.row(id)?.approver is not none }
+  }
+
+  no_table_is_left_over = every id: SetId {
+    every name: Name {
+      if @table_in(id, name) is not none { @statuses.row(id) is not none }
     }
+  }
+
+  none_is_self_approved and benches_are_approved and no_table_is_left_over
 }

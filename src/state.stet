@@ -109,6 +109,11 @@ pub fn State.record(edit self, take change: Change) {
 }
 
 pub fn State.contents(self) -> Contents {
+  claim every (name, table) in result.tables { @tables.row(name) == table }
+  claim every name: Name {
+    if @tables.row(name) is not none { result.tables.any(entry => entry.0 == name) }
+  }
+
   Contents {
     tables: @tables.all().to_list(),
     relations: @relations.all()

@@ -1,0 +1,55 @@
+// What each accepted command does to the stored data, and what it leaves alone. These are terms for
+// the claims in commands.stet. Each gives one part of the State after a command, and its `else`
+// holds any command that's added later to leaving that part as it was.
+import ./protocol { Command }
+import ./sets { SetId, Status }
+import ./state { State }
+import ./words { Name }
+
+pub spec fn is_carried_out(before: State, after: State, author: Name, command: Command) -> Bool {
+  after.revision == before.revision + 1
+    and set_tables_follow(before, after, command)
+    and statuses_follow(before, after, author, command)
+    and benches_follow(before, after, command)
+}
+
+// **A set has every table as it was when the set was proposed,** and no others, until it's
+// discarded.
+pub spec fn set_tables_follow(before: State, after: State, command: Command) -> Bool {
+  every id: SetId {
+    every name: Name {
+      table = after.sets.table_in(id, name)
+      match command {
+        :propose if id == after.revision => table == before.tables.row(name)
+        :discard(named) if named == id => table is none
+        else => table == before.sets.table_in(id, name)
+      }
+    }
+  }
+}
+
+// **A set's proposer and approver are those who sent the commands,** and they aren't the same.
+pub spec fn statuses_follow(before: State, after: State, author: Name, command: Command) -> Bool {
+  every id: SetId {
+    (earlier, later) = (before.sets.statuses.row(id), after.sets.statuses.row(id))
+    match command {
+      :propose if id == after.revision => earlier is none and later == Status { proposer: author }
+      :approve(named) if named == id => earlier is some(status)
+        and status.approver is none
+        and status.proposer != author
+        and later == Status { proposer: status.proposer, approver: author }
+      :discard(named) if named == id => later is none
+      else => later == earlier
+    }
+  }
+}
+
+// **SWITCH moves all the benches that it names,** and nothing else moves one.
+pub spec fn benches_follow(before: State, after: State, command: Command) -> Bool {
+  every bench: Name {
+    match command {
+      :switch(id, named) if named.has(bench) => after.sets.benches.row(bench) == id
+      else => after.sets.benches.row(bench) == before.sets.benches.row(bench)
+    }
+  }
+}
