@@ -43,6 +43,9 @@ pub fn run_once(edit state: State, author: Name, ticket: Ticket, command: Comman
 
 // Returns the line that tells editors what changed.
 fn apply(edit state: State, author: Name, command: Command) -> Text {
+  claim if succeeds { effects.grids_follow(old state, state, command) }
+  claim if succeeds { effects.limits_follow(old state, state, command) }
+  claim if succeeds { effects.relations_follow(old state, state, command) }
   claim if succeeds and (old state).sets.is_valid() {
     effects.set_tables_follow(old state, state, command)
   }

@@ -13,21 +13,7 @@ import ./surface { mix, output }
 pub fn with_point(grid: Grid, direction: Direction, point: Fixed) -> Grid {
   spec points = grid.axes.along(direction).points
   claim succeeds == (not points.has(point) and points.size < axis.max_points)
-
-  // The axis gains that point and no other, and the other axis stays as it was.
-  claim if succeeds {
-    grid.axes.along(direction).with_point(point) is some(longer)
-      and result.axes == grid.axes.with_axis(direction, longer)
-  }
-
-  // **Inserting a point** changes no output, anywhere, by more than rounding.
-  claim if succeeds {
-    every temperature: Fixed {
-      every speed: Fixed {
-        -0.001 <= output(result, temperature, speed) - output(grid, temperature, speed) <= 0.001
-      }
-    }
-  }
+  claim if succeeds { gains_point(grid, result, direction, point) }
 
   coarser = grid.axes.along(direction)
   finer = coarser.with_point(point) else {
@@ -45,6 +31,20 @@ pub fn with_point(grid: Grid, direction: Direction, point: Fixed) -> Grid {
   }
 
   refined
+}
+
+pub spec fn gains_point(before: Grid, after: Grid, direction: Direction, point: Fixed) -> Bool {
+  opaque
+
+  // The axis gains that point and no other, and the other axis stays as it was.
+  longer = before.axes.along(direction).with_point(point) else return false
+
+  // **Inserting a point** changes no output, anywhere, by more than rounding.
+  after.axes == before.axes.with_axis(direction, longer) and every temperature: Fixed {
+    every speed: Fixed {
+      -0.001 <= output(after, temperature, speed) - output(before, temperature, speed) <= 0.001
+    }
+  }
 }
 
 // ## Raising

@@ -1,6 +1,8 @@
 // What each accepted command does to the stored data, and what it leaves alone. These are terms for
 // the claims in commands.stet. Each gives one part of the State after a command, and its `else`
 // holds any command that's added later to leaving that part as it was.
+import ./edits
+import ./limits { Limit }
 import ./protocol { Command }
 import ./sets { SetId, Status }
 import ./state { State }
@@ -8,10 +10,60 @@ import ./words { Name }
 
 pub spec fn is_carried_out(before: State, after: State, author: Name, command: Command) -> Bool {
   after.revision == before.revision + 1
+    and grids_follow(before, after, command)
+    and limits_follow(before, after, command)
+    and relations_follow(before, after, command)
     and set_tables_follow(before, after, command)
     and statuses_follow(before, after, author, command)
     and benches_follow(before, after, command)
 }
+
+// ## Tables
+
+// **A command changes no table's cells or axes but those of the one that it names.**
+pub spec fn grids_follow(before: State, after: State, command: Command) -> Bool {
+  every name: Name {
+    (earlier, later) = (before.grid_of(name), after.grid_of(name))
+    match command {
+      :create(named, grid) if named == name => earlier is none and later == grid
+      :drop(named) if named == name => later is none
+      :insert(named, direction, point) if named == name => earlier is some(was)
+        and later is some(now)
+        and edits.gains_point(was, now, direction, point)
+      :raise(selection, _) | :smooth(selection) if selection.name == name =>
+        earlier is some(was) and later is some(now) and now.axes == was.axes
+      else => later == earlier
+    }
+  }
+}
+
+// **A limit stays** until it's replaced or removed, or its table is dropped.
+pub spec fn limits_follow(before: State, after: State, command: Command) -> Bool {
+  every name: Name {
+    every limit: Limit {
+      after.has_limit(name, limit) == match command {
+        :limit(named, declared) if named == name and declared.kind == limit.kind =>
+          limit == declared
+        :unlimit(named, kind) if named == name and kind == limit.kind => false
+        :drop(named) if named == name => false
+        else => before.has_limit(name, limit)
+      }
+    }
+  }
+}
+
+// **A relation stays** until it's replaced or removed.
+pub spec fn relations_follow(before: State, after: State, command: Command) -> Bool {
+  every pair: (Name, Name) {
+    match command {
+      :relate(lower, upper, gap) if pair == (lower, upper) => after.relations.row(pair) == gap
+      :unrelate(lower, upper) if pair == (lower, upper) => after.relations.row(pair) is none
+      else => after.relations.row(pair) == before.relations.row(pair)
+    }
+  }
+}
+
+// ## Sets
 
 // **A set has every table as it was when the set was proposed,** and no others, until it's
 // discarded.

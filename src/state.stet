@@ -128,8 +128,21 @@ pub fn State.table_named(self, name: Name) -> Table {
   @tables.get(name) else fail Rejection(:missing, "there's no table {name}")
 }
 
+pub spec fn State.grid_of(self, name: Name) -> Grid? { @tables.row(name)?.grid }
+
+pub spec fn State.has_limit(self, name: Name, limit: Limit) -> Bool {
+  @tables.row(name) is some(table) and table.limits.has(limit)
+}
+
 pub fn State.create_table(edit self, name: Name, grid: Grid) {
   claim if succeeds and (old self).keeps_relations() { @keeps_relations() }
+  claim succeeds == ((old @tables).row(name) is none and (old @tables).count_in(:all) < 64)
+  claim if succeeds {
+    @tables.row(name) is some(table)
+      and table.grid == grid
+      and table.limits == []
+      and @tables.differs_only_at(old @tables, name)
+  }
 
   if @tables.has(name) { fail Rejection(:exists, "there's already a table {name}") }
   if @tables.size() >= max_tables { fail Rejection(:full, "there are {max_tables} tables") }
@@ -139,6 +152,9 @@ pub fn State.create_table(edit self, name: Name, grid: Grid) {
 
 pub fn State.drop_table(edit self, name: Name) {
   claim if succeeds and (old self).keeps_relations() { @keeps_relations() }
+  claim if succeeds {
+    @tables.row(name) is none and @tables.differs_only_at(old @tables, name)
+  }
 
   _ = @table_named(name)
   if @relations_of(name).first() is some((lower, upper)) {
@@ -151,6 +167,13 @@ pub fn State.drop_table(edit self, name: Name) {
 
 pub fn State.replace_grid(edit self, name: Name, grid: Grid) {
   claim if succeeds and (old self).keeps_relations() { @keeps_relations() }
+  claim if succeeds {
+    (old @tables).row(name) is some(was)
+      and @tables.row(name) is some(now)
+      and now.grid == grid
+      and now.limits == was.limits
+      and @tables.differs_only_at(old @tables, name)
+  }
 
   before = @table_named(name)
   @tables.put(name, before.with_grid(grid))
@@ -166,12 +189,32 @@ pub fn State.replace_grid(edit self, name: Name, grid: Grid) {
 
 pub fn State.set_limit(edit self, name: Name, limit: Limit) {
   claim if succeeds and (old self).keeps_relations() { @keeps_relations() }
+  claim succeeds == ((old self).grid_of(name) is some(grid) and limit.holds_for(grid))
+  claim if succeeds {
+    @grid_of(name) == (old self).grid_of(name) and @tables.differs_only_at(old @tables, name)
+  }
+
+  claim if succeeds {
+    every other: Limit {
+      @has_limit(name, other)
+        == (other == limit or (other.kind != limit.kind and (old self).has_limit(name, other)))
+    }
+  }
 
   @tables.put(name, @table_named(name).with_limit(limit))
 }
 
 pub fn State.remove_limit(edit self, name: Name, kind: Kind) {
   claim if succeeds and (old self).keeps_relations() { @keeps_relations() }
+  claim if succeeds {
+    @grid_of(name) == (old self).grid_of(name) and @tables.differs_only_at(old @tables, name)
+  }
+
+  claim if succeeds {
+    every other: Limit {
+      @has_limit(name, other) == (other.kind != kind and (old self).has_limit(name, other))
+    }
+  }
 
   before = @table_named(name)
   if not before.limits.any(limit => limit.kind == kind) {
