@@ -43,7 +43,15 @@ pub fn run_once(edit state: State, author: Name, ticket: Ticket, command: Comman
 
 // Returns the line that tells editors what changed.
 fn apply(edit state: State, author: Name, command: Command) -> Text {
-  claim if succeeds { effects.grids_follow(old state, state, command) }
+  claim if succeeds and (old state).knows_its_axes() { state.knows_its_axes() }
+  claim if succeeds and (old state).knows_its_axes() {
+    effects.grids_follow(old state, state, command)
+  }
+
+  claim if succeeds and (old state).knows_its_axes() {
+    effects.past_axes_follow(old state, state, command)
+  }
+
   claim if succeeds { effects.limits_follow(old state, state, command) }
   claim if succeeds { effects.relations_follow(old state, state, command) }
   claim if succeeds and (old state).sets.is_valid() {
@@ -119,6 +127,10 @@ fn edit_cells(
 
 // Translates columns and rows into the temperatures and speeds that their author saw there.
 fn region_of(state: State, selection: Selection) -> Region {
+  claim if succeeds and state.knows_its_axes() {
+    effects.recalled_region(state, selection) == result
+  }
+
   seen = state.axes_at(selection.name, selection.seen)
   Region.of(seen, selection.columns, selection.rows)
     else fail Rejection(:bad, "the table had no such cells at revision {selection.seen}")

@@ -3,14 +3,16 @@
 // holds any command that's added later to leaving that part as it was.
 import ./edits
 import ./limits { Limit }
-import ./protocol { Command }
+import ./protocol { Command, Selection }
+import ./region { Region }
 import ./sets { SetId, Status }
-import ./state { State }
+import ./state { Revision, State }
 import ./words { Name }
 
 pub spec fn is_carried_out(before: State, after: State, author: Name, command: Command) -> Bool {
   after.revision == before.revision + 1
     and grids_follow(before, after, command)
+    and past_axes_follow(before, after, command)
     and limits_follow(before, after, command)
     and relations_follow(before, after, command)
     and set_tables_follow(before, after, command)
@@ -20,7 +22,7 @@ pub spec fn is_carried_out(before: State, after: State, author: Name, command: C
 
 // ## Tables
 
-// **A command changes no table's cells or axes but those of the one that it names.**
+// **A command makes its edit to the table that it names,** and changes no other's cells or axes.
 pub spec fn grids_follow(before: State, after: State, command: Command) -> Bool {
   every name: Name {
     (earlier, later) = (before.grid_of(name), after.grid_of(name))
@@ -30,9 +32,34 @@ pub spec fn grids_follow(before: State, after: State, command: Command) -> Bool 
       :insert(named, direction, point) if named == name => earlier is some(was)
         and later is some(now)
         and edits.gains_point(was, now, direction, point)
-      :raise(selection, _) | :smooth(selection) if selection.name == name =>
-        earlier is some(was) and later is some(now) and now.axes == was.axes
+      :raise(selection, amount) if selection.name == name => earlier is some(was)
+        and later is some(now)
+        and recalled_region(before, selection) is some(region)
+        and edits.is_raised(was, now, region, amount)
+      :smooth(selection) if selection.name == name => earlier is some(was)
+        and later is some(now)
+        and recalled_region(before, selection) is some(region)
+        and edits.is_smoothed(was, now, region)
       else => later == earlier
+    }
+  }
+}
+
+pub spec fn recalled_region(state: State, selection: Selection) -> Region? {
+  Region.of(
+    try state.recalled_axes(selection.name, selection.seen),
+    selection.columns,
+    selection.rows,
+  )
+}
+
+// **What's recalled of an earlier revision never changes,** until the table is dropped. It was true
+// at that revision, by `State.knows_its_axes`.
+pub spec fn past_axes_follow(before: State, after: State, command: Command) -> Bool {
+  every name: Name {
+    match command {
+      :drop(named) if named == name => every at: Revision { after.recalled_axes(name, at) is none }
+      else => after.recalls_same_past(before, name)
     }
   }
 }

@@ -26,10 +26,35 @@ pub data Region { temperatures: Extent, speeds: Extent }
 
 // Returns none if the axes don't have those columns and rows.
 pub fn Region.of(seen: Axes, columns: Indexes, rows: Indexes) -> Region? {
+  claim (result is not none)
+    == (columns.last < seen.temperature.points.size and rows.last < seen.speed.points.size)
+  claim if result is some(region) {
+    region.seen() == seen
+      and region.temperatures.indexes == columns
+      and region.speeds.indexes == rows
+  }
+
   if columns.last >= seen.temperature.size() or rows.last >= seen.speed.size() { return none }
   Region {
     temperatures: Extent { axis: seen.temperature, indexes: columns },
     speeds: Extent { axis: seen.speed, indexes: rows },
+  }
+}
+
+// A region runs from the first temperature and speed that were selected to the last.
+pub proof fn region_has_what_was_selected(
+  seen: Axes,
+  columns: Indexes,
+  rows: Indexes,
+  temperature: Fixed,
+  speed: Fixed,
+) {
+  spec xs = seen.temperature.points
+  spec ys = seen.speed.points
+  claim if Region.of(seen, columns, rows) is some(region) {
+    region.contains(temperature, speed)
+      == (xs[columns.first] <= temperature <= xs[columns.last]
+        and ys[rows.first] <= speed <= ys[rows.last])
   }
 }
 

@@ -1,4 +1,6 @@
 // The stored data, and the rules that every change to it has to follow.
+part proofs/state
+
 import server/saved_state
 import server/store
 import ./fixed { Fixed }
@@ -95,7 +97,9 @@ pub State is saved_state.Stored {
 }
 
 // What's true of a new store, and stays true through every change. Nothing tests it at run time.
-pub spec fn State.is_valid(self) -> Bool { @keeps_relations() and @sets.is_valid() }
+pub spec fn State.is_valid(self) -> Bool {
+  @keeps_relations() and @knows_its_axes() and @sets.is_valid()
+}
 
 pub proof fn new_state_is_valid() { claim State {}.is_valid() }
 
@@ -136,6 +140,10 @@ pub spec fn State.has_limit(self, name: Name, limit: Limit) -> Bool {
 
 pub fn State.create_table(edit self, name: Name, grid: Grid) {
   claim if succeeds and (old self).keeps_relations() { @keeps_relations() }
+  claim if succeeds and (old self).knows_its_axes() {
+    @knows_its_axes() and every other: Name { @recalls_same_past(old self, other) }
+  }
+
   claim succeeds == ((old @tables).row(name) is none and (old @tables).count_in(:all) < 64)
   claim if succeeds {
     @tables.row(name) is some(table)
@@ -147,11 +155,19 @@ pub fn State.create_table(edit self, name: Name, grid: Grid) {
   if @tables.has(name) { fail Rejection(:exists, "there's already a table {name}") }
   if @tables.size() >= max_tables { fail Rejection(:full, "there are {max_tables} tables") }
   @tables.insert(name, Table(grid))
-  @past_axes.insert((name, @revision), grid.axes)
+  @remember_axes(name, grid.axes)
 }
 
 pub fn State.drop_table(edit self, name: Name) {
   claim if succeeds and (old self).keeps_relations() { @keeps_relations() }
+  claim if succeeds and (old self).knows_its_axes() {
+    @knows_its_axes() and every other: Name { other == name or @recalls_same_past(old self, other) }
+  }
+
+  claim if succeeds {
+    every at: Revision { @recalled_axes(name, at) is none }
+  }
+
   claim if succeeds {
     @tables.row(name) is none and @tables.differs_only_at(old @tables, name)
   }
@@ -162,11 +178,15 @@ pub fn State.drop_table(edit self, name: Name) {
   }
 
   @tables.remove(name)
-  for key in @past_axes.all().under(name).keys() { @past_axes.remove(key) }
+  @forget_axes(name)
 }
 
 pub fn State.replace_grid(edit self, name: Name, grid: Grid) {
   claim if succeeds and (old self).keeps_relations() { @keeps_relations() }
+  claim if succeeds and (old self).knows_its_axes() {
+    @knows_its_axes() and every other: Name { @recalls_same_past(old self, other) }
+  }
+
   claim if succeeds {
     (old @tables).row(name) is some(was)
       and @tables.row(name) is some(now)
@@ -184,7 +204,7 @@ pub fn State.replace_grid(edit self, name: Name, grid: Grid) {
     @check_relation(lower, upper)
   }
 
-  if grid.axes != before.grid.axes { @past_axes.insert((name, @revision), grid.axes) }
+  if grid.axes != before.grid.axes { @remember_axes(name, grid.axes) }
 }
 
 pub fn State.set_limit(edit self, name: Name, limit: Limit) {
@@ -224,16 +244,115 @@ pub fn State.remove_limit(edit self, name: Name, kind: Kind) {
   @tables.put(name, before.without_limit(kind))
 }
 
+// ## Past axes
+
 // Returns the axes that a table had at an earlier revision than the one that's being made.
 pub fn State.axes_at(self, name: Name, revision: Revision) -> Axes {
+  claim if succeeds { revision < @revision }
+  claim if @knows_its_axes() {
+    if revision < @revision and @recalled_axes(name, revision) is some(axes) {
+      succeeds and result == axes
+    } else {
+      fails
+    }
+  }
+
   if revision >= @revision {
     fail Rejection(:missing, "there's no revision {revision} yet")
   }
 
-  var earlier = @past_axes.all().under(name).through((name, revision)).reversed()
-  latest =
-    earlier.next() else fail Rejection(:stale, "{name} was created after revision {revision}")
-  latest.value()
+  keys = @past_axes.all().under(name).through((name, revision)).keys()
+  prove every key in keys { key.0 == name and key.1 <= revision }
+  prove every made: Revision {
+    if made <= revision and @past_axes.row((name, made)) is not none { keys.has((name, made)) }
+  }
+
+  prove every i in 0..keys.size { keys[i].1 <= keys[keys.size - 1].1 }
+  proof skips_gap(
+    @past_axes,
+    name,
+    if keys.size == 0 { -1 } else { keys[keys.size - 1].1 },
+    revision,
+  )
+  latest = keys.last() else fail Rejection(:stale, "{name} was created after revision {revision}")
+  @past_axes.get(latest) else panic("the key was just found")
+}
+
+fn State.remember_axes(edit self, name: Name, axes: Axes) {
+  claim if (old self).has_no_future_axes() { @has_no_future_axes() }
+  claim every other: Name {
+    every at: Revision {
+      if (old self).has_no_future_axes() {
+        @recalled_axes(other, at)
+          == if other == name and at >= @revision {
+            some(axes)
+          } else {
+            (old self).recalled_axes(other, at)
+          }
+      }
+    }
+  } by {
+    new_row_is_latest(old @past_axes, @past_axes, name, @revision, other, at)
+  }
+
+  @past_axes.insert((name, @revision), axes)
+}
+
+fn State.forget_axes(edit self, name: Name) {
+  claim if (old self).has_no_future_axes() { @has_no_future_axes() }
+  claim every other: Name {
+    every at: Revision {
+      @recalled_axes(other, at)
+        == if other == name { none } else { (old self).recalled_axes(other, at) }
+    }
+  } by {
+    removed_rows_are_forgotten(old @past_axes, @past_axes, name, other, at)
+  }
+
+  keys = @past_axes.all().under(name).keys()
+  prove every key in keys { key.0 == name }
+  prove every made: Revision {
+    if @past_axes.row((name, made)) is not none { keys.has((name, made)) }
+  }
+
+  for done, key in keys {
+    invariant every other: (Name, Revision) {
+      @past_axes.row(other)
+        == if keys[..done].has(other) { none } else { (old @past_axes).row(other) }
+    }
+
+    @past_axes.remove(key)
+  }
+}
+
+// This is none if the table doesn't exist, or was created after that revision.
+pub spec fn State.recalled_axes(self, name: Name, revision: Revision) -> Axes? {
+  latest_axes(@past_axes, name, revision)
+}
+
+spec fn latest_axes(past: store.Table<(Name, Revision), Axes>, name: Name, at: Revision) -> Axes? {
+  if at < 0 { none } else { past.row((name, at)) else latest_axes(past, name, at - 1) }
+}
+
+// What's recalled of the present is true.
+pub spec fn State.knows_its_axes(self) -> Bool {
+  @has_no_future_axes() and every name: Name {
+    every at: Revision {
+      if at >= @revision { @recalled_axes(name, at) == @grid_of(name)?.axes }
+    }
+  }
+}
+
+pub spec fn State.recalls_same_past(self, before: State, name: Name) -> Bool {
+  every at: Revision {
+    if at < @revision { @recalled_axes(name, at) == before.recalled_axes(name, at) }
+  }
+}
+
+spec fn State.has_no_future_axes(self) -> Bool {
+  @revision >= 0 and every key: (Name, Revision) {
+    if @past_axes.row(key) is not none { 0 <= key.1 <= @revision }
+  }
 }
 
 // ## Relations
