@@ -30,10 +30,30 @@ pub fn run(edit state: State, author: Name, command: Command) -> Revision {
   state.revision
 }
 
-// Like `run`, but a repeat changes nothing, and gets the first one's revision.
+// Like `run`, but safe to repeat.
 pub fn run_once(edit state: State, author: Name, ticket: Ticket, command: Command) -> Revision {
   claim if succeeds and (old state).keeps_relations() { state.keeps_relations() }
   claim if succeeds and (old state).is_valid() { state.is_valid() }
+
+  // **A repeat changes nothing,** and gets the first one's revision.
+  spec kept = (old state).receipts.receipt(author, ticket.key)
+  claim if kept is some(receipt) {
+    identical(state, old state)
+      and if receipt.digest == ticket.digest {
+        succeeds and result == receipt.revision
+      } else {
+        fails
+      }
+  }
+
+  // A command with a new key is carried out, and remembered.
+  claim if succeeds and kept is none {
+    result == state.revision and state.receipts.gains((old state).receipts, author, ticket, result)
+  }
+
+  claim if succeeds and kept is none and (old state).is_valid() {
+    effects.is_carried_out(old state, state, author, command)
+  }
 
   if state.receipts.find(author, ticket) is some(earlier) { return earlier }
   revision = run(edit state, author, command)

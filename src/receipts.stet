@@ -12,7 +12,7 @@ const receipts_per_engineer = 1_000
 // mistake.
 pub data Ticket { key: Name, digest: [u8; 32] }
 
-data Receipt { digest: [u8; 32], revision: Revision }
+pub data Receipt { digest: [u8; 32], revision: Revision }
 data ReceiptIndexes { age: store.Index<(Name, Revision)> }
 
 ReceiptIndexes is store.Indexes<(Name, Name), Receipt> {
@@ -30,6 +30,10 @@ pub fn Receipts.new() -> Receipts { Receipts {} }
 
 // Returns the revision that the command made, if it has been carried out already.
 pub fn Receipts.find(self, engineer: Name, ticket: Ticket) -> Revision? {
+  spec kept = @receipt(engineer, ticket.key)
+  claim fails == (kept is some(found) and found.digest != ticket.digest)
+  claim if succeeds { result == kept?.revision }
+
   receipt = try @rows.get((engineer, ticket.key))
   if receipt.digest != ticket.digest {
     fail Rejection(:exists, "that key was used for another command")
@@ -39,10 +43,61 @@ pub fn Receipts.find(self, engineer: Name, ticket: Ticket) -> Revision? {
 }
 
 pub fn Receipts.add(edit self, engineer: Name, ticket: Ticket, revision: Revision) {
+  claim @gains(old self, engineer, ticket, revision)
+
+  if @rows.count_under(engineer) >= receipts_per_engineer and @oldest_key(engineer) is some(key) {
+    @rows.remove((engineer, key))
+  }
+
   @rows.insert((engineer, ticket.key), Receipt { digest: ticket.digest, revision })
-  if @rows.count_under(engineer) > receipts_per_engineer {
-    for oldest in @rows.all_by(it => it.age).under(engineer).limit(1).keys() {
-      @rows.remove(oldest)
+}
+
+fn Receipts.oldest_key(self, engineer: Name) -> Name? {
+  claim if result is some(key) { @is_oldest(engineer, key) }
+
+  @rows.all_by(it => it.age).under(engineer).limit(1).keys().first()?.1
+}
+
+// ## Terms for claims
+
+pub spec fn Receipts.receipt(self, engineer: Name, key: Name) -> Receipt? {
+  @rows.row((engineer, key))
+}
+
+// The new receipt is kept, and so is every other but the oldest of an engineer who has 1,000.
+pub spec fn Receipts.gains(
+  self,
+  before: Receipts,
+  engineer: Name,
+  ticket: Ticket,
+  revision: Revision,
+) -> Bool {
+  @receipt(engineer, ticket.key) == Receipt { digest: ticket.digest, revision }
+    and every owner: Name {
+      every key: Name {
+        @receipt(owner, key) == before.receipt(owner, key)
+          or (owner == engineer and key == ticket.key)
+          or (owner == engineer
+            and @receipt(owner, key) is none
+            and before.is_next_to_go(owner, key))
+      }
+    }
+}
+
+pub spec fn Receipts.is_next_to_go(self, engineer: Name, key: Name) -> Bool {
+  @rows.count_in(:under(engineer)) >= 1_000 and @is_oldest(engineer, key)
+}
+
+pub spec fn Receipts.is_oldest(self, engineer: Name, key: Name) -> Bool {
+  @receipt(engineer, key) is some(oldest) and every other: Name {
+    if @receipt(engineer, other) is some(receipt) { oldest.revision <= receipt.revision }
+  }
+}
+
+pub spec fn Receipts.are_up_to(self, revision: Revision) -> Bool {
+  every engineer: Name {
+    every key: Name {
+      if @receipt(engineer, key) is some(receipt) { receipt.revision <= revision }
     }
   }
 }

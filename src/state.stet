@@ -98,7 +98,7 @@ pub State is saved_state.Stored {
 
 // What's true of a new store, and stays true through every change. Nothing tests it at run time.
 pub spec fn State.is_valid(self) -> Bool {
-  @keeps_relations() and @knows_its_axes() and @sets.is_valid()
+  @keeps_relations() and @knows_its_axes() and @sets.is_valid() and @receipts.are_up_to(@revision)
 }
 
 pub proof fn new_state_is_valid() { claim State {}.is_valid() }
