@@ -1,11 +1,14 @@
 // The commands that write. Each one edits a draft of the State, which is discarded if the command
 // is refused, so a command doesn't have to undo its earlier edits.
+part proofs/histories
+
 import ./edits
 import ./effects
 import ./facts
+import ./fixed { Fixed }
 import ./grid { Grid }
 import ./protocol { Command, Selection }
-import ./receipts { Ticket }
+import ./receipts { Receipt, Ticket }
 import ./region { Region }
 import ./rejection { Rejection }
 import ./state { Change, Revision, State }

@@ -101,3 +101,28 @@ pub spec fn Receipts.are_up_to(self, revision: Revision) -> Bool {
     }
   }
 }
+
+pub spec fn Receipts.has_only_since(self, engineer: Name, since: Revision, keys: [Name]) -> Bool {
+  every key: Name {
+    if @receipt(engineer, key) is some(receipt) and receipt.revision >= since { keys.has(key) }
+  }
+}
+
+// If a key were the oldest of 1,000, all of those would have been used since. This is a lemma, but
+// it's ordinary code because it lists the keys, and a `proof fn` can't assume that that returns.
+pub fn recent_key_stays(
+  receipts: Receipts,
+  engineer: Name,
+  key: Name,
+  keys_since: ProofOnly<List<Name>>,
+) {
+  proved require receipts.receipt(engineer, key) is some(receipt)
+    and receipts.has_only_since(engineer, receipt.revision, keys_since)
+  proved require keys_since.size < 1_000
+  claim not receipts.is_next_to_go(engineer, key)
+
+  ids = receipts.rows.keys_in(:under(engineer))
+  prove if receipts.is_oldest(engineer, key) { ids.size < 1_000 } by {
+    pigeonhole(ids, id => id.1, keys_since)
+  }
+}

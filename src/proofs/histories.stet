@@ -1,0 +1,165 @@
+// The rules that span several commands. Nothing calls these functions. Each runs the real commands,
+// with any number of other requests in between, and is proved to return true.
+part of commands
+
+pub data Request { author: Name, ticket: Ticket?, command: Command }
+
+// Runs a request as the store does, on a draft that's discarded if it's refused.
+fn attempt(edit state: State, request: Request) {
+  claim if (old state).is_valid() {
+    state.is_valid() and (identical(state, old state) or is_one_step(old state, state, request))
+  }
+
+  var draft = copy state
+  if request.ticket is some(ticket) {
+    _ = run_once(edit draft, request.author, ticket, request.command) catch _ { return }
+  } else {
+    _ = run(edit draft, request.author, request.command) catch _ { return }
+  }
+
+  state = draft
+}
+
+spec fn is_one_step(before: State, after: State, request: Request) -> Bool {
+  effects.is_carried_out(before, after, request.author, request.command)
+    and if request.ticket is some(ticket) {
+      after.receipts.gains(before.receipts, request.author, ticket, after.revision)
+        and before.receipts.receipt(request.author, ticket.key) is none
+    } else {
+      identical(after.receipts, before.receipts)
+    }
+}
+
+// ## Older edits
+
+// **An older edit lands where its author meant,** which is on those columns and rows of the table
+// that they saw, whatever has happened since. `amount` is none for a SMOOTH.
+pub fn older_edit_lands(
+  edit state: State,
+  meanwhile: [Request],
+  author: Name,
+  selection: Selection,
+  amount: Fixed?,
+) -> ProofOnly<Bool> {
+  proved require state.is_valid(), selection.seen == state.revision
+  claim result
+
+  attempt_all(edit state, meanwhile)
+  spec before = state
+  command: Command = if amount is some(added) {
+    :raise(selection, added)
+  } else {
+    :smooth(selection)
+  }
+
+  _ = run(edit state, author, command) catch _ { return proof_only(true) }
+  proof_only(
+    region_seen(old state, selection) is some(region)
+      and before.grid_of(selection.name) is some(was)
+      and state.grid_of(selection.name) is some(now)
+      and if amount is some(added) {
+        edits.is_raised(was, now, region, added)
+      } else {
+        edits.is_smoothed(was, now, region)
+      }
+  )
+}
+
+// **Two increases that were made on the same revision both count** in the stored table.
+pub fn both_increases_are_stored(
+  edit state: State,
+  meanwhile: [Request],
+  a: Increase,
+  b: Increase,
+) -> ProofOnly<Bool> {
+  proved require state.is_valid(), a.selection.name == b.selection.name
+  proved require a.selection.seen == state.revision, b.selection.seen == state.revision
+  claim result
+
+  attempt_all(edit state, meanwhile)
+  spec before = state
+  _ = run(edit state, a.author, :raise(a.selection, a.amount)) catch _ { return proof_only(true) }
+  _ = run(edit state, b.author, :raise(b.selection, b.amount)) catch _ { return proof_only(true) }
+  proof_only(
+    region_seen(old state, a.selection) is some(a_region)
+      and region_seen(old state, b.selection) is some(b_region)
+      and before.grid_of(a.selection.name) is some(was)
+      and state.grid_of(a.selection.name) is some(now)
+      and now.axes == was.axes
+      and every row,
+    speed in was.axes.speed.points {
+      every column, temperature in was.axes.temperature.points {
+        now.rows[row][column] - was.rows[row][column]
+          == edits.share(a_region, a.amount, temperature, speed)
+            + edits.share(b_region, b.amount, temperature, speed)
+      }
+    },
+  )
+}
+
+pub data Increase { author: Name, selection: Selection, amount: Fixed }
+
+// This reads the table itself, and not the record of its past axes.
+spec fn region_seen(seen: State, selection: Selection) -> Region? {
+  Region.of((try seen.grid_of(selection.name)).axes, selection.columns, selection.rows)
+}
+
+fn attempt_all(edit state: State, requests: [Request]) {
+  proved require state.is_valid()
+  claim state.is_valid() and recalls_truly(state, old state)
+
+  for request in requests {
+    invariant state.is_valid() and recalls_truly(state, old state)
+
+    attempt(edit state, request)
+  }
+}
+
+spec fn recalls_truly(later: State, earlier: State) -> Bool {
+  later.revision >= earlier.revision and every name: Name {
+    if later.recalled_axes(name, earlier.revision) is some(axes) {
+      earlier.grid_of(name)?.axes == axes
+    }
+  }
+}
+
+// ## Repeats
+
+// **A command that's sent again with ONCE counts once,** if its author has sent fewer than 1,000
+// others in between. It doesn't matter how many their colleagues have sent.
+pub fn repeat_counts_once(
+  edit state: State,
+  author: Name,
+  ticket: Ticket,
+  command: Command,
+  meanwhile: [Request],
+) -> ProofOnly<Bool> {
+  proved require state.is_valid(), meanwhile.count(request => request.author == author) < 1_000
+  claim result
+
+  if (state.receipts.find(author, ticket) catch _ { return proof_only(true) }) is not none {
+    return proof_only(true)  // The key has to be a new one.
+  }
+
+  first = run_once(edit state, author, ticket, command) catch _ { return proof_only(true) }
+  spec var keys_since: List<Name> = [ticket.key]
+  for done, request in meanwhile {
+    invariant state.is_valid()
+    invariant state.receipts.receipt(author, ticket.key)
+      == Receipt { digest: ticket.digest, revision: first }
+    invariant state.receipts.has_only_since(author, first, keys_since)
+    invariant keys_since.size <= 1 + meanwhile[..done].count(other => other.author == author)
+
+    if request.author == author and request.ticket is some(own) {
+      prove meanwhile[..done + 1].count(other => other.author == author) < 1_000
+      receipts.recent_key_stays(state.receipts, author, ticket.key, proof_only(keys_since))
+      spec keys_since += [own.key]
+    }
+
+    attempt(edit state, request)
+  }
+
+  spec before = state
+  again = run_once(edit state, author, ticket, command) catch _ { return proof_only(false) }
+  proof_only(again == first and identical(state, before))
+}
