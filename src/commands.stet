@@ -18,13 +18,22 @@ import ./words { Name }
 pub fn run(edit state: State, author: Name, command: Command) -> Revision {
   // **No accepted command breaks a relation.**
   claim if succeeds and (old state).keeps_relations() { state.keeps_relations() }
+  claim if succeeds and (old state).is_valid() { state.is_valid() }
+
+  // **A command does what effects.stet says,** in one new revision.
   claim if succeeds {
     result == state.revision and result == (old state).revision + 1
   }
 
-  claim if succeeds and (old state).is_valid() { state.is_valid() }
   claim if succeeds and (old state).is_valid() {
     effects.is_carried_out(old state, state, author, command)
+  }
+
+  // **A valid command is accepted,** unless it names a revision that's still to come.
+  spec is_timely = effects.is_based_before(command, (old state).revision + 1)
+  claim if succeeds { is_timely }
+  claim if (old state).is_valid() and is_timely and effects.is_allowed(old state, author, command) {
+    succeeds
   }
 
   state.begin_revision()
@@ -49,7 +58,14 @@ pub fn run_once(edit state: State, author: Name, ticket: Ticket, command: Comman
       }
   }
 
-  // A command with a new key is carried out, and remembered.
+  // A valid command with a new key is accepted, carried out and remembered.
+  claim if kept is none
+      and (old state).is_valid()
+      and effects.is_based_before(command, (old state).revision + 1)
+      and effects.is_allowed(old state, author, command) {
+    succeeds
+  }
+
   claim if succeeds and kept is none {
     result == state.revision and state.receipts.gains((old state).receipts, author, ticket, result)
   }
@@ -66,6 +82,15 @@ pub fn run_once(edit state: State, author: Name, ticket: Ticket, command: Comman
 
 // Returns the line that tells editors what changed.
 fn apply(edit state: State, author: Name, command: Command) -> Text {
+  // These split the proof of `run` into smaller ones. The new revision has already begun here.
+  spec is_timely = effects.is_based_before(command, (old state).revision)
+  claim if succeeds { is_timely }
+  claim if (old state).knows_its_axes()
+      and is_timely
+      and effects.is_allowed(old state, author, command) {
+    succeeds
+  }
+
   claim if succeeds and (old state).knows_its_axes() { state.knows_its_axes() }
   claim if succeeds and (old state).knows_its_axes() {
     effects.grids_follow(old state, state, command)
@@ -150,6 +175,11 @@ fn edit_cells(
 
 // Translates columns and rows into the temperatures and speeds that their author saw there.
 fn region_of(state: State, selection: Selection) -> Region {
+  claim if succeeds { selection.seen < state.revision }
+  claim if state.knows_its_axes() and selection.seen < state.revision {
+    succeeds == (effects.recalled_region(state, selection) is not none)
+  }
+
   claim if succeeds and state.knows_its_axes() {
     effects.recalled_region(state, selection) == result
   }

@@ -132,3 +132,43 @@ pub spec fn benches_follow(before: State, after: State, command: Command) -> Boo
     }
   }
 }
+
+// ## What has to be accepted
+
+// A server that refused everything would keep all of the rules above.
+pub spec fn is_allowed(state: State, author: Name, command: Command) -> Bool {
+  match command {
+    :create(name, _) => state.grid_of(name) is none and state.tables.count_in(:all) < 64
+    :drop(name) => state.grid_of(name) is not none and state.is_unrelated(name)
+    :insert(name, direction, point) => state.grid_of(name) is some(was)
+      and edits.with_point(was, direction, point) returns now
+      and state.allows_grid(name, now)
+    :raise(selection, amount) => state.grid_of(selection.name) is some(was)
+      and recalled_region(state, selection) is some(region)
+      and edits.raised(was, region, amount) returns now
+      and state.allows_grid(selection.name, now)
+    :smooth(selection) => state.grid_of(selection.name) is some(was)
+      and recalled_region(state, selection) is some(region)
+      and state.allows_grid(selection.name, edits.smoothed(was, region))
+    :limit(name, limit) => state.grid_of(name) is some(grid) and limit.holds_for(grid)
+    :unlimit(name, kind) =>
+      state.tables.row(name) is some(table) and table.limits.any(limit => limit.kind == kind)
+    :relate(lower, upper, gap) => state.allows_relation(lower, upper, gap)
+    :unrelate(lower, upper) => state.relations.row((lower, upper)) is not none
+    :propose => state.tables.count_in(:all) > 0 and state.sets.statuses.count_in(:all) < 100
+    :approve(id) => state.sets.statuses.row(id) is some(status)
+      and status.approver is none
+      and status.proposer != author
+    :switch(id, _) => state.sets.statuses.row(id)?.approver is not none
+    :discard(id) => state.sets.statuses.row(id) is not none
+      and every bench: Name { state.sets.benches.row(bench) != id }
+  }
+}
+
+// Whether the command names no revision from `next` on.
+pub spec fn is_based_before(command: Command, next: Revision) -> Bool {
+  match command {
+    :raise(selection, _) | :smooth(selection) => selection.seen < next
+    else => true
+  }
+}

@@ -80,7 +80,14 @@ pub spec fn holds(lower: Grid, upper: Grid, gap: Fixed) -> Bool {
   }
 }
 
-// The same at one place, and before rounding.
+// The same before rounding.
+pub spec fn holds_exactly(lower: Grid, upper: Grid, gap: Fixed) -> Bool {
+  every temperature: Fixed {
+    every speed: Fixed { holds_at(lower, upper, gap, temperature, speed) }
+  }
+}
+
+// The same at one place.
 pub spec fn holds_at(
   lower: Grid,
   upper: Grid,

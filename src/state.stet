@@ -113,6 +113,7 @@ pub fn State.record(edit self, take change: Change) {
 }
 
 pub fn State.contents(self) -> Contents {
+  claim result.tables.size == @tables.count_in(:all)
   claim every (name, table) in result.tables { @tables.row(name) == table }
   claim every name: Name {
     if @tables.row(name) is not none { result.tables.any(entry => entry.0 == name) }
@@ -160,6 +161,7 @@ pub fn State.create_table(edit self, name: Name, grid: Grid) {
 
 pub fn State.drop_table(edit self, name: Name) {
   claim if succeeds and (old self).keeps_relations() { @keeps_relations() }
+  claim succeeds == ((old @tables).row(name) is not none and @is_unrelated(name))
   claim if succeeds and (old self).knows_its_axes() {
     @knows_its_axes() and every other: Name { other == name or @recalls_same_past(old self, other) }
   }
@@ -183,6 +185,7 @@ pub fn State.drop_table(edit self, name: Name) {
 
 pub fn State.replace_grid(edit self, name: Name, grid: Grid) {
   claim if succeeds and (old self).keeps_relations() { @keeps_relations() }
+  claim if (old self).allows_grid(name, grid) { succeeds }
   claim if succeeds and (old self).knows_its_axes() {
     @knows_its_axes() and every other: Name { @recalls_same_past(old self, other) }
   }
@@ -226,6 +229,8 @@ pub fn State.set_limit(edit self, name: Name, limit: Limit) {
 
 pub fn State.remove_limit(edit self, name: Name, kind: Kind) {
   claim if succeeds and (old self).keeps_relations() { @keeps_relations() }
+  claim succeeds
+    == ((old @tables).row(name) is some(was) and was.limits.any(limit => limit.kind == kind))
   claim if succeeds {
     @grid_of(name) == (old self).grid_of(name) and @tables.differs_only_at(old @tables, name)
   }
@@ -360,6 +365,7 @@ spec fn State.has_no_future_axes(self) -> Bool {
 // The gap replaces any that the pair had.
 pub fn State.relate(edit self, lower: Name, upper: Name, gap: Fixed) {
   claim if succeeds and (old self).keeps_relations() { @keeps_relations() }
+  claim if (old self).allows_relation(lower, upper, gap) { succeeds }
 
   if lower == upper { fail Rejection(:bad, "a relation is between two tables") }
   @relations.put((lower, upper), gap)
@@ -381,6 +387,10 @@ pub fn State.unrelate(edit self, lower: Name, upper: Name) {
 }
 
 fn State.relations_of(self, name: Name) -> List<(Name, Name)> {
+  claim every pair in result {
+    @relations.row(pair) is not none and (pair.0 == name or pair.1 == name)
+  }
+
   claim every lower: Name {
     every upper: Name {
       if @relations.row((lower, upper)) is not none and (lower == name or upper == name) {
@@ -394,6 +404,10 @@ fn State.relations_of(self, name: Name) -> List<(Name, Name)> {
 
 fn State.check_relation(self, lower: Name, upper: Name) {
   claim if succeeds { @keeps_relation(lower, upper) }
+  claim if @relations.row((lower, upper)) is some(declared)
+      and have_gap(@grid_of(lower), @grid_of(upper), declared) {
+    succeeds
+  }
 
   gap = @relations.get((lower, upper)) else panic("the tables are related")
   breach = relations.find_breach(@table_named(lower).grid, @table_named(upper).grid, gap)
@@ -415,4 +429,31 @@ pub spec fn State.keeps_relation(self, lower: Name, upper: Name) -> Bool {
       and @tables.row(upper) is some(high)
       and relations.holds(low.grid, high.grid, gap)
   }
+}
+
+pub spec fn State.is_unrelated(self, name: Name) -> Bool {
+  every pair: (Name, Name) {
+    if @relations.row(pair) is not none { pair.0 != name and pair.1 != name }
+  }
+}
+
+pub spec fn State.allows_relation(self, lower: Name, upper: Name, gap: Fixed) -> Bool {
+  others = @relations.count_in(:all) - if @relations.row((lower, upper)) is none { 0 } else { 1 }
+  lower != upper and others < 64 and have_gap(@grid_of(lower), @grid_of(upper), gap)
+}
+
+// Whether the table would keep all of its limits and relations with this grid.
+pub spec fn State.allows_grid(self, name: Name, grid: Grid) -> Bool {
+  table = @tables.row(name) else return false
+  (every limit in table.limits { limit.holds_for(grid) }) and every pair: (Name, Name) {
+    if @relations.row(pair) is some(gap) and (pair.0 == name or pair.1 == name) {
+      lower = if pair.0 == name { some(grid) } else { @grid_of(pair.0) }
+      upper = if pair.1 == name { some(grid) } else { @grid_of(pair.1) }
+      have_gap(lower, upper, gap)
+    }
+  }
+}
+
+spec fn have_gap(lower: Grid?, upper: Grid?, gap: Fixed) -> Bool {
+  lower is some(low) and upper is some(high) and relations.holds_exactly(low, high, gap)
 }
