@@ -4,6 +4,7 @@
 import sim
 import ./commands
 import ./protocol
+import ./state { Change }
 import ./words
 
 data MirroredTable { temperatures: List<F64>, speeds: List<F64>, rows: List<List<F64>> }
@@ -66,6 +67,16 @@ fn mirror_of_snapshot(state: State) -> Mirror {
   text = snapshot(state).text
   for line in text.lines()[1..] { mirror.apply(line.words().list()) }
   mirror
+}
+
+// A set is named by its revision, so it has to have what the editor showed then.
+fn expect_frozen_sets(state: State, history: [Mirror]) {
+  for id, _ in history[history.size - 1].sets {
+    var reviewed = Mirror {}
+    text = queries.run(state, :review(Revision(index(id))))
+    for line in text.lines()[1..] { reviewed.apply(line.words().list()) }
+    expect reviewed == Mirror { ..history[index(id)], sets: Map(), benches: Map() }
+  }
 }
 
 // ## The plain model
@@ -266,5 +277,26 @@ test "an editor's mirror always equals the server's tables, and keeps the rules"
       history.push(after)
       state = draft
     }
+
+    expect_frozen_sets(state, history)
   })
+}
+
+test "an editor can catch up on the latest 2,000 changes, in order and with none left out" {
+  var state = State.new()
+  for i in 1..=2_001 {
+    state.begin_revision()
+    state.record(Change { author: "ann", fact: "UNCHANGED t{i}" })
+  }
+
+  expect changes_after(state, 0) is none
+
+  var seen: Revision = 1, sent = ""
+  while seen < 2_001 {
+    update = changes_after(state, seen) else panic("the change is kept")
+    sent.add(update.text)
+    seen = update.revision
+  }
+
+  expect sent == List.filled_by(2_000, i => "CHANGE {i + 2} ann UNCHANGED t{i + 2}\n").join("")
 }

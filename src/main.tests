@@ -200,6 +200,35 @@ test "whatever fails, two increases that are retried with ONCE each count exactl
   })
 }
 
+test "an increase that races its own repeat and a colleague's counts once, even after a restart" {
+  with_server(() => {
+    expect send("ann", create_fan) == "OK 1"
+    expect send("ann-again", "ENGINEER {token_of("ann")}") == "OK ann"
+    request = "ONCE k RAISE fan 1 0 0 1"
+    replies =
+      simulate(only: [], () => tasks.map(["ann", "ann-again", "bob"], name => send(name, request)))
+    expect replies[0] == replies[1] and replies[1..].sorted() == ["OK 2", "OK 3"]
+
+    power_loss()
+    start([])
+    reconnect("ann")
+    expect send("ann", request) == replies[0]
+    expect send("ann", "LOOKUP fan 60 0") == "OK 2"
+  })
+}
+
+test "when everyone approves a set at once, just one does, and it isn't the proposer" {
+  with_server(() => {
+    expect send("ann", create_fan) == "OK 1" and send("ann", "PROPOSE") == "OK 2"
+    request = each("APPROVE 2", "ONCE k APPROVE 2")
+    replies = simulate(only: [], () => tasks.map(engineers, name => send(name, request)))
+    expect replies[0].starts_with("ERR ") and replies.count(reply => reply.starts_with("OK")) == 1
+
+    approver = engineers[replies.find("OK 3") else panic("one of them was accepted")]
+    expect send("ann", "SHOW") == "OK 3 3\n{fan}\nSET 2 ann\nAPPROVED 2 {approver}"
+  })
+}
+
 // Makes sets 3 and 7, in which both tables are all 1 and all 2.
 fn approve_two_sets() {
   for request in ["CREATE fan 0 0 1", "CREATE pump 0 0 1", "PROPOSE"] { _ = send("ann", request) }
@@ -353,5 +382,25 @@ test "a bench gets its heartbeat while engineers keep editing" {
     }
 
     expect receive("rig1") == "IDLE\nIDLE"
+  })
+}
+
+test "no token appears in a reply or a log, even one that's sent in the wrong place" {
+  scenarios.run(main, autostart: false, () => {
+    server = start_server()
+    (ann, rig1) = (token_of("ann"), token_of("rig1"))
+    var written = [
+      send("first", "BENCH {ann}"),
+      send("second", "ENGINEER {rig1}"),
+      send("third", "ENGINER {ann}"),
+      send("rig1", "BENCH {rig1}\nBENCH {rig1}"),
+      send("ann", "ENGINEER {ann}\n{create_fan}\nWATCH 0\nSHOW\nENGINEER {ann}"),
+    ].join("\n")
+    expect written.count("ERR denied") == 4 and written.count("ERR unknown") == 1
+
+    rig = start_bench("ann")
+    expect rig.wait_for_exit(5s) == 2
+    for process in [server, rig] { written.add("{process.stdout()}{process.stderr()}") }
+    expect not written.contains(token_of(""))
   })
 }
