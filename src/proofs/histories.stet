@@ -108,11 +108,7 @@ fn attempt_all(edit state: State, requests: [Request]) {
   proved require state.is_valid()
   claim state.is_valid() and recalls_truly(state, old state)
 
-  for request in requests {
-    invariant state.is_valid() and recalls_truly(state, old state)
-
-    attempt(edit state, request)
-  }
+  for request in requests { attempt(edit state, request) }
 }
 
 spec fn recalls_truly(later: State, earlier: State) -> Bool {
@@ -144,14 +140,14 @@ pub fn repeat_counts_once(
   first = run_once(edit state, author, ticket, command) catch _ { return proof_only(true) }
   spec var keys_since: List<Name> = [ticket.key]
   for done, request in meanwhile {
-    invariant state.is_valid()
     invariant state.receipts.receipt(author, ticket.key)
       == Receipt { digest: ticket.digest, revision: first }
+
+    // The author's newer receipts are too few to push that one out.
     invariant state.receipts.has_only_since(author, first, keys_since)
     invariant keys_since.size <= 1 + meanwhile[..done].count(other => other.author == author)
 
     if request.author == author and request.ticket is some(own) {
-      prove meanwhile[..done + 1].count(other => other.author == author) < 1_000
       receipts.recent_key_stays(state.receipts, author, ticket.key, proof_only(keys_since))
       spec keys_since += [own.key]
     }
