@@ -15,11 +15,13 @@ SPEC.md is a short brief. These are the choices that its owner is most likely to
 ## Rules that must always hold
 1. An axis always increases strictly.
 2. No accepted edit breaks a declared limit: a table's range, its slopes, or a relation between tables.
+   Each stays until it's removed or replaced, and a command changes only the table that it names.
 3. Inserting an axis point changes no output by more than rounding, which is 0.001.
 4. My edit lands on the temperatures and speeds that I selected, whatever was inserted meanwhile.
 5. When two of us raise a table at once, both increases count, and each counts once.
 6. My editor shows what the server has: it misses no change, and sees none that wasn't saved.
-7. A bench runs one complete, approved set, and never mixes tables from different sets.
+7. A bench runs one complete, approved set, and never mixes tables from different sets. Nobody
+   approves their own set.
 
 ## Other rules
 - A point that was inserted beside an older increase gets the share that it would have had if the

@@ -94,33 +94,63 @@ There's room for 64 tables of 64 by 64 cells, 64 relations and 100 sets. The slo
 allow takes about 0.15 s, in which other clients wait.
 
 ## What's proved
+**The numbers**
 - Every axis increases strictly.
 - An output is the exact bilinear value, rounded once to the nearest 0.001. The arithmetic of
   outputs, edits, limits and relations never overflows.
-- Inserting a point changes no output by more than 0.001, at any temperature and speed.
+- INSERT changes no output by more than 0.001, at any temperature and speed.
+- RAISE adds all of its amount to each stored cell in the selected region, nothing beyond the next
+  points that its author saw, and a part of it in between.
+- SMOOTH gives each stored cell in its region the exact blend that NOTES.md describes, rounded once
+  with a tie going up, and changes no other. It makes no new peak or dip, leaves an even slope alone,
+  and halves a spike that isn't on the table's edge, to within rounding.
 - No table breaks its limits. Its range holds for every output, and its slopes between all
-  neighbouring cells. A table's limits refuse only an edit that really breaks one.
-- No accepted command breaks a relation, at any temperature and speed, even between tables with
-  different axes. This relies on the store's tables working as documented.
-- An increase adds all of its amount to each cell in the selected region, nothing beyond the next
-  points that its author saw, and a part of it in between. Two increases add up. Finding the region
-  from a revision's column and row numbers is only tested.
-- Smoothing changes no cell outside its region, and leaves each cell within the range of itself and
-  its four neighbours.
+  neighbouring cells.
+
+**Each command** (src/effects.stet)
+- It changes no table but the one that it names. A limit stays until it's replaced or removed, or its
+  table is dropped, and a relation stays until it's replaced or removed.
+- PROPOSE freezes every table, with its limits, and the set has just those until it's discarded.
+- A set's proposer and approver are the authors of those commands, and they're different.
+- SWITCH moves all the benches that it names, and no other command moves one.
+- A valid command is accepted: one that names things that exist, has room, and breaks no rule.
+
+**Whatever other requests come in between** (src/proofs/histories.stet)
+- An accepted RAISE or SMOOTH lands on the columns and rows that the table had at the named revision.
+- Two accepted increases that were made on the same revision add up in the stored table.
+- A repeated ONCE changes nothing and gets the first one's revision, if its author has sent fewer than
+  1,000 commands in between.
+
+**Every write,** including any that's added later (src/state.stet)
+- It breaks no relation, at any temperature and speed, even between tables with different axes.
+- If it changes a table, a limit, a relation, a set, an approval or a bench, it makes one revision and
+  records a line for the feed. No earlier line is rewritten. What the line says is only tested.
+- A set's tables never change. It's approved at most once, and not by its proposer.
+- A bench only has an approved set.
+
+The last three are also checked at run time, and a change that breaks one isn't saved. Approval is
+checked again on every delivery.
+
+**The benches**
+- What the server hands over to be sent to a bench is every table of the set that the bench was
+  switched to, once each, and no others.
 - The simulated bench only holds a set that has as many tables as were announced, all different and
-  all marked as from that set. That the server sends every table of the set is only tested.
+  all marked as from that set.
 
-**Checked on every change,** which isn't saved if one is broken: an edit of a table or a relation is
-recorded for the feed, a set's tables never change, and a bench is only given an approved set. The
-last is checked again on every delivery.
+**Where the proofs stop.** They run from a parsed command and its author's name to the stored data,
+and are about calls that return, so they don't rule out a panic outside the arithmetic. They rely on
+the store working as documented, which includes discarding a refused command's edits, and on the data
+having been written only by this program.
 
-**Only tested:** the parsing and writing of lines, that each command calls the right edit, that an
-editor's mirror equals the server's tables, sign-in, approval, ONCE, and that confirmed writes
-survive crashes and power failures.
+**Only tested:** the parsing and writing of lines, including a set's way to a bench and when it's
+sent; that an editor's mirror equals the server's tables; that a set keeps its relations; sign-in,
+and that a command runs under the name that signed in; that a misplaced token isn't echoed or logged;
+that SWITCH refuses just the benches that are unknown; that ONCE's hash tells commands apart; races
+between connections; and that confirmed writes survive crashes and power failures.
 
 ## Where things are
 - **The arithmetic:** axis, grid and surface (interpolation), region and edits, limits and relations.
   The lemmas are in src/proofs/.
-- **The stored data:** state, sets and receipts.
+- **The stored data:** state, sets and receipts. effects says what each command does to it.
 - **The protocol:** words, protocol, commands, queries, facts, feed and delivery, none of which wait.
 - **The connections:** talk, people, editor_session and bench_session. bench is the simulated bench.
