@@ -217,6 +217,15 @@ test "an increase that races its own repeat and a colleague's counts once, even 
   })
 }
 
+test "a saved write is confirmed without waiting for those that were sent after it" {
+  with_server(() => {
+    expect send("ann", create_fan) == "OK 1"
+    set_disk_fault(:slow(2s))
+    replies = write_bytes("ann", "RAISE fan 1 0 0 1\n".repeat(3), 3s)
+    expect replies.bytes().utf8_lossy() == "OK 2\n"
+  })
+}
+
 test "when everyone approves a set at once, just one does, and it isn't the proposer" {
   with_server(() => {
     expect send("ann", create_fan) == "OK 1" and send("ann", "PROPOSE") == "OK 2"
