@@ -226,6 +226,40 @@ test "a saved write is confirmed without waiting for those that were sent after 
   })
 }
 
+type BurstRequest = write | once | refused | lookup | show
+
+test "whatever an editor sends in a burst, it has been told of every write that others can see" (
+  burst: [BurstRequest; 6],
+  is_watching: Bool,
+) {
+  with_server(() => {
+    expect send("ann", create_fan) == "OK 1"
+    if is_watching { expect send("ann", "WATCH 1") == "OK" }
+    lines = List.filled_by(burst.size, i => match burst[i] {
+      :write => "RAISE fan 1 0 0 {i}\n"
+      :once => "ONCE k{i} RAISE fan 1 0 0 1\n"
+      :refused => "DROP t{i}\n"
+      :lookup => "LOOKUP fan 100 {i}\n"
+      :show => "SHOW\n"
+    })
+
+    set_disk_fault(:slow(5s))
+    var told = write_bytes("ann", lines.join(""), 1s).bytes().utf8_lossy()
+    for _ in burst {
+      wait(5s)
+      saved = send("bob", "SHOW").words().get(1)?.to_int() else panic("SHOW gives the revision")
+      told.add("{receive("ann")}\n")
+      for revision in 2..=saved {
+        expect told.contains("OK {revision}\n")
+        expect told.contains("CHANGE {revision} ") == is_watching
+      }
+    }
+
+    writes = burst.count(request => request is :write | :once)
+    expect send("bob", "SHOW").starts_with("OK {1 + writes} ")
+  })
+}
+
 test "when everyone approves a set at once, just one does, and it isn't the proposer" {
   with_server(() => {
     expect send("ann", create_fan) == "OK 1" and send("ann", "PROPOSE") == "OK 2"
