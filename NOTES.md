@@ -41,6 +41,8 @@ SPEC.md is a short brief. These are the choices that its owner is most likely to
 - The latest 2,000 changes are kept. An editor that's further behind gets a new snapshot.
 - ONCE remembers each engineer's last 1,000 accepted keys. A refused command doesn't use up its key,
   and a key that comes with a different command is refused.
+- Requests may be sent in a burst, and no reply waits for a later write. A client may close its
+  sending side and still get them all, but if it disconnects, the rest of its burst may not be run.
 - A caller has 30 seconds to sign in, and an engineer who isn't watching may be silent for 30 minutes.
 - The simulated bench waits for its first set, and keeps its set while it reconnects. It exits with 2
   if its token is refused, and with 1 at a line that isn't two numbers.

@@ -61,6 +61,7 @@ fn next_line(edit connection: listener.Connection, edit mirror: Mirror) -> List<
 fn send_update(edit connection: listener.Connection, mirror: Mirror) -> Revision {
   changes = if mirror is :at(seen) { feed.changes_after(database.state(), seen) } else { none }
   update = changes else {
+    connection.flush()
     connection.reserve_memory(facts.listing_memory)
     feed.snapshot(database.state())
   }
@@ -76,7 +77,12 @@ fn respond(
   engineer: Name,
   line: [u8],
 ) -> Text {
-  match protocol.parse(line) {
+  request = protocol.parse(line)
+
+  // In a burst, `send` holds earlier output back. All but a LOOKUP may wait for the disk or memory.
+  if request is not :query(:lookup(_, _, _)) { connection.flush() }
+
+  match request {
     :query(query) => {
       if query is not :lookup(_, _, _) { connection.reserve_memory(facts.listing_memory) }
       queries.run(database.state(), query)
