@@ -415,6 +415,16 @@ test "a simulated bench stops if its token is refused, or its input is wrong" {
   })
 }
 
+test "a simulated bench stays connected when its token ends with a newline, as a file's does" {
+  with_server(() => {
+    approve_two_sets()
+    expect send("ann", "SWITCH 3 rig1") == "OK 9"
+    rig = start_command("'BENCH_TOKEN={token_of("rig1")}\n' bench --server 127.0.0.1:8090")
+    wait(10s)
+    expect rig.stderr() == "running set 3\n"
+  })
+}
+
 test "a bench gets its heartbeat while engineers keep editing" {
   with_server(() => {
     expect connect_bench("rig1") == "OK rig1"
