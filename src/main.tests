@@ -425,6 +425,26 @@ test "a simulated bench stays connected when its token ends with a newline, as a
   })
 }
 
+fn each_padding() -> Text {
+  each("", " ", "\n", "\r\n", "x", " x ", "\nx\n", "x".repeat(600))
+}
+
+test "whatever surrounds its token, a simulated bench either stays connected or exits with 2" {
+  with_server(() => {
+    approve_two_sets()
+    expect send("ann", "SWITCH 3 rig1") == "OK 9"
+    (before, after) = (each_padding(), each_padding())
+    token = "{before}{token_of("rig1")}{after}"
+    rig = start_command("'BENCH_TOKEN={token}' bench --server 127.0.0.1:8090")
+    if before.is_blank() and after.is_blank() {
+      wait(10s)
+      expect rig.stderr() == "running set 3\n"
+    } else {
+      expect rig.wait_for_exit(10s) == 2 and not rig.stderr().contains(token_of(""))
+    }
+  })
+}
+
 test "a bench gets its heartbeat while engineers keep editing" {
   with_server(() => {
     expect connect_bench("rig1") == "OK rig1"
