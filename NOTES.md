@@ -45,4 +45,5 @@ SPEC.md is a short brief. These are the choices that its owner is most likely to
   sending side and still get them all, but if it disconnects, the rest of its burst may not be run.
 - A caller has 30 seconds to sign in, and an engineer who isn't watching may be silent for 30 minutes.
 - The simulated bench waits for its first set, and keeps its set while it reconnects. It exits with 2
-  if its token is refused, and with 1 at a line that isn't two numbers.
+  if its token is refused or can't be sent, and with 1 at a line that isn't two numbers. It ignores
+  whitespace around its token.

@@ -12,7 +12,9 @@ to complete, approved sets. The same program is also a simulated bench.
     export BENCHES=rig1:rig1-0123456789abcdef
     tmp/main serve --listen 127.0.0.1:7000 --data data
 
-Use random tokens of your own. Nothing is encrypted, so beyond a trusted network, use a tunnel.
+Use random tokens of your own, each one word of up to 500 bytes. Nothing is encrypted, so beyond a
+trusted network, use a tunnel.
+
 Connect with any line client, such as `nc 127.0.0.1 7000`. Here `>` marks what Ann sends:
 
     > ENGINEER ann-0123456789abcdef

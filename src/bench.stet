@@ -11,6 +11,7 @@ import server/listener
 import ./bench_session
 import ./delivery { Arrival, WholeSet }
 import ./fixed { Fixed }
+import ./people
 import ./rejection { Rejection }
 import ./surface
 import ./words
@@ -36,10 +37,17 @@ fn Controller.reading(self, temperature: Fixed, speed: Fixed) -> Text {
 
 pub fn run(server: settings.Peer) {
   token = settings.secret("BENCH_TOKEN") else fail config.exit_error(2, "BENCH_TOKEN isn't set")
+  if greeting(token).has('\n') or greeting(token).size > people.max_greeting_size {
+    fail config.exit_error(2, "BENCH_TOKEN is too long, or has more than one line")
+  }
+
   with Rig = Controller {} {
     tasks.cancel_when(take_readings, () => follow(server, token))
   }
 }
+
+// A token that came from a file may end with a newline.
+fn greeting(token: settings.Secret) -> Text { "BENCH {token.expose().trim()}" }
 
 fn take_readings() {
   _ = first_set_loaded.wait_until(forever, () => Rig.has_set())
@@ -79,7 +87,7 @@ fn follow(server: settings.Peer, token: settings.Secret) {
 fn receive_sets(server: settings.Peer, token: settings.Secret) {
   socket = net.connect(server.host, server.port)
   var connection = listener.wrap_outgoing(socket.id(), bench_session.heartbeat_interval * 3)
-  connection.send("BENCH {token.expose()}\n")
+  connection.send("{greeting(token)}\n")
   welcome = connection.read_line(words.max_line_size)
   if welcome.starts_with("ERR denied") { fail Rejection(:denied, "the token is wrong") }
   if not welcome.starts_with("OK ") { fail Rejection(:unknown, welcome.utf8_lossy()) }
