@@ -42,11 +42,20 @@ class Engineer:
         return [self.read() for _ in range(int(self.ok(request)[1]))]
 
 
-def start_server():
-    server = subprocess.Popen([PROGRAM, "serve", "--listen", ADDRESS], env=ENV, stdout=subprocess.PIPE)
+def start_server(data="data", **settings):
+    command = [PROGRAM, "serve", "--listen", ADDRESS, "--data", data]
+    server = subprocess.Popen(command, env={**ENV, **settings}, stdout=subprocess.PIPE)
     servers.append(server)
     assert server.stdout.readline().startswith(b"listening")
     return server
+
+
+def bench_reading():
+    bench = subprocess.run(
+        [PROGRAM, "bench", "--server", ADDRESS], env=ENV, input="90 25\n", text=True, capture_output=True, timeout=120
+    )
+    assert bench.returncode == 0, bench
+    return bench.stdout
 
 
 # Each table has axes of its own, and every number is as long as a number can be.
@@ -77,12 +86,10 @@ def check_largest_tables(ann, bob):
     assert len(bob.listing(f"REVIEW {set_id}")) == 64 + 3 + 64
     bob.ok(f"APPROVE {set_id}")
     bob.ok(f"SWITCH {set_id} rig")
-    bench = subprocess.run(
-        [PROGRAM, "bench", "--server", ADDRESS], env=ENV, input="90 25\n", text=True, capture_output=True, timeout=120
-    )
+    reading = bench_reading()
     outputs = {f"t{number}=-800000.125" for number in range(1, 64)} | {"t0=-900000"}
-    assert bench.returncode == 0 and bench.stdout.startswith(f"set {set_id}: "), bench
-    assert set(bench.stdout.split()[2:]) == outputs
+    assert reading.startswith(f"set {set_id}: "), reading
+    assert set(reading.split()[2:]) == outputs
 
 
 def check_many_editors(ann):
@@ -102,6 +109,26 @@ def check_many_editors(ann):
         assert cells == [str(total) for total in range(1, 201)], cells
 
 
+# The feed keeps every cell that these increases change, so they fill a small server.
+def fill_memory(ann):
+    [created] = ann.ok(create(0, "-900000.125"))
+    for _ in range(2000):
+        ann.send(f"RAISE t0 {created} 0-63 0-63 0.001")
+        reply = ann.read()
+        if reply[0] != "OK":
+            break
+    assert reply[:2] == ["ERR", "down"], reply
+
+
+def check_full_memory(ann, bob):
+    ann.ok("CREATE fan 0 0 1")
+    [set_id] = ann.ok("PROPOSE")
+    bob.ok(f"APPROVE {set_id}")
+    bob.ok(f"SWITCH {set_id} rig")
+    fill_memory(ann)
+    assert bench_reading() == f"set {set_id}: fan=1\n"
+
+
 servers, slowest = [], {}
 try:
     server = start_server()
@@ -117,6 +144,9 @@ try:
 
     server.terminate()
     assert server.wait(30) == 0
+
+    start_server("small", STET_MEMORY="64M")
+    check_full_memory(Engineer("ann"), Engineer("bob"))
     print("slowest replies:", ", ".join(f"{verb} {seconds * 1000:.0f} ms" for verb, seconds in slowest.items()))
 finally:
     for server in servers:
