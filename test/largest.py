@@ -120,13 +120,28 @@ def fill_memory(ann):
     assert reply[:2] == ["ERR", "down"], reply
 
 
-def check_full_memory(ann, bob):
-    ann.ok("CREATE fan 0 0 1")
+# Every way of reading still works for tables of an ordinary size, whether they're few or many.
+def check_full_memory(ann, bob, table_count, point_count):
+    axis = ",".join(str(point) for point in range(point_count))
+    rows = "/".join([",".join(["1"] * point_count)] * point_count)
+    names = [f"fan{number:02}" for number in range(table_count)]
+    for name in names:
+        ann.ok(f"CREATE {name} {axis} {axis} {rows}")
     [set_id] = ann.ok("PROPOSE")
     bob.ok(f"APPROVE {set_id}")
     bob.ok(f"SWITCH {set_id} rig")
     fill_memory(ann)
-    assert bench_reading() == f"set {set_id}: fan=1\n"
+
+    tables = [["TABLE", name, axis, axis, rows] for name in names]
+    assert ann.ok("LOOKUP fan00 90 25") == ["1"]
+    assert ann.listing(f"REVIEW {set_id}") == tables
+    everything = ann.listing("SHOW")
+    assert everything[:table_count] == tables
+    ann.ok("WATCH")
+    assert ann.read()[0] == "SNAPSHOT" and [ann.read() for _ in everything] == everything
+    bob.ok("WATCH 0")
+    assert bob.read() == ["CHANGE", "1", "ann", *tables[0]]
+    assert bench_reading().split() == ["set", f"{set_id}:", *[f"{name}=1" for name in names]]
 
 
 servers, slowest = [], {}
@@ -145,8 +160,12 @@ try:
     server.terminate()
     assert server.wait(30) == 0
 
-    start_server("small", STET_MEMORY="64M")
-    check_full_memory(Engineer("ann"), Engineer("bob"))
+    for table_count, point_count in [(1, 1), (2, 64), (63, 8)]:
+        server = start_server(f"data-{table_count}", STET_MEMORY="64M")
+        check_full_memory(Engineer("ann"), Engineer("bob"), table_count, point_count)
+        server.kill()
+        server.wait()
+
     print("slowest replies:", ", ".join(f"{verb} {seconds * 1000:.0f} ms" for verb, seconds in slowest.items()))
 finally:
     for server in servers:
