@@ -39,6 +39,8 @@ SPEC.md is a short brief. These are the choices that its owner is most likely to
 - OK to a SWITCH means that it's saved. A bench that's away gets its set when it connects, and a slow
   one skips to its latest. SWITCH refuses a bench that has no token, unless it already has a set.
 - The latest 2,000 changes are kept. An editor that's further behind gets a new snapshot.
+- When memory is full, a write that adds data gets `ERR down`. Listings and sets are still sent, unless
+  they're too large for what's left. Then the connection ends with `ERR full` after 30 seconds.
 - ONCE remembers each engineer's last 1,000 accepted keys. A refused command doesn't use up its key,
   and a key that comes with a different command is refused.
 - Requests may be sent in a burst, and no reply waits for a later write. A client may close its

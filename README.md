@@ -93,7 +93,8 @@ that the editor has. Then each revision brings `CHANGE revision author fact`. Th
 It also gets `IDLE` every 10 seconds.
 
 There's room for 64 tables of 64 by 64 cells, 64 relations and 100 sets. The slowest edit that those
-allow takes about 0.15 s, in which other clients wait.
+allow takes about 0.15 s, in which other clients wait. Give the server 1 GB of memory for all of that.
+The data takes up to 370 MB, of which 110 MB is the feed, and one large table can fill the feed.
 
 ## What's proved
 **The numbers**

@@ -23,8 +23,10 @@ pub fn serve(edit connection: listener.Connection, bench: Name) {
   // Any engineer's change ends the wait below, so it can't start the interval afresh each time.
   var next_heartbeat = Clock.monotonic() + heartbeat_interval
   loop {
-    if database.state().sets.benches.get(bench) != sent {
-      connection.reserve_memory(facts.listing_memory)
+    saved = database.state().sets.benches.get(bench)
+    if saved != sent {
+      next = saved else panic("a bench always keeps a set")
+      connection.reserve_memory(facts.listing_memory(database.state().sets.number_count(next)))
 
       // One read gives the id and the tables, so a switch can't come between them.
       (id, tables) = database.state().sets.set_for(bench) else panic("a bench always keeps a set")

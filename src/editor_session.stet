@@ -62,7 +62,7 @@ fn send_update(edit connection: listener.Connection, mirror: Mirror) -> Revision
   changes = if mirror is :at(seen) { feed.changes_after(database.state(), seen) } else { none }
   update = changes else {
     connection.flush()
-    connection.reserve_memory(facts.listing_memory)
+    connection.reserve_memory(facts.listing_memory(database.state().number_count()))
     feed.snapshot(database.state())
   }
 
@@ -84,7 +84,7 @@ fn respond(
 
   match request {
     :query(query) => {
-      if query is not :lookup(_, _, _) { connection.reserve_memory(facts.listing_memory) }
+      connection.reserve_memory(facts.listing_memory(queries.number_count(database.state(), query)))
       queries.run(database.state(), query)
     }
     :command(command) => {

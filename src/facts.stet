@@ -7,8 +7,9 @@ import ./sets { Contents, SetId }
 import ./state { State }
 import ./words { Name }
 
-// The memory that it takes to write out all the tables at their largest.
-pub const listing_memory = 12 << 20
+// The memory that it takes to write out tables with this many numbers: 8 bytes to copy each, and up
+// to 13 in each of three copies of the text. The other facts fit in what every connection has.
+pub fn listing_memory(number_count: Size) -> Int { number_count * (8 + 3 * 13) }
 
 pub fn new_table(name: Name, grid: Grid) -> Text { "TABLE {name} {words.grid_text(grid)}" }
 

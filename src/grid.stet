@@ -45,6 +45,12 @@ pub inline fn Grid.filled_by(axes: Axes, cell: fn(Fixed, Fixed) -> Fixed) -> Gri
   Grid { axes, rows }
 }
 
+// Counts the cells and the points of both axes.
+pub fn Grid.number_count(self) -> Size {
+  (columns, rows) = (@axes.temperature.size(), @axes.speed.size())
+  columns * rows + columns + rows
+}
+
 // A cell in thousandths, for claims.
 pub spec fn Grid.cell(self, column: Int, row: Int) -> Int {
   if 0 <= row < @rows.size and 0 <= column < @rows[row].size { @rows[row][column].units } else { 0 }

@@ -15,6 +15,15 @@ pub fn run(state: State, query: Query) -> Text {
   }
 }
 
+// Counts the numbers in the tables that the reply lists.
+pub fn number_count(state: State, query: Query) -> Size {
+  match query {
+    :show => state.number_count()
+    :review(id) => state.sets.number_count(id)
+    :lookup(_, _, _) => 0
+  }
+}
+
 // The first line ends with the number of lines that follow it.
 pub fn listing(heading: Str, lines: [Text]) -> Text {
   var reply = "{heading} {lines.size}"

@@ -127,6 +127,10 @@ pub fn State.contents(self) -> Contents {
   }
 }
 
+pub fn State.number_count(self) -> Size {
+  @tables.all().map(row => row.read(table => table.grid.number_count())).sum()
+}
+
 // ## Tables
 
 pub fn State.table_named(self, name: Name) -> Table {
