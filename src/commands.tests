@@ -268,6 +268,14 @@ test "a command that's sent again with ONCE counts once, and each engineer has t
   ])
 }
 
+test "ONCE tells apart commands that differ only in their verb, or in where a word ends" {
+  var state =
+    state_after([create_fan, "PROPOSE", "ONCE k1 RAISE fan 1 0 0 11", "ONCE k2 DISCARD 2"])
+  for line in ["ONCE k1 RAISE fan 1 0 01 1", "ONCE k2 APPROVE 2"] {
+    expect send(edit state, line) == "ERR exists that key was used for another command"
+  }
+}
+
 test "an engineer's last 1,000 keys are remembered, however busy the others are" {
   var state = state_after([create_fan, "ONCE first RAISE fan 1 0 0 5"])
   for i in 1..=1_001 { _ = send(edit state, "ONCE k{i} RAISE fan 1 0 0 1", "bob") }

@@ -88,6 +88,14 @@ test "a write that can't be saved isn't visible, and works once there's room" {
   })
 }
 
+test "a write whose sync fails isn't reported as unsaved" {
+  with_server(() => {
+    expect send("ann", create_fan) == "OK 1"
+    set_disk_fault(:error)
+    expect send("ann", "RAISE fan 1 0 0 1") == "ERR unsure it may have been saved"
+  })
+}
+
 test "a shutdown doesn't wait for an idle client" {
   with_server(() => {
     expect send("ann", create_fan) == "OK 1"
@@ -121,6 +129,25 @@ test "the server doesn't start with a name that would break a line" {
   scenarios.run(main, autostart: false, () => {
     expect run_command("'ENGINEERS=a b:{token_of("a")}' serve --listen 127.0.0.1:8090").exit_code
       == 2
+  })
+}
+
+test "the server doesn't start if a bench has an engineer's token" {
+  scenarios.run(main, autostart: false, () => {
+    tokens = "ENGINEERS={tokens_of(engineers)} BENCHES=rig1:{token_of("ann")}"
+    expect run_command("{tokens} serve --listen 127.0.0.1:8090").exit_code == 2
+  })
+}
+
+test "a caller has 30 seconds to sign in, and an engineer may be silent for 30 minutes" {
+  with_server(() => {
+    expect not write_bytes("stranger", "", 25s).is_closed()
+    expect write_bytes("stranger", "", 10s).is_closed()
+
+    wait(28m)
+    expect send("ann", "SHOW") == "OK 0 0"
+    wait(5m)
+    expect write_bytes("bob", "", 1s).is_closed()
   })
 }
 
@@ -217,6 +244,20 @@ test "an increase that races its own repeat and a colleague's counts once, even 
   })
 }
 
+test "a repeat isn't confirmed before the first one is on disk" {
+  with_server(() => {
+    expect send("ann", create_fan) == "OK 1"
+    expect send("ann-again", "ENGINEER {token_of("ann")}") == "OK ann"
+    set_disk_fault(:slow(5s))
+    for name in ["ann", "ann-again"] {
+      expect write_bytes(name, "ONCE k RAISE fan 1 0 0 1\n", 1s).bytes() == ""
+    }
+
+    wait(10s)
+    expect receive("ann") == "OK 2" and receive("ann-again") == "OK 2"
+  })
+}
+
 test "a saved write is confirmed without waiting for those that were sent after it" {
   with_server(() => {
     expect send("ann", create_fan) == "OK 1"
@@ -309,6 +350,32 @@ test "a bench can't edit, and an engineer can't pass for a bench" {
     expect send("rig1", create_fan) == "ERR denied a bench only listens"
     expect send("first", "ENGINEER {token_of("rig1")}") == "ERR denied that token is wrong"
     expect send("second", "BENCH {token_of("ann")}") == "ERR denied that token is wrong"
+  })
+}
+
+test "a bench that has lost its token can't sign in, but can be switched off its last set" {
+  with_server(() => {
+    approve_two_sets()
+    expect send("ann", "SWITCH 3 rig1") == "OK 9"
+    send_sigterm()
+    start(["BENCHES=rig3:{token_of("rig3")}"])
+    reconnect("ann")
+    expect connect_bench("rig1") == "ERR denied that token is wrong"
+
+    once = each("", "ONCE k ")
+    expect send("ann", "{once}SWITCH 7 rig1,rig2") == "ERR missing there's no bench rig2"
+    expect send("ann", "{once}SWITCH 7 rig1,rig3") == "OK 10"
+    expect send("ann", "DISCARD 3") == "OK 11"
+  })
+}
+
+test "a shutdown doesn't wait for an editor that's watching, or for a bench" {
+  with_server(() => {
+    expect send("bob", "WATCH 0") == "OK" and connect_bench("rig1") == "OK rig1"
+    since = checkpoint()
+    send_sigterm()
+    expect since.exit_codes() == [0]
+    expect checkpoint().at - since.at < 1000
   })
 }
 
