@@ -452,6 +452,41 @@ test "a simulated bench waits for a set, follows switches, and outlasts the serv
   })
 }
 
+test "a simulated bench interpolates by temperature and speed, as LOOKUP does" {
+  with_server(() => {
+    expect send("ann", create_fan) == "OK 1" and send("ann", "PROPOSE") == "OK 2"
+    expect send("bob", "APPROVE 2") == "OK 3" and send("bob", "SWITCH 2 rig1") == "OK 4"
+    expect send("ann", "LOOKUP fan 90 25") == "OK 62.5"
+    expect reading(start_bench("rig1")) == "set 2: fan=62.5"
+  })
+}
+
+test "a simulated bench rolls back to an older set" {
+  with_server(() => {
+    approve_two_sets()
+    rig = start_bench("rig1")
+    expect send("ann", "SWITCH 7 rig1") == "OK 9"
+    expect reading(rig) == "set 7: fan=2 pump=2"
+    expect send("ann", "SWITCH 3 rig1") == "OK 10"
+    expect reading(rig) == "set 3: fan=1 pump=1"
+  })
+}
+
+test "a simulated bench reconnects when the server goes silent" {
+  scenarios.run(main, autostart: false, () => {
+    listen_at("server", 9000)
+    rig = start_bench("rig1", 9000)
+    expect receive("server") == "BENCH {token_of("rig1")}"
+    _ = send("server", "OK rig1\n{set_3}")
+
+    listen_at("restarted", 9000)
+    wait(25s)
+    expect receive("restarted") == "BENCH {token_of("rig1")}"
+    _ = send("restarted", "OK rig1\n{set_7}")
+    expect reading(rig) == "set 7: fan=2 pump=2"
+  })
+}
+
 test "a simulated bench keeps its set when the next one is cut off at any line" {
   scenarios.run(main, autostart: false, () => {
     listen_at("server", 9000)
