@@ -93,7 +93,7 @@ that the editor has. Then each revision brings `CHANGE revision author fact`. Th
 It also gets `IDLE` every 10 seconds.
 
 There's room for 64 tables of 64 by 64 cells, 64 relations and 100 sets. The slowest edit that those
-allow takes about 0.15 s, in which other clients wait. Give the server 1 GB of memory for all of that.
+allow takes about 0.15 s, in which other writes wait. Give the server 1 GB of memory for all of that.
 The data takes up to 370 MB, of which 110 MB is the feed, and one large table can fill the feed.
 
 ## What's proved
@@ -105,8 +105,9 @@ The data takes up to 370 MB, of which 110 MB is the feed, and one large table ca
 - RAISE adds all of its amount to each stored cell in the selected region, nothing beyond the next
   points that its author saw, and a part of it in between.
 - SMOOTH gives each stored cell in its region the exact blend that NOTES.md describes, rounded once
-  with a tie going up, and changes no other. It makes no new peak or dip, leaves an even slope alone,
-  and halves a spike that isn't on the table's edge, to within rounding.
+  with a tie going up, and changes no other. A cell stays within the range that it and its four
+  neighbours had. An even slope is left alone, and an upward spike that isn't on the table's edge
+  loses at least half of its height, to within rounding.
 - No table breaks its limits. Its range holds for every output, and its slopes between all
   neighbouring cells.
 
@@ -120,7 +121,9 @@ The data takes up to 370 MB, of which 110 MB is the feed, and one large table ca
 
 **Whatever other requests come in between** (src/proofs/histories.stet)
 - An accepted RAISE or SMOOTH lands on the columns and rows that the table had at the named revision.
-- Two accepted increases that were made on the same revision add up in the stored table.
+- Two increases that were made on the same revision add up in the stored table, if they're accepted
+  one straight after the other. Otherwise each adds its share to what's there when it arrives, and a
+  SMOOTH between them may have flattened the first.
 - A repeated ONCE changes nothing and gets the first one's revision, if its author has sent fewer than
   1,000 commands in between.
 
@@ -149,7 +152,9 @@ having been written only by this program.
 sent; that an editor's mirror equals the server's tables; that a set keeps its relations; sign-in,
 and that a command runs under the name that signed in; that a misplaced token isn't echoed or logged;
 that SWITCH refuses just the benches that are unknown; that ONCE's hash tells commands apart; races
-between connections; and that confirmed writes survive crashes and power failures.
+between connections; that confirmed writes survive crashes and power failures; that a burst's replies
+aren't held back; that reads work when memory is full; and that the simulated bench reconnects,
+installs each set that it's sent, and prints the right outputs from it.
 
 ## Where things are
 - **The arithmetic:** axis, grid and surface (interpolation), region and edits, limits and relations.

@@ -157,7 +157,7 @@ fn smoothed_cell(grid: Grid, column: Size, row: Size) -> Fixed {
   require column < grid.axes.temperature.points.size, row < grid.axes.speed.points.size
   claim smooths_to(grid, column, row, result.units)
 
-  // Smoothing makes no new peak or dip.
+  // A cell stays within the range that it and its neighbours had.
   spec around = [
     grid.rows[row][column],
     grid.rows[row][max(column - 1, 0)],

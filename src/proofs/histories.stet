@@ -65,7 +65,8 @@ pub fn older_edit_lands(
   )
 }
 
-// **Two increases that were made on the same revision both count** in the stored table.
+// **Two increases that were made on the same revision both count** in the stored table. The other
+// requests come before the pair, since a SMOOTH between them would change the sum.
 pub fn both_increases_are_stored(
   edit state: State,
   meanwhile: [Request],
