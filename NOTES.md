@@ -3,14 +3,26 @@
 ## Open questions
 SPEC.md is a short brief. These are the choices that its owner is most likely to want changed.
 
-- **Who approves a set?** Here, any engineer but the one who proposed it.
+- **Who approves a set?** Here, any engineer but the one who proposed it. So Bob can edit a table just
+  before Ann's PROPOSE, and approve a change that only he has seen. PROPOSE could name the revision
+  that its author saw, and be refused if a table has changed since.
 - **What makes a set complete?** Here, it has every table that existed when it was proposed.
 - **Can an axis point be removed or moved?** The brief only inserts them, so here it can't. That's
   why an edit of any age can be carried over. To be rid of a point, drop the table and make it again.
 - **What if two increases are each within the limits, but not together?** The limit wins. The second
   to arrive is refused, and its author is told.
-- **What if the rounding in an inserted point would break a limit?** The limit wins here too.
+- **What if the rounding in an inserted point would break a limit?** The limit wins here too, and so
+  does a relation. Two equal tables with a gap of 0 can refuse an ordinary point for that reason.
+- **Should an older SMOOTH blend with the neighbours that its author saw?** Here it uses today's. A
+  spike of 40 at 80 degrees, between 0s at 60 and 100, drops to 30, but only to 39.5 if 79 and 81
+  were inserted meanwhile.
 - **How does SMOOTH round?** The brief doesn't say. Here, as an output does: once, with a tie going up.
+- **Does SWITCH have to work when memory is full?** Here it's refused like other writes, even for a
+  rollback, until a set is discarded or the server gets more memory. Keeping the feed and the sets on
+  disk would avoid that.
+- **Will the data ever be restored from a backup?** Revisions are then used again, so `WATCH revision`
+  can leave an editor with changes that the server has lost. Until revisions say which history they're
+  from, every editor has to begin again with a plain WATCH after a restore.
 
 ## Rules that must always hold
 1. An axis always increases strictly.
@@ -46,6 +58,7 @@ SPEC.md is a short brief. These are the choices that its owner is most likely to
 - Requests may be sent in a burst, and no reply waits for a later write. A client may close its
   sending side and still get them all, but if it disconnects, the rest of its burst may not be run.
 - A caller has 30 seconds to sign in, and an engineer who isn't watching may be silent for 30 minutes.
+  A client is also dropped if a line takes 30 seconds to arrive, or its output is stuck for a minute.
 - The simulated bench waits for its first set, and keeps its set while it reconnects. It exits with 2
   if its token is refused or can't be sent, and with 1 at a line that isn't two numbers. It ignores
   whitespace around its token.
