@@ -401,8 +401,24 @@ test "whatever fails, benches are switched together or not at all" {
     expect send("ann", "SWITCH 3 rig1,rig2") == "OK 9"
     reply = simulate(() => send("ann", "SWITCH 7 rig1,rig2"))
 
+    // If Ann was cut off, her switch may still be on its way to the disk.
+    wait(1m)
     pushed = benches.map(bench => connect_bench(bench).trim_prefix("OK {bench}\n") + "")
     expect pushed == [set_7, set_7] or (pushed == [set_3, set_3] and reply != "OK 10")
+  })
+}
+
+test "a bench that connects while a switch is being saved gets all of the old set, and then the new" {
+  with_server(() => {
+    approve_two_sets()
+    expect send("ann", "SWITCH 3 rig1") == "OK 9"
+    set_disk_fault(:slow(5s))
+    expect write_bytes("ann", "SWITCH 7 rig1\n", 1s).bytes() == ""
+    close("ann")
+
+    expect connect_bench("rig1") == "OK rig1\n{set_3}"
+    wait(5s)
+    expect receive("rig1") == set_7
   })
 }
 
