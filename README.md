@@ -33,7 +33,7 @@ Connect with any line client, such as `nc 127.0.0.1 7000`. Here `>` marks what A
     LIMIT fan output 0 100
     > RAISE fan 4 3 0 1
     ERR limit output at 100 0
-    > PROPOSE
+    > PROPOSE 4
     OK 5
 
 Her first RAISE names column 1 as it was at revision 1, so it lands on 80 degrees, and the newer
@@ -70,7 +70,7 @@ interpolated bilinearly, and are flat beyond the ends of an axis. Names are 1 to
 | `INSERT table axis point` | Adds a `temperature` or a `speed`, with interpolated cells. |
 | `LIMIT table kind least most`, `UNLIMIT table kind` | Bounds the `output`, the `temperature_slope` or the `speed_slope`. A slope is output per unit of the axis. |
 | `RELATE lower upper gap`, `UNRELATE lower upper` | Keeps `lower + gap <= upper` at every temperature and speed. |
-| `PROPOSE` | Freezes all the tables as a set, which is named by its revision. |
+| `PROPOSE revision` | Freezes all the tables as a set, which is named by its own new revision. |
 | `APPROVE set`, `DISCARD set` | Approves a colleague's set, or removes one that no bench has. |
 | `SWITCH set benches` | Moves the benches to an approved set, in one change. |
 | `ONCE key command` | Runs a write that's safe to send again. A repeat gets the first one's revision. |

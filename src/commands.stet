@@ -143,7 +143,8 @@ fn apply(edit state: State, author: Name, command: Command) -> Text {
       state.unrelate(lower, upper)
       "UNRELATE {lower} {upper}"
     }
-    :propose => {
+    :propose(seen) => {
+      state.check_is_past(seen)
       state.sets.propose(state.revision, author, state.contents())
       facts.proposal(state.revision, author)
     }

@@ -270,7 +270,7 @@ test "a command that's sent again with ONCE counts once, and each engineer has t
 
 test "ONCE tells apart commands that differ only in their verb, or in where a word ends" {
   var state =
-    state_after([create_fan, "PROPOSE", "ONCE k1 RAISE fan 1 0 0 11", "ONCE k2 DISCARD 2"])
+    state_after([create_fan, "PROPOSE 1", "ONCE k1 RAISE fan 1 0 0 11", "ONCE k2 DISCARD 2"])
   for line in ["ONCE k1 RAISE fan 1 0 01 1", "ONCE k2 APPROVE 2"] {
     expect send(edit state, line) == "ERR exists that key was used for another command"
   }
@@ -288,7 +288,7 @@ test "a set keeps all the tables, limits and relations as they were when it was 
   var state =
     state_after([create_fan, create_boost, "LIMIT fan output 0 100", "RELATE fan boost 5"])
   tables = send(edit state, "SHOW").trim_prefix("OK 4 4")
-  expect send(edit state, "PROPOSE") == "OK 5"
+  expect send(edit state, "PROPOSE 4") == "OK 5"
   for line in ["UNRELATE fan boost", "DROP boost", "RAISE fan 1 0 0 1"] {
     expect send(edit state, line).starts_with("OK")
   }
@@ -296,8 +296,19 @@ test "a set keeps all the tables, limits and relations as they were when it was 
   expect send(edit state, "REVIEW 5") == "OK 5 4{tables}"
 }
 
+test "a proposal has to name a revision that has been made" {
+  expect_refusals(state_after([create_fan]), [
+    ("PROPOSE", "args"),
+    ("ONCE k PROPOSE", "args"),
+    ("PROPOSE 1 1", "args"),
+    ("PROPOSE -1", "bad"),
+    ("PROPOSE latest", "bad"),
+    ("PROPOSE 2", "missing"),
+  ])
+}
+
 test "a set is approved once, by someone other than its proposer" {
-  var state = state_after([create_fan, "PROPOSE"])
+  var state = state_after([create_fan, "PROPOSE 1"])
   expect_refusals(state, [
     ("APPROVE 2", "denied"),
     ("APPROVE 1", "missing"),
@@ -309,18 +320,18 @@ test "a set is approved once, by someone other than its proposer" {
 }
 
 test "a set can't be empty, and discarding one makes room for another" {
-  expect_refusals(State.new(), [("PROPOSE", "missing")])
+  expect_refusals(State.new(), [("PROPOSE 0", "missing")])
 
   var state = state_after([create_fan])
-  for id in 2..=101 { expect send(edit state, "PROPOSE") == "OK {id}" }
-  expect_refusals(state, [("PROPOSE", "full")])
+  for id in 2..=101 { expect send(edit state, "PROPOSE 1") == "OK {id}" }
+  expect_refusals(state, [("PROPOSE 1", "full")])
   expect send(edit state, "DISCARD 7") == "OK 102"
   expect_refusals(state, [("DISCARD 7", "missing"), ("REVIEW 7", "missing")])
-  expect send(edit state, "PROPOSE") == "OK 103"
+  expect send(edit state, "PROPOSE 1") == "OK 103"
 }
 
 test "a bench is only switched to an approved set, which then can't be discarded" {
-  var state = state_after([create_fan, "PROPOSE"])
+  var state = state_after([create_fan, "PROPOSE 1"])
   expect_refusals(state, [("SWITCH 2 rig1", "unapproved"), ("SWITCH 1 rig1", "missing")])
   expect send(edit state, "APPROVE 2", "bob") == "OK 3"
   expect send(edit state, "SWITCH 2 rig2,rig1") == "OK 4"

@@ -99,7 +99,7 @@ pub spec fn set_tables_follow(before: State, after: State, command: Command) -> 
     every name: Name {
       table = after.sets.table_in(id, name)
       match command {
-        :propose if id == after.revision => table == before.tables.row(name)
+        :propose(_) if id == after.revision => table == before.tables.row(name)
         :discard(named) if named == id => table is none
         else => table == before.sets.table_in(id, name)
       }
@@ -112,7 +112,8 @@ pub spec fn statuses_follow(before: State, after: State, author: Name, command: 
   every id: SetId {
     (earlier, later) = (before.sets.statuses.row(id), after.sets.statuses.row(id))
     match command {
-      :propose if id == after.revision => earlier is none and later == Status { proposer: author }
+      :propose(_) if id == after.revision => earlier is none
+        and later == Status { proposer: author }
       :approve(named) if named == id => earlier is some(status)
         and status.approver is none
         and status.proposer != author
@@ -155,7 +156,7 @@ pub spec fn is_allowed(state: State, author: Name, command: Command) -> Bool {
       state.tables.row(name) is some(table) and table.limits.any(limit => limit.kind == kind)
     :relate(lower, upper, gap) => state.allows_relation(lower, upper, gap)
     :unrelate(lower, upper) => state.relations.row((lower, upper)) is not none
-    :propose => state.tables.count_in(:all) > 0 and state.sets.statuses.count_in(:all) < 100
+    :propose(_) => state.tables.count_in(:all) > 0 and state.sets.statuses.count_in(:all) < 100
     :approve(id) => state.sets.statuses.row(id) is some(status)
       and status.approver is none
       and status.proposer != author
@@ -169,6 +170,7 @@ pub spec fn is_allowed(state: State, author: Name, command: Command) -> Bool {
 pub spec fn is_based_before(command: Command, next: Revision) -> Bool {
   match command {
     :raise(selection, _) | :smooth(selection) => selection.seen < next
+    :propose(seen) => seen < next
     else => true
   }
 }

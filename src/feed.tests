@@ -228,7 +228,7 @@ fn random_request(revision: Int, mirror: Mirror) -> Text {
     15..=16 => "LIMIT {name} {kind} -{Sim.below(4)} {1 + Sim.below(8)}"
     17..=18 => "RELATE {name} {other} -{Sim.below(4)}"
     19 => pick(["UNLIMIT {name} {kind}", "UNRELATE {name} {other}", "DROP {name}", "DISCARD {set}"])
-    20 => "PROPOSE"
+    20 => "PROPOSE {revision}"
     21 => "APPROVE {set}"
     else => "SWITCH {set} {pick(["rig1", "rig1,rig2"])}"
   }

@@ -303,7 +303,7 @@ test "whatever an editor sends in a burst, it has been told of every write that 
 
 test "when everyone approves a set at once, just one does, and it isn't the proposer" {
   with_server(() => {
-    expect send("ann", create_fan) == "OK 1" and send("ann", "PROPOSE") == "OK 2"
+    expect send("ann", create_fan) == "OK 1" and send("ann", "PROPOSE 1") == "OK 2"
     request = each("APPROVE 2", "ONCE k APPROVE 2")
     replies = simulate(only: [], () => tasks.map(engineers, name => send(name, request)))
     expect replies[0].starts_with("ERR ") and replies.count(reply => reply.starts_with("OK")) == 1
@@ -315,9 +315,12 @@ test "when everyone approves a set at once, just one does, and it isn't the prop
 
 // Makes sets 3 and 7, in which both tables are all 1 and all 2.
 fn approve_two_sets() {
-  for request in ["CREATE fan 0 0 1", "CREATE pump 0 0 1", "PROPOSE"] { _ = send("ann", request) }
+  for request in ["CREATE fan 0 0 1", "CREATE pump 0 0 1", "PROPOSE 2"] { _ = send("ann", request) }
   expect send("bob", "APPROVE 3") == "OK 4"
-  for request in ["RAISE fan 4 0 0 1", "RAISE pump 4 0 0 1", "PROPOSE"] { _ = send("ann", request) }
+  for request in ["RAISE fan 4 0 0 1", "RAISE pump 4 0 0 1", "PROPOSE 6"] {
+    _ = send("ann", request)
+  }
+
   expect send("bob", "APPROVE 7") == "OK 8"
 }
 
@@ -470,7 +473,7 @@ test "a simulated bench waits for a set, follows switches, and outlasts the serv
 
 test "a simulated bench interpolates by temperature and speed, as LOOKUP does" {
   with_server(() => {
-    expect send("ann", create_fan) == "OK 1" and send("ann", "PROPOSE") == "OK 2"
+    expect send("ann", create_fan) == "OK 1" and send("ann", "PROPOSE 1") == "OK 2"
     expect send("bob", "APPROVE 2") == "OK 3" and send("bob", "SWITCH 2 rig1") == "OK 4"
     expect send("ann", "LOOKUP fan 90 25") == "OK 62.5"
     expect reading(start_bench("rig1")) == "set 2: fan=62.5"

@@ -27,7 +27,7 @@ pub type Command =
   | unlimit(name: Name, kind: Kind)
   | relate(lower: Name, upper: Name, gap: Fixed)
   | unrelate(lower: Name, upper: Name)
-  | propose
+  | propose(seen: Revision)
   | approve(SetId)
   | switch(SetId, benches: List<Name>)
   | discard(SetId)
@@ -62,7 +62,7 @@ fn parse_words(parts: [Str]) -> Request {
     ["RELATE", lower, upper, gap] =>
       :command(:relate(read_name(lower), read_name(upper), read_number(gap)))
     ["UNRELATE", lower, upper] => :command(:unrelate(read_name(lower), read_name(upper)))
-    ["PROPOSE"] => :command(:propose)
+    ["PROPOSE", seen] => :command(:propose(read_revision(seen)))
     ["APPROVE", id] => :command(:approve(read_revision(id)))
     ["SWITCH", id, benches] =>
       :command(:switch(read_revision(id), benches.split(',').map(name => read_name(name))))
@@ -99,7 +99,7 @@ const usages: List<Text> = [
   "UNLIMIT table kind",
   "RELATE lower upper gap",
   "UNRELATE lower upper",
-  "PROPOSE",
+  "PROPOSE revision",
   "REVIEW set",
   "APPROVE set",
   "SWITCH set benches",

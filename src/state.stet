@@ -112,6 +112,13 @@ pub fn State.record(edit self, take change: Change) {
   @changes.remove(@revision - kept_changes)
 }
 
+// A command can only name an earlier revision than the one that it's making.
+pub fn State.check_is_past(self, revision: Revision) {
+  if revision >= @revision {
+    fail Rejection(:missing, "there's no revision {revision} yet")
+  }
+}
+
 pub fn State.contents(self) -> Contents {
   claim result.tables.size == @tables.count_in(:all)
   claim every (name, table) in result.tables { @tables.row(name) == table }
@@ -266,10 +273,7 @@ pub fn State.axes_at(self, name: Name, revision: Revision) -> Axes {
     }
   }
 
-  if revision >= @revision {
-    fail Rejection(:missing, "there's no revision {revision} yet")
-  }
-
+  @check_is_past(revision)
   keys = @past_axes.all().under(name).through((name, revision)).keys()
   prove every key in keys { key.0 == name and key.1 <= revision }
   prove every made: Revision {

@@ -79,10 +79,10 @@ def check_largest_tables(ann, bob):
     # Each of these edits has to be checked against all 64 relations.
     ann.ok("INSERT t0 temperature -500000")
     ann.ok("RAISE t0 1 0-62 0-63 0.125")
-    ann.ok("SMOOTH t0 1 0-62 0-63")
+    [edited] = ann.ok("SMOOTH t0 1 0-62 0-63")
     assert ann.ok("LOOKUP t0 -500000 0") == ["-900000"]
 
-    [set_id] = ann.ok("PROPOSE")
+    [set_id] = ann.ok(f"PROPOSE {edited}")
     assert len(bob.listing(f"REVIEW {set_id}")) == 64 + 3 + 64
     bob.ok(f"APPROVE {set_id}")
     bob.ok(f"SWITCH {set_id} rig")
@@ -126,8 +126,8 @@ def check_full_memory(ann, bob, table_count, point_count):
     rows = "/".join([",".join(["1"] * point_count)] * point_count)
     names = [f"fan{number:02}" for number in range(table_count)]
     for name in names:
-        ann.ok(f"CREATE {name} {axis} {axis} {rows}")
-    [set_id] = ann.ok("PROPOSE")
+        [edited] = ann.ok(f"CREATE {name} {axis} {axis} {rows}")
+    [set_id] = ann.ok(f"PROPOSE {edited}")
     bob.ok(f"APPROVE {set_id}")
     bob.ok(f"SWITCH {set_id} rig")
     fill_memory(ann)
