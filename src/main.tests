@@ -301,6 +301,17 @@ test "whatever an editor sends in a burst, it has been told of every write that 
   })
 }
 
+test "a proposal is refused if a colleague has edited a table since its author checked it" {
+  with_server(() => {
+    expect send("ann", "CREATE fan 60,80,100 0 20,40,100") == "OK 1"
+    expect send("ann", "SHOW") == "OK 1 1\nTABLE fan 60,80,100 0 20,40,100"
+    expect send("bob", "RAISE fan 1 2 0 -90") == "OK 2"
+    expect send("ann", "PROPOSE 1") == "ERR stale edited at revision 2"
+    expect send("ann", "PROPOSE 2") == "OK 3"
+    expect send("ann", "REVIEW 3") == "OK 3 1\nTABLE fan 60,80,100 0 20,40,10"
+  })
+}
+
 test "when everyone approves a set at once, just one does, and it isn't the proposer" {
   with_server(() => {
     expect send("ann", create_fan) == "OK 1" and send("ann", "PROPOSE 1") == "OK 2"
