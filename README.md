@@ -114,7 +114,7 @@ The data takes up to 370 MB, of which 110 MB is the feed, and one large table ca
 **Each command** (src/effects.stet)
 - It changes no table but the one that it names. A limit stays until it's replaced or removed, or its
   table is dropped, and a relation stays until it's replaced or removed.
-- PROPOSE freezes every table, with its limits, and the set has just those until it's discarded.
+- PROPOSE freezes every table, limit and relation, and the set has just those until it's discarded.
 - A set's proposer and approver are the authors of those commands, and they're different.
 - SWITCH moves all the benches that it names, and no other command moves one.
 - A valid command is accepted: one that names things that exist, has room, and breaks no rule.
@@ -149,7 +149,7 @@ the store working as documented, which includes discarding a refused command's e
 having been written only by this program.
 
 **Only tested:** the parsing and writing of lines, including a set's way to a bench and when it's
-sent; that an editor's mirror equals the server's tables; that a set keeps its relations; sign-in,
+sent; that an editor's mirror equals the server's tables; sign-in,
 and that a command runs under the name that signed in; that a misplaced token isn't echoed or logged;
 that SWITCH refuses just the benches that are unknown; that ONCE's hash tells commands apart; races
 between connections; that confirmed writes survive crashes and power failures; that a burst's replies

@@ -106,6 +106,7 @@ fn apply(edit state: State, author: Name, command: Command) -> Text {
     effects.set_tables_follow(old state, state, command)
   }
 
+  claim if succeeds { effects.set_relations_follow(old state, state, command) }
   claim if succeeds { effects.statuses_follow(old state, state, author, command) }
   claim if succeeds { effects.benches_follow(old state, state, command) }
 

@@ -5,7 +5,7 @@ import ./edits
 import ./limits { Limit }
 import ./protocol { Command, Selection }
 import ./region { Region }
-import ./sets { SetId, Status }
+import ./sets { Relation, SetId, Status }
 import ./state { Revision, State }
 import ./words { Name }
 
@@ -16,6 +16,7 @@ pub spec fn is_carried_out(before: State, after: State, author: Name, command: C
     and limits_follow(before, after, command)
     and relations_follow(before, after, command)
     and set_tables_follow(before, after, command)
+    and set_relations_follow(before, after, command)
     and statuses_follow(before, after, author, command)
     and benches_follow(before, after, command)
 }
@@ -102,6 +103,19 @@ pub spec fn set_tables_follow(before: State, after: State, command: Command) -> 
         :propose(_) if id == after.revision => table == before.tables.row(name)
         :discard(named) if named == id => table is none
         else => table == before.sets.table_in(id, name)
+      }
+    }
+  }
+}
+
+// **The same goes for its relations.**
+pub spec fn set_relations_follow(before: State, after: State, command: Command) -> Bool {
+  every id: SetId {
+    every relation: Relation {
+      after.sets.has_relation(id, relation) == match command {
+        :propose(_) if id == after.revision => before.has_relation(relation)
+        :discard(named) if named == id => false
+        else => before.sets.has_relation(id, relation)
       }
     }
   }

@@ -85,6 +85,10 @@ pub fn Sets.propose(edit self, id: SetId, proposer: Name, take contents: Content
     }
   }
 
+  claim if succeeds {
+    @relations.row(id) == contents.relations and @relations.differs_only_at(old @relations, id)
+  }
+
   if contents.tables.is_empty() { fail Rejection(:missing, "there are no tables") }
   if @statuses.size() >= max_sets { fail Rejection(:full, "there are {max_sets} sets") }
   @statuses.insert(id, Status { proposer })
@@ -168,6 +172,10 @@ pub fn Sets.discard(edit self, id: SetId) {
     }
   }
 
+  claim if succeeds {
+    @relations.row(id) is none and @relations.differs_only_at(old @relations, id)
+  }
+
   _ = @status_of(id)
   if @bench_with(id) is some(bench) { fail Rejection(:used, "{bench} has set {id}") }
   @statuses.remove(id)
@@ -244,6 +252,10 @@ pub fn Sets.are_unchanged(self, before: Sets) -> Bool {
 // ## Terms for claims
 
 pub spec fn Sets.table_in(self, id: SetId, name: Name) -> Table? { @tables.row((id, name)) }
+
+pub spec fn Sets.has_relation(self, id: SetId, relation: Relation) -> Bool {
+  @relations.row(id) is some(relations) and relations.has(relation)
+}
 
 // The list has each of the set's tables once, and no others.
 pub spec fn Sets.is_listed_in(self, id: SetId, tables: [(Name, Table)]) -> Bool {

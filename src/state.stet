@@ -126,6 +126,8 @@ pub fn State.contents(self) -> Contents {
     if @tables.row(name) is not none { result.tables.any(entry => entry.0 == name) }
   }
 
+  claim every relation: Relation { result.relations.has(relation) == @has_relation(relation) }
+
   Contents {
     tables: @tables.all().to_list(),
     relations: @relations.all()
@@ -437,6 +439,10 @@ pub spec fn State.keeps_relation(self, lower: Name, upper: Name) -> Bool {
       and @tables.row(upper) is some(high)
       and relations.holds(low.grid, high.grid, gap)
   }
+}
+
+pub spec fn State.has_relation(self, relation: Relation) -> Bool {
+  @relations.row((relation.lower, relation.upper)) == relation.gap
 }
 
 pub spec fn State.is_unrelated(self, name: Name) -> Bool {
