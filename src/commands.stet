@@ -11,6 +11,7 @@ import ./protocol { Command, Selection }
 import ./receipts { Receipt, Ticket }
 import ./region { Region }
 import ./rejection { Rejection }
+import ./sets { Relation }
 import ./state { Change, Revision, State }
 import ./words { Name }
 

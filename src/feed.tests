@@ -81,6 +81,20 @@ fn expect_frozen_sets(state: State, history: [Mirror]) {
 
 // ## The plain model
 
+const edit_verbs: List<Text> = [
+  "CREATE", "DROP", "INSERT", "RAISE", "SMOOTH", "LIMIT", "UNLIMIT", "RELATE", "UNRELATE",
+]
+
+// `verbs` has the verb of each accepted request, beginning with revision 1's.
+fn reply_to_proposal(seen: Int, verbs: [Text], mirror: Mirror) -> Text {
+  if seen > verbs.size { return "ERR missing there's no revision {seen} yet" }
+  if verbs.find_last_where(verb => edit_verbs.has(verb)) is some(at) and at + 1 > seen {
+    return "ERR stale edited at revision {at + 1}"
+  }
+
+  if mirror.tables.is_empty() { "ERR missing there are no tables" } else { "OK {verbs.size + 1}" }
+}
+
 fn along(points: [F64], values: [F64], at: F64) -> F64 {
   if at <= points[0] { return values[0] }
   for i in 1..points.size {
@@ -220,7 +234,7 @@ fn random_request(revision: Int, mirror: Mirror) -> Text {
   selection = "{name} {max(revision - Sim.below(12), 0)} {random_indexes()} {random_indexes()}"
   kind = pick(["output", "temperature_slope", "speed_slope"])
   set = pick(mirror.sets.keys() + ["0"])
-  match Sim.below(24) {
+  match Sim.below(27) {
     0..=1 => "CREATE {name} {pick(["0,7,20", "1,3,18"])} 0,11,20 0,1,2/1,2,3/2,3,4"
     2..=5 => "INSERT {name} {pick(["temperature", "speed"])} {Sim.below(25) - 2}.{Sim.below(1000)}"
     6..=12 => "RAISE {selection} {Sim.below(9) - 4}.{Sim.below(1000)}"
@@ -229,21 +243,28 @@ fn random_request(revision: Int, mirror: Mirror) -> Text {
     17..=18 => "RELATE {name} {other} -{Sim.below(4)}"
     19 => pick(["UNLIMIT {name} {kind}", "UNRELATE {name} {other}", "DROP {name}", "DISCARD {set}"])
     20 => "PROPOSE {revision}"
-    21 => "APPROVE {set}"
+    21..=23 => "PROPOSE {max(revision + 1 - Sim.below(6), 0)}"
+    24 => "APPROVE {set}"
     else => "SWITCH {set} {pick(["rig1", "rig1,rig2"])}"
   }
 }
 
 test "an editor's mirror always equals the server's tables, and keeps the rules" {
   simulate(() => {
-    var state = State.new(), history: List<Mirror> = [Mirror {}]
-    for _ in 0..80 {
+    var state = State.new(), history: List<Mirror> = [Mirror {}], verbs = List<Text>()
+    for _ in 0..90 {
       before = history[history.size - 1]
       request = random_request(history.size - 1, before)
       var draft = copy state
       :command(command) = protocol.parse(request) else panic("these are all commands")
       author = words.read_name(pick(["ann", "bob", "cy"]))
-      _ = commands.run(edit draft, author, command) catch _ { continue }
+      reply = "OK {commands.run(edit draft, author, command)}" catch refusal { refusal.reply() }
+      parts = request.words().list()
+      if parts[..] is ["PROPOSE", seen] {
+        expect reply == reply_to_proposal(index(seen), verbs, before)
+      }
+
+      if reply.starts_with("ERR ") { continue }
 
       update = changes_after(draft, state.revision) else panic("the change is kept")
       expect update.text.starts_with("CHANGE {history.size} {author} ")
@@ -252,7 +273,6 @@ test "an editor's mirror always equals the server's tables, and keeps the rules"
       expect after == mirror_of_snapshot(draft)
       after.expect_rules()
 
-      parts = request.words().list()
       if parts[..] is ["RAISE", name, seen, ..] {
         expect_increase(
           history[index(seen)].tables[name],
@@ -267,6 +287,8 @@ test "an editor's mirror always equals the server's tables, and keeps the rules"
           after.tables[name],
           parts,
         )
+      } else if parts[..] is ["PROPOSE", seen] {
+        expect after == Mirror { ..history[index(seen)], sets: after.sets, benches: after.benches }
       } else if parts[0] == "INSERT" {
         for (x, y) in places() {
           expect (after.tables[parts[1]].at(x, y) - before.tables[parts[1]].at(x, y)).abs()
@@ -275,6 +297,7 @@ test "an editor's mirror always equals the server's tables, and keeps the rules"
       }
 
       history.push(after)
+      verbs.push(parts[0])
       state = draft
     }
 

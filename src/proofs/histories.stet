@@ -120,6 +120,34 @@ spec fn recalls_truly(later: State, earlier: State) -> Bool {
   }
 }
 
+// ## Proposals
+
+// **A set has exactly the tables, limits and relations of the revision that its proposer named,**
+// whatever was sent meanwhile.
+pub fn set_is_what_was_seen(
+  edit state: State,
+  meanwhile: [Request],
+  proposal: Request,
+) -> ProofOnly<Bool> {
+  proved require state.is_valid(), proposal.command == :propose(state.revision)
+  claim result
+
+  attempt_all(edit state, meanwhile)
+  latest = state.revision
+  attempt(edit state, proposal)
+  if state.revision == latest { return proof_only(true) }  // It was refused, or was a repeat.
+
+  id = state.revision
+  proof_only(
+    (every name: Name {
+      state.sets.table_in(id, name) == (old state).tables.row(name)
+    })
+      and every relation: Relation {
+        state.sets.has_relation(id, relation) == (old state).has_relation(relation)
+      }
+  )
+}
+
 // ## Repeats
 
 // **A command that's sent again with ONCE counts once,** if its author has sent fewer than 1,000
