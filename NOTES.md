@@ -3,9 +3,7 @@
 ## Open questions
 SPEC.md is a short brief. These are the choices that its owner is most likely to want changed.
 
-- **Who approves a set?** Here, any engineer but the one who proposed it. So Bob can edit a table just
-  before Ann's PROPOSE, and approve a change that only he has seen. PROPOSE could name the revision
-  that its author saw, and be refused if a table has changed since.
+- **Who approves a set?** Here, any engineer but the one who proposed it.
 - **What makes a set complete?** Here, it has every table that existed when it was proposed.
 - **Can an axis point be removed or moved?** The brief only inserts them, so here it can't. That's
   why an edit of any age can be carried over. To be rid of a point, drop the table and make it again.
@@ -34,6 +32,9 @@ SPEC.md is a short brief. These are the choices that its owner is most likely to
 6. My editor shows what the server has: it misses no change, and sees none that wasn't saved.
 7. A bench runs one complete, approved set, and never mixes tables from different sets. Nobody
    approves their own set.
+8. A set that I propose has exactly the tables, limits and relations of the revision that I named,
+   whatever my colleagues send meanwhile.
+9. My proposal is never refused as stale when nothing has been edited since that revision.
 
 ## Other rules
 - A point that was inserted beside an older increase gets the share that it would have had if the
@@ -46,6 +47,8 @@ SPEC.md is a short brief. These are the choices that its owner is most likely to
   and rounded once. One that's halfway between two thousandths is rounded up, whatever its sign.
 - A limit or a relation has to hold when it's declared, and replaces any earlier one of its kind.
   Relations compare outputs before rounding. A related table can't be dropped.
+- A proposal is refused as `stale` before it's refused for no tables or too many sets. In data that
+  was saved before PROPOSE named a revision, the last revision is taken for an edit.
 - Any engineer may change any table, limit, relation or bench. A set can't be empty, and can't be
   approved twice. Switching to an older approved set is how to roll back.
 - OK to a SWITCH means that it's saved. A bench that's away gets its set when it connects, and a slow

@@ -70,13 +70,19 @@ interpolated bilinearly, and are flat beyond the ends of an axis. Names are 1 to
 | `INSERT table axis point` | Adds a `temperature` or a `speed`, with interpolated cells. |
 | `LIMIT table kind least most`, `UNLIMIT table kind` | Bounds the `output`, the `temperature_slope` or the `speed_slope`. A slope is output per unit of the axis. |
 | `RELATE lower upper gap`, `UNRELATE lower upper` | Keeps `lower + gap <= upper` at every temperature and speed. |
-| `PROPOSE revision` | Freezes all the tables as a set, which is named by its own new revision. |
+| `PROPOSE revision` | Freezes the tables that you checked at that revision as a set, which is named by its own new revision. |
 | `APPROVE set`, `DISCARD set` | Approves a colleague's set, or removes one that no bench has. |
 | `SWITCH set benches` | Moves the benches to an approved set, in one change. |
 | `ONCE key command` | Runs a write that's safe to send again. A repeat gets the first one's revision. |
 | `LOOKUP table temperature speed` | Replies `OK output`. |
 | `SHOW`, `REVIEW set` | Replies `OK revision n`, and then n facts about the present or the set. |
 | `WATCH`, `WATCH revision` | Turns on the feed, from a snapshot or from after that revision. |
+
+**A proposal** should name a revision from SHOW or the feed, since the OK to your own edit doesn't
+show what colleagues did before it. If there has been an edit after that revision, the reply is
+`ERR stale edited at revision N`, with the latest edit's. An *edit* is any accepted write but PROPOSE,
+APPROVE, SWITCH and DISCARD, whoever sent it, even if it changed nothing or was later reversed. A
+revision that's still to come gets `ERR missing`.
 
 **The feed** comes between replies. `SNAPSHOT revision n` is followed by n facts, which replace all
 that the editor has. Then each revision brings `CHANGE revision author fact`. The facts are:
@@ -124,6 +130,7 @@ The data takes up to 370 MB, of which 110 MB is the feed, and one large table ca
 - Two increases that were made on the same revision add up in the stored table, if they're accepted
   one straight after the other. Otherwise each adds its share to what's there when it arrives, and a
   SMOOTH between them may have flattened the first.
+- A set has exactly the tables, limits and relations of the revision that its proposer named.
 - A repeated ONCE changes nothing and gets the first one's revision, if its author has sent fewer than
   1,000 commands in between.
 

@@ -39,6 +39,7 @@ pub fn run(edit state: State, author: Name, command: Command) -> Revision {
 
   state.begin_revision()
   fact = apply(edit state, author, command)
+  if command.is_edit() { state.mark_edit() }
   state.record(Change { author, fact })
   state.revision
 }
@@ -103,6 +104,8 @@ fn apply(edit state: State, author: Name, command: Command) -> Text {
 
   claim if succeeds { effects.limits_follow(old state, state, command) }
   claim if succeeds { effects.relations_follow(old state, state, command) }
+  claim if not effects.is_edit(command) { state.has_same_contents(old state) }
+  claim if succeeds and command is :propose(seen) { (old state).latest_edit() <= seen }
   claim if succeeds and (old state).sets.is_valid() {
     effects.set_tables_follow(old state, state, command)
   }
@@ -146,7 +149,7 @@ fn apply(edit state: State, author: Name, command: Command) -> Text {
       "UNRELATE {lower} {upper}"
     }
     :propose(seen) => {
-      state.check_is_past(seen)
+      state.check_unedited_since(seen)
       state.sets.propose(state.revision, author, state.contents())
       facts.proposal(state.revision, author)
     }

@@ -15,6 +15,7 @@ pub spec fn is_carried_out(before: State, after: State, author: Name, command: C
     and past_axes_follow(before, after, command)
     and limits_follow(before, after, command)
     and relations_follow(before, after, command)
+    and latest_edit_follows(before, after, command)
     and set_tables_follow(before, after, command)
     and set_relations_follow(before, after, command)
     and statuses_follow(before, after, author, command)
@@ -88,6 +89,26 @@ pub spec fn relations_follow(before: State, after: State, command: Command) -> B
       :unrelate(lower, upper) if pair == (lower, upper) => after.relations.row(pair) is none
       else => after.relations.row(pair) == before.relations.row(pair)
     }
+  }
+}
+
+// **Every edit is noted, and nothing else is.** A proposal is only accepted if it names the latest
+// edit's revision or a later one.
+pub spec fn latest_edit_follows(before: State, after: State, command: Command) -> Bool {
+  if is_edit(command) {
+    after.latest_edit() == after.revision
+  } else {
+    after.latest_edit() == before.latest_edit()
+      and after.has_same_contents(before)
+      and if command is :propose(seen) { before.latest_edit() <= seen }
+  }
+}
+
+pub spec fn is_edit(command: Command) -> Bool {
+  match command {
+    :create(_, _) | :drop(_) | :insert(_, _, _) | :raise(_, _) | :smooth(_) => true
+    :limit(_, _) | :unlimit(_, _) | :relate(_, _, _) | :unrelate(_, _) => true
+    else => false
   }
 }
 
@@ -170,7 +191,9 @@ pub spec fn is_allowed(state: State, author: Name, command: Command) -> Bool {
       state.tables.row(name) is some(table) and table.limits.any(limit => limit.kind == kind)
     :relate(lower, upper, gap) => state.allows_relation(lower, upper, gap)
     :unrelate(lower, upper) => state.relations.row((lower, upper)) is not none
-    :propose(_) => state.tables.count_in(:all) > 0 and state.sets.statuses.count_in(:all) < 100
+    :propose(seen) => state.latest_edit() <= seen
+      and state.tables.count_in(:all) > 0
+      and state.sets.statuses.count_in(:all) < 100
     :approve(id) => state.sets.statuses.row(id) is some(status)
       and status.approver is none
       and status.proposer != author

@@ -32,6 +32,11 @@ pub type Command =
   | switch(SetId, benches: List<Name>)
   | discard(SetId)
 
+// An edit makes a proposal of any earlier revision stale, even if it changes nothing.
+pub fn Command.is_edit(self) -> Bool {
+  self is not :propose(_) | :approve(_) | :switch(_, _) | :discard(_)
+}
+
 // Some cells of a table, as its columns and rows were numbered at revision `seen`.
 pub data Selection { name: Name, seen: Revision, columns: Indexes, rows: Indexes }
 

@@ -13,7 +13,7 @@ pub type Reason =
   | unapproved  // The set hasn't been approved.
   | used        // Something else depends on what it would remove.
   | range       // An output would go out of the range of a number.
-  | stale       // The table didn't exist at the revision that the edit names.
+  | stale       // The revision is from before the table was created, or for PROPOSE, an edit.
   | full        // A quota has been reached.
 
 pub data Rejection { reason: Reason, detail: Text }

@@ -24,6 +24,10 @@ pub data Change { author: Name, fact: Text }
 
 pub type State {
   pub readonly revision: Revision = 0,
+
+  // How many of the latest revisions weren't edits. It's a count so that data that was saved
+  // without it takes its last revision for an edit.
+  revisions_since_edit: Size = 0,
   pub readonly tables: store.Table<Name, Table> = store.Table(),
 
   // The gap between each related pair of tables, by the lower one's name and the upper one's.
@@ -55,6 +59,7 @@ pub State is saved_state.Stored {
       relations: gaps,
       changes,
       sets: all_sets,
+      revisions_since_edit: _,
       past_axes: _,
       receipts: _,
     } = after
@@ -104,7 +109,16 @@ pub spec fn State.is_valid(self) -> Bool {
 pub proof fn new_state_is_valid() { claim State {}.is_valid() }
 
 // Every command begins with this, so `revision` is that of the change that's being made.
-pub fn State.begin_revision(edit self) { @revision += 1 }
+pub fn State.begin_revision(edit self) {
+  @revision += 1
+  @revisions_since_edit += 1
+}
+
+// Makes this revision the latest edit.
+pub fn State.mark_edit(edit self) { @revisions_since_edit = 0 }
+
+// The tables, limits and relations have been the same since this revision.
+pub fn State.latest_edit(self) -> Revision { @revision - Revision(@revisions_since_edit) }
 
 // Every command ends with this.
 pub fn State.record(edit self, take change: Change) {
@@ -116,6 +130,13 @@ pub fn State.record(edit self, take change: Change) {
 pub fn State.check_is_past(self, revision: Revision) {
   if revision >= @revision {
     fail Rejection(:missing, "there's no revision {revision} yet")
+  }
+}
+
+pub fn State.check_unedited_since(self, seen: Revision) {
+  @check_is_past(seen)
+  if @latest_edit() > seen {
+    fail Rejection(:stale, "edited at revision {@latest_edit()}")
   }
 }
 
@@ -150,6 +171,11 @@ pub spec fn State.grid_of(self, name: Name) -> Grid? { @tables.row(name)?.grid }
 
 pub spec fn State.has_limit(self, name: Name, limit: Limit) -> Bool {
   @tables.row(name) is some(table) and table.limits.has(limit)
+}
+
+pub spec fn State.has_same_contents(self, other: State) -> Bool {
+  (every name: Name { @tables.row(name) == other.tables.row(name) })
+    and every pair: (Name, Name) { @relations.row(pair) == other.relations.row(pair) }
 }
 
 pub fn State.create_table(edit self, name: Name, grid: Grid) {

@@ -108,6 +108,7 @@ spec fn region_seen(seen: State, selection: Selection) -> Region? {
 fn attempt_all(edit state: State, requests: [Request]) {
   proved require state.is_valid()
   claim state.is_valid() and recalls_truly(state, old state)
+  claim if state.latest_edit() <= (old state).revision { state.has_same_contents(old state) }
 
   for request in requests { attempt(edit state, request) }
 }
