@@ -131,6 +131,8 @@ The data takes up to 370 MB, of which 110 MB is the feed, and one large table ca
   one straight after the other. Otherwise each adds its share to what's there when it arrives, and a
   SMOOTH between them may have flattened the first.
 - A set has exactly the tables, limits and relations of the revision that its proposer named.
+- PROPOSE is refused as stale just when an edit has been accepted since that revision. The revision
+  in that reply is only tested.
 - A repeated ONCE changes nothing and gets the first one's revision, if its author has sent fewer than
   1,000 commands in between.
 

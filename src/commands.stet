@@ -37,6 +37,10 @@ pub fn run(edit state: State, author: Name, command: Command) -> Revision {
     succeeds
   }
 
+  claim if command is :propose(seen) and is_timely {
+    (fails Rejection { reason: :stale, .. }) == ((old state).latest_edit() > seen)
+  }
+
   state.begin_revision()
   fact = apply(edit state, author, command)
   if command.is_edit() { state.mark_edit() }
@@ -106,6 +110,10 @@ fn apply(edit state: State, author: Name, command: Command) -> Text {
   claim if succeeds { effects.relations_follow(old state, state, command) }
   claim if not effects.is_edit(command) { state.has_same_contents(old state) }
   claim if succeeds and command is :propose(seen) { (old state).latest_edit() <= seen }
+  claim if command is :propose(seen) and is_timely {
+    (fails Rejection { reason: :stale, .. }) == ((old state).latest_edit() > seen)
+  }
+
   claim if succeeds and (old state).sets.is_valid() {
     effects.set_tables_follow(old state, state, command)
   }

@@ -307,6 +307,46 @@ test "a proposal has to name a revision that has been made" {
   ])
 }
 
+test "every kind of edit makes a proposal stale, even its author's own that changes nothing" {
+  var state = state_after([
+    create_fan,
+    create_boost,
+    "CREATE spare 0 0 0",
+    "LIMIT fan output 0 100",
+    "RELATE fan boost 5",
+  ])
+  line = each(
+    "CREATE pump 0 0 0",
+    "DROP spare",
+    "INSERT spare speed 1",
+    "RAISE fan 5 0 0 0",
+    "SMOOTH spare 5 0 0",
+    "LIMIT fan output 0 100",
+    "UNLIMIT fan output",
+    "RELATE fan boost 5",
+    "UNRELATE fan boost",
+  )
+  expect send(edit state, "{each("", "ONCE k ")}{line}") == "OK 6"
+  expect send(edit state, "PROPOSE 5") == "ERR stale edited at revision 6"
+  expect send(edit state, "PROPOSE 6") == "OK 7"
+}
+
+test "the repeat of an edit doesn't make a proposal stale" {
+  var state = state_after([create_fan, "ONCE k RAISE fan 1 0 0 1", "PROPOSE 2"])
+  expect send(edit state, "ONCE k RAISE fan 1 0 0 1") == "OK 2"
+  expect send(edit state, "PROPOSE 2") == "OK 4"
+}
+
+test "a proposal is refused as stale before it's refused for no tables or too many sets" {
+  var state = state_after(["CREATE t 0 0 1", "DROP t"])
+  expect send(edit state, "PROPOSE 1") == "ERR stale edited at revision 2"
+  expect send(edit state, "PROPOSE 2") == "ERR missing there are no tables"
+
+  state = state_after([create_fan])
+  for id in 2..=101 { expect send(edit state, "PROPOSE 1") == "OK {id}" }
+  expect send(edit state, "PROPOSE 0") == "ERR stale edited at revision 1"
+}
+
 test "a set is approved once, by someone other than its proposer" {
   var state = state_after([create_fan, "PROPOSE 1"])
   expect_refusals(state, [

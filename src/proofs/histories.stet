@@ -149,6 +149,32 @@ pub fn set_is_what_was_seen(
   )
 }
 
+// **A proposal is refused as stale just when an edit has been accepted since its revision.**
+pub fn is_stale_only_after_an_edit(
+  edit state: State,
+  meanwhile: [Request],
+  author: Name,
+) -> ProofOnly<Bool> {
+  proved require state.is_valid()
+  claim result
+
+  seen = state.revision
+  spec var is_edited = false
+  for request in meanwhile {
+    invariant is_edited == (state.latest_edit() > seen)
+
+    latest = state.revision
+    attempt(edit state, request)
+    spec is_edited = is_edited or (state.revision != latest and effects.is_edit(request.command))
+  }
+
+  _ = run(edit state, author, :propose(seen)) catch refusal {
+    return proof_only((refusal.reason is :stale) == is_edited)
+  }
+
+  proof_only(not is_edited)
+}
+
 // ## Repeats
 
 // **A command that's sent again with ONCE counts once,** if its author has sent fewer than 1,000
