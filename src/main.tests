@@ -145,6 +145,22 @@ test "the server doesn't start if a bench has an engineer's token" {
   })
 }
 
+fn expect_token_is_refused(server: HostProcess, setting: Str) {
+  expect server.wait_for_exit(1s) == 2 and server.stdout() == ""
+  expect server.stderr() == "error: {setting}: a token has to be one word of up to 500 bytes\n"
+}
+
+test "the server doesn't start with a token that has a space or is too long" {
+  scenarios.run(main, autostart: false, () => {
+    (tokens, setting): (Text, Text) = each(
+      ("'ENGINEERS=ann:ann-0123456789 abcdef'", "ENGINEERS"),
+      ("ENGINEERS=ann:{"x".repeat(600)}", "ENGINEERS"),
+      ("ENGINEERS={tokens_of(engineers)} BENCHES=rig1:{"x".repeat(501)}", "BENCHES"),
+    )
+    expect_token_is_refused(start_command("{tokens} serve --listen 127.0.0.1:8090"), setting)
+  })
+}
+
 test "a caller has 30 seconds to sign in, and an engineer may be silent for 30 minutes" {
   with_server(() => {
     expect not write_bytes("stranger", "", 25s).is_closed()
