@@ -1,4 +1,6 @@
 // These tests run the real main on a simulated network, disk and clock.
+import json
+import shlex
 import tasks
 import server/scenarios {
   HostProcess, checkpoint, listen_at, start_command, close, run_command, power_loss, send_sigterm,
@@ -158,6 +160,51 @@ test "the server doesn't start with a token that has a space or is too long" {
       ("ENGINEERS={tokens_of(engineers)} BENCHES=rig1:{"x".repeat(501)}", "BENCHES"),
     )
     expect_token_is_refused(start_command("{tokens} serve --listen 127.0.0.1:8090"), setting)
+  })
+}
+
+// Gives rig1 or Ann a token in either form of the setting, with other tokens around it.
+fn expect_sign_in_or_refusal(token: Str) {
+  (setting, role, name) = each(("ENGINEERS", "ENGINEER", "ann"), ("BENCHES", "BENCH", "rig1"))
+  pairs: List<(Text, Text)> = [(token_of("a"), "a"), (token, name), (token_of("z"), "z")]
+  value =
+    each(pairs.map(pair => "{pair.1}:{pair.0}").join(","), " {json.encode(Map.of_pairs(pairs))}")
+  tokens = shlex.join(["ENGINEERS={tokens_of(["bob"])}", "{setting}={value}"])
+  server = start_command("{tokens} serve --listen 127.0.0.1:8090")
+  if 1 <= token.size <= 500 and not token.bytes.any(byte => byte.is_space()) {
+    wait(1s)
+    expect send(name, "{role} {token}\r") == "OK {name}"
+  } else {
+    expect_token_is_refused(server, setting)
+  }
+}
+
+test "whatever is in a token, either it signs in or the server doesn't start" {
+  scenarios.run(main, autostart: false, () => {
+    odd = each(" ", "\t", "\n", "\r", "\u{c}", ":", " x:", "/", "\u{a0}")
+    token = token_of("ann")
+    expect_sign_in_or_refusal(each("{odd}{token}", "{token}{odd}x", "{token}{odd}"))
+  })
+}
+
+test "however long a token is, either it signs in or the server doesn't start" {
+  scenarios.run(main, autostart: false, () => {
+    letter = each("x", "é")
+    expect_sign_in_or_refusal(letter.repeat(each(0, 1, 250, 251, 500, 501, 504, 20_000)))
+  })
+}
+
+test "a simulated bench signs in with the longest token" {
+  scenarios.run(main, autostart: false, () => {
+    token = "x".repeat(500)
+    tokens = "ENGINEERS={tokens_of(engineers)} BENCHES=rig1:{token}"
+    _ = start_command("{tokens} serve --listen 127.0.0.1:8090")
+    wait(1s)
+    for name in engineers { sign_in(name) }
+    approve_two_sets()
+    expect send("ann", "SWITCH 3 rig1") == "OK 9"
+    rig = start_command("BENCH_TOKEN={token} bench --server 127.0.0.1:8090")
+    expect reading(rig) == "set 3: fan=1 pump=1"
   })
 }
 
