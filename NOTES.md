@@ -35,6 +35,7 @@ SPEC.md is a short brief. These are the choices that its owner is most likely to
 8. A set that I propose has exactly the tables, limits and relations of the revision that I named,
    whatever my colleagues send meanwhile.
 9. My proposal is never refused as stale when nothing has been edited since that revision.
+10. A server that starts has no token whose form keeps it from signing in.
 
 ## Other rules
 - A point that was inserted beside an older increase gets the share that it would have had if the

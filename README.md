@@ -12,8 +12,8 @@ to complete, approved sets. The same program is also a simulated bench.
     export BENCHES=rig1:rig1-0123456789abcdef
     tmp/main serve --listen 127.0.0.1:7000 --data data
 
-Use random tokens of your own, each one word of up to 500 bytes. Nothing is encrypted, so beyond a
-trusted network, use a tunnel.
+Use random tokens of your own, each one word of up to 500 bytes, or the server exits with 2. Nothing
+is encrypted, so beyond a trusted network, use a tunnel.
 
 Connect with any line client, such as `nc 127.0.0.1 7000`. Here `>` marks what Ann sends:
 
@@ -158,8 +158,8 @@ the store working as documented, which includes discarding a refused command's e
 having been written only by this program.
 
 **Only tested:** the parsing and writing of lines, including a set's way to a bench and when it's
-sent; that an editor's mirror equals the server's tables; sign-in,
-and that a command runs under the name that signed in; that a misplaced token isn't echoed or logged;
+sent; that an editor's mirror equals the server's tables; sign-in, and the check of tokens at startup;
+that a command runs under the name that signed in; that a misplaced token isn't echoed or logged;
 that SWITCH refuses just the benches that are unknown; that ONCE's hash tells commands apart; races
 between connections; that confirmed writes survive crashes and power failures; that a burst's replies
 aren't held back; that reads work when memory is full; and that the simulated bench reconnects,
