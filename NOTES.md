@@ -1,26 +1,7 @@
 # Notes
 
 ## Open questions
-SPEC.md is a short brief. These are the choices that its owner is most likely to want changed.
-
-- **Who approves a set?** Here, any engineer but the one who proposed it.
-- **What makes a set complete?** Here, it has every table that existed when it was proposed.
-- **Can an axis point be removed or moved?** The brief only inserts them, so here it can't. That's
-  why an edit of any age can be carried over. To be rid of a point, drop the table and make it again.
-- **What if two increases are each within the limits, but not together?** The limit wins. The second
-  to arrive is refused, and its author is told.
-- **What if the rounding in an inserted point would break a limit?** The limit wins here too, and so
-  does a relation. Two equal tables with a gap of 0 can refuse an ordinary point for that reason.
-- **Should an older SMOOTH blend with the neighbours that its author saw?** Here it uses today's. A
-  spike of 40 at 80 degrees, between 0s at 60 and 100, drops to 30, but only to 39.5 if 79 and 81
-  were inserted meanwhile.
-- **How does SMOOTH round?** The brief doesn't say. Here, as an output does: once, with a tie going up.
-- **Does SWITCH have to work when memory is full?** Here it's refused like other writes, even for a
-  rollback, until a set is discarded or the server gets more memory. Keeping the feed and the sets on
-  disk would avoid that.
-- **Will the data ever be restored from a backup?** Revisions are then used again, so `WATCH revision`
-  can leave an editor with changes that the server has lost. Until revisions say which history they're
-  from, every editor has to begin again with a plain WATCH after a restore.
+There are none.
 
 ## Rules that must always hold
 1. An axis always increases strictly.
@@ -38,16 +19,20 @@ SPEC.md is a short brief. These are the choices that its owner is most likely to
 10. A server that starts has no token whose form keeps it from signing in.
 
 ## Other rules
+- An axis point can't be removed or moved. To be rid of one, drop the table and make it again.
 - A point that was inserted beside an older increase gets the share that it would have had if the
   increase had come first, to within rounding.
-- An older SMOOTH works on today's cells in its region, including increases that its author hadn't
-  seen. Each cell keeps half of its value, and takes a quarter from its neighbours on each axis. At
-  the end of an axis, that quarter is its own.
+- An older SMOOTH blends today's cells in its region with today's neighbours, including increases and
+  points that its author hadn't seen. Each cell keeps half of its value, and takes a quarter from its
+  neighbours on each axis. At the end of an axis, that quarter is its own.
 - An edit that names a revision from before its table was created is refused as `stale`.
 - An output, an inserted cell, a share of an increase and a smoothed cell are each worked out exactly
   and rounded once. One that's halfway between two thousandths is rounded up, whatever its sign.
 - A limit or a relation has to hold when it's declared, and replaces any earlier one of its kind.
   Relations compare outputs before rounding. A related table can't be dropped.
+- A limit or a relation wins over a second increase, and over the rounding of an inserted point. The
+  request that would break it is refused.
+- A set has every table, and any engineer but its proposer may approve it.
 - A proposal is refused as `stale` before it's refused for no tables or too many sets. In data that
   was saved before PROPOSE named a revision, the last revision is taken for an edit.
 - Any engineer may change any table, limit, relation or bench. A set can't be empty, and can't be
@@ -55,8 +40,11 @@ SPEC.md is a short brief. These are the choices that its owner is most likely to
 - OK to a SWITCH means that it's saved. A bench that's away gets its set when it connects, and a slow
   one skips to its latest. SWITCH refuses a bench that has no token, unless it already has a set.
 - The latest 2,000 changes are kept. An editor that's further behind gets a new snapshot.
-- When memory is full, a write that adds data gets `ERR down`. Listings and sets are still sent, unless
-  they're too large for what's left. Then the connection ends with `ERR full` after 30 seconds.
+- Revisions are used again after a restore from backup. Every editor then begins with a plain WATCH,
+  and no request may name a revision that was seen before the restore.
+- When memory is full, a write that adds data gets `ERR down`, and so may SWITCH. Listings and sets are
+  still sent, unless they're too large for what's left. Then the connection ends with `ERR full` after
+  30 seconds.
 - ONCE remembers each engineer's last 1,000 accepted keys. A refused command doesn't use up its key,
   and a key that comes with a different command is refused.
 - Requests may be sent in a burst, and no reply waits for a later write. A client may close its

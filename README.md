@@ -101,6 +101,13 @@ It also gets `IDLE` every 10 seconds.
 There's room for 64 tables of 64 by 64 cells, 64 relations and 100 sets. The slowest edit that those
 allow takes about 0.15 s, in which other writes wait. Give the server 1 GB of memory for all of that.
 The data takes up to 370 MB, of which 110 MB is the feed, and one large table can fill the feed.
+When memory is full, SWITCH may be refused with `ERR down`, even for a rollback. To recover, DISCARD
+sets that no bench has until it's accepted, or restart the server with more memory. The limit is the
+container's or the machine's, unless you set one, as in `STET_MEMORY=2G`.
+
+**After a restore from backup,** revisions are used again, and the server can't tell an old one from a
+new one. So every editor has to begin with a plain WATCH, and no request may name a revision that was
+seen before the restore.
 
 ## What's proved
 **The numbers**
