@@ -64,3 +64,10 @@ test "a line of the feed can be forgotten, but not rewritten or written early" {
   expect rule_broken_by(state => state.changes.put(revision, Change { author: "bob", fact: "x" }))
     == "the feed's past is never rewritten"
 }
+
+test "data that was saved without a count of revisions since an edit takes its last for one" {
+  var state = State { revision: 7 }
+  state.begin_revision()
+  state.check_unedited_since(7)
+  expect state.check_unedited_since(6) fails Rejection(:stale, "edited at revision 7")
+}
