@@ -37,6 +37,7 @@ pub fn run(edit state: State, author: Name, command: Command) -> Revision {
     succeeds
   }
 
+  // **A proposal is stale just when it's older than the latest edit,** whatever else is wrong.
   claim if command is :propose(seen) and is_timely {
     (fails Rejection { reason: :stale, .. }) == ((old state).latest_edit() > seen)
   }
@@ -78,6 +79,10 @@ pub fn run_once(edit state: State, author: Name, ticket: Ticket, command: Comman
 
   claim if succeeds and kept is none and (old state).is_valid() {
     effects.is_carried_out(old state, state, author, command)
+  }
+
+  claim if kept is none and command is :propose(seen) and seen <= (old state).revision {
+    (fails Rejection { reason: :stale, .. }) == ((old state).latest_edit() > seen)
   }
 
   if state.receipts.find(author, ticket) is some(earlier) { return earlier }
