@@ -6,7 +6,7 @@ There are none.
 ## Rules that must always hold
 1. An axis always increases strictly.
 2. No accepted edit breaks a declared limit: a table's range, its slopes, or a relation between tables.
-   Each stays until it's removed or replaced, and a command changes only the table that it names.
+   Each stays until it's removed or replaced, and a command changes only the tables that it names.
 3. Inserting an axis point changes no output by more than rounding, which is 0.001.
 4. My edit lands on the temperatures and speeds that I selected, whatever was inserted meanwhile.
 5. When two of us raise a table at once, both increases count, and each counts once.
@@ -17,6 +17,11 @@ There are none.
    whatever my colleagues send meanwhile.
 9. My proposal is never refused as stale when nothing has been edited since that revision.
 10. A server that starts has no token whose form keeps it from signing in.
+11. My batch happens whole or not at all. No reader, set, bench or restart ever finds part of one, and
+    none leaves a limit or a relation broken.
+12. Each step of my batch lands on the temperatures and speeds that I selected, whatever my colleagues
+    inserted meanwhile.
+13. TRY changes nothing, and tells me exactly what BATCH would do at that revision.
 
 ## Other rules
 - An axis point can't be removed or moved. To be rid of one, drop the table and make it again.
@@ -25,11 +30,21 @@ There are none.
 - An older SMOOTH blends today's cells in its region with today's neighbours, including increases and
   points that its author hadn't seen. Each cell keeps half of its value, and takes a quarter from its
   neighbours on each axis. At the end of an axis, that quarter is its own.
-- An edit that names a revision from before its table was created is refused as `stale`.
+- An edit that names a revision from before its table was created is refused as `stale`, unless an
+  earlier step of its own batch created the table. One that's dropped and created again is new.
+- A step's columns and rows count the points of the named revision, and those that earlier steps
+  inserted. In a table that an earlier step created, they count all the points. A batch can't name its
+  own revision.
 - An output, an inserted cell, a share of an increase and a smoothed cell are each worked out exactly
   and rounded once. One that's halfway between two thousandths is rounded up, whatever its sign.
-- A limit or a relation has to hold when it's declared, and replaces any earlier one of its kind.
-  Relations compare outputs before rounding. A related table can't be dropped.
+- A limit or a relation has to hold at the end of the request that declares it, and replaces any earlier
+  one of its kind. Relations compare outputs before rounding. A related table can't be dropped.
+- A batch has 1 to 64 steps, and makes one revision, which is an edit. Its refusal is the first of:
+  the number of steps, a step that can't be read, one that can't run, a limit, and a relation. The last
+  two are judged only on the end result, by those that are declared at the end.
+- A line that's too long or isn't UTF-8 closes the connection, even if it begins with BATCH or TRY.
+- TRY doesn't foresee `ERR down` or `ERR unsure`. Under ONCE, a TRY that can't be read gets that
+  refusal, as a malformed SHOW does, and any other gets `ERR bad`.
 - A limit or a relation wins over a second increase, and over the rounding of an inserted point. The
   request that would break it is refused.
 - A set has every table, and any engineer but its proposer may approve it.
@@ -39,7 +54,8 @@ There are none.
   approved twice. Switching to an older approved set is how to roll back.
 - OK to a SWITCH means that it's saved. A bench that's away gets its set when it connects, and a slow
   one skips to its latest. SWITCH refuses a bench that has no token, unless it already has a set.
-- The latest 2,000 changes are kept. An editor that's further behind gets a new snapshot.
+- The latest 2,000 changes are kept. A batch counts as one for each step, and is kept whole or not at
+  all. An editor that's further behind gets a new snapshot, after the rest of any batch that it has begun.
 - Revisions are used again after a restore from backup. Every editor then begins with a plain WATCH,
   and no request may name a revision that was seen before the restore.
 - When memory is full, a write that adds data gets `ERR down`, and so may SWITCH. Listings and sets are
