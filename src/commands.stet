@@ -2,11 +2,11 @@
 // is refused, so a command doesn't have to undo its earlier edits.
 part proofs/histories
 
+import ./editing
 import ./edits
 import ./effects
 import ./facts
 import ./fixed { Fixed }
-import ./grid { Grid }
 import ./protocol { Command, Selection }
 import ./receipts { Receipt, Ticket }
 import ./region { Region }
@@ -104,15 +104,13 @@ fn apply(edit state: State, author: Name, command: Command) -> Text {
 
   claim if succeeds and (old state).knows_its_axes() { state.knows_its_axes() }
   claim if succeeds and (old state).knows_its_axes() {
-    effects.grids_follow(old state, state, command)
+    effects.contents_follow(old state, state, command)
   }
 
   claim if succeeds and (old state).knows_its_axes() {
     effects.past_axes_follow(old state, state, command)
   }
 
-  claim if succeeds { effects.limits_follow(old state, state, command) }
-  claim if succeeds { effects.relations_follow(old state, state, command) }
   claim if not effects.is_edit(command) { state.has_same_contents(old state) }
   claim if succeeds and command is :propose(seen) { (old state).latest_edit() <= seen }
   claim if command is :propose(seen) and is_timely {
@@ -128,39 +126,7 @@ fn apply(edit state: State, author: Name, command: Command) -> Text {
   claim if succeeds { effects.benches_follow(old state, state, command) }
 
   match command {
-    :create(name, grid) => {
-      state.create_table(name, grid)
-      facts.new_table(name, grid)
-    }
-    :drop(name) => {
-      state.drop_table(name)
-      "DROP {name}"
-    }
-    :insert(name, direction, point) => {
-      refined = edits.with_point(state.table_named(name).grid, direction, point)
-      state.replace_grid(name, refined)
-      facts.new_point(name, refined, direction, point)
-    }
-    :raise(selection, amount) =>
-      edit_cells(edit state, selection, (grid, region) => edits.raised(grid, region, amount))
-    :smooth(selection) =>
-      edit_cells(edit state, selection, (grid, region) => edits.smoothed(grid, region))
-    :limit(name, limit) => {
-      state.set_limit(name, limit)
-      facts.limit(name, limit)
-    }
-    :unlimit(name, kind) => {
-      state.remove_limit(name, kind)
-      "UNLIMIT {name} {kind.name}"
-    }
-    :relate(lower, upper, gap) => {
-      state.relate(lower, upper, gap)
-      facts.relation(lower, upper, gap)
-    }
-    :unrelate(lower, upper) => {
-      state.unrelate(lower, upper)
-      "UNRELATE {lower} {upper}"
-    }
+    :single(step) => editing.run_step(edit state, step)
     :propose(seen) => {
       state.check_unedited_since(seen)
       state.sets.propose(state.revision, author, state.contents())
@@ -179,31 +145,4 @@ fn apply(edit state: State, author: Name, command: Command) -> Text {
       "DISCARD {id}"
     }
   }
-}
-
-fn edit_cells(
-  edit state: State,
-  selection: Selection,
-  edited: fn(Grid, Region) -> Grid fails Rejection,
-) -> Text {
-  before = state.table_named(selection.name).grid
-  after = edited(before, region_of(state, selection))
-  state.replace_grid(selection.name, after)
-  facts.changed_cells(selection.name, before, after)
-}
-
-// Translates columns and rows into the temperatures and speeds that their author saw there.
-fn region_of(state: State, selection: Selection) -> Region {
-  claim if succeeds { selection.seen < state.revision }
-  claim if state.knows_its_axes() and selection.seen < state.revision {
-    succeeds == (effects.recalled_region(state, selection) is not none)
-  }
-
-  claim if succeeds and state.knows_its_axes() {
-    effects.recalled_region(state, selection) == result
-  }
-
-  seen = state.axes_at(selection.name, selection.seen)
-  Region.of(seen, selection.columns, selection.rows)
-    else fail Rejection(:bad, "the table had no such cells at revision {selection.seen}")
 }

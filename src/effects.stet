@@ -3,7 +3,7 @@
 // holds any command that's added later to leaving that part as it was.
 import ./edits
 import ./limits { Limit }
-import ./protocol { Command, Selection }
+import ./protocol { Command, Selection, Step }
 import ./region { Region }
 import ./sets { Relation, SetId, Status }
 import ./state { Revision, State }
@@ -11,10 +11,8 @@ import ./words { Name }
 
 pub spec fn is_carried_out(before: State, after: State, author: Name, command: Command) -> Bool {
   after.revision == before.revision + 1
-    and grids_follow(before, after, command)
+    and contents_follow(before, after, command)
     and past_axes_follow(before, after, command)
-    and limits_follow(before, after, command)
-    and relations_follow(before, after, command)
     and latest_edit_follows(before, after, command)
     and set_tables_follow(before, after, command)
     and set_relations_follow(before, after, command)
@@ -24,11 +22,24 @@ pub spec fn is_carried_out(before: State, after: State, author: Name, command: C
 
 // ## Tables
 
-// **A command makes its edit to the table that it names,** and changes no other's cells or axes.
-pub spec fn grids_follow(before: State, after: State, command: Command) -> Bool {
+pub spec fn contents_follow(before: State, after: State, command: Command) -> Bool {
+  match command {
+    :single(step) => step_follows(before, after, step)
+    else => after.has_same_contents(before)
+  }
+}
+
+pub spec fn step_follows(before: State, after: State, step: Step) -> Bool {
+  grids_follow(before, after, step)
+    and limits_follow(before, after, step)
+    and relations_follow(before, after, step)
+}
+
+// **A step makes its edit to the table that it names,** and changes no other's cells or axes.
+pub spec fn grids_follow(before: State, after: State, step: Step) -> Bool {
   every name: Name {
     (earlier, later) = (before.grid_of(name), after.grid_of(name))
-    match command {
+    match step {
       :create(named, grid) if named == name => earlier is none and later == grid
       :drop(named) if named == name => later is none
       :insert(named, direction, point) if named == name => earlier is some(was)
@@ -60,17 +71,19 @@ pub spec fn recalled_region(state: State, selection: Selection) -> Region? {
 pub spec fn past_axes_follow(before: State, after: State, command: Command) -> Bool {
   every name: Name {
     match command {
-      :drop(named) if named == name => every at: Revision { after.recalled_axes(name, at) is none }
+      :single(:drop(named)) if named == name => every at: Revision {
+        after.recalled_axes(name, at) is none
+      }
       else => after.recalls_same_past(before, name)
     }
   }
 }
 
 // **A limit stays** until it's replaced or removed, or its table is dropped.
-pub spec fn limits_follow(before: State, after: State, command: Command) -> Bool {
+pub spec fn limits_follow(before: State, after: State, step: Step) -> Bool {
   every name: Name {
     every limit: Limit {
-      after.has_limit(name, limit) == match command {
+      after.has_limit(name, limit) == match step {
         :limit(named, declared) if named == name and declared.kind == limit.kind =>
           limit == declared
         :unlimit(named, kind) if named == name and kind == limit.kind => false
@@ -82,9 +95,9 @@ pub spec fn limits_follow(before: State, after: State, command: Command) -> Bool
 }
 
 // **A relation stays** until it's replaced or removed.
-pub spec fn relations_follow(before: State, after: State, command: Command) -> Bool {
+pub spec fn relations_follow(before: State, after: State, step: Step) -> Bool {
   every pair: (Name, Name) {
-    match command {
+    match step {
       :relate(lower, upper, gap) if pair == (lower, upper) => after.relations.row(pair) == gap
       :unrelate(lower, upper) if pair == (lower, upper) => after.relations.row(pair) is none
       else => after.relations.row(pair) == before.relations.row(pair)
@@ -104,13 +117,7 @@ pub spec fn latest_edit_follows(before: State, after: State, command: Command) -
   }
 }
 
-pub spec fn is_edit(command: Command) -> Bool {
-  match command {
-    :create(_, _) | :drop(_) | :insert(_, _, _) | :raise(_, _) | :smooth(_) => true
-    :limit(_, _) | :unlimit(_, _) | :relate(_, _, _) | :unrelate(_, _) => true
-    else => false
-  }
-}
+pub spec fn is_edit(command: Command) -> Bool { command is :single(_) }
 
 // ## Sets
 
@@ -174,6 +181,21 @@ pub spec fn benches_follow(before: State, after: State, command: Command) -> Boo
 // A server that refused everything would keep all of the rules above.
 pub spec fn is_allowed(state: State, author: Name, command: Command) -> Bool {
   match command {
+    :single(step) => can_run(state, step)
+    :propose(seen) => state.latest_edit() <= seen
+      and state.tables.count_in(:all) > 0
+      and state.sets.statuses.count_in(:all) < 100
+    :approve(id) => state.sets.statuses.row(id) is some(status)
+      and status.approver is none
+      and status.proposer != author
+    :switch(id, _) => state.sets.statuses.row(id)?.approver is not none
+    :discard(id) => state.sets.statuses.row(id) is not none
+      and every bench: Name { state.sets.benches.row(bench) != id }
+  }
+}
+
+pub spec fn can_run(state: State, step: Step) -> Bool {
+  match step {
     :create(name, _) => state.grid_of(name) is none and state.tables.count_in(:all) < 64
     :drop(name) => state.grid_of(name) is not none and state.is_unrelated(name)
     :insert(name, direction, point) => state.grid_of(name) is some(was)
@@ -191,22 +213,13 @@ pub spec fn is_allowed(state: State, author: Name, command: Command) -> Bool {
       state.tables.row(name) is some(table) and table.limits.any(limit => limit.kind == kind)
     :relate(lower, upper, gap) => state.allows_relation(lower, upper, gap)
     :unrelate(lower, upper) => state.relations.row((lower, upper)) is not none
-    :propose(seen) => state.latest_edit() <= seen
-      and state.tables.count_in(:all) > 0
-      and state.sets.statuses.count_in(:all) < 100
-    :approve(id) => state.sets.statuses.row(id) is some(status)
-      and status.approver is none
-      and status.proposer != author
-    :switch(id, _) => state.sets.statuses.row(id)?.approver is not none
-    :discard(id) => state.sets.statuses.row(id) is not none
-      and every bench: Name { state.sets.benches.row(bench) != id }
   }
 }
 
 // Whether the command names no revision from `next` on.
 pub spec fn is_based_before(command: Command, next: Revision) -> Bool {
   match command {
-    :raise(selection, _) | :smooth(selection) => selection.seen < next
+    :single(:raise(selection, _) | :smooth(selection)) => selection.seen < next
     :propose(seen) => seen < next
     else => true
   }

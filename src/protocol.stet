@@ -18,6 +18,14 @@ pub type Request = query(Query) | command(Command) | once(Ticket, Command) | wat
 pub type Query = show | lookup(name: Name, temperature: Fixed, speed: Fixed) | review(SetId)
 
 pub type Command =
+  | single(Step)
+  | propose(seen: Revision)
+  | approve(SetId)
+  | switch(SetId, benches: List<Name>)
+  | discard(SetId)
+
+// An edit of a table, a limit or a relation.
+pub type Step =
   | create(name: Name, grid: Grid)
   | drop(name: Name)
   | insert(name: Name, direction: Direction, point: Fixed)
@@ -27,10 +35,6 @@ pub type Command =
   | unlimit(name: Name, kind: Kind)
   | relate(lower: Name, upper: Name, gap: Fixed)
   | unrelate(lower: Name, upper: Name)
-  | propose(seen: Revision)
-  | approve(SetId)
-  | switch(SetId, benches: List<Name>)
-  | discard(SetId)
 
 // An edit makes a proposal of any earlier revision stale, even if it changes nothing.
 pub fn Command.is_edit(self) -> Bool {
@@ -51,22 +55,9 @@ pub fn parse(line: [u8]) -> Request {
 }
 
 fn parse_words(parts: [Str]) -> Request {
+  if parse_step(parts) is some(step) { return :command(:single(step)) }
+
   match parts {
-    ["CREATE", name, temperatures, speeds, rows] =>
-      :command(:create(read_name(name), read_grid(temperatures, speeds, rows)))
-    ["DROP", name] => :command(:drop(read_name(name)))
-    ["INSERT", name, direction, point] =>
-      :command(:insert(read_name(name), read_direction(direction), read_number(point)))
-    ["RAISE", name, seen, columns, rows, amount] =>
-      :command(:raise(read_selection(name, seen, columns, rows), read_number(amount)))
-    ["SMOOTH", name, seen, columns, rows] =>
-      :command(:smooth(read_selection(name, seen, columns, rows)))
-    ["LIMIT", name, kind, least, most] =>
-      :command(:limit(read_name(name), read_limit(kind, least, most)))
-    ["UNLIMIT", name, kind] => :command(:unlimit(read_name(name), read_kind(kind)))
-    ["RELATE", lower, upper, gap] =>
-      :command(:relate(read_name(lower), read_name(upper), read_number(gap)))
-    ["UNRELATE", lower, upper] => :command(:unrelate(read_name(lower), read_name(upper)))
     ["PROPOSE", seen] => :command(:propose(read_revision(seen)))
     ["APPROVE", id] => :command(:approve(read_revision(id)))
     ["SWITCH", id, benches] =>
@@ -78,8 +69,28 @@ fn parse_words(parts: [Str]) -> Request {
       :query(:lookup(read_name(name), read_number(temperature), read_number(speed)))
     ["WATCH"] => :watch(none)
     ["WATCH", after] => :watch(read_revision(after))
-    [verb, ..] if usage(verb) is some(expected) => fail Rejection(:args, "usage: {expected}")
+    [verb, ..] if misuse(other_usages, verb) is some(refusal) => fail refusal
     else => fail Rejection(:unknown, "there's no such command")
+  }
+}
+
+// Returns none if the words don't begin with a step's verb.
+fn parse_step(parts: [Str]) -> Step? {
+  match parts {
+    ["CREATE", name, temperatures, speeds, rows] =>
+      :create(read_name(name), read_grid(temperatures, speeds, rows))
+    ["DROP", name] => :drop(read_name(name))
+    ["INSERT", name, direction, point] =>
+      :insert(read_name(name), read_direction(direction), read_number(point))
+    ["RAISE", name, seen, columns, rows, amount] =>
+      :raise(read_selection(name, seen, columns, rows), read_number(amount))
+    ["SMOOTH", name, seen, columns, rows] => :smooth(read_selection(name, seen, columns, rows))
+    ["LIMIT", name, kind, least, most] => :limit(read_name(name), read_limit(kind, least, most))
+    ["UNLIMIT", name, kind] => :unlimit(read_name(name), read_kind(kind))
+    ["RELATE", lower, upper, gap] => :relate(read_name(lower), read_name(upper), read_number(gap))
+    ["UNRELATE", lower, upper] => :unrelate(read_name(lower), read_name(upper))
+    [verb, ..] if misuse(step_usages, verb) is some(refusal) => fail refusal
+    else => none
   }
 }
 
@@ -94,7 +105,7 @@ fn read_selection(name: Str, seen: Str, columns: Str, rows: Str) -> Selection {
   }
 }
 
-const usages: List<Text> = [
+const step_usages: List<Text> = [
   "CREATE table temperatures speeds rows",
   "DROP table",
   "INSERT table axis point",
@@ -104,6 +115,9 @@ const usages: List<Text> = [
   "UNLIMIT table kind",
   "RELATE lower upper gap",
   "UNRELATE lower upper",
+]
+
+const other_usages: List<Text> = [
   "PROPOSE revision",
   "REVIEW set",
   "APPROVE set",
@@ -115,4 +129,8 @@ const usages: List<Text> = [
   "WATCH [revision]",
 ]
 
-fn usage(verb: Str) -> Text? { usages.first_where(line => line.cut(' ').0 == verb) }
+// Returns the refusal for the wrong number of arguments, if one of the usages is this verb's.
+fn misuse(usages: [Text], verb: Str) -> Rejection? {
+  usage = try usages.first_where(line => line.cut(' ').0 == verb)
+  Rejection(:args, "usage: {usage}")
+}

@@ -47,9 +47,9 @@ pub fn older_edit_lands(
   attempt_all(edit state, meanwhile)
   spec before = state
   command: Command = if amount is some(added) {
-    :raise(selection, added)
+    :single(:raise(selection, added))
   } else {
-    :smooth(selection)
+    :single(:smooth(selection))
   }
 
   _ = run(edit state, author, command) catch _ { return proof_only(true) }
@@ -79,8 +79,14 @@ pub fn both_increases_are_stored(
 
   attempt_all(edit state, meanwhile)
   spec before = state
-  _ = run(edit state, a.author, :raise(a.selection, a.amount)) catch _ { return proof_only(true) }
-  _ = run(edit state, b.author, :raise(b.selection, b.amount)) catch _ { return proof_only(true) }
+  _ = run(edit state, a.author, :single(:raise(a.selection, a.amount))) catch _ {
+    return proof_only(true)
+  }
+
+  _ = run(edit state, b.author, :single(:raise(b.selection, b.amount))) catch _ {
+    return proof_only(true)
+  }
+
   proof_only(
     region_seen(old state, a.selection) is some(a_region)
       and region_seen(old state, b.selection) is some(b_region)
