@@ -17,7 +17,8 @@ import ./words { Name }
 
 // Returns the revision that the command made.
 pub fn run(edit state: State, author: Name, command: Command) -> Revision {
-  // **No accepted command breaks a relation.**
+  // **No accepted command breaks a limit or a relation.**
+  claim if succeeds and (old state).keeps_limits() { state.keeps_limits() }
   claim if succeeds and (old state).keeps_relations() { state.keeps_relations() }
   claim if succeeds and (old state).is_valid() { state.is_valid() }
 
@@ -126,7 +127,7 @@ fn apply(edit state: State, author: Name, command: Command) -> Text {
   claim if succeeds { effects.benches_follow(old state, state, command) }
 
   match command {
-    :single(step) => editing.run_step(edit state, step)
+    :single(step) => editing.run_single(edit state, step)
     :propose(seen) => {
       state.check_unedited_since(seen)
       state.sets.propose(state.revision, author, state.contents())

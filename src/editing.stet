@@ -7,9 +7,53 @@ import ./protocol { Selection, Step }
 import ./region { Region }
 import ./rejection { Rejection }
 import ./state { State }
+import ./words { Name }
 
 // Returns the line that tells editors what changed.
-pub fn run_step(edit state: State, step: Step) -> Text {
+pub fn run_single(edit state: State, step: Step) -> Text {
+  fact = run_step(edit state, step)
+  if find_limit_breach(state, [step]) is some((_, breach)) { fail Rejection(:limit, breach) }
+  check_relations(state, [step])
+  fact
+}
+
+// ## Judging the result
+// All the limits and relations held before the steps, so only those that they may have broken are
+// checked.
+
+// Returns the table's name, and how it breaks a limit.
+fn find_limit_breach(state: State, steps: [Step]) -> (Name, Text)? {
+  for step in steps {
+    if step.table() is some(name) and state.find_limit_breach(name) is some(breach) {
+      return (name, breach)
+    }
+  }
+
+  none
+}
+
+// This is the slow part of an edit, so no relation is checked twice.
+fn check_relations(state: State, steps: [Step]) {
+  pairs = state.relations.all().keys()
+  for (lower, upper) in pairs {
+    if steps.any(step => may_break_relation(step, lower, upper)) {
+      state.check_relation(lower, upper)
+    }
+  }
+}
+
+fn may_break_relation(step: Step, lower: Name, upper: Name) -> Bool {
+  match step {
+    :insert(name, _, _) => name == lower or name == upper
+    :raise(selection, _) | :smooth(selection) => selection.name == lower or selection.name == upper
+    :relate(low, high, _) => low == lower and high == upper
+    :create(_, _) | :drop(_) | :limit(_, _) | :unlimit(_, _) | :unrelate(_, _) => false
+  }
+}
+
+// ## One step
+
+fn run_step(edit state: State, step: Step) -> Text {
   match step {
     :create(name, grid) => {
       state.create_table(name, grid)

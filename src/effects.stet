@@ -211,7 +211,8 @@ pub spec fn can_run(state: State, step: Step) -> Bool {
     :limit(name, limit) => state.grid_of(name) is some(grid) and limit.holds_for(grid)
     :unlimit(name, kind) =>
       state.tables.row(name) is some(table) and table.limits.any(limit => limit.kind == kind)
-    :relate(lower, upper, gap) => state.allows_relation(lower, upper, gap)
+    :relate(lower, upper, gap) =>
+      state.can_relate(lower, upper) and state.allows_relation(lower, upper, gap)
     :unrelate(lower, upper) => state.relations.row((lower, upper)) is not none
   }
 }

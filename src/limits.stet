@@ -1,10 +1,9 @@
-// A table: a grid that's within the limits that were declared for it.
+// A table: a grid, and the limits that were declared for it.
 must only panic explicitly
 
 import bytes { Bytes }
 import ./fixed { Fixed }
 import ./grid { Grid }
-import ./rejection { Rejection }
 import ./surface
 
 // A slope is the change in output for one degree, or for one unit of speed.
@@ -13,32 +12,25 @@ pub type Kind = output | temperature_slope | speed_slope
 // Both ends are allowed.
 pub data Limit { kind: Kind, least: Fixed, most: Fixed }
 
+// A table may break its limits partway through a change, but not when it's saved
+// (`State.is_valid`).
 pub type Table { pub readonly grid: Grid, pub readonly limits: List<Limit> = [] }
-  // **No table breaks its limits,** whatever code made it.
-  // allow(slow-guard): there are at most 3 limits, and 64 by 64 cells
-  claim every limit in @limits { limit.holds_for(@grid) }
 
 pub Table is Bytes, Equal
 
 pub fn Table.new(take grid: Grid) -> Table { Table { grid } }
 
 pub fn Table.with_grid(self, take grid: Grid) -> Table {
-  // An edit is refused exactly when it breaks a limit, and it never removes one.
-  claim succeeds == every limit in @limits { limit.holds_for(grid) }
-  claim if succeeds { result.grid == grid and result.limits == @limits }
+  // An edit never removes a limit.
+  claim result.grid == grid and result.limits == @limits
 
-  for limit in @limits { limit.check(grid) }
   Table { grid, limits: @limits }
 }
 
 // The limit replaces any other of its kind.
 pub fn Table.with_limit(self, limit: Limit) -> Table {
-  claim succeeds == limit.holds_for(@grid)
-  claim if succeeds {
-    result.grid == @grid and result.limits == @without_limit(limit.kind).limits + [limit]
-  }
+  claim result.grid == @grid and result.limits == @without_limit(limit.kind).limits + [limit]
 
-  limit.check(@grid)
   Table { grid: @grid, limits: @without_limit(limit.kind).limits + [limit] }
 }
 
@@ -48,16 +40,29 @@ pub fn Table.without_limit(self, kind: Kind) -> Table {
   Table { grid: @grid, limits: @limits.filter(limit => limit.kind != kind) }
 }
 
-fn Limit.check(self, grid: Grid) {
-  claim succeeds == @holds_for(grid)
+// Returns the kind of a limit that's broken and where, as in "output at 90 0".
+pub fn Table.find_breach(self) -> Text? {
+  claim (result is none) == @keeps_limits()
+
+  for limit in @limits {
+    if limit.find_breach(@grid) is some(breach) { return breach }
+  }
+
+  none
+}
+
+fn Limit.find_breach(self, grid: Grid) -> Text? {
+  claim (result is none) == @holds_for(grid)
 
   for row, speed in grid.axes.speed.points {
     for column, temperature in grid.axes.temperature.points {
       if not @allows_cell(grid, column, row) {
-        fail Rejection(:limit, "{@kind.name} at {fixed.text(temperature)} {fixed.text(speed)}")
+        return "{@kind.name} at {fixed.text(temperature)} {fixed.text(speed)}"
       }
     }
   }
+
+  none
 }
 
 // Tests a cell, or the slope from it to the next one.
@@ -89,6 +94,10 @@ fn Limit.allows_slope(self, first: Fixed, second: Fixed, start: Fixed, end: Fixe
 
 // ## What a limit means
 
+pub spec fn Table.keeps_limits(self) -> Bool {
+  every limit in @limits { limit.holds_for(@grid) }
+}
+
 pub spec fn Limit.holds_for(self, grid: Grid) -> Bool {
   every row in 0..grid.axes.speed.points.size {
     every column in 0..grid.axes.temperature.points.size { @holds_at(grid, column, row) }
@@ -116,7 +125,7 @@ pub spec fn Limit.bounds_slope(self, rise: Int, run: Int) -> Bool {
 // **A bench never gets an output that's out of range,** between the cells or beyond the axes
 // either.
 pub proof fn outputs_are_in_range(table: Table, limit: Limit, temperature: Fixed, speed: Fixed) {
-  require table.limits.has(limit), limit.kind is :output
+  require table.keeps_limits(), table.limits.has(limit), limit.kind is :output
   claim limit.least <= surface.output(table.grid, temperature, speed) <= limit.most
 
   surface.output_is_between(table.grid, limit.least, limit.most, temperature, speed)

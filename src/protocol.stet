@@ -36,6 +36,16 @@ pub type Step =
   | relate(lower: Name, upper: Name, gap: Fixed)
   | unrelate(lower: Name, upper: Name)
 
+// Returns the table whose grid or limits the step changes.
+pub fn Step.table(self) -> Name? {
+  match self {
+    :create(name, _) | :drop(name) | :insert(name, _, _) | :limit(name, _) | :unlimit(name, _) =>
+      name
+    :raise(selection, _) | :smooth(selection) => selection.name
+    :relate(_, _, _) | :unrelate(_, _) => none
+  }
+}
+
 // An edit makes a proposal of any earlier revision stale, even if it changes nothing.
 pub fn Command.is_edit(self) -> Bool {
   self is not :propose(_) | :approve(_) | :switch(_, _) | :discard(_)

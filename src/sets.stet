@@ -64,7 +64,8 @@ fn Sets.status_of(self, id: SetId) -> Status { @statuses.get(id) else fail no_su
 fn no_such_set(id: SetId) -> Rejection { Rejection(:missing, "there's no set {id}") }
 
 pub fn Sets.propose(edit self, id: SetId, proposer: Name, take contents: Contents) {
-  claim if succeeds and (old self).is_valid() { @is_valid() }
+  spec are_within_limits = every (_, table) in (old contents).tables { table.keeps_limits() }
+  claim if succeeds and (old self).is_valid() and are_within_limits { @is_valid() }
   claim if succeeds {
     (old @statuses).row(id) is none
       and @statuses.row(id) == Status { proposer }
@@ -145,6 +146,11 @@ pub fn Sets.set_for(self, bench: Name) -> (SetId, List<(Name, Table)>)? {
     @statuses.row(id) is some(status)
       and status.approver is some(approver)
       and approver != status.proposer
+  }
+
+  // A bench's tables are within their limits.
+  claim if @is_valid() and result is some((_, tables)) {
+    every (_, table) in tables { table.keeps_limits() }
   }
 
   id = try @benches.get(bench)
@@ -283,5 +289,11 @@ pub spec fn Sets.is_valid(self) -> Bool {
     }
   }
 
-  none_is_self_approved and benches_are_approved and no_table_is_left_over
+  limits_are_kept = every id: SetId {
+    every name: Name {
+      if @table_in(id, name) is some(table) { table.keeps_limits() }
+    }
+  }
+
+  none_is_self_approved and benches_are_approved and no_table_is_left_over and limits_are_kept
 }

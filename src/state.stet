@@ -103,7 +103,11 @@ pub State is saved_state.Stored {
 
 // What's true of a new store, and stays true through every change. Nothing tests it at run time.
 pub spec fn State.is_valid(self) -> Bool {
-  @keeps_relations() and @knows_its_axes() and @sets.is_valid() and @receipts.are_up_to(@revision)
+  @keeps_limits()
+    and @keeps_relations()
+    and @knows_its_axes()
+    and @sets.is_valid()
+    and @receipts.are_up_to(@revision)
 }
 
 pub proof fn new_state_is_valid() { claim State {}.is_valid() }
@@ -162,6 +166,8 @@ pub fn State.number_count(self) -> Size {
 }
 
 // ## Tables
+// An edit may break a limit or a relation. editing.stet checks those once a command's edits are
+// made.
 
 pub fn State.table_named(self, name: Name) -> Table {
   @tables.get(name) else fail Rejection(:missing, "there's no table {name}")
@@ -223,8 +229,7 @@ pub fn State.drop_table(edit self, name: Name) {
 }
 
 pub fn State.replace_grid(edit self, name: Name, grid: Grid) {
-  claim if succeeds and (old self).keeps_relations() { @keeps_relations() }
-  claim if (old self).allows_grid(name, grid) { succeeds }
+  claim succeeds == ((old @tables).row(name) is not none)
   claim if succeeds and (old self).knows_its_axes() {
     @knows_its_axes() and every other: Name { @recalls_same_past(old self, other) }
   }
@@ -239,19 +244,12 @@ pub fn State.replace_grid(edit self, name: Name, grid: Grid) {
 
   before = @table_named(name)
   @tables.put(name, before.with_grid(grid))
-  related = @relations_of(name)
-  for done, (lower, upper) in related {
-    invariant every pair in related[..done] { @keeps_relation(pair.0, pair.1) }
-
-    @check_relation(lower, upper)
-  }
-
   if grid.axes != before.grid.axes { @remember_axes(name, grid.axes) }
 }
 
 pub fn State.set_limit(edit self, name: Name, limit: Limit) {
   claim if succeeds and (old self).keeps_relations() { @keeps_relations() }
-  claim succeeds == ((old self).grid_of(name) is some(grid) and limit.holds_for(grid))
+  claim succeeds == ((old @tables).row(name) is not none)
   claim if succeeds {
     @grid_of(name) == (old self).grid_of(name) and @tables.differs_only_at(old @tables, name)
   }
@@ -286,6 +284,21 @@ pub fn State.remove_limit(edit self, name: Name, kind: Kind) {
   }
 
   @tables.put(name, before.without_limit(kind))
+}
+
+pub fn State.find_limit_breach(self, name: Name) -> Text? {
+  claim (result is none) == @keeps_limits_of(name)
+
+  try @tables.read(name, table => table.find_breach())
+}
+
+// **No table breaks its limits.**
+pub spec fn State.keeps_limits(self) -> Bool {
+  every name: Name { @keeps_limits_of(name) }
+}
+
+pub spec fn State.keeps_limits_of(self, name: Name) -> Bool {
+  if @tables.row(name) is some(table) { table.keeps_limits() }
 }
 
 // ## Past axes
@@ -400,8 +413,7 @@ spec fn State.has_no_future_axes(self) -> Bool {
 
 // The gap replaces any that the pair had.
 pub fn State.relate(edit self, lower: Name, upper: Name, gap: Fixed) {
-  claim if succeeds and (old self).keeps_relations() { @keeps_relations() }
-  claim if (old self).allows_relation(lower, upper, gap) { succeeds }
+  claim succeeds == (old self).can_relate(lower, upper)
 
   if lower == upper { fail Rejection(:bad, "a relation is between two tables") }
   @relations.put((lower, upper), gap)
@@ -409,7 +421,7 @@ pub fn State.relate(edit self, lower: Name, upper: Name, gap: Fixed) {
     fail Rejection(:full, "there are {max_relations} relations")
   }
 
-  @check_relation(lower, upper)
+  for name in [lower, upper] { _ = @table_named(name) }
 }
 
 pub fn State.unrelate(edit self, lower: Name, upper: Name) {
@@ -438,12 +450,9 @@ fn State.relations_of(self, name: Name) -> List<(Name, Name)> {
   @relations.all().keys().filter(((lower, upper)) => lower == name or upper == name)
 }
 
-fn State.check_relation(self, lower: Name, upper: Name) {
+pub fn State.check_relation(self, lower: Name, upper: Name) {
   claim if succeeds { @keeps_relation(lower, upper) }
-  claim if @relations.row((lower, upper)) is some(declared)
-      and have_gap(@grid_of(lower), @grid_of(upper), declared) {
-    succeeds
-  }
+  claim if @keeps_relation_exactly(lower, upper) { succeeds }
 
   gap = @relations.get((lower, upper)) else panic("the tables are related")
   breach = relations.find_breach(@table_named(lower).grid, @table_named(upper).grid, gap)
@@ -467,6 +476,11 @@ pub spec fn State.keeps_relation(self, lower: Name, upper: Name) -> Bool {
   }
 }
 
+// The same before rounding.
+pub spec fn State.keeps_relation_exactly(self, lower: Name, upper: Name) -> Bool {
+  if @relations.row((lower, upper)) is some(gap) { @allows_relation(lower, upper, gap) }
+}
+
 pub spec fn State.has_relation(self, relation: Relation) -> Bool {
   @relations.row((relation.lower, relation.upper)) == relation.gap
 }
@@ -477,9 +491,13 @@ pub spec fn State.is_unrelated(self, name: Name) -> Bool {
   }
 }
 
-pub spec fn State.allows_relation(self, lower: Name, upper: Name, gap: Fixed) -> Bool {
+pub spec fn State.can_relate(self, lower: Name, upper: Name) -> Bool {
   others = @relations.count_in(:all) - if @relations.row((lower, upper)) is none { 0 } else { 1 }
-  lower != upper and others < 64 and have_gap(@grid_of(lower), @grid_of(upper), gap)
+  lower != upper and others < 64 and @grid_of(lower) is not none and @grid_of(upper) is not none
+}
+
+pub spec fn State.allows_relation(self, lower: Name, upper: Name, gap: Fixed) -> Bool {
+  have_gap(@grid_of(lower), @grid_of(upper), gap)
 }
 
 // Whether the table would keep all of its limits and relations with this grid.
