@@ -67,6 +67,7 @@ fn send_update(edit connection: listener.Connection, mirror: Mirror) -> Revision
   }
 
   connection.send(update.text)
+  for fact in update.rest { connection.send("{fact.value}\n") }
   update.revision
 }
 

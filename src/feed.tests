@@ -305,6 +305,20 @@ test "an editor's mirror always equals the server's tables, and keeps the rules"
   })
 }
 
+// ## What's kept
+
+fn feed_after(state: State, start: Revision) -> Text {
+  var seen = start, sent = ""
+  while seen < state.revision {
+    update = changes_after(state, seen) else panic("the change is kept")
+    sent.add(update.text)
+    for fact in update.rest { sent.add("{fact.value}\n") }
+    seen = update.revision
+  }
+
+  sent
+}
+
 test "an editor can catch up on the latest 2,000 changes, in order and with none left out" {
   var state = State.new()
   for i in 1..=2_001 {
@@ -314,12 +328,34 @@ test "an editor can catch up on the latest 2,000 changes, in order and with none
 
   expect changes_after(state, 0) is none
 
-  var seen: Revision = 1, sent = ""
-  while seen < 2_001 {
-    update = changes_after(state, seen) else panic("the change is kept")
-    sent.add(update.text)
-    seen = update.revision
+  expect feed_after(state, 1)
+    == List.filled_by(2_000, i => "CHANGE {i + 2} ann UNCHANGED t{i + 2}\n").join("")
+}
+
+// 0 stands for a single command.
+type StepCount = Int where 0 <= it <= 64
+
+test "the feed keeps as many whole batches as fit in 2,000 changes" (pattern: [StepCount; 4]) {
+  var state = State.new(), changes = List<Text>(), counts = List<Int>()
+  while counts.sum() < 2_200 {
+    for size in pattern {
+      state.begin_revision()
+      steps = List.filled_by(size, i => "UNCHANGED a-long-name-{i}")
+      if size == 0 {
+        state.record(Change { author: "ann", fact: "DROP t" })
+        changes.push("CHANGE {state.revision} ann DROP t\n")
+      } else {
+        state.record(Change.of_batch("ann", steps))
+        changes.push("CHANGE {state.revision} ann BATCH {size}\n{steps.join("\n")}\n")
+      }
+
+      counts.push(max(size, 1))
+    }
   }
 
-  expect sent == List.filled_by(2_000, i => "CHANGE {i + 2} ann UNCHANGED t{i + 2}\n").join("")
+  var dropped = 0
+  while counts[dropped..].sum() > 2_000 { dropped += 1 }
+  expect state.changes.size() == changes.size - dropped
+  expect changes_after(state, Revision(dropped - 1)) is none
+  expect feed_after(state, Revision(dropped)) == changes[dropped..].join("")
 }

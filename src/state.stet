@@ -14,13 +14,23 @@ import ./words { Name }
 
 const max_tables = 64
 const max_relations = 64
-const kept_changes: Revision = 2_000
+const kept_changes = 2_000
 
 // Counts the accepted changes, from 0 in a new store.
 pub type Revision = distinct Int
 
-// `fact` is the line that tells editors what changed.
-pub data Change { author: Name, fact: Text }
+// `fact` is the line that tells editors what changed, and a batch has another for each step. Those
+// can take megabytes, so they're shared with the editors that are being sent them.
+pub data Change { author: Name, fact: Text, step_facts: List<Frozen<Text>> = [] }
+
+pub fn Change.of_batch(author: Name, facts: [Text]) -> Change {
+  Change { author, fact: "BATCH {facts.size}", step_facts: facts.map(fact => Frozen.of(fact)) }
+}
+
+// A batch counts as one change for each step. This is how many that is beyond the first.
+fn Change.extra_count(self) -> Size {
+  if @step_facts.is_empty() { 0 } else { @step_facts.size - 1 }
+}
 
 pub type State {
   pub readonly revision: Revision = 0,
@@ -39,6 +49,9 @@ pub type State {
 
   // The latest changes, for editors to catch up on.
   pub readonly changes: store.Table<Revision, Change> = store.Table(),
+
+  // The sum of those changes' `extra_count`.
+  extra_changes: Size = 0,
   pub sets: Sets = Sets.new(),
   pub receipts: Receipts = Receipts.new(),
 }
@@ -61,6 +74,7 @@ pub State is saved_state.Stored {
       sets: all_sets,
       revisions_since_edit: _,
       past_axes: _,
+      extra_changes: _,
       receipts: _,
     } = after
 
@@ -126,8 +140,15 @@ pub fn State.latest_edit(self) -> Revision { @revision - Revision(@revisions_sin
 
 // Every command ends with this.
 pub fn State.record(edit self, take change: Change) {
+  oldest = @revision - Revision(@changes.size())
+  @extra_changes += change.extra_count()
   @changes.insert(@revision, change)
-  @changes.remove(@revision - kept_changes)
+  for past in oldest..@revision {
+    if @changes.size() + @extra_changes <= kept_changes { return }
+    extra = @changes.read(past, kept => kept.extra_count()) else panic("the feed has no gaps")
+    @extra_changes -= extra
+    @changes.remove(past)
+  }
 }
 
 // A command can only name an earlier revision than the one that it's making.
