@@ -44,9 +44,9 @@ pub fn run(edit state: State, author: Name, command: Command) -> Revision {
   }
 
   state.begin_revision()
-  fact = apply(edit state, author, command)
+  change = apply(edit state, author, command)
   if command.is_edit() { state.mark_edit() }
-  state.record(Change { author, fact })
+  state.record(change)
   state.revision
 }
 
@@ -92,8 +92,8 @@ pub fn run_once(edit state: State, author: Name, ticket: Ticket, command: Comman
   revision
 }
 
-// Returns the line that tells editors what changed.
-fn apply(edit state: State, author: Name, command: Command) -> Text {
+// Returns what editors are told.
+fn apply(edit state: State, author: Name, command: Command) -> Change {
   // These split the proof of `run` into smaller ones. The new revision has already begun here.
   spec is_timely = effects.is_based_before(command, (old state).revision)
   claim if succeeds { is_timely }
@@ -126,8 +126,9 @@ fn apply(edit state: State, author: Name, command: Command) -> Text {
   claim if succeeds { effects.statuses_follow(old state, state, author, command) }
   claim if succeeds { effects.benches_follow(old state, state, command) }
 
-  match command {
+  fact: Text = match command {
     :single(step) => editing.run_single(edit state, step)
+    :batch(steps) => return Change.of_batch(author, editing.run_batch(edit state, steps))
     :propose(seen) => {
       state.check_unedited_since(seen)
       state.sets.propose(state.revision, author, state.contents())
@@ -146,4 +147,6 @@ fn apply(edit state: State, author: Name, command: Command) -> Text {
       "DISCARD {id}"
     }
   }
+
+  Change { author, fact }
 }

@@ -378,3 +378,92 @@ test "a bench is only switched to an approved set, which then can't be discarded
   expect_refusals(state, [("DISCARD 2", "used"), ("SWITCH 2 rig1,", "bad")])
   expect send(edit state, "SHOW").ends_with("\nSWITCH 2 rig1\nSWITCH 2 rig2")
 }
+
+// ## Batches
+
+test "a step counts its batch's earlier points, but not a colleague's or another table's" {
+  steps = "CREATE pump 0 0 0 ; INSERT pump temperature 55 ; INSERT fan temperature 70"
+  expect fan_after([
+    "INSERT fan temperature 65",
+    "BATCH {steps} ; INSERT fan speed 50 ; RAISE fan 1 1 1 8 ; INSERT fan temperature 50",
+  ]) == "50,60,65,70,80,100 0,50,100 0,0,10,20,40,100/0,0,11.5,23,30,80/0,0,5,10,20,60"
+}
+
+test "a later edit counts all of a batch's points or none, by the revision that it names" {
+  batch = "BATCH INSERT fan temperature 70 ; INSERT fan temperature 65"
+  expect fan_after([batch, "RAISE fan 2 1 0 8"])
+    == "60,65,70,80,100 0,100 0,18,20,40,100/0,5,10,20,60"
+  expect fan_after([batch, "RAISE fan 1 1 0 8"])
+    == "60,65,70,80,100 0,100 0,12,24,48,100/0,5,10,20,60"
+}
+
+test "a table that a batch creates again has none of the old one's points or limits" {
+  steps = "INSERT fan temperature 5 ; DROP fan ; CREATE fan 10,30 0 0,0 ; INSERT fan temperature 20"
+  expect fan_after(["LIMIT fan output 0 100", "BATCH {steps} ; RAISE fan {each(0..3)} 1 0 500"])
+    == "10,20,30 0 0,500,0"
+}
+
+test "a table that a batch creates again is new, even with the same axes" {
+  state = state_after([create_fan, "BATCH DROP fan ; {create_fan}"])
+  expect_refusals(state, [("RAISE fan 1 0 0 1", "stale")])
+}
+
+test "a limit or a relation may be broken between steps, if it's mended, replaced or removed" {
+  var state =
+    state_after([create_fan, create_boost, "LIMIT boost output 0 110", "RELATE fan boost 5"])
+  steps = each(
+    "RAISE boost 4 1 0 1 ; RAISE boost 4 1 0 -1",
+    "RAISE boost 4 1 0 1 ; LIMIT boost output 0 111",
+    "RAISE boost 4 1 0 1 ; UNLIMIT boost output",
+    "RAISE boost 4 1 0 1 ; UNRELATE fan boost ; DROP boost",
+    "LIMIT fan output 0 99 ; RAISE fan 4 2 0 -1",
+    "RELATE fan boost 11 ; RAISE fan 4 0-2 0-1 -1",
+    "RELATE boost fan 0 ; UNRELATE boost fan",
+    "RAISE fan 4 2 0 6 ; RELATE fan boost 4",
+  )
+  expect send(edit state, "BATCH {steps}") == "OK 5"
+}
+
+test "a batch gets the first refusal that applies" {
+  var state =
+    state_after([create_fan, create_boost, "LIMIT fan output 0 100", "RELATE fan boost 5"])
+  not_a_step = "a step edits a table, a limit or a relation"
+  cases: List<(Text, Text)> = [
+    ("; ".repeat(64), "full a batch has at most 64 steps"),
+    ("; ".repeat(63), "bad step 1 {not_a_step}"),
+    ("DROP pump ; PROPOSE", "bad step 2 {not_a_step}"),
+    ("DROP pump ; SHOW ; DROP", "bad step 2 {not_a_step}"),
+    ("BATCH DROP fan", "bad step 1 {not_a_step}"),
+    ("ONCE k DROP fan", "bad step 1 {not_a_step}"),
+    ("DROP fan; DROP boost", "args step 1 usage: DROP table"),
+    ("DROP pump ; INSERT fan load 5", "bad step 2 the axes are temperature and speed"),
+    ("RAISE fan 4 2 0 9 ; DROP boost", "used step 2 fan is related to boost"),
+    ("CREATE t 0 0 0 ; RELATE t fan 0 ; DROP t", "used step 3 t is related to fan"),
+    ("RELATE t fan 0 ; CREATE t 0 0 0", "missing step 1 there's no table t"),
+    ("RELATE fan t 0 ; UNRELATE fan t", "missing step 1 there's no table t"),
+    ("CREATE t 0 0 0 ; DROP t ; RAISE t 4 0 0 1", "missing step 3 there's no table t"),
+    ("CREATE t 0 0 0 ; RAISE t 5 0 0 1", "missing step 2 there's no revision 5 yet"),
+    ("INSERT fan speed 5 ; INSERT fan speed 5", "exists step 2 the axis has that point already"),
+    ("INSERT fan speed 5 ; SMOOTH fan 0 0 0", "stale step 2 fan was created after revision 0"),
+    (
+      "INSERT fan speed 5 ; SMOOTH fan 4 0 3",
+      "bad step 2 the table had no such cells at revision 4",
+    ),
+    ("RELATE fan boost 99 ; RAISE fan 4 2 0 1", "limit fan output at 100 0"),
+    ("LIMIT boost output 0 99 ; CREATE t 0 0 0", "limit boost output at 100 0"),
+    ("RELATE fan boost 99 ; CREATE t 0 0 0", "relation fan boost at 60 0"),
+  ]
+  for (steps, refusal) in cases { expect send(edit state, "BATCH {steps}") == "ERR {refusal}" }
+}
+
+test "there has to be room for a table or a relation at each step" {
+  tables = List.filled_by(64, i => "CREATE t{i} 0 0 0").join(" ; ")
+  ring = List.filled_by(64, i => "RELATE t{i} t{(i + 1) % 64} 0").join(" ; ")
+  var state = state_after(["BATCH {tables}", "BATCH {ring}"])
+  (addition, removal) = each(
+    ("CREATE fan 0 0 0", "UNRELATE t0 t1 ; UNRELATE t1 t2 ; DROP t1"),
+    ("RELATE t1 t0 0", "UNRELATE t0 t1"),
+  )
+  expect send(edit state, "BATCH {addition} ; {removal}").starts_with("ERR full step 1 ")
+  expect send(edit state, "BATCH {removal} ; {addition}") == "OK 3"
+}

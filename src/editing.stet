@@ -2,7 +2,7 @@
 import ./edits
 import ./effects
 import ./facts
-import ./grid { Grid }
+import ./grid { Axes, Grid }
 import ./protocol { Selection, Step }
 import ./region { Region }
 import ./rejection { Rejection }
@@ -11,10 +11,26 @@ import ./words { Name }
 
 // Returns the line that tells editors what changed.
 pub fn run_single(edit state: State, step: Step) -> Text {
-  fact = run_step(edit state, step)
+  fact = run_step(edit state, [], step)
   if find_limit_breach(state, [step]) is some((_, breach)) { fail Rejection(:limit, breach) }
   check_relations(state, [step])
   fact
+}
+
+// Returns such a line for each step.
+pub fn run_batch(edit state: State, steps: [Step]) -> List<Text> {
+  var step_facts = List<Text>()
+  for done, step in steps {
+    fact = run_step(edit state, steps[..done], step) catch refusal { fail refusal.at_step(done) }
+    step_facts.push(fact)
+  }
+
+  if find_limit_breach(state, steps) is some((name, breach)) {
+    fail Rejection(:limit, "{name} {breach}")
+  }
+
+  check_relations(state, steps)
+  step_facts
 }
 
 // ## Judging the result
@@ -53,7 +69,8 @@ fn may_break_relation(step: Step, lower: Name, upper: Name) -> Bool {
 
 // ## One step
 
-fn run_step(edit state: State, step: Step) -> Text {
+// `earlier` has the steps of the same batch that have already run.
+fn run_step(edit state: State, earlier: [Step], step: Step) -> Text {
   match step {
     :create(name, grid) => {
       state.create_table(name, grid)
@@ -68,10 +85,14 @@ fn run_step(edit state: State, step: Step) -> Text {
       state.replace_grid(name, refined)
       facts.new_point(name, refined, direction, point)
     }
-    :raise(selection, amount) =>
-      edit_cells(edit state, selection, (grid, region) => edits.raised(grid, region, amount))
+    :raise(selection, amount) => edit_cells(
+      edit state,
+      earlier,
+      selection,
+      (grid, region) => edits.raised(grid, region, amount),
+    )
     :smooth(selection) =>
-      edit_cells(edit state, selection, (grid, region) => edits.smoothed(grid, region))
+      edit_cells(edit state, earlier, selection, (grid, region) => edits.smoothed(grid, region))
     :limit(name, limit) => {
       state.set_limit(name, limit)
       facts.limit(name, limit)
@@ -93,17 +114,18 @@ fn run_step(edit state: State, step: Step) -> Text {
 
 fn edit_cells(
   edit state: State,
+  earlier: [Step],
   selection: Selection,
   edited: fn(Grid, Region) -> Grid fails Rejection,
 ) -> Text {
   before = state.table_named(selection.name).grid
-  after = edited(before, region_of(state, selection))
+  after = edited(before, region_of(state, earlier, selection))
   state.replace_grid(selection.name, after)
   facts.changed_cells(selection.name, before, after)
 }
 
 // Translates columns and rows into the temperatures and speeds that their author saw there.
-fn region_of(state: State, selection: Selection) -> Region {
+fn region_of(state: State, earlier: [Step], selection: Selection) -> Region {
   claim if succeeds { selection.seen < state.revision }
   claim if state.knows_its_axes() and selection.seen < state.revision {
     succeeds == (effects.recalled_region(state, selection) is not none)
@@ -113,7 +135,25 @@ fn region_of(state: State, selection: Selection) -> Region {
     effects.recalled_region(state, selection) == result
   }
 
-  seen = state.axes_at(selection.name, selection.seen)
+  past = state.axes_at(selection.name, selection.seen)
+  seen = with_own_points(past, selection.name, earlier)
+    else fail Rejection(:stale, "{selection.name} was created after revision {selection.seen}")
   Region.of(seen, selection.columns, selection.rows)
     else fail Rejection(:bad, "the table had no such cells at revision {selection.seen}")
+}
+
+// An author has seen what their own earlier steps did to a table's axes.
+fn with_own_points(take past: Axes?, name: Name, earlier: [Step]) -> Axes? {
+  var seen = past
+  for step in earlier {
+    if step is :create(named, grid) and named == name {
+      seen = grid.axes
+    } else if step is :insert(named, direction, point) and named == name and seen is some(axes) {
+      longer = axes.along(direction).with_point(point)
+        else panic("the point was added to an axis that has all of these")
+      seen = axes.with_axis(direction, longer)
+    }
+  }
+
+  seen
 }

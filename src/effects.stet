@@ -117,7 +117,7 @@ pub spec fn latest_edit_follows(before: State, after: State, command: Command) -
   }
 }
 
-pub spec fn is_edit(command: Command) -> Bool { command is :single(_) }
+pub spec fn is_edit(command: Command) -> Bool { command is :single(_) | :batch(_) }
 
 // ## Sets
 
@@ -182,6 +182,7 @@ pub spec fn benches_follow(before: State, after: State, command: Command) -> Boo
 pub spec fn is_allowed(state: State, author: Name, command: Command) -> Bool {
   match command {
     :single(step) => can_run(state, step)
+    :batch(_) => false
     :propose(seen) => state.latest_edit() <= seen
       and state.tables.count_in(:all) > 0
       and state.sets.statuses.count_in(:all) < 100

@@ -13,12 +13,15 @@ import ./words {
   read_number,
 }
 
+const max_steps = 64
+
 pub type Request = query(Query) | command(Command) | once(Ticket, Command) | watch(after: Revision?)
 
 pub type Query = show | lookup(name: Name, temperature: Fixed, speed: Fixed) | review(SetId)
 
 pub type Command =
   | single(Step)
+  | batch(List<Step>)
   | propose(seen: Revision)
   | approve(SetId)
   | switch(SetId, benches: List<Name>)
@@ -68,6 +71,7 @@ fn parse_words(parts: [Str]) -> Request {
   if parse_step(parts) is some(step) { return :command(:single(step)) }
 
   match parts {
+    ["BATCH", _, ..] => :command(:batch(parse_steps(parts[1..])))
     ["PROPOSE", seen] => :command(:propose(read_revision(seen)))
     ["APPROVE", id] => :command(:approve(read_revision(id)))
     ["SWITCH", id, benches] =>
@@ -82,6 +86,22 @@ fn parse_words(parts: [Str]) -> Request {
     [verb, ..] if misuse(other_usages, verb) is some(refusal) => fail refusal
     else => fail Rejection(:unknown, "there's no such command")
   }
+}
+
+fn parse_steps(parts: [Str]) -> List<Step> {
+  if parts.count(word => word == ";") >= max_steps {
+    fail Rejection(:full, "a batch has at most {max_steps} steps")
+  }
+
+  var steps = List<Step>()
+  for index, step_words in parts.split_where(word => word == ";") {
+    found = parse_step(step_words) catch refusal { fail refusal.at_step(index) }
+    step =
+      found else fail Rejection(:bad, "a step edits a table, a limit or a relation").at_step(index)
+    steps.push(step)
+  }
+
+  steps
 }
 
 // Returns none if the words don't begin with a step's verb.
@@ -128,6 +148,7 @@ const step_usages: List<Text> = [
 ]
 
 const other_usages: List<Text> = [
+  "BATCH step ; step ; ...",
   "PROPOSE revision",
   "REVIEW set",
   "APPROVE set",

@@ -22,4 +22,9 @@ pub fn Rejection.new(reason: Reason, take detail: Text) -> Rejection {
   Rejection { reason, detail }
 }
 
+// Says which step of a batch was refused. The index counts from 0, and the reply from 1.
+pub fn Rejection.at_step(self, index: Size) -> Rejection {
+  Rejection(@reason, "step {index + 1} {@detail}")
+}
+
 pub fn Rejection.reply(self) -> Text { "ERR {@reason.name} {@detail}" }

@@ -324,16 +324,11 @@ pub spec fn State.keeps_limits_of(self, name: Name) -> Bool {
 
 // ## Past axes
 
-// Returns the axes that a table had at an earlier revision than the one that's being made.
-pub fn State.axes_at(self, name: Name, revision: Revision) -> Axes {
-  claim if succeeds { revision < @revision }
-  claim if @knows_its_axes() {
-    if revision < @revision and @recalled_axes(name, revision) is some(axes) {
-      succeeds and result == axes
-    } else {
-      fails
-    }
-  }
+// Returns the axes that a table had at an earlier revision than the one that's being made, or none
+// if it was created after that.
+pub fn State.axes_at(self, name: Name, revision: Revision) -> Axes? {
+  claim succeeds == (revision < @revision)
+  claim if succeeds and @knows_its_axes() { result == @recalled_axes(name, revision) }
 
   @check_is_past(revision)
   keys = @past_axes.all().under(name).through((name, revision)).keys()
@@ -349,7 +344,7 @@ pub fn State.axes_at(self, name: Name, revision: Revision) -> Axes {
     if keys.size == 0 { -1 } else { keys[keys.size - 1].1 },
     revision,
   )
-  latest = keys.last() else fail Rejection(:stale, "{name} was created after revision {revision}")
+  latest = try keys.last()
   @past_axes.get(latest) else panic("the key was just found")
 }
 
@@ -370,7 +365,8 @@ fn State.remember_axes(edit self, name: Name, axes: Axes) {
     new_row_is_latest(old @past_axes, @past_axes, name, @revision, other, at)
   }
 
-  @past_axes.insert((name, @revision), axes)
+  // In a batch, these replace any axes that an earlier step made.
+  @past_axes.put((name, @revision), axes)
 }
 
 fn State.forget_axes(edit self, name: Name) {
