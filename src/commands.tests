@@ -424,9 +424,10 @@ test "a limit or a relation may be broken between steps, if it's mended, replace
   expect send(edit state, "BATCH {steps}") == "OK 5"
 }
 
-test "a batch gets the first refusal that applies" {
+test "a batch or its preview gets the first refusal that applies" {
   var state =
     state_after([create_fan, create_boost, "LIMIT fan output 0 100", "RELATE fan boost 5"])
+  verb = each("BATCH", "TRY")
   not_a_step = "a step edits a table, a limit or a relation"
   cases: List<(Text, Text)> = [
     ("; ".repeat(64), "full a batch has at most 64 steps"),
@@ -453,7 +454,7 @@ test "a batch gets the first refusal that applies" {
     ("LIMIT boost output 0 99 ; CREATE t 0 0 0", "limit boost output at 100 0"),
     ("RELATE fan boost 99 ; CREATE t 0 0 0", "relation fan boost at 60 0"),
   ]
-  for (steps, refusal) in cases { expect send(edit state, "BATCH {steps}") == "ERR {refusal}" }
+  for (steps, refusal) in cases { expect send(edit state, "{verb} {steps}") == "ERR {refusal}" }
 }
 
 test "there has to be room for a table or a relation at each step" {
@@ -466,4 +467,13 @@ test "there has to be room for a table or a relation at each step" {
   )
   expect send(edit state, "BATCH {addition} ; {removal}").starts_with("ERR full step 1 ")
   expect send(edit state, "BATCH {removal} ; {addition}") == "OK 3"
+}
+
+test "TRY shows what a SMOOTH would do, and isn't an edit" {
+  var state = state_after(["CREATE fan 0,1,2 0 0,8,0"])
+  expect send(edit state, "TRY SMOOTH fan 1 0-2 0 ; SMOOTH fan 1 0 0")
+    == "OK 1 2\nCELLS fan 1 0 6\nUNCHANGED fan"
+  expect send(edit state, "SHOW") == "OK 1 1\nTABLE fan 0,1,2 0 0,8,0"
+  expect send(edit state, "PROPOSE 1") == "OK 2"
+  expect_refusals(state, [("TRY", "args"), ("ONCE k TRY DROP fan", "bad")])
 }

@@ -33,6 +33,15 @@ pub fn run_batch(edit state: State, steps: [Step]) -> List<Text> {
   step_facts
 }
 
+// Runs a batch on a copy of the State, as the next revision. The copy shares its rows.
+pub fn preview(state: State, steps: [Step]) -> List<Text> {
+  var draft = copy state
+
+  // allow(lost-edit): a preview is never saved
+  draft.begin_revision()
+  run_batch(edit draft, steps)
+}
+
 // ## Judging the result
 // All the limits and relations held before the steps, so only those that they may have broken are
 // checked.

@@ -450,6 +450,123 @@ test "a proposal isn't refused for an edit that's still on its way to the disk" 
   })
 }
 
+fn expect_batches_move_related_tables() {
+  setup = [
+    "CREATE off 60,90 0 0,80",
+    "CREATE on 60,90 0 5,85",
+    "RELATE off on 5",
+    "RELATE on off -5",
+  ]
+  for i, request in setup { expect send("ann", request) == "OK {i + 1}" }
+  expect receive("cy").ends_with("CHANGE 4 ann RELATE on off -5")
+
+  expect send("ann", "RAISE on 4 0-1 0 2").starts_with("ERR relation ")
+  both = "RAISE on 4 0-1 0 2 ; RAISE off 4 0-1 0 2"
+  expect send("ann", "TRY {both}") == "OK 4 2\nCELLS on 0 0 7,87\nCELLS off 0 0 2,82"
+  expect send("ann", "LOOKUP on 60 0") == "OK 5"
+  expect send("ann", "BATCH {both}") == "OK 5"
+  expect receive("cy") == "CHANGE 5 ann BATCH 2\nCELLS on 0 0 7,87\nCELLS off 0 0 2,82"
+
+  // Ann's column 1 is her own new point, and not Bob's.
+  expect send("bob", "INSERT on temperature 70").starts_with("ERR relation ")
+  expect send("bob", "BATCH INSERT on temperature 70 ; INSERT off temperature 70") == "OK 6"
+  inserts = "INSERT on temperature 80 ; INSERT off temperature 80"
+  expect send("ann", "BATCH {inserts} ; RAISE on 5 1 0 4 ; RAISE off 5 1 0 4") == "OK 7"
+  expect receive("cy").lines()[3..] == [
+    "CHANGE 7 ann BATCH 4",
+    "POINT on temperature 2 80 60.334",
+    "POINT off temperature 2 80 55.334",
+    "CELLS on 1 0 35.667,64.334",
+    "CELLS off 1 0 30.667,59.334",
+  ]
+
+  expect send("ann", "BATCH LIMIT on output 0 85 ; RAISE on 7 3 0 -2 ; RAISE off 7 3 0 -2")
+    == "OK 8"
+  expect receive("cy").starts_with("CHANGE 8 ann BATCH 3\n")
+  expect send("ann", "SHOW").lines() == [
+    "OK 8 5",
+    "TABLE off 60,70,80,90 0 2,30.667,59.334,80",
+    "TABLE on 60,70,80,90 0 7,35.667,64.334,85",
+    "LIMIT on output 0 85",
+    "RELATE off on 5",
+    "RELATE on off -5",
+  ]
+}
+
+fn expect_refusals_and_previews_change_nothing() {
+  shown = send("ann", "SHOW")
+  not_a_step = "bad step 2 a step edits a table, a limit or a relation"
+  cases = [
+    ("RAISE on 8 3 0 1", "limit on output at 90 0"),
+    ("RAISE on 8 0 0 1 ; RAISE off 8 0 0 2", "relation off on at 60 0"),
+    ("RAISE on 8 3 0 1 ; DROP off", "used step 2 off is related to on"),
+    (
+      "RAISE off 8 0 0 1000000 ; RAISE off 8 0 0 -1000000",
+      "range step 1 an output would be over 1000000 from 0",
+    ),
+    ("RAISE on 9 0 0 0", "missing step 1 there's no revision 9 yet"),
+    ("DROP nope ; PROPOSE 8", not_a_step),
+    ("DROP nope ; HELLO", not_a_step),
+    ("UNLIMIT on output ;", not_a_step),
+    ("UNLIMIT on output ; DROP", "args step 2 usage: DROP table"),
+  ]
+  for (steps, refusal) in cases {
+    for verb in ["BATCH", "TRY"] { expect send("ann", "{verb} {steps}") == "ERR {refusal}" }
+  }
+
+  expect send("ann", "TRY UNLIMIT on output") == "OK 8 1\nUNLIMIT on output"
+  expect send("ann", "ONCE t TRY UNLIMIT on output") == "ERR bad ONCE is for a command that writes"
+  expect send("ann", "BATCH") == "ERR args usage: BATCH step ; step ; ..."
+  expect send("ann", "SHOW") == shown and receive("cy") == ""
+  expect send("ann", "PROPOSE 8") == "OK 9"
+}
+
+fn expect_batch_survives_a_restart() {
+  steps =
+    "CREATE fan 60,100 0 0,40 ; INSERT fan temperature 80 ; RAISE fan 9 1 0 20 ; SMOOTH fan 9 0-2 0"
+  expect send("ann", "ONCE k BATCH {steps}") == "OK 10"
+  restart()
+  expect send("ann", "ONCE k BATCH {steps}") == "OK 10"
+  expect send("cy", "WATCH 9").lines() == [
+    "OK",
+    "CHANGE 10 ann BATCH 4",
+    "TABLE fan 60,100 0 0,40",
+    "POINT fan temperature 1 80 20",
+    "CELLS fan 1 0 40",
+    "CELLS fan 1 0 35",
+  ]
+  expect send("ann", "PROPOSE 9") == "ERR stale edited at revision 10"
+
+  expect send("bob", "RAISE fan 10 1 0 1") == "OK 11" and send("ann", "LOOKUP fan 80 0") == "OK 36"
+  expect send("ann", "BATCH DROP fan ; CREATE fan 50,110 0 0,100") == "OK 12"
+  expect send("bob", "RAISE fan 11 0 0 1") == "ERR stale fan was created after revision 11"
+}
+
+fn expect_longest_batches_fill_the_feed() {
+  step = "RAISE fan 12 0 0 0.001"
+  longest = "BATCH {step}{" ; {step}".repeat(63)}"
+  expect send("ann", "{longest} ; {step}") == "ERR full a batch has at most 64 steps"
+  for revision in 13..=44 {
+    if revision == 30 { restart() }
+    expect send("ann", longest) == "OK {revision}"
+  }
+
+  expect send("ann", "LOOKUP fan 50 0") == "OK 2.048"
+  expect send("bob", "WATCH 13").starts_with("OK\nCHANGE 14 ann BATCH 64\n")
+  expect send("cy", "WATCH 12").starts_with("OK\nSNAPSHOT 44 ")
+}
+
+test "batches are previewed, made, refused, repeated and fed to an editor" {
+  set_time_limit(120s)
+  with_server(() => {
+    expect send("cy", "WATCH") == "OK\nSNAPSHOT 0 0"
+    expect_batches_move_related_tables()
+    expect_refusals_and_previews_change_nothing()
+    expect_batch_survives_a_restart()
+    expect_longest_batches_fill_the_feed()
+  })
+}
+
 test "when everyone approves a set at once, just one does, and it isn't the proposer" {
   with_server(() => {
     expect send("ann", create_fan) == "OK 1" and send("ann", "PROPOSE 1") == "OK 2"

@@ -17,7 +17,11 @@ const max_steps = 64
 
 pub type Request = query(Query) | command(Command) | once(Ticket, Command) | watch(after: Revision?)
 
-pub type Query = show | lookup(name: Name, temperature: Fixed, speed: Fixed) | review(SetId)
+pub type Query =
+  | show
+  | lookup(name: Name, temperature: Fixed, speed: Fixed)
+  | review(SetId)
+  | preview(List<Step>)
 
 pub type Command =
   | single(Step)
@@ -78,6 +82,7 @@ fn parse_words(parts: [Str]) -> Request {
       :command(:switch(read_revision(id), benches.split(',').map(name => read_name(name))))
     ["DISCARD", id] => :command(:discard(read_revision(id)))
     ["REVIEW", id] => :query(:review(read_revision(id)))
+    ["TRY", _, ..] => :query(:preview(parse_steps(parts[1..])))
     ["SHOW"] => :query(:show)
     ["LOOKUP", name, temperature, speed] =>
       :query(:lookup(read_name(name), read_number(temperature), read_number(speed)))
@@ -149,6 +154,7 @@ const step_usages: List<Text> = [
 
 const other_usages: List<Text> = [
   "BATCH step ; step ; ...",
+  "TRY step ; step ; ...",
   "PROPOSE revision",
   "REVIEW set",
   "APPROVE set",
