@@ -1,5 +1,6 @@
 // Serves one engineer. A write gets its reply only once it's on disk, and reads and the feed show
 // only what's on disk.
+import cores
 import error
 import server/listener
 import server/rules
@@ -86,7 +87,11 @@ fn respond(
   match request {
     :query(query) => {
       connection.reserve_memory(facts.listing_memory(queries.number_count(database.state(), query)))
-      queries.run(database.state(), query)
+      state = database.state()
+      if query is not :preview(_) { return queries.run(state, query) }
+
+      // A preview takes as long as a batch, so others are served meanwhile.
+      cores.compute(() => queries.run(state, query)) else fail listener.EndReason.aborted
     }
     :command(command) => {
       check_benches(command, roster)

@@ -135,6 +135,7 @@ def check_full_memory(ann, bob, table_count, point_count):
     tables = [["TABLE", name, axis, axis, rows] for name in names]
     assert ann.ok("LOOKUP fan00 90 25") == ["1"]
     assert ann.listing(f"REVIEW {set_id}") == tables
+    assert ann.listing(f"TRY RAISE fan00 {edited} 0 0 1") == [["CELLS", "fan00", "0", "0", "2"]]
     everything = ann.listing("SHOW")
     assert everything[:table_count] == tables
     ann.ok("WATCH")
@@ -142,6 +143,29 @@ def check_full_memory(ann, bob, table_count, point_count):
     bob.ok("WATCH 0")
     assert bob.read() == ["CHANGE", "1", "ann", *tables[0]]
     assert bench_reading().split() == ["set", f"{set_id}:", *[f"{name}=1" for name in names]]
+
+
+def on_every_table(step):
+    return " ; ".join(step.format(f"t{number}") for number in range(64))
+
+
+# Every step changes every cell of its table, and every limit and relation has to be checked.
+def check_slowest_batch(ann, bob):
+    cells = ["-800000.125", "-700000.375"]
+    checkered = "/".join(",".join(cells[(row + column) % 2] for column in range(64)) for row in range(64))
+    for number in range(64):
+        ann.ok(f"{create(number, '0').rsplit(maxsplit=1)[0]} {checkered}")
+    for kind in ["output", "temperature_slope", "speed_slope"]:
+        ann.ok("BATCH " + on_every_table(f"LIMIT {{}} {kind} -1000000 1000000"))
+    [revision] = ann.ok("BATCH " + " ; ".join(f"RELATE t{n} t{(n + 1) % 64} -200000" for n in range(64)))
+
+    bob.ok(f"WATCH {revision}")
+    for step in ["RAISE {} 64 0-63 0-63 1", "SMOOTH {} 64 0-63 0-63"]:
+        facts = ann.listing(f"TRY {on_every_table(step)}")
+        assert len(facts) == 64 and all(len(fact[-1]) > 45_000 for fact in facts)
+        [revision] = ann.ok(f"BATCH {on_every_table(step)}")
+        assert bob.read() == ["CHANGE", revision, "ann", "BATCH", "64"]
+        assert [bob.read() for _ in facts] == facts
 
 
 servers, slowest = [], {}
@@ -159,6 +183,11 @@ try:
 
     server.terminate()
     assert server.wait(30) == 0
+
+    server = start_server("data-batches", STET_MEMORY="320M")
+    check_slowest_batch(Engineer("ann"), Engineer("bob"))
+    server.kill()
+    server.wait()
 
     for table_count, point_count in [(1, 1), (2, 64), (63, 8)]:
         server = start_server(f"data-{table_count}", STET_MEMORY="64M")
