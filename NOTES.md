@@ -56,6 +56,7 @@ There are none.
   one skips to its latest. SWITCH refuses a bench that has no token, unless it already has a set.
 - The latest 2,000 changes are kept. A batch counts as one for each step, and is kept whole or not at
   all. An editor that's further behind gets a new snapshot, after the rest of any batch that it has begun.
+  If memory is short while it's still reading a batch that's no longer kept, it's disconnected.
 - Revisions are used again after a restore from backup. Every editor then begins with a plain WATCH,
   and no request may name a revision that was seen before the restore.
 - When memory is full, a write that adds data gets `ERR down`, and so may SWITCH. Listings and sets are

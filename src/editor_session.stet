@@ -2,6 +2,8 @@
 // only what's on disk.
 import cores
 import error
+import tasks
+import server/config
 import server/listener
 import server/rules
 import ./commands
@@ -67,9 +69,32 @@ fn send_update(edit connection: listener.Connection, mirror: Mirror) -> Revision
     feed.snapshot(database.state())
   }
 
-  connection.send(update.text)
-  for fact in update.rest { connection.send("{fact.value}\n") }
+  if update.rest.is_empty() {
+    connection.send(update.text)
+  } else {
+    send_large_batch(edit connection, update)
+  }
+
   update.revision
+}
+
+// A slow editor holds on to its batch after the feed has dropped it. Enough of those would fill the
+// server, so they're cut off if memory runs short.
+fn send_large_batch(edit connection: listener.Connection, update: feed.Update) {
+  tasks.cancel_when(
+    () => {
+      connection.send(update.text)
+      for fact in update.rest { connection.send("{fact.value}\n") }
+    },
+    () => {
+      while tasks.sleep(100ms) is :woke and can_hold_batch(update.revision) {}
+    },
+  )
+}
+
+fn can_hold_batch(revision: Revision) -> Bool {
+  // This leaves room for the writes that may be made before the next look.
+  database.state().changes.has(revision) or config.has_memory_for_growth(64 << 20)
 }
 
 fn respond(

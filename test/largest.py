@@ -168,6 +168,18 @@ def check_slowest_batch(ann, bob):
         assert [bob.read() for _ in facts] == facts
 
 
+# Each of these editors stops reading in a different batch. Together, those wouldn't fit in memory.
+def check_stuck_editors(ann):
+    stuck = []
+    for _ in range(100):
+        [revision] = ann.ok("BATCH " + " ; ".join(["RAISE t0 64 0-63 0-63 1"] * 64))
+        editor = socket.socket()
+        editor.setsockopt(socket.SOL_SOCKET, socket.SO_RCVBUF, 4096)
+        editor.connect(("127.0.0.1", PORT))
+        editor.sendall(f"ENGINEER {TOKENS['bob']}\nWATCH {int(revision) - 1}\n".encode())
+        stuck.append(editor)
+
+
 servers, slowest = [], {}
 try:
     server = start_server()
@@ -186,6 +198,7 @@ try:
 
     server = start_server("data-batches", STET_MEMORY="320M")
     check_slowest_batch(Engineer("ann"), Engineer("bob"))
+    check_stuck_editors(Engineer("ann"))
     server.kill()
     server.wait()
 
