@@ -567,6 +567,96 @@ test "batches are previewed, made, refused, repeated and fed to an editor" {
   })
 }
 
+const create_pair =
+  "BATCH CREATE off 60,90 0 0,80 ; CREATE on 60,90 0 5,85 ; RELATE off on 5 ; RELATE on off -5"
+
+const raise_pair = "RAISE on 1 0-1 0 2 ; RAISE off 1 0-1 0 2"
+const raised_pair = "CELLS on 0 0 7,87\nCELLS off 0 0 2,82"
+
+test "whatever fails, a batch is saved whole or not at all, and counts once when it's retried" {
+  with_server(() => {
+    expect send("ann", create_pair) == "OK 1"
+    before = send("ann", "SHOW")
+    request = "ONCE k BATCH {raise_pair}"
+    reply = simulate(() => send("ann", request))
+
+    wait(1m)
+    for name in engineers { reconnect(name) }
+    found = send("bob", "SHOW")
+    expect send("ann", request) == "OK 2"
+    expect found == send("bob", "SHOW") or (found == before and reply != "OK 2")
+    expect send("bob", "LOOKUP on 60 0") == "OK 7" and send("bob", "LOOKUP off 60 0") == "OK 2"
+    expect send("cy", "WATCH 1") == "OK\nCHANGE 2 ann BATCH 2\n{raised_pair}"
+  })
+}
+
+test "a reader, a preview or a set that races a batch finds all of it or none" {
+  with_server(() => {
+    expect send("ann", create_pair) == "OK 1"
+    before = send("ann", "SHOW")
+    requests: List<Text> = ["BATCH {raise_pair}", "TRY {raise_pair}", each("SHOW", "PROPOSE 1")]
+    replies = simulate(only: [], () => tasks.map_index(3, i => send(engineers[i], requests[i])))
+
+    made = if replies[2] == "OK 2" { 3 } else { 2 }
+    expect replies[0] == "OK {made}"
+    expect replies[1] == "OK {made} 2\nCELLS on 0 0 9,89\nCELLS off 0 0 4,84"
+      or [1, made - 1].any(revision => replies[1] == "OK {revision} 2\n{raised_pair}")
+    if requests[2] == "SHOW" {
+      expect replies[2] == before or replies[2] == send("cy", "SHOW")
+    } else if made == 3 {
+      expect send("cy", "REVIEW 2").lines()[1..] == before.lines()[1..]
+    } else {
+      expect replies[2] == "ERR stale edited at revision 2"
+    }
+  })
+}
+
+test "batches that arrive at once each land on their author's points, in any order" {
+  with_server(() => {
+    expect send("ann", "CREATE fan 0,10,20,30 0 0,0,0,0") == "OK 1"
+    requests = List.filled_by(
+      3,
+      i => "BATCH INSERT fan temperature {10 * i + 5} ; RAISE fan 1 {i + 1} 0 {i + 1}",
+    )
+    replies = simulate(only: [], () => tasks.map_index(3, i => send(engineers[i], requests[i])))
+    expect replies.sorted() == ["OK 2", "OK 3", "OK 4"]
+    expect send("ann", "SHOW") == "OK 4 1\nTABLE fan 0,5,10,15,20,25,30 0 0,1,0,2,0,3,0"
+  })
+}
+
+test "nothing of a preview is saved, even along with the next write" {
+  with_server(() => {
+    expect send("ann", create_fan) == "OK 1"
+    expect send("ann", "TRY DROP fan ; CREATE pump 0 0 0") == "OK 1 2\nDROP fan\nTABLE pump 0 0 0"
+    expect send("ann", "CREATE t 0 0 0") == "OK 2"
+    if each(false, true) { restart() }
+    expect send("ann", "SHOW") == "OK 2 2\n{fan}\nTABLE t 0 0 0"
+    expect send("ann", "RAISE fan 1 0 0 1") == "OK 3"
+  })
+}
+
+test "an editor that's stuck in a batch gets the rest of it before a reply or a snapshot" {
+  set_time_limit(120s)
+  with_server(() => {
+    axis = List.filled_by(40, i => "{i}").join(",")
+    rows = List.filled_by(40, _ => axis).join("/")
+    expect send("ann", "BATCH CREATE large {axis} {axis} {rows} ; CREATE small 0 0 0") == "OK 1"
+    steps = List.filled_by(64, _ => "RAISE large 1 0-39 0-39 1000.001").join(" ; ")
+    previewed = send("ann", "TRY {steps}")
+    expect send("bob", "WATCH 1") == "OK" and send("ann", "BATCH {steps}") == "OK 2"
+
+    // These push that batch out of the feed.
+    small_steps = List.filled_by(64, _ => "RAISE small 1 0 0 1").join(" ; ")
+    for revision in 3..=34 { expect send("ann", "BATCH {small_steps}") == "OK {revision}" }
+
+    pushed = send("bob", "LOOKUP small 0 0")
+    lines = pushed.lines()
+    expect lines[0] == "CHANGE 2 ann BATCH 64" and lines[1..=64] == previewed.lines()[1..]
+    expect lines[65..].filter(line => not line.starts_with("TABLE ")).sorted()
+      == ["OK 2048", "SNAPSHOT 34 2"]
+  })
+}
+
 test "when everyone approves a set at once, just one does, and it isn't the proposer" {
   with_server(() => {
     expect send("ann", create_fan) == "OK 1" and send("ann", "PROPOSE 1") == "OK 2"
