@@ -88,7 +88,8 @@ const edit_verbs: List<Text> = [
 // `verbs` has the verb of each accepted request, beginning with revision 1's.
 fn reply_to_proposal(seen: Int, verbs: [Text], mirror: Mirror) -> Text {
   if seen > verbs.size { return "ERR missing there's no revision {seen} yet" }
-  if verbs.find_last_where(verb => edit_verbs.has(verb)) is some(at) and at + 1 > seen {
+  if verbs.find_last_where(verb => verb == "BATCH" or edit_verbs.has(verb)) is some(at)
+      and at + 1 > seen {
     return "ERR stale edited at revision {at + 1}"
   }
 
@@ -220,6 +221,49 @@ fn without_cell(points: [F64], values: [F64], i: Int) -> F64 {
   along([points[i - 1], points[i + 1]], [values[i - 1], values[i + 1]], points[i])
 }
 
+// Gives the points of the named revision, or of the table that an earlier step created, and those
+// that earlier steps inserted. The cells aren't used.
+fn table_seen(name: Str, named: Mirror, earlier: [[Str]]) -> MirroredTable {
+  created = earlier.find_last_where(step => step[0] == "CREATE" and step[1] == name)
+  var seen = if created is some(at) {
+    MirroredTable {
+      temperatures: numbers(earlier[at][2]),
+      speeds: numbers(earlier[at][3]),
+      rows: [],
+    }
+  } else {
+    named.tables[name]
+  }
+
+  for step in earlier[(created else 0)..] {
+    if step is ["INSERT", into, direction, point] and into == name {
+      edit points = if direction == "speed" { seen.speeds } else { seen.temperatures }
+      points.push(number(point))
+      points.sort_by(each_point => each_point)
+    }
+  }
+
+  seen
+}
+
+// Applies the fact that a command or a step brought, and checks its arithmetic.
+fn Mirror.follow(edit self, history: [Mirror], earlier: [[Str]], step: [Str], fact: Str) {
+  before = copy @tables
+  @apply(fact.words().list())
+  if step is ["RAISE" | "SMOOTH", name, revision, ..] {
+    seen = table_seen(name, history[index(revision)], earlier)
+    if step[0] == "RAISE" {
+      expect_increase(seen, before[name], @tables[name], step)
+    } else {
+      expect_smoothing(seen, before[name], @tables[name], step)
+    }
+  } else if step is ["INSERT", name, ..] {
+    for (x, y) in places() {
+      expect (@tables[name].at(x, y) - before[name].at(x, y)).abs() <= half_a_thousandth
+    }
+  }
+}
+
 // ## Random sessions
 
 fn pick(choices: [Text]) -> Text { choices[Sim.below(choices.size)] }
@@ -249,12 +293,37 @@ fn random_request(revision: Int, mirror: Mirror) -> Text {
   }
 }
 
+fn reply_to_preview(state: State, steps: Str) -> Text {
+  :query(query) = protocol.parse("TRY {steps}") else panic("TRY is a query")
+  queries.run(state, query) catch refusal { refusal.reply() }
+}
+
+// Most steps that can't run are left out, or few batches would be accepted.
+fn random_batch(state: State, mirror: Mirror) -> Text {
+  var steps = List<Text>()
+  size = 1 + Sim.below(8)
+  while steps.size < size {
+    step = random_request(Int(state.revision), mirror)
+    if not edit_verbs.has(step.cut(' ').0) { continue }
+    steps.push(step)
+    is_refused = reply_to_preview(state, steps.join(" ; ")).contains(" step {steps.size} ")
+    if is_refused and Sim.below(30) > 0 { _ = steps.pop() }
+  }
+
+  "BATCH {steps.join(" ; ")}"
+}
+
 test "an editor's mirror always equals the server's tables, and keeps the rules" {
   simulate(() => {
     var state = State.new(), history: List<Mirror> = [Mirror {}], verbs = List<Text>()
-    for _ in 0..90 {
+    for turn in 0..120 {
       before = history[history.size - 1]
-      request = random_request(history.size - 1, before)
+      request = if turn % 4 == 3 {
+        random_batch(state, before)
+      } else {
+        random_request(history.size - 1, before)
+      }
+
       var draft = copy state
       :command(command) = protocol.parse(request) else panic("these are all commands")
       author = words.read_name(pick(["ann", "bob", "cy"]))
@@ -264,36 +333,31 @@ test "an editor's mirror always equals the server's tables, and keeps the rules"
         expect reply == reply_to_proposal(index(seen), verbs, before)
       }
 
-      if reply.starts_with("ERR ") { continue }
+      previewed = request.strip_prefix("BATCH ").map(steps => reply_to_preview(state, steps))
+      if reply.starts_with("ERR ") {
+        if previewed is some(refusal) { expect refusal == reply }
+        continue
+      }
 
-      update = changes_after(draft, state.revision) else panic("the change is kept")
-      expect update.text.starts_with("CHANGE {history.size} {author} ")
+      sent = feed_after(draft, state.revision)
+      prefix = "CHANGE {history.size} {author} "
+      expect sent.starts_with(prefix)
+      lines = sent.trim_prefix(prefix).lines()
       var after = copy before
-      after.apply(update.text.words().list()[3..])
+      if previewed is some(preview) {
+        steps = parts[1..].split_where(word => word == ";")
+        expect lines[0] == "BATCH {steps.size}" and lines.size == 1 + steps.size
+        expect preview == "OK {state.revision} {steps.size}\n{lines[1..].join("\n")}"
+        for i, step in steps { after.follow(history, steps[..i], step, lines[1 + i]) }
+      } else {
+        expect lines.size == 1
+        after.follow(history, [], parts, lines[0])
+      }
+
       expect after == mirror_of_snapshot(draft)
       after.expect_rules()
-
-      if parts[..] is ["RAISE", name, seen, ..] {
-        expect_increase(
-          history[index(seen)].tables[name],
-          before.tables[name],
-          after.tables[name],
-          parts,
-        )
-      } else if parts[..] is ["SMOOTH", name, seen, ..] {
-        expect_smoothing(
-          history[index(seen)].tables[name],
-          before.tables[name],
-          after.tables[name],
-          parts,
-        )
-      } else if parts[..] is ["PROPOSE", seen] {
+      if parts[..] is ["PROPOSE", seen] {
         expect after == Mirror { ..history[index(seen)], sets: after.sets, benches: after.benches }
-      } else if parts[0] == "INSERT" {
-        for (x, y) in places() {
-          expect (after.tables[parts[1]].at(x, y) - before.tables[parts[1]].at(x, y)).abs()
-            <= half_a_thousandth
-        }
       }
 
       history.push(after)
