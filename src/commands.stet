@@ -98,6 +98,7 @@ fn apply(edit state: State, author: Name, command: Command) -> Change {
   spec is_timely = effects.is_based_before(command, (old state).revision)
   claim if succeeds { is_timely }
   claim if (old state).knows_its_axes()
+      and (old state).keeps_limits()
       and is_timely
       and effects.is_allowed(old state, author, command) {
     succeeds
@@ -109,7 +110,7 @@ fn apply(edit state: State, author: Name, command: Command) -> Change {
   }
 
   claim if succeeds and (old state).knows_its_axes() {
-    effects.past_axes_follow(old state, state, command)
+    effects.past_axes_follow(old state, state, effects.steps_of(command))
   }
 
   claim if not effects.is_edit(command) { state.has_same_contents(old state) }

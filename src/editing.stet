@@ -1,4 +1,6 @@
 // Carries out the steps that edit tables, limits and relations, in a revision that has been begun.
+part proofs/editing
+
 import ./edits
 import ./effects
 import ./facts
@@ -11,6 +13,16 @@ import ./words { Name }
 
 // Returns the line that tells editors what changed.
 pub fn run_single(edit state: State, step: Step) -> Text {
+  claim if succeeds and (old state).keeps_limits() { state.keeps_limits() }
+  claim if succeeds and (old state).keeps_relations() { state.keeps_relations() }
+  claim if (old state).knows_its_axes()
+      and (old state).keeps_limits()
+      and effects.selects_before(step, (old state).revision)
+      and effects.can_run(old state, step, effects.selected_by(old state, [], step))
+      and effects.breaks_no_rule(old state, step) {
+    succeeds
+  }
+
   fact = run_step(edit state, [], step)
   if find_limit_breach(state, [step]) is some((_, breach)) { fail Rejection(:limit, breach) }
   check_relations(state, [step])
@@ -19,8 +31,28 @@ pub fn run_single(edit state: State, step: Step) -> Text {
 
 // Returns such a line for each step.
 pub fn run_batch(edit state: State, steps: [Step]) -> List<Text> {
+  claim if succeeds and (old state).keeps_limits() { state.keeps_limits() }
+  claim if succeeds and (old state).keeps_relations() { state.keeps_relations() }
+  claim if succeeds {
+    every step in steps { effects.selects_before(step, (old state).revision) }
+  }
+
+  claim if succeeds and (old state).knows_its_axes() {
+    state.knows_its_axes()
+      and effects.past_axes_follow(old state, state, steps)
+      and effects.steps_follow(old state, state, steps)
+  }
+
   var step_facts = List<Text>()
   for done, step in steps {
+    invariant only_breaks_what_is_checked(old state, state, steps[..done])
+    invariant if (old state).knows_its_axes() {
+      state.knows_its_axes()
+        and effects.past_axes_follow(old state, state, steps[..done])
+        and effects.steps_follow(old state, state, steps[..done])
+    }
+
+    proof selection_is_unmoved(old state, state, steps[..done], step)
     fact = run_step(edit state, steps[..done], step) catch refusal { fail refusal.at_step(done) }
     step_facts.push(fact)
   }
@@ -48,6 +80,10 @@ pub fn preview(state: State, steps: [Step]) -> List<Text> {
 
 // Returns the table's name, and how it breaks a limit.
 fn find_limit_breach(state: State, steps: [Step]) -> (Name, Text)? {
+  claim (result is none) == every step in steps {
+    if step.table() is some(name) { state.keeps_limits_of(name) }
+  }
+
   for step in steps {
     if step.table() is some(name) and state.find_limit_breach(name) is some(breach) {
       return (name, breach)
@@ -59,8 +95,24 @@ fn find_limit_breach(state: State, steps: [Step]) -> (Name, Text)? {
 
 // This is the slow part of an edit, so no relation is checked twice.
 fn check_relations(state: State, steps: [Step]) {
+  claim if succeeds {
+    every lower: Name {
+      every upper: Name {
+        if steps.any(step => may_break_relation(step, lower, upper)) {
+          state.keeps_relation(lower, upper)
+        }
+      }
+    }
+  }
+
   pairs = state.relations.all().keys()
-  for (lower, upper) in pairs {
+  for done, (lower, upper) in pairs {
+    invariant every pair in pairs[..done] {
+      if steps.any(step => may_break_relation(step, pair.0, pair.1)) {
+        state.keeps_relation(pair.0, pair.1)
+      }
+    }
+
     if steps.any(step => may_break_relation(step, lower, upper)) {
       state.check_relation(lower, upper)
     }
@@ -80,6 +132,28 @@ fn may_break_relation(step: Step, lower: Name, upper: Name) -> Bool {
 
 // `earlier` has the steps of the same batch that have already run.
 fn run_step(edit state: State, earlier: [Step], step: Step) -> Text {
+  spec is_timely = effects.selects_before(step, (old state).revision)
+  spec selected = effects.selected_by(old state, earlier, step)
+  claim if succeeds { is_timely }
+  claim if (old state).knows_its_axes()
+      and is_timely
+      and effects.can_run(old state, step, selected) {
+    succeeds
+  }
+
+  claim if succeeds and (old state).knows_its_axes() { state.knows_its_axes() }
+  claim if succeeds and (old state).knows_its_axes() {
+    effects.grids_follow(old state, state, step, selected)
+  }
+
+  claim if succeeds and (old state).knows_its_axes() {
+    effects.past_axes_follow(old state, state, [step])
+  }
+
+  claim if succeeds { effects.limits_follow(old state, state, step) }
+  claim if succeeds { effects.relations_follow(old state, state, step) }
+  claim if succeeds { only_breaks_what_is_checked(old state, state, [step]) }
+
   match step {
     :create(name, grid) => {
       state.create_table(name, grid)
@@ -137,11 +211,11 @@ fn edit_cells(
 fn region_of(state: State, earlier: [Step], selection: Selection) -> Region {
   claim if succeeds { selection.seen < state.revision }
   claim if state.knows_its_axes() and selection.seen < state.revision {
-    succeeds == (effects.recalled_region(state, selection) is not none)
+    succeeds == (effects.recalled_region(state, earlier, selection) is not none)
   }
 
   claim if succeeds and state.knows_its_axes() {
-    effects.recalled_region(state, selection) == result
+    effects.recalled_region(state, earlier, selection) == result
   }
 
   past = state.axes_at(selection.name, selection.seen)
@@ -152,15 +226,21 @@ fn region_of(state: State, earlier: [Step], selection: Selection) -> Region {
 }
 
 // An author has seen what their own earlier steps did to a table's axes.
-fn with_own_points(take past: Axes?, name: Name, earlier: [Step]) -> Axes? {
-  var seen = past
-  for step in earlier {
+fn with_own_points(past: Axes?, name: Name, earlier: [Step]) -> Axes? {
+  claim result == effects.axes_seen(past, name, earlier)
+
+  var seen = copy past
+  for done, step in earlier {
+    invariant seen == effects.axes_seen(past, name, earlier[..done])
+
     if step is :create(named, grid) and named == name {
       seen = grid.axes
+    } else if step is :drop(named) and named == name {
+      seen = none
     } else if step is :insert(named, direction, point) and named == name and seen is some(axes) {
-      longer = axes.along(direction).with_point(point)
+      finer: Axes = axes.with_point(direction, point)
         else panic("the point was added to an axis that has all of these")
-      seen = axes.with_axis(direction, longer)
+      seen = finer
     }
   }
 

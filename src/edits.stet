@@ -39,6 +39,9 @@ pub spec fn gains_point(before: Grid, after: Grid, direction: Direction, point: 
   // The axis gains that point and no other, and the other axis stays as it was.
   longer = before.axes.along(direction).with_point(point) else return false
 
+  // Each cell is the output that the table had there.
+  if not surface.is_sampled_from(after, before) { return false }
+
   // **Inserting a point** changes no output, anywhere, by more than rounding.
   after.axes == before.axes.with_axis(direction, longer) and every temperature: Fixed {
     every speed: Fixed {

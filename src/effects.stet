@@ -2,6 +2,7 @@
 // the claims in commands.stet. Each gives one part of the State after a command, and its `else`
 // holds any command that's added later to leaving that part as it was.
 import ./edits
+import ./grid { Axes }
 import ./limits { Limit }
 import ./protocol { Command, Selection, Step }
 import ./region { Region }
@@ -12,7 +13,7 @@ import ./words { Name }
 pub spec fn is_carried_out(before: State, after: State, author: Name, command: Command) -> Bool {
   after.revision == before.revision + 1
     and contents_follow(before, after, command)
-    and past_axes_follow(before, after, command)
+    and past_axes_follow(before, after, steps_of(command))
     and latest_edit_follows(before, after, command)
     and set_tables_follow(before, after, command)
     and set_relations_follow(before, after, command)
@@ -24,19 +25,40 @@ pub spec fn is_carried_out(before: State, after: State, author: Name, command: C
 
 pub spec fn contents_follow(before: State, after: State, command: Command) -> Bool {
   match command {
-    :single(step) => step_follows(before, after, step)
+    :single(step) => step_follows(before, after, step, selected_by(before, [], step))
+    :batch(steps) => batch_follows(before, after, steps)
     else => after.has_same_contents(before)
   }
 }
 
-pub spec fn step_follows(before: State, after: State, step: Step) -> Bool {
-  grids_follow(before, after, step)
+// **A batch does what all of its steps do,** in order, each to what the earlier ones left.
+pub spec fn batch_follows(before: State, after: State, steps: [Step]) -> Bool {
+  any first: State {
+    any last: State {
+      first.has_same_workspace(before)
+        and steps_follow(first, last, steps)
+        and last.has_same_workspace(after)
+    }
+  }
+}
+
+pub spec fn steps_follow(before: State, after: State, steps: [Step]) -> Bool {
+  step = steps.last() else return after.has_same_workspace(before)
+  earlier = steps[..steps.size - 1]
+  any between: State {
+    steps_follow(before, between, earlier)
+      and step_follows(between, after, step, selected_by(before, earlier, step))
+  }
+}
+
+pub spec fn step_follows(before: State, after: State, step: Step, selected: Region?) -> Bool {
+  grids_follow(before, after, step, selected)
     and limits_follow(before, after, step)
     and relations_follow(before, after, step)
 }
 
 // **A step makes its edit to the table that it names,** and changes no other's cells or axes.
-pub spec fn grids_follow(before: State, after: State, step: Step) -> Bool {
+pub spec fn grids_follow(before: State, after: State, step: Step, selected: Region?) -> Bool {
   every name: Name {
     (earlier, later) = (before.grid_of(name), after.grid_of(name))
     match step {
@@ -47,35 +69,63 @@ pub spec fn grids_follow(before: State, after: State, step: Step) -> Bool {
         and edits.gains_point(was, now, direction, point)
       :raise(selection, amount) if selection.name == name => earlier is some(was)
         and later is some(now)
-        and recalled_region(before, selection) is some(region)
+        and selected is some(region)
         and edits.is_raised(was, now, region, amount)
       :smooth(selection) if selection.name == name => earlier is some(was)
         and later is some(now)
-        and recalled_region(before, selection) is some(region)
+        and selected is some(region)
         and edits.is_smoothed(was, now, region)
       else => later == earlier
     }
   }
 }
 
-pub spec fn recalled_region(state: State, selection: Selection) -> Region? {
+pub spec fn selected_by(state: State, earlier: [Step], step: Step) -> Region? {
+  match step {
+    :raise(selection, _) | :smooth(selection) => recalled_region(state, earlier, selection)
+    else => none
+  }
+}
+
+pub spec fn recalled_region(state: State, earlier: [Step], selection: Selection) -> Region? {
   Region.of(
-    try state.recalled_axes(selection.name, selection.seen),
+    try axes_seen(state.recalled_axes(selection.name, selection.seen), selection.name, earlier),
     selection.columns,
     selection.rows,
   )
 }
 
+// The author of a step has seen the axes at the named revision, and what their earlier steps did.
+pub spec fn axes_seen(named: Axes?, name: Name, earlier: [Step]) -> Axes? {
+  step = earlier.last() else return named
+  seen = axes_seen(named, name, earlier[..earlier.size - 1])
+  match step {
+    :create(table, grid) if table == name => grid.axes
+    :drop(table) if table == name => none
+    :insert(table, direction, point) if table == name => (try seen).with_point(direction, point)
+    else => seen
+  }
+}
+
 // **What's recalled of an earlier revision never changes,** until the table is dropped. It was true
 // at that revision, by `State.knows_its_axes`.
-pub spec fn past_axes_follow(before: State, after: State, command: Command) -> Bool {
+pub spec fn past_axes_follow(before: State, after: State, steps: [Step]) -> Bool {
   every name: Name {
-    match command {
-      :single(:drop(named)) if named == name => every at: Revision {
-        after.recalled_axes(name, at) is none
+    if steps.has(:drop(name)) {
+      every at: Revision {
+        if at < after.revision { after.recalled_axes(name, at) is none }
       }
-      else => after.recalls_same_past(before, name)
+    } else {
+      after.recalls_same_past(before, name)
     }
+  }
+}
+
+pub spec fn steps_of(command: Command) -> [Step] {
+  match command {
+    :single(step) => [step]
+    :batch(steps) => steps
+    else => []
   }
 }
 
@@ -181,7 +231,8 @@ pub spec fn benches_follow(before: State, after: State, command: Command) -> Boo
 // A server that refused everything would keep all of the rules above.
 pub spec fn is_allowed(state: State, author: Name, command: Command) -> Bool {
   match command {
-    :single(step) => can_run(state, step)
+    :single(step) =>
+      can_run(state, step, selected_by(state, [], step)) and breaks_no_rule(state, step)
     :batch(_) => false
     :propose(seen) => state.latest_edit() <= seen
       and state.tables.count_in(:all) > 0
@@ -195,34 +246,54 @@ pub spec fn is_allowed(state: State, author: Name, command: Command) -> Bool {
   }
 }
 
-pub spec fn can_run(state: State, step: Step) -> Bool {
+// This leaves out whether limits and relations would hold.
+pub spec fn can_run(state: State, step: Step, selected: Region?) -> Bool {
   match step {
     :create(name, _) => state.grid_of(name) is none and state.tables.count_in(:all) < 64
     :drop(name) => state.grid_of(name) is not none and state.is_unrelated(name)
+    :insert(name, direction, point) =>
+      state.grid_of(name) is some(was) and edits.with_point(was, direction, point) returns _
+    :raise(selection, amount) => state.grid_of(selection.name) is some(was)
+      and selected is some(region)
+      and edits.raised(was, region, amount) returns _
+    :smooth(selection) => state.grid_of(selection.name) is not none and selected is not none
+    :limit(name, _) => state.grid_of(name) is not none
+    :unlimit(name, kind) =>
+      state.tables.row(name) is some(table) and table.limits.any(limit => limit.kind == kind)
+    :relate(lower, upper, _) => state.can_relate(lower, upper)
+    :unrelate(lower, upper) => state.relations.row((lower, upper)) is not none
+  }
+}
+
+// Whether they would, after this step alone.
+pub spec fn breaks_no_rule(state: State, step: Step) -> Bool {
+  match step {
     :insert(name, direction, point) => state.grid_of(name) is some(was)
       and edits.with_point(was, direction, point) returns now
       and state.allows_grid(name, now)
     :raise(selection, amount) => state.grid_of(selection.name) is some(was)
-      and recalled_region(state, selection) is some(region)
+      and recalled_region(state, [], selection) is some(region)
       and edits.raised(was, region, amount) returns now
       and state.allows_grid(selection.name, now)
     :smooth(selection) => state.grid_of(selection.name) is some(was)
-      and recalled_region(state, selection) is some(region)
+      and recalled_region(state, [], selection) is some(region)
       and state.allows_grid(selection.name, edits.smoothed(was, region))
     :limit(name, limit) => state.grid_of(name) is some(grid) and limit.holds_for(grid)
-    :unlimit(name, kind) =>
-      state.tables.row(name) is some(table) and table.limits.any(limit => limit.kind == kind)
-    :relate(lower, upper, gap) =>
-      state.can_relate(lower, upper) and state.allows_relation(lower, upper, gap)
-    :unrelate(lower, upper) => state.relations.row((lower, upper)) is not none
+    :relate(lower, upper, gap) => state.allows_relation(lower, upper, gap)
+    :create(_, _) | :drop(_) | :unlimit(_, _) | :unrelate(_, _) => true
   }
 }
 
 // Whether the command names no revision from `next` on.
 pub spec fn is_based_before(command: Command, next: Revision) -> Bool {
   match command {
-    :single(:raise(selection, _) | :smooth(selection)) => selection.seen < next
+    :single(step) => selects_before(step, next)
+    :batch(steps) => every step in steps { selects_before(step, next) }
     :propose(seen) => seen < next
     else => true
   }
+}
+
+pub spec fn selects_before(step: Step, next: Revision) -> Bool {
+  if step is :raise(selection, _) | :smooth(selection) { selection.seen < next }
 }

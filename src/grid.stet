@@ -23,6 +23,11 @@ pub fn Axes.with_axis(self, direction: Direction, take axis: Axis) -> Axes {
   }
 }
 
+// Returns none if that axis has the point already, or has no room for it.
+pub fn Axes.with_point(self, direction: Direction, point: Fixed) -> Axes? {
+  @with_axis(direction, try @along(direction).with_point(point))
+}
+
 // There's a row for each speed, and in it a column for each temperature.
 pub type Grid { pub readonly axes: Axes, pub readonly rows: List<List<Fixed>> }
   claim @rows.size == @axes.speed.points.size

@@ -205,6 +205,13 @@ pub spec fn State.has_same_contents(self, other: State) -> Bool {
     and every pair: (Name, Name) { @relations.row(pair) == other.relations.row(pair) }
 }
 
+// Whether the two agree on all that a step reads or edits, apart from the revision.
+pub spec fn State.has_same_workspace(self, other: State) -> Bool {
+  identical(@tables, other.tables)
+    and identical(@relations, other.relations)
+    and identical(@past_axes, other.past_axes)
+}
+
 pub fn State.create_table(edit self, name: Name, grid: Grid) {
   claim if succeeds and (old self).keeps_relations() { @keeps_relations() }
   claim if succeeds and (old self).knows_its_axes() {
