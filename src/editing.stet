@@ -33,14 +33,17 @@ pub fn run_single(edit state: State, step: Step) -> Text {
 pub fn run_batch(edit state: State, steps: [Step]) -> List<Text> {
   claim if succeeds and (old state).keeps_limits() { state.keeps_limits() }
   claim if succeeds and (old state).keeps_relations() { state.keeps_relations() }
-  claim if succeeds {
-    every step in steps { effects.selects_before(step, (old state).revision) }
-  }
 
+  spec is_timely = every step in steps { effects.selects_before(step, (old state).revision) }
+  claim if succeeds { is_timely }
   claim if succeeds and (old state).knows_its_axes() {
     state.knows_its_axes()
       and effects.past_axes_follow(old state, state, steps)
       and effects.steps_follow(old state, state, steps)
+  }
+
+  claim if (old state).knows_its_axes() and is_timely and effects.can_finish(old state, steps) {
+    succeeds
   }
 
   var step_facts = List<Text>()
@@ -104,6 +107,8 @@ fn check_relations(state: State, steps: [Step]) {
       }
     }
   }
+
+  claim if state.keeps_relations_exactly() { succeeds }
 
   pairs = state.relations.all().keys()
   for done, (lower, upper) in pairs {

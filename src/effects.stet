@@ -233,7 +233,9 @@ pub spec fn is_allowed(state: State, author: Name, command: Command) -> Bool {
   match command {
     :single(step) =>
       can_run(state, step, selected_by(state, [], step)) and breaks_no_rule(state, step)
-    :batch(_) => false
+    :batch(steps) => every first: State {
+      if first.has_same_workspace(state) { can_finish(first, steps) }
+    }
     :propose(seen) => state.latest_edit() <= seen
       and state.tables.count_in(:all) > 0
       and state.sets.statuses.count_in(:all) < 100
@@ -243,6 +245,21 @@ pub spec fn is_allowed(state: State, author: Name, command: Command) -> Bool {
     :switch(id, _) => state.sets.statuses.row(id)?.approver is not none
     :discard(id) => state.sets.statuses.row(id) is not none
       and every bench: Name { state.sets.benches.row(bench) != id }
+  }
+}
+
+// Each step can run on what the earlier ones leave, and only the end result has to keep the rules.
+pub spec fn can_finish(first: State, steps: [Step]) -> Bool {
+  each_can_run = every done, step in steps {
+    every reached: State {
+      if steps_follow(first, reached, steps[..done]) {
+        can_run(reached, step, selected_by(first, steps[..done], step))
+      }
+    }
+  }
+
+  each_can_run and every last: State {
+    if steps_follow(first, last, steps) { last.keeps_limits() and last.keeps_relations_exactly() }
   }
 }
 

@@ -501,6 +501,12 @@ pub spec fn State.keeps_relation(self, lower: Name, upper: Name) -> Bool {
 }
 
 // The same before rounding.
+pub spec fn State.keeps_relations_exactly(self) -> Bool {
+  every lower: Name {
+    every upper: Name { @keeps_relation_exactly(lower, upper) }
+  }
+}
+
 pub spec fn State.keeps_relation_exactly(self, lower: Name, upper: Name) -> Bool {
   if @relations.row((lower, upper)) is some(gap) { @allows_relation(lower, upper, gap) }
 }

@@ -83,6 +83,8 @@ pub fn both_increases_are_stored(
     return proof_only(true)
   }
 
+  // This step makes the search much shorter.
+  prove recalls_truly(state, old state)
   _ = run(edit state, b.author, :single(:raise(b.selection, b.amount))) catch _ {
     return proof_only(true)
   }
