@@ -7,7 +7,8 @@ import ./edits
 import ./effects
 import ./facts
 import ./fixed { Fixed }
-import ./protocol { Command, Selection }
+import ./grid { Axes, Direction }
+import ./protocol { Command, Selection, Step }
 import ./receipts { Receipt, Ticket }
 import ./region { Region }
 import ./rejection { Rejection }

@@ -24,6 +24,9 @@ pub type Revision = distinct Int
 pub data Change { author: Name, fact: Text, step_facts: List<Frozen<Text>> = [] }
 
 pub fn Change.of_batch(author: Name, facts: [Text]) -> Change {
+  claim result.step_facts.size == facts.size
+  claim every i, fact in facts { result.step_facts[i].value == fact }
+
   Change { author, fact: "BATCH {facts.size}", step_facts: facts.map(fact => Frozen.of(fact)) }
 }
 
@@ -140,6 +143,8 @@ pub fn State.latest_edit(self) -> Revision { @revision - Revision(@revisions_sin
 
 // Every command ends with this.
 pub fn State.record(edit self, take change: Change) {
+  claim @changes.row(@revision) == old change
+
   oldest = @revision - Revision(@changes.size())
   @extra_changes += change.extra_count()
   @changes.insert(@revision, change)

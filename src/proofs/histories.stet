@@ -129,6 +129,91 @@ spec fn recalls_truly(later: State, earlier: State) -> Bool {
   }
 }
 
+// ## Batches
+
+// **Each step of a batch lands where its author meant,** whatever has happened since the revision
+// that it names. The other steps may name other revisions.
+pub fn older_step_lands(
+  edit state: State,
+  meanwhile: [Request],
+  author: Name,
+  steps: List<Step>,
+  index: Size,
+) -> ProofOnly<Bool> {
+  require index < steps.size
+  proved require state.is_valid()
+  claim result
+
+  selection = match steps[index] {
+    :raise(cells, _) | :smooth(cells) if cells.seen == state.revision => cells
+    else => return proof_only(true)
+  }
+
+  attempt_all(edit state, meanwhile)
+  spec before = state
+  _ = run(edit state, author, :batch(steps)) catch _ { return proof_only(true) }
+
+  // This reads the table itself, and not the record of its past axes.
+  spec named = (old state).grid_of(selection.name)?.axes
+  proof own_table_needs_no_past(named, selection.name, steps[..index])
+  proof_only(
+    effects.batch_follows(before, state, steps)
+      and if effects.selected_by(before, steps[..index], steps[index]) is some(region) {
+        effects.axes_seen(named, selection.name, steps[..index]) is some(seen)
+          and Region.of(seen, selection.columns, selection.rows) == region
+      }
+  )
+}
+
+proof fn own_table_needs_no_past(named: Axes?, name: Name, earlier: [Step]) {
+  claim if effects.axes_seen(none, name, earlier) is some(seen) {
+    effects.axes_seen(named, name, earlier) == seen
+  }
+
+  if earlier.size > 0 {
+    own_table_needs_no_past(named, name, earlier[..earlier.size - 1])
+  }
+}
+
+// **A step counts the named revision's points and its own batch's,** and no others.
+pub proof fn only_seen_points_count(
+  named: Axes,
+  name: Name,
+  earlier: [Step],
+  direction: Direction,
+  point: Fixed,
+) {
+  require not earlier.any(step => step is :create(table, _) and table == name)
+  claim if effects.axes_seen(named, name, earlier) is some(seen) {
+    seen.along(direction).points.has(point)
+      == (named.along(direction).points.has(point) or earlier.has(:insert(name, direction, point)))
+  }
+
+  if earlier.size > 0 {
+    only_seen_points_count(named, name, earlier[..earlier.size - 1], direction, point)
+  }
+}
+
+// **TRY gives the facts that BATCH would record, or the refusal that it would get.**
+pub fn preview_is_exact(edit state: State, author: Name, steps: List<Step>) -> ProofOnly<Bool> {
+  claim result
+
+  previewed = editing.preview(state, steps) catch foreseen {
+    _ = run(edit state, author, :batch(steps)) catch refusal {
+      return proof_only(refusal == foreseen)
+    }
+
+    return proof_only(false)
+  }
+
+  revision = run(edit state, author, :batch(steps)) catch _ { return proof_only(false) }
+  proof_only(
+    state.changes.row(revision) is some(change)
+      and change.step_facts.size == previewed.size
+      and every i, fact in previewed { change.step_facts[i].value == fact },
+  )
+}
+
 // ## Proposals
 
 // **A set has exactly the tables, limits and relations of the revision that its proposer named,**
