@@ -31,7 +31,12 @@ pub fn serve(edit connection: listener.Connection, roster: Roster, engineer: Nam
         Rejection(refusal) if refusal.reason is :unknown =>
           return connection.send("{refusal.reply()}\n")
         Rejection(refusal) => refusal.reply()
-        error.Error(failure) => unsaved_reply(failure)
+        error.Error(failure) => {
+          Log.line("can't save a change: {failure}")
+          unsaved_reply(failure.had_no_effect())
+        }
+        tasks.StopReport(stop) if stop.reason is :memory => unsaved_reply(not stop.had_side_effect)
+        tasks.StopReport(stop) => fail listener.EndReason.stopped(stop.reason)
         listener.EndReason(reason) => fail reason
       }
     }
@@ -120,11 +125,11 @@ fn respond(
     }
     :command(command) => {
       check_benches(command, roster)
-      save(state => commands.run(edit state, engineer, command))
+      save(command, state => commands.run(edit state, engineer, command))
     }
     :once(ticket, command) => {
       check_benches(command, roster)
-      save(state => commands.run_once(edit state, engineer, ticket, command))
+      save(command, state => commands.run_once(edit state, engineer, ticket, command))
     }
     :watch(none) => {
       mirror = :empty
@@ -153,15 +158,24 @@ fn check_benches(command: Command, roster: Roster) {
 }
 
 // Runs `change` on a draft of the State, and returns the reply once its edits are on disk.
-fn save(change: pure fn(edit State) -> Revision fails Rejection uses nothing) -> Text {
-  "OK {database.change(rules.no_caller(), (state, _) => change(edit state))}"
+fn save(
+  command: Command,
+  change: pure fn(edit State) -> Revision fails Rejection uses nothing,
+) -> Text {
+  // A batch can run out of memory partway, which would otherwise end the connection.
+  revision = if command is :batch(_) {
+    tasks.isolated(() => commit(change))
+  } else {
+    commit(change)
+  }
+
+  "OK {revision}"
 }
 
-fn unsaved_reply(failure: error.Error) -> Text {
-  Log.line("can't save a change: {failure}")
-  if failure.had_no_effect() {
-    "ERR down nothing was saved"
-  } else {
-    "ERR unsure it may have been saved"
-  }
+fn commit(change: pure fn(edit State) -> Revision fails Rejection uses nothing) -> Revision {
+  database.change(rules.no_caller(), (state, _) => change(edit state))
+}
+
+fn unsaved_reply(had_no_effect: Bool) -> Text {
+  if had_no_effect { "ERR down nothing was saved" } else { "ERR unsure it may have been saved" }
 }

@@ -119,6 +119,9 @@ def fill_memory(ann):
             break
     assert reply[:2] == ["ERR", "down"], reply
 
+    ann.send("BATCH " + " ; ".join([f"RAISE t0 {created} 0-63 0-63 1"] * 64))
+    assert ann.read()[:2] == ["ERR", "down"]
+
 
 # Every way of reading still works for tables of an ordinary size, whether they're few or many.
 def check_full_memory(ann, bob, table_count, point_count):
