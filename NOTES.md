@@ -61,7 +61,7 @@ There are none.
   and no request may name a revision that was seen before the restore.
 - When memory is full, a write that adds data gets `ERR down`, and so may SWITCH. Listings and sets are
   still sent, unless they're too large for what's left. Then the connection ends with `ERR full` after
-  30 seconds.
+  30 seconds. For this, a TRY is as large as a listing of each step's whole table.
 - ONCE remembers each engineer's last 1,000 accepted keys. A refused command doesn't use up its key,
   and a key that comes with a different command is refused.
 - Requests may be sent in a burst, and no reply waits for a later write. A client may close its

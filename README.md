@@ -70,6 +70,8 @@ interpolated bilinearly, and are flat beyond the ends of an axis. Names are 1 to
 | `INSERT table axis point` | Adds a `temperature` or a `speed`, with interpolated cells. |
 | `LIMIT table kind least most`, `UNLIMIT table kind` | Bounds the `output`, the `temperature_slope` or the `speed_slope`. A slope is output per unit of the axis. |
 | `RELATE lower upper gap`, `UNRELATE lower upper` | Keeps `lower + gap <= upper` at every temperature and speed. |
+| `BATCH step ; step ; …` | Makes up to 64 of the edits above in one revision, or none of them. |
+| `TRY step ; step ; …` | Previews a batch, and changes nothing. Replies `OK revision n`, with the present revision, and then the n facts that the batch would bring. Or else it gets the batch's refusal. |
 | `PROPOSE revision` | Freezes the tables that you checked at that revision as a set, which is named by its own new revision. |
 | `APPROVE set`, `DISCARD set` | Approves a colleague's set, or removes one that no bench has. |
 | `SWITCH set benches` | Moves the benches to an approved set, in one change. |
@@ -77,6 +79,27 @@ interpolated bilinearly, and are flat beyond the ends of an axis. Names are 1 to
 | `LOOKUP table temperature speed` | Replies `OK output`. |
 | `SHOW`, `REVIEW set` | Replies `OK revision n`, and then n facts about the present or the set. |
 | `WATCH`, `WATCH revision` | Turns on the feed, from a snapshot or from after that revision. |
+
+**A batch** is one line, of up to 64 KB like any other. Its steps run in order, and limits and
+relations are judged only on the end result, by those that are declared at the end. So two tables that
+are held exactly 5 apart can be raised together:
+
+    > TRY RAISE on 4 0-1 0 2 ; RAISE off 4 0-1 0 2
+    OK 4 2
+    CELLS on 0 0 7,87
+    CELLS off 0 0 2,82
+    > BATCH RAISE on 4 0-1 0 2 ; RAISE off 4 0-1 0 2
+    OK 5
+
+A step's columns and rows count the points that its table had at the named revision, and those that
+earlier steps inserted. If an earlier step created the table, they count all its points, and any past
+revision may be named. A table that's dropped and created again is a new one. A refused batch gets the
+first of these that applies:
+1. `ERR args` for no steps, or `ERR full` for more than 64.
+2. `ERR reason step N detail` for the first step that can't be read, counting from 1.
+3. The same for the first step that can't run.
+4. `ERR limit table kind at temperature speed`.
+5. `ERR relation lower upper at temperature speed`.
 
 **A proposal** should name a revision from SHOW or the feed, since the OK to your own edit doesn't
 show what colleagues did before it. If there has been an edit after that revision, the reply is
@@ -94,13 +117,19 @@ that the editor has. Then each revision brings `CHANGE revision author fact`. Th
     RELATE lower upper gap                    UNRELATE lower upper
     SET set proposer      APPROVED set approver      SWITCH set benches      DISCARD set
 
+A batch brings `CHANGE revision author BATCH n`, and then each step's fact on a line of its own, with
+no prefix and nothing between them. **Apply all n before you show any,** since the tables may break
+their limits and relations partway. If the connection ends before the last, discard them, and WATCH
+from the revision before.
+
 **A bench** only listens. When it connects, and after each switch, it's sent `BEGIN set n`, then n of
 `LOAD set table temperatures speeds rows`, and `END set`. It has to keep its old set until that END.
 It also gets `IDLE` every 10 seconds.
 
 There's room for 64 tables of 64 by 64 cells, 64 relations and 100 sets. The slowest edit that those
-allow takes about 0.15 s, in which other writes wait. Give the server 1 GB of memory for all of that.
-The data takes up to 370 MB, of which 110 MB is the feed, and one large table can fill the feed.
+allow takes about 0.15 s, and the slowest batch about 0.2 s, in which other writes wait. A TRY takes as
+long as its batch, but others are served meanwhile. Give the server 1 GB of memory for all of that.
+The data takes up to 400 MB, of which 110 MB is the feed, and one large table can fill the feed.
 When memory is full, SWITCH may be refused with `ERR down`, even for a rollback. To recover, DISCARD
 sets that no bench has until it's accepted, or restart the server with more memory. The limit is the
 container's or the machine's, unless you set one, as in `STET_MEMORY=2G`.
@@ -121,19 +150,24 @@ seen before the restore.
   with a tie going up, and changes no other. A cell stays within the range that it and its four
   neighbours had. An even slope is left alone, and an upward spike that isn't on the table's edge
   loses at least half of its height, to within rounding.
-- No table breaks its limits. Its range holds for every output, and its slopes between all
+- If a table keeps its limits, its range holds for every output, and its slopes between all
   neighbouring cells.
 
 **Each command** (src/effects.stet)
-- It changes no table but the one that it names. A limit stays until it's replaced or removed, or its
-  table is dropped, and a relation stays until it's replaced or removed.
+- A single command, or a step, changes no table but the one that it names. A limit stays until it's
+  replaced or removed, or its table is dropped, and a relation stays until it's replaced or removed.
+- An accepted batch does what all of its steps do, in order, in one revision.
 - PROPOSE freezes every table, limit and relation, and the set has just those until it's discarded.
 - A set's proposer and approver are the authors of those commands, and they're different.
 - SWITCH moves all the benches that it names, and no other command moves one.
-- A valid command is accepted: one that names things that exist, has room, and breaks no rule.
+- A valid command is accepted: one that names things that exist, has room, and breaks no rule. So is a
+  batch whose steps can each run, if its end result keeps the limits and relations. Which refusal any
+  other batch gets is only tested.
+- TRY works out the facts that BATCH would record at that revision, or the refusal that it would get.
 
 **Whatever other requests come in between** (src/proofs/histories.stet)
 - An accepted RAISE or SMOOTH lands on the columns and rows that the table had at the named revision.
+  In a batch, they also count the points that earlier steps inserted or created, and no others.
 - Two increases that were made on the same revision add up in the stored table, if they're accepted
   one straight after the other. Otherwise each adds its share to what's there when it arrives, and a
   SMOOTH between them may have flattened the first.
@@ -144,9 +178,10 @@ seen before the restore.
   1,000 commands in between.
 
 **Every write,** including any that's added later (src/state.stet)
+- It leaves no limit broken, in the present tables or in a set's.
 - It breaks no relation, at any temperature and speed, even between tables with different axes.
 - If it changes a table, a limit, a relation, a set, an approval or a bench, it makes one revision and
-  records a line for the feed. No earlier line is rewritten. What the line says is only tested.
+  records it for the feed. No earlier record is rewritten. What the record says is only tested.
 - A set's tables never change. It's approved at most once, and not by its proposer.
 - A bench only has an approved set.
 
@@ -168,13 +203,15 @@ having been written only by this program.
 sent; that an editor's mirror equals the server's tables; sign-in, and the check of tokens at startup;
 that a command runs under the name that signed in; that a misplaced token isn't echoed or logged;
 that SWITCH refuses just the benches that are unknown; that ONCE's hash tells commands apart; races
-between connections; that confirmed writes survive crashes and power failures; that a burst's replies
+between connections; that confirmed writes survive crashes and power failures, and that those never
+leave part of a batch; that TRY saves nothing; which changes the feed keeps; that a burst's replies
 aren't held back; that reads work when memory is full; and that the simulated bench reconnects,
 installs each set that it's sent, and prints the right outputs from it.
 
 ## Where things are
 - **The arithmetic:** axis, grid and surface (interpolation), region and edits, limits and relations.
   The lemmas are in src/proofs/.
-- **The stored data:** state, sets and receipts. effects says what each command does to it.
+- **The stored data:** state, sets and receipts. editing runs single edits, batches and previews, and
+  effects says what each command does.
 - **The protocol:** words, protocol, commands, queries, facts, feed and delivery, none of which wait.
 - **The connections:** talk, people, editor_session and bench_session. bench is the simulated bench.
