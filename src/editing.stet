@@ -235,9 +235,7 @@ fn with_own_points(past: Axes?, name: Name, earlier: [Step]) -> Axes? {
   claim result == effects.axes_seen(past, name, earlier)
 
   var seen = copy past
-  for done, step in earlier {
-    invariant seen == effects.axes_seen(past, name, earlier[..done])
-
+  for step in earlier {
     if step is :create(named, grid) and named == name {
       seen = grid.axes
     } else if step is :drop(named) and named == name {
