@@ -83,8 +83,13 @@ pub fn both_increases_are_stored(
     return proof_only(true)
   }
 
-  // This step makes the search much shorter.
-  prove recalls_truly(state, old state)
+  // Both increases were made on the axes that are still recalled.
+  prove effects.selected_by(before, [], :raise(a.selection, a.amount))
+    == region_seen(old state, a.selection)
+  prove if effects.selected_by(state, [], :raise(b.selection, b.amount)) is some(region) {
+    region_seen(old state, b.selection) == region
+  }
+
   _ = run(edit state, b.author, :single(:raise(b.selection, b.amount))) catch _ {
     return proof_only(true)
   }
