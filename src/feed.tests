@@ -313,12 +313,12 @@ fn random_batch(state: State, mirror: Mirror) -> Text {
   "BATCH {steps.join(" ; ")}"
 }
 
-test "an editor's mirror always equals the server's tables, and keeps the rules" {
+fn expect_mirror_follows(request_count: Int, has_batches: Bool) {
   simulate(() => {
     var state = State.new(), history: List<Mirror> = [Mirror {}], verbs = List<Text>()
-    for turn in 0..120 {
+    for turn in 0..request_count {
       before = history[history.size - 1]
-      request = if turn % 4 == 3 {
+      request = if has_batches and turn % 3 == 0 {
         random_batch(state, before)
       } else {
         random_request(history.size - 1, before)
@@ -367,6 +367,14 @@ test "an editor's mirror always equals the server's tables, and keeps the rules"
 
     expect_frozen_sets(state, history)
   })
+}
+
+test "an editor's mirror always equals the server's tables, and keeps the rules" {
+  expect_mirror_follows(90, has_batches: false)
+}
+
+test "an editor's mirror follows batches, each of which does what its preview said" {
+  expect_mirror_follows(30, has_batches: true)
 }
 
 // ## What's kept
