@@ -1,7 +1,11 @@
 # Notes
 
 ## Open questions
-There are none.
+- **What if a point that I selected was removed before my RAISE or SMOOTH arrived?** The ticket doesn't
+  say. To keep rules 4, 5 and 12, the edit is refused as `stale` if it could no longer land in full. It
+  could instead be made on the cells that remain, but then OK might mean that nothing was raised.
+- **May a table's old axes be forgotten?** An edit may name a revision of any age, so all are kept until
+  the table is dropped. With REMOVE there's no bound on how many, and README.md gives their cost.
 
 ## Rules that must always hold
 1. An axis always increases strictly.
@@ -22,9 +26,15 @@ There are none.
 12. Each step of my batch lands on the temperatures and speeds that I selected, whatever my colleagues
     inserted meanwhile.
 13. TRY changes nothing, and tells me exactly what BATCH would do at that revision.
+14. Removing a point leaves every other point and cell as it was, in every table and every set.
+15. If I insert a point and remove it straight away, my table is exactly as it was before.
 
 ## Other rules
-- An axis point can't be removed or moved. To be rid of one, drop the table and make it again.
+- An axis point can't be moved. One that isn't on the axis gets `missing` from REMOVE, even if the axis
+  has only one.
+- An older RAISE or SMOOTH is refused as `stale` if the first or last point that it selected on an axis
+  is gone, and the axis still has a point beyond that end. Other removals don't stop it, and a point
+  that was inserted again counts as the same one.
 - A point that was inserted beside an older increase gets the share that it would have had if the
   increase had come first, to within rounding.
 - An older SMOOTH blends today's cells in its region with today's neighbours, including increases and
@@ -33,8 +43,9 @@ There are none.
 - An edit that names a revision from before its table was created is refused as `stale`, unless an
   earlier step of its own batch created the table. One that's dropped and created again is new.
 - A step's columns and rows count the points of the named revision, and those that earlier steps
-  inserted. In a table that an earlier step created, they count all the points. A batch can't name its
-  own revision.
+  inserted, less those that earlier steps removed. If the earlier steps would take one of that
+  revision's axes to no points or more than 64, the step is refused as `stale`. In a table that an
+  earlier step created, they count all the points. A batch can't name its own revision.
 - An output, an inserted cell, a share of an increase and a smoothed cell are each worked out exactly
   and rounded once. One that's halfway between two thousandths is rounded up, whatever its sign.
 - A limit or a relation has to hold at the end of the request that declares it, and replaces any earlier
@@ -45,8 +56,8 @@ There are none.
 - A line that's too long or isn't UTF-8 closes the connection, even if it begins with BATCH or TRY.
 - TRY doesn't foresee `ERR down` or `ERR unsure`. Under ONCE, a TRY that can't be read gets that
   refusal, as a malformed SHOW does, and any other gets `ERR bad`.
-- A limit or a relation wins over a second increase, and over the rounding of an inserted point. The
-  request that would break it is refused.
+- A limit or a relation wins over a second increase, a removal, and the rounding of an inserted point.
+  The request that would break it is refused.
 - A set has every table, and any engineer but its proposer may approve it.
 - A proposal is refused as `stale` before it's refused for no tables or too many sets. In data that
   was saved before PROPOSE named a revision, the last revision is taken for an edit.
