@@ -51,6 +51,21 @@ pub fn Axis.with_point(self, point: Fixed) -> Axis? {
   Axis { points }
 }
 
+// Returns none if the axis doesn't have that point, or has no other.
+pub fn Axis.without_point(self, point: Fixed) -> Axis? {
+  claim (result is none) == (not @points.has(point) or @points.size == 1)
+  claim if result is some(coarser) {
+    every other: Fixed {
+      coarser.points.has(other) == (@points.has(other) and other != point)
+    }
+  }
+
+  if @size() == 1 { return none }
+  var points = copy @points
+  _ = points.remove(try @points.find(point))
+  Axis { points }
+}
+
 pub spec fn Axis.refines(self, coarser: Axis) -> Bool {
   every point in coarser.points { @points.has(point) }
 }

@@ -50,6 +50,24 @@ pub spec fn gains_point(before: Grid, after: Grid, direction: Direction, point: 
   }
 }
 
+// ## Removing
+
+pub fn without_point(grid: Grid, direction: Direction, point: Fixed) -> Grid {
+  spec points = grid.axes.along(direction).points
+  claim succeeds == (points.has(point) and points.size > 1)
+
+  coarser = grid.axes.without_point(direction, point) else {
+    if grid.axes.along(direction).points.has(point) {
+      fail Rejection(:bad, "that's the axis's only point")
+    }
+
+    fail Rejection(:missing, "the axis has no such point")
+  }
+
+  // The output at a crossing is exactly its cell, so nothing is rounded.
+  surface.resampled(grid, coarser)
+}
+
 // ## Raising
 
 // Adds `amount` to a region, which may have been selected on older axes. What's added is the change

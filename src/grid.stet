@@ -28,6 +28,11 @@ pub fn Axes.with_point(self, direction: Direction, point: Fixed) -> Axes? {
   @with_axis(direction, try @along(direction).with_point(point))
 }
 
+// Returns none if that axis doesn't have the point, or has no other.
+pub fn Axes.without_point(self, direction: Direction, point: Fixed) -> Axes? {
+  @with_axis(direction, try @along(direction).without_point(point))
+}
+
 // There's a row for each speed, and in it a column for each temperature.
 pub type Grid { pub readonly axes: Axes, pub readonly rows: List<List<Fixed>> }
   claim @rows.size == @axes.speed.points.size
