@@ -319,6 +319,7 @@ test "every kind of edit makes a proposal stale, even its author's own that chan
     "CREATE pump 0 0 0",
     "DROP spare",
     "INSERT spare speed 1",
+    "REMOVE fan speed 100",
     "RAISE fan 5 0 0 0",
     "SMOOTH spare 5 0 0",
     "LIMIT fan output 0 100",
@@ -476,4 +477,77 @@ test "TRY shows what a SMOOTH would do, and isn't an edit" {
   expect send(edit state, "SHOW") == "OK 1 1\nTABLE fan 0,1,2 0 0,8,0"
   expect send(edit state, "PROPOSE 1") == "OK 2"
   expect_refusals(state, [("TRY", "args"), ("ONCE k TRY DROP fan", "bad")])
+}
+
+// ## Removing points
+
+test "REMOVE takes a point from the middle or an end of either axis" {
+  expect fan_after(["REMOVE fan temperature 60"]) == "80,100 0,100 40,100/20,60"
+  expect fan_after(["REMOVE fan temperature 80"]) == "60,100 0,100 0,100/0,60"
+  expect fan_after(["REMOVE fan temperature 100", "REMOVE fan speed 100"]) == "60,80 0 0,40"
+}
+
+test "REMOVE needs a point that's on that axis, and isn't its only one" {
+  expect_refusals(state_after([create_boost]), [
+    ("REMOVE boost speed 0", "bad"),
+    ("REMOVE boost speed 60", "missing"),
+    ("REMOVE boost temperature 60.001", "missing"),
+    ("REMOVE boost temperature 60.0001", "bad"),
+    ("REMOVE Boost temperature 60", "bad"),
+    ("REMOVE boost temperature 60 100", "args"),
+  ])
+}
+
+test "REMOVE frees a place on a full axis, for a new point or the same one" {
+  points = List.filled_by(64, i => "{i}").join(",")
+  state = state_after([
+    "CREATE wide {points} 0 {points}",
+    "REMOVE wide temperature 7",
+    "INSERT wide temperature {each(7, 64)}",
+  ])
+  expect_refusals(state, [("INSERT wide temperature 65", "full")])
+}
+
+test "a removal from either table can't break a relation, unless its batch mends it" {
+  var state =
+    state_after(["CREATE off 0,1,2 0 0,9,0", "CREATE on 0,1,2 0 5,14,5", "RELATE off on 5"])
+  expect send(edit state, "REMOVE on temperature 1") == "ERR relation off on at 1 0"
+  expect send(edit state, "{each("", "BATCH ", "TRY ")}REMOVE off temperature 0")
+    == "ERR relation off on at 0 0"
+  expect send(edit state, "BATCH REMOVE on temperature 1 ; REMOVE off temperature 1") == "OK 4"
+}
+
+test "a table keeps its limits when a point is removed" {
+  var state = state_after([create_fan, "LIMIT fan output 0 100", "REMOVE fan temperature 80"])
+  expect send(edit state, "RAISE fan 3 1 0 1") == "ERR limit output at 100 0"
+}
+
+test "a step doesn't count a point that its batch removed, but does count one that a colleague did" {
+  expect fan_after([
+    "REMOVE fan temperature 60",
+    "BATCH REMOVE fan temperature 80 ; REMOVE fan speed 0 ; RAISE fan 1 1 0 8",
+  ]) == "100 100 68"
+}
+
+test "a batch may insert a point that a colleague removed, or remove one that they inserted" {
+  expect fan_after([
+    "REMOVE fan temperature 80",
+    "BATCH INSERT fan temperature 80 ; RAISE fan 1 1 0 8",
+  ]) == "60,80,100 0,100 0,58,100/0,30,60"
+  expect fan_after([
+    "INSERT fan temperature 70",
+    "BATCH REMOVE fan temperature 70 ; RAISE fan 1 1 0 8",
+  ]) == "60,80,100 0,100 0,48,100/0,20,60"
+}
+
+test "a step is stale if its batch would empty or overfill an axis of the revision that it names" {
+  points = List.filled_by(64, i => "{i}").join(",")
+  var state = state_after([
+    "CREATE wide {points} 0 {points}",
+    "BATCH REMOVE wide temperature 7 ; INSERT wide speed 1",
+  ])
+  step = each("INSERT wide temperature 64", "REMOVE wide speed 0")
+  expect send(edit state, "{each("BATCH", "TRY")} {step} ; RAISE wide 1 0 0 1")
+    == "ERR stale step 2 the earlier steps don't fit the axes of revision 1"
+  expect send(edit state, "BATCH {step} ; RAISE wide 2 0 0 1") == "OK 3"
 }

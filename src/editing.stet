@@ -126,7 +126,7 @@ fn check_relations(state: State, steps: [Step]) {
 
 fn may_break_relation(step: Step, lower: Name, upper: Name) -> Bool {
   match step {
-    :insert(name, _, _) => name == lower or name == upper
+    :insert(name, _, _) | :remove(name, _, _) => name == lower or name == upper
     :raise(selection, _) | :smooth(selection) => selection.name == lower or selection.name == upper
     :relate(low, high, _) => low == lower and high == upper
     :create(_, _) | :drop(_) | :limit(_, _) | :unlimit(_, _) | :unrelate(_, _) => false
@@ -172,6 +172,11 @@ fn run_step(edit state: State, earlier: [Step], step: Step) -> Text {
       refined = edits.with_point(state.table_named(name).grid, direction, point)
       state.replace_grid(name, refined)
       facts.new_point(name, refined, direction, point)
+    }
+    :remove(name, direction, point) => {
+      before = state.table_named(name).grid
+      state.replace_grid(name, edits.without_point(before, direction, point))
+      facts.removed_point(name, before, direction, point)
     }
     :raise(selection, amount) => edit_cells(
       edit state,
@@ -224,13 +229,20 @@ fn region_of(state: State, earlier: [Step], selection: Selection) -> Region {
   }
 
   past = state.axes_at(selection.name, selection.seen)
-  seen = with_own_points(past, selection.name, earlier)
-    else fail Rejection(:stale, "{selection.name} was created after revision {selection.seen}")
+  seen = with_own_points(past, selection.name, earlier) else {
+    if past is none {
+      fail Rejection(:stale, "{selection.name} was created after revision {selection.seen}")
+    }
+
+    fail Rejection(:stale, "the earlier steps don't fit the axes of revision {selection.seen}")
+  }
+
   Region.of(seen, selection.columns, selection.rows)
     else fail Rejection(:bad, "the table had no such cells at revision {selection.seen}")
 }
 
-// An author has seen what their own earlier steps did to a table's axes.
+// An author has seen what their own earlier steps did to a table's axes. Those ran on today's axes,
+// so the past ones may already have a point that was inserted, or lack one that was removed.
 fn with_own_points(past: Axes?, name: Name, earlier: [Step]) -> Axes? {
   claim result == effects.axes_seen(past, name, earlier)
 
@@ -241,9 +253,9 @@ fn with_own_points(past: Axes?, name: Name, earlier: [Step]) -> Axes? {
     } else if step is :drop(named) and named == name {
       seen = none
     } else if step is :insert(named, direction, point) and named == name and seen is some(axes) {
-      finer: Axes = axes.with_point(direction, point)
-        else panic("the point was added to an axis that has all of these")
-      seen = finer
+      if not axes.has_point(direction, point) { seen = axes.with_point(direction, point) }
+    } else if step is :remove(named, direction, point) and named == name and seen is some(axes) {
+      if axes.has_point(direction, point) { seen = axes.without_point(direction, point) }
     }
   }
 

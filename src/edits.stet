@@ -55,9 +55,10 @@ pub spec fn gains_point(before: Grid, after: Grid, direction: Direction, point: 
 pub fn without_point(grid: Grid, direction: Direction, point: Fixed) -> Grid {
   spec points = grid.axes.along(direction).points
   claim succeeds == (points.has(point) and points.size > 1)
+  claim if succeeds { loses_point(grid, result, direction, point) }
 
   coarser = grid.axes.without_point(direction, point) else {
-    if grid.axes.along(direction).points.has(point) {
+    if grid.axes.has_point(direction, point) {
       fail Rejection(:bad, "that's the axis's only point")
     }
 
@@ -66,6 +67,12 @@ pub fn without_point(grid: Grid, direction: Direction, point: Fixed) -> Grid {
 
   // The output at a crossing is exactly its cell, so nothing is rounded.
   surface.resampled(grid, coarser)
+}
+
+// **Removing a point** leaves every other point and cell as it was.
+pub spec fn loses_point(before: Grid, after: Grid, direction: Direction, point: Fixed) -> Bool {
+  opaque
+  before.axes.without_point(direction, point) == after.axes and after.agrees_with(before)
 }
 
 // ## Raising

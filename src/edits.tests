@@ -81,6 +81,6 @@ test "removing a point undoes inserting it" (
   point: Fixed,
 ) {
   grid = grid_of(temperatures, speeds, cells)
-  if grid.axes.along(direction).points.has(point) { return }
+  if grid.axes.has_point(direction, point) { return }
   expect without_point(with_point(grid, direction, point), direction, point) == grid
 }

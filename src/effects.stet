@@ -67,6 +67,9 @@ pub spec fn grids_follow(before: State, after: State, step: Step, selected: Regi
       :insert(named, direction, point) if named == name => earlier is some(was)
         and later is some(now)
         and edits.gains_point(was, now, direction, point)
+      :remove(named, direction, point) if named == name => earlier is some(was)
+        and later is some(now)
+        and edits.loses_point(was, now, direction, point)
       :raise(selection, amount) if selection.name == name => earlier is some(was)
         and later is some(now)
         and selected is some(region)
@@ -102,7 +105,20 @@ pub spec fn axes_seen(named: Axes?, name: Name, earlier: [Step]) -> Axes? {
   match step {
     :create(table, grid) if table == name => grid.axes
     :drop(table) if table == name => none
-    :insert(table, direction, point) if table == name => (try seen).with_point(direction, point)
+    :insert(table, direction, point) if table == name and seen is some(axes) => if axes.has_point(
+      direction, point,
+    ) {
+      seen
+    } else {
+      axes.with_point(direction, point)
+    }
+    :remove(table, direction, point) if table == name and seen is some(axes) => if axes.has_point(
+      direction, point,
+    ) {
+      axes.without_point(direction, point)
+    } else {
+      seen
+    }
     else => seen
   }
 }
@@ -270,6 +286,8 @@ pub spec fn can_run(state: State, step: Step, selected: Region?) -> Bool {
     :drop(name) => state.grid_of(name) is not none and state.is_unrelated(name)
     :insert(name, direction, point) =>
       state.grid_of(name) is some(was) and edits.with_point(was, direction, point) returns _
+    :remove(name, direction, point) =>
+      state.grid_of(name) is some(was) and edits.without_point(was, direction, point) returns _
     :raise(selection, amount) => state.grid_of(selection.name) is some(was)
       and selected is some(region)
       and edits.raised(was, region, amount) returns _
@@ -287,6 +305,9 @@ pub spec fn breaks_no_rule(state: State, step: Step) -> Bool {
   match step {
     :insert(name, direction, point) => state.grid_of(name) is some(was)
       and edits.with_point(was, direction, point) returns now
+      and state.allows_grid(name, now)
+    :remove(name, direction, point) => state.grid_of(name) is some(was)
+      and edits.without_point(was, direction, point) returns now
       and state.allows_grid(name, now)
     :raise(selection, amount) => state.grid_of(selection.name) is some(was)
       and recalled_region(state, [], selection) is some(region)

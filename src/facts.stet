@@ -63,6 +63,12 @@ pub fn new_point(name: Name, grid: Grid, direction: Direction, point: Fixed) -> 
   "POINT {name} {direction.name} {index} {fixed.text(point)} {words.numbers_text(cells)}"
 }
 
+// Gives the index that a point had in the grid that it was removed from.
+pub fn removed_point(name: Name, before: Grid, direction: Direction, point: Fixed) -> Text {
+  index = before.axes.along(direction).points.find(point) else panic("the point was there")
+  "UNPOINT {name} {direction.name} {index} {fixed.text(point)}"
+}
+
 // Gives the smallest block of cells that has all those that differ. The axes have to be the same.
 pub fn changed_cells(name: Name, before: Grid, after: Grid) -> Text {
   var columns = List<Int>(), rows = List<Int>()

@@ -16,6 +16,10 @@ pub fn Axes.along(self, direction: Direction) -> read Axis {
   }
 }
 
+pub fn Axes.has_point(self, direction: Direction, point: Fixed) -> Bool {
+  @along(direction).points.has(point)
+}
+
 pub fn Axes.with_axis(self, direction: Direction, take axis: Axis) -> Axes {
   match direction {
     :temperature => Axes { ..self, temperature: axis }
@@ -64,4 +68,16 @@ pub fn Grid.number_count(self) -> Size {
 // A cell in thousandths, for claims.
 pub spec fn Grid.cell(self, column: Int, row: Int) -> Int {
   if 0 <= row < @rows.size and 0 <= column < @rows[row].size { @rows[row][column].units } else { 0 }
+}
+
+// Whether the two have the same cell at every temperature and speed where both have one.
+pub spec fn Grid.agrees_with(self, other: Grid) -> Bool {
+  every row, speed in @axes.speed.points {
+    every column, temperature in @axes.temperature.points {
+      if other.axes.speed.points.find(speed) is some(other_row)
+          and other.axes.temperature.points.find(temperature) is some(other_column) {
+        @rows[row][column] == other.rows[other_row][other_column]
+      }
+    }
+  }
 }

@@ -657,6 +657,65 @@ test "an editor that's stuck in a batch gets the rest of it before a reply or a 
   })
 }
 
+fn expect_removals_leave_the_rest() {
+  requests = [create_fan, "INSERT fan temperature 850", "REMOVE fan temperature 850"]
+  for i, request in requests { expect send("ann", request) == "OK {i + 1}" }
+  expect receive("cy").ends_with("\nCHANGE 3 ann UNPOINT fan temperature 3 850")
+  expect send("ann", "SHOW") == "OK 3 1\n{fan}"
+
+  expect send("ann", "PROPOSE 3") == "OK 4"
+  expect send("bob", "APPROVE 4") == "OK 5" and send("bob", "SWITCH 4 rig1") == "OK 6"
+  expect receive("rig1").ends_with("END 4")
+  expect send("ann", "REMOVE fan temperature 80.0") == "OK 7"
+  expect receive("cy").ends_with("\nCHANGE 7 ann UNPOINT fan temperature 1 80")
+  expect send("ann", "LOOKUP fan 80 0") == "OK 50"
+  expect send("ann", "REVIEW 4") == "OK 4 1\n{fan}" and receive("rig1") == ""
+
+  expect send("ann", "RAISE fan 7 1 0 -10") == "OK 8"
+  expect receive("cy") == "CHANGE 8 ann CELLS fan 1 0 90"
+}
+
+fn expect_refused_removals_change_nothing() {
+  cases = [
+    ("REMOVE fan temperature 80", "missing the axis has no such point"),
+    ("REMOVE nope speed 0", "missing there's no table nope"),
+    ("REMOVE fan load 0", "bad the axes are temperature and speed"),
+    ("REMOVE fan speed", "args usage: REMOVE table axis point"),
+    ("BATCH REMOVE fan speed 0 ; REMOVE fan speed 100", "bad step 2 that's the axis's only point"),
+  ]
+  for (request, refusal) in cases { expect send("ann", request) == "ERR {refusal}" }
+  expect send("ann", "SHOW")
+    == "OK 8 4\nTABLE fan 60,100 0,100 0,90/0,60\nSET 4 ann\nAPPROVED 4 bob\nSWITCH 4 rig1"
+}
+
+fn expect_removal_as_a_step() {
+  steps = "INSERT fan temperature 80 ; REMOVE fan temperature 60 ; RAISE fan 8 0 0-1 5"
+  facts = "POINT fan temperature 1 80 45,30\nUNPOINT fan temperature 0 60\nCELLS fan 0 0 50/35"
+  expect send("ann", "TRY {steps}") == "OK 8 3\n{facts}"
+  expect send("ann", "BATCH {steps}") == "OK 9"
+  expect receive("cy") == "CHANGE 9 ann BATCH 3\n{facts}"
+}
+
+fn expect_removal_survives_a_restart() {
+  expect send("ann", "ONCE k REMOVE fan speed 0") == "OK 10"
+  restart()
+  expect send("ann", "ONCE k REMOVE fan speed 0") == "OK 10"
+  expect send("cy", "WATCH 9") == "OK\nCHANGE 10 ann UNPOINT fan speed 0 0"
+  expect send("ann", "SHOW").lines()[1] == "TABLE fan 80,100 100 35,60"
+  expect send("ann", "LOOKUP fan 60 0") == "OK 35"
+  expect send("ann", "PROPOSE 9") == "ERR stale edited at revision 10"
+}
+
+test "removals are made, refused, batched, repeated and fed to an editor" {
+  with_server(() => {
+    expect send("cy", "WATCH") == "OK\nSNAPSHOT 0 0" and connect_bench("rig1") == "OK rig1"
+    expect_removals_leave_the_rest()
+    expect_refused_removals_change_nothing()
+    expect_removal_as_a_step()
+    expect_removal_survives_a_restart()
+  })
+}
+
 test "when everyone approves a set at once, just one does, and it isn't the proposer" {
   with_server(() => {
     expect send("ann", create_fan) == "OK 1" and send("ann", "PROPOSE 1") == "OK 2"

@@ -36,6 +36,7 @@ pub type Step =
   | create(name: Name, grid: Grid)
   | drop(name: Name)
   | insert(name: Name, direction: Direction, point: Fixed)
+  | remove(name: Name, direction: Direction, point: Fixed)
   | raise(selection: Selection, amount: Fixed)
   | smooth(selection: Selection)
   | limit(name: Name, limit: Limit)
@@ -46,8 +47,8 @@ pub type Step =
 // Returns the table whose grid or limits the step changes.
 pub fn Step.table(self) -> Name? {
   match self {
-    :create(name, _) | :drop(name) | :insert(name, _, _) | :limit(name, _) | :unlimit(name, _) =>
-      name
+    :create(name, _) | :drop(name) | :limit(name, _) | :unlimit(name, _) => name
+    :insert(name, _, _) | :remove(name, _, _) => name
     :raise(selection, _) | :smooth(selection) => selection.name
     :relate(_, _, _) | :unrelate(_, _) => none
   }
@@ -117,6 +118,8 @@ fn parse_step(parts: [Str]) -> Step? {
     ["DROP", name] => :drop(read_name(name))
     ["INSERT", name, direction, point] =>
       :insert(read_name(name), read_direction(direction), read_number(point))
+    ["REMOVE", name, direction, point] =>
+      :remove(read_name(name), read_direction(direction), read_number(point))
     ["RAISE", name, seen, columns, rows, amount] =>
       :raise(read_selection(name, seen, columns, rows), read_number(amount))
     ["SMOOTH", name, seen, columns, rows] => :smooth(read_selection(name, seen, columns, rows))
@@ -144,6 +147,7 @@ const step_usages: List<Text> = [
   "CREATE table temperatures speeds rows",
   "DROP table",
   "INSERT table axis point",
+  "REMOVE table axis point",
   "RAISE table revision columns rows amount",
   "SMOOTH table revision columns rows",
   "LIMIT table kind least most",

@@ -49,8 +49,8 @@ pub type State {
   // The gap between each related pair of tables, by the lower one's name and the upper one's.
   pub readonly relations: store.Table<(Name, Name), Fixed> = store.Table(),
 
-  // All the axes that each table has had, by the revision that made them. Points are only ever
-  // added, so a table has at most 127 of these.
+  // All the axes that each table has had, by the revision that made them. An edit may name a
+  // revision of any age, so they're kept until the table is dropped.
   past_axes: store.Table<(Name, Revision), Axes> = store.Table(),
 
   // The latest changes, for editors to catch up on.
