@@ -551,3 +551,42 @@ test "a step is stale if its batch would empty or overfill an axis of the revisi
     == "ERR stale step 2 the earlier steps don't fit the axes of revision 1"
   expect send(edit state, "BATCH {step} ; RAISE wide 2 0 0 1") == "OK 3"
 }
+
+test "an older increase that still fits gives the same table as if it had come before a removal" {
+  (raise, remove) = each(
+    ("RAISE fan 1 1 0 8", "REMOVE fan temperature 60"),
+    ("RAISE fan 1 2 1 8", "REMOVE fan temperature 80"),
+    ("RAISE fan 1 0-2 0 8", "REMOVE fan temperature 80"),
+    ("RAISE fan 1 1-2 0 8", "REMOVE fan temperature 100"),
+    ("RAISE fan 1 1 0-1 8", "REMOVE fan speed 0"),
+  )
+  expect fan_after([remove, raise]) == fan_after([raise, remove])
+}
+
+test "an older edit is refused if a removal keeps it from landing in full" {
+  (point, cells) = each(
+    ("temperature 80", "1 0"),
+    ("temperature 80", "0-1 0"),
+    ("temperature 80", "1-2 0"),
+    ("temperature 100", "2 0"),
+    ("speed 0", "0-2 0"),
+  )
+  var state = state_after([create_fan, "REMOVE fan {point}"])
+  step = each("RAISE fan 1 {cells} 8", "SMOOTH fan 1 {cells}")
+  detail = "a selected point was removed after revision 1"
+  expect send(edit state, step) == "ERR stale {detail}"
+  for verb in ["BATCH", "TRY"] {
+    expect send(edit state, "{verb} {step}") == "ERR stale step 1 {detail}"
+  }
+}
+
+test "an older edit lands on a point that was removed and inserted again" {
+  expect fan_after(["REMOVE fan temperature 80", "INSERT fan temperature 80", "RAISE fan 1 1 0 8"])
+    == "60,80,100 0,100 0,58,100/0,30,60"
+}
+
+test "an older SMOOTH blends with the neighbours that are left" {
+  var state =
+    state_after(["CREATE s 0,1,2,3 0 0,8,8,0", "REMOVE s temperature 1", "SMOOTH s 1 2 0"])
+  expect send(edit state, "SHOW") == "OK 3 1\nTABLE s 0,2,3 0 0,6,0"
+}

@@ -212,7 +212,12 @@ fn edit_cells(
   edited: fn(Grid, Region) -> Grid fails Rejection,
 ) -> Text {
   before = state.table_named(selection.name).grid
-  after = edited(before, region_of(state, earlier, selection))
+  region = region_of(state, earlier, selection)
+  if not region.fits(before.axes) {
+    fail Rejection(:stale, "a selected point was removed after revision {selection.seen}")
+  }
+
+  after = edited(before, region)
   state.replace_grid(selection.name, after)
   facts.changed_cells(selection.name, before, after)
 }

@@ -73,10 +73,12 @@ pub spec fn grids_follow(before: State, after: State, step: Step, selected: Regi
       :raise(selection, amount) if selection.name == name => earlier is some(was)
         and later is some(now)
         and selected is some(region)
+        and region.fits(was.axes)
         and edits.is_raised(was, now, region, amount)
       :smooth(selection) if selection.name == name => earlier is some(was)
         and later is some(now)
         and selected is some(region)
+        and region.fits(was.axes)
         and edits.is_smoothed(was, now, region)
       else => later == earlier
     }
@@ -290,8 +292,11 @@ pub spec fn can_run(state: State, step: Step, selected: Region?) -> Bool {
       state.grid_of(name) is some(was) and edits.without_point(was, direction, point) returns _
     :raise(selection, amount) => state.grid_of(selection.name) is some(was)
       and selected is some(region)
+      and region.fits(was.axes)
       and edits.raised(was, region, amount) returns _
-    :smooth(selection) => state.grid_of(selection.name) is not none and selected is not none
+    :smooth(selection) => state.grid_of(selection.name) is some(was)
+      and selected is some(region)
+      and region.fits(was.axes)
     :limit(name, _) => state.grid_of(name) is not none
     :unlimit(name, kind) =>
       state.tables.row(name) is some(table) and table.limits.any(limit => limit.kind == kind)

@@ -716,6 +716,34 @@ test "removals are made, refused, batched, repeated and fed to an editor" {
   })
 }
 
+test "an increase that races a removal lands on its own point or is refused" {
+  with_server(() => {
+    expect send("ann", create_fan) == "OK 1"
+    requests = ["REMOVE fan temperature 80", "RAISE fan 1 1 0 4", "RAISE fan 1 2 0 6"]
+    replies = simulate(only: [], () => tasks.map_index(3, i => send(engineers[i], requests[i])))
+    if replies[1] == "ERR stale a selected point was removed after revision 1" {
+      expect replies.sorted()[1..] == ["OK 2", "OK 3"]
+    } else {
+      expect replies.sorted() == ["OK 2", "OK 3", "OK 4"] and replies[1] < replies[0]
+    }
+
+    expect send("ann", "SHOW").lines()[1..] == ["TABLE fan 60,100 0,100 0,106/0,60"]
+  })
+}
+
+test "when all the points of an axis are removed at once, one is left" {
+  with_server(() => {
+    expect send("ann", "CREATE fan 0,1,2 0 10,11,12") == "OK 1"
+    replies = simulate(
+      only: [],
+      () => tasks.map_index(3, i => send(engineers[i], "REMOVE fan temperature {i}")),
+    )
+    expect replies.sorted() == ["ERR bad that's the axis's only point", "OK 2", "OK 3"]
+    left = replies.find_where(reply => reply.starts_with("ERR ")) else panic("one was refused")
+    expect send("ann", "SHOW") == "OK 3 1\nTABLE fan {left} 0 {10 + left}"
+  })
+}
+
 test "when everyone approves a set at once, just one does, and it isn't the proposer" {
   with_server(() => {
     expect send("ann", create_fan) == "OK 1" and send("ann", "PROPOSE 1") == "OK 2"

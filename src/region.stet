@@ -22,6 +22,14 @@ pub spec fn Extent.reaches(self, at: Fixed) -> Bool {
     and (@indexes.last == @axis.points.size - 1 or at < @axis.points[@indexes.last + 1])
 }
 
+// Whether the outputs in the extent still come only from cells in it. If one of its ends has been
+// removed, they also come from any point beyond that end.
+pub fn Extent.fits(self, present: Axis) -> Bool {
+  (first, last) = (@axis.points[@indexes.first], @axis.points[@indexes.last])
+  (present.points.has(first) or first < present.points[0])
+    and (present.points.has(last) or last > present.points[present.size() - 1])
+}
+
 pub data Region { temperatures: Extent, speeds: Extent }
 
 // Returns none if the axes don't have those columns and rows.
@@ -64,6 +72,10 @@ pub fn Region.seen(self) -> Axes {
 
 pub fn Region.contains(self, temperature: Fixed, speed: Fixed) -> Bool {
   @temperatures.contains(temperature) and @speeds.contains(speed)
+}
+
+pub fn Region.fits(self, present: Axes) -> Bool {
+  @temperatures.fits(present.temperature) and @speeds.fits(present.speed)
 }
 
 pub spec fn Region.reaches(self, temperature: Fixed, speed: Fixed) -> Bool {
