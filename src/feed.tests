@@ -43,6 +43,16 @@ fn Mirror.apply(edit self, fact: [Str]) {
       table.speeds.insert(index(at), number(point))
       table.rows.insert(index(at), numbers(cells))
     }
+    ["UNPOINT", name, "temperature", at, point] => {
+      edit table = @tables[name]
+      expect table.temperatures.remove(index(at)) == number(point)
+      for edit row in table.rows { _ = row.remove(index(at)) }
+    }
+    ["UNPOINT", name, "speed", at, point] => {
+      edit table = @tables[name]
+      expect table.speeds.remove(index(at)) == number(point)
+      _ = table.rows.remove(index(at))
+    }
     ["CELLS", name, left, first, rows] => {
       edit table = @tables[name]
       for row, cells in block(rows) {
@@ -82,7 +92,7 @@ fn expect_frozen_sets(state: State, history: [Mirror]) {
 // ## The plain model
 
 const edit_verbs: List<Text> = [
-  "CREATE", "DROP", "INSERT", "RAISE", "SMOOTH", "LIMIT", "UNLIMIT", "RELATE", "UNRELATE",
+  "CREATE", "DROP", "INSERT", "REMOVE", "RAISE", "SMOOTH", "LIMIT", "UNLIMIT", "RELATE", "UNRELATE",
 ]
 
 // `verbs` has the verb of each accepted request, beginning with revision 1's.
@@ -181,6 +191,15 @@ fn expect_increase(
       expect (added - increase.at(x, y)).abs() <= half_a_thousandth
     }
   }
+
+  // Each selected output gets all of it, even if its own cell has been removed.
+  for y in seen.speeds {
+    for x in seen.temperatures {
+      if spans(request[3], seen.temperatures, x) and spans(request[4], seen.speeds, y) {
+        expect (after.at(x, y) - before.at(x, y) - number(request[5])).abs() <= float_error
+      }
+    }
+  }
 }
 
 fn selects(word: Str, at: Int) -> Bool {
@@ -222,7 +241,7 @@ fn without_cell(points: [F64], values: [F64], i: Int) -> F64 {
 }
 
 // Gives the points of the named revision, or of the table that an earlier step created, and those
-// that earlier steps inserted. The cells aren't used.
+// that earlier steps inserted, less those that they removed. The cells aren't used.
 fn table_seen(name: Str, named: Mirror, earlier: [[Str]]) -> MirroredTable {
   created = earlier.find_last_where(step => step[0] == "CREATE" and step[1] == name)
   var seen = if created is some(at) {
@@ -236,9 +255,10 @@ fn table_seen(name: Str, named: Mirror, earlier: [[Str]]) -> MirroredTable {
   }
 
   for step in earlier[(created else 0)..] {
-    if step is ["INSERT", into, direction, point] and into == name {
+    if step is ["INSERT" | "REMOVE", table, direction, point] and table == name {
       edit points = if direction == "speed" { seen.speeds } else { seen.temperatures }
-      points.push(number(point))
+      points.retain(other => other != number(point))
+      if step[0] == "INSERT" { points.push(number(point)) }
       points.sort_by(each_point => each_point)
     }
   }
@@ -261,6 +281,8 @@ fn Mirror.follow(edit self, history: [Mirror], earlier: [[Str]], step: [Str], fa
     for (x, y) in places() {
       expect (@tables[name].at(x, y) - before[name].at(x, y)).abs() <= half_a_thousandth
     }
+  } else if step is ["REMOVE", name, direction, point] {
+    expect fact.starts_with("UNPOINT {name} {direction} ") and fact.ends_with(" {point}")
   }
 }
 
@@ -273,12 +295,18 @@ fn random_indexes() -> Text {
   "{first}-{first + Sim.below(3)}"
 }
 
+// Gives an axis, and one of its points if the table exists.
+fn random_point(mirror: Mirror, name: Str) -> Text {
+  table = mirror.tables.get(name) else return "speed 0"
+  pick(table.temperatures.map(x => "temperature {x}") + table.speeds.map(y => "speed {y}"))
+}
+
 fn random_request(revision: Int, mirror: Mirror) -> Text {
   (name, other) = (pick(["a", "b"]), pick(["a", "b"]))
   selection = "{name} {max(revision - Sim.below(12), 0)} {random_indexes()} {random_indexes()}"
   kind = pick(["output", "temperature_slope", "speed_slope"])
   set = pick(mirror.sets.keys() + ["0"])
-  match Sim.below(27) {
+  match Sim.below(31) {
     0..=1 => "CREATE {name} {pick(["0,7,20", "1,3,18"])} 0,11,20 0,1,2/1,2,3/2,3,4"
     2..=5 => "INSERT {name} {pick(["temperature", "speed"])} {Sim.below(25) - 2}.{Sim.below(1000)}"
     6..=12 => "RAISE {selection} {Sim.below(9) - 4}.{Sim.below(1000)}"
@@ -289,6 +317,8 @@ fn random_request(revision: Int, mirror: Mirror) -> Text {
     20 => "PROPOSE {revision}"
     21..=23 => "PROPOSE {max(revision + 1 - Sim.below(6), 0)}"
     24 => "APPROVE {set}"
+    25..=27 => "REMOVE {name} {random_point(mirror, name)}"
+    28 => "INSERT {name} speed {pick(["0", "11", "20"])}"  // This may put a point back.
     else => "SWITCH {set} {pick(["rig1", "rig1,rig2"])}"
   }
 }
