@@ -346,20 +346,16 @@ pub fn State.axes_at(self, name: Name, revision: Revision) -> Axes? {
   claim if succeeds and @knows_its_axes() { result == @recalled_axes(name, revision) }
 
   @check_is_past(revision)
-  keys = @past_axes.all().under(name).through((name, revision)).keys()
+  keys = @past_axes.all().under(name).through((name, revision)).reversed().limit(1).keys()
   prove every key in keys { key.0 == name and key.1 <= revision }
   prove every made: Revision {
-    if made <= revision and @past_axes.row((name, made)) is not none { keys.has((name, made)) }
+    if made <= revision and @past_axes.row((name, made)) is not none {
+      keys.size == 1 and made <= keys[0].1
+    }
   }
 
-  prove every i in 0..keys.size { keys[i].1 <= keys[keys.size - 1].1 }
-  proof skips_gap(
-    @past_axes,
-    name,
-    if keys.size == 0 { -1 } else { keys[keys.size - 1].1 },
-    revision,
-  )
-  latest = try keys.last()
+  proof skips_gap(@past_axes, name, if keys.size == 0 { -1 } else { keys[0].1 }, revision)
+  latest = try keys.first()
   @past_axes.get(latest) else panic("the key was just found")
 }
 

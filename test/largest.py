@@ -78,6 +78,11 @@ def check_largest_tables(ann, bob):
 
     # Each of these edits has to be checked against all 64 relations.
     ann.ok("INSERT t0 temperature -500000")
+    ann.ok("REMOVE t0 temperature -500000")
+    ann.ok("INSERT t0 temperature -500000")
+    steps = " ; ".join(["REMOVE t0 speed -985000.125 ; INSERT t0 speed -985000.125"] * 32)
+    assert ann.listing(f"TRY {steps}")[::2] == [["UNPOINT", "t0", "speed", "1", "-985000.125"]] * 32
+    ann.ok(f"BATCH {steps}")
     ann.ok("RAISE t0 1 0-62 0-63 0.125")
     [edited] = ann.ok("SMOOTH t0 1 0-62 0-63")
     assert ann.ok("LOOKUP t0 -500000 0") == ["-900000"]
