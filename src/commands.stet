@@ -8,6 +8,7 @@ import ./effects
 import ./facts
 import ./fixed { Fixed }
 import ./grid { Axes, Direction }
+import ./limits { Limit }
 import ./protocol { Command, Selection, Step }
 import ./receipts { Receipt, Ticket }
 import ./region { Region }

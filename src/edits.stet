@@ -66,13 +66,30 @@ pub fn without_point(grid: Grid, direction: Direction, point: Fixed) -> Grid {
   }
 
   // The output at a crossing is exactly its cell, so nothing is rounded.
-  surface.resampled(grid, coarser)
+  rest = surface.resampled(grid, coarser)
+  proof surface.samples_keep_cells(rest, grid)
+  rest
 }
 
 // **Removing a point** leaves every other point and cell as it was.
 pub spec fn loses_point(before: Grid, after: Grid, direction: Direction, point: Fixed) -> Bool {
   opaque
   before.axes.without_point(direction, point) == after.axes and after.agrees_with(before)
+}
+
+pub proof fn removal_undoes_insertion(
+  first: Grid,
+  refined: Grid,
+  direction: Direction,
+  point: Fixed,
+) {
+  require gains_point(first, refined, direction, point)
+  claim refined.axes.without_point(direction, point) == first.axes
+  claim every last: Grid {
+    if loses_point(refined, last, direction, point) { last == first }
+  }
+
+  surface.samples_keep_cells(refined, first)
 }
 
 // ## Raising

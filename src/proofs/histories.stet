@@ -134,6 +134,43 @@ spec fn recalls_truly(later: State, earlier: State) -> Bool {
   }
 }
 
+// ## Removals
+
+// **Inserting a point and removing it straight away leaves every table as it was.** The removal is
+// accepted if the relations held before rounding, which is how they're checked.
+pub fn insertion_can_be_undone(
+  edit state: State,
+  author: Name,
+  name: Name,
+  direction: Direction,
+  point: Fixed,
+) -> ProofOnly<Bool> {
+  proved require state.is_valid()
+  claim result
+
+  first = state.table_named(name).grid catch _ { return proof_only(true) }
+  _ = run(edit state, author, :single(:insert(name, direction, point))) catch _ {
+    return proof_only(true)
+  }
+
+  refined = state.table_named(name).grid catch _ { return proof_only(false) }
+  proof edits.removal_undoes_insertion(first, refined, direction, point)
+  prove if (old state).keeps_relations_exactly() { state.allows_grid(name, first) }
+  restored = edits.without_point(refined, direction, point) catch _ { return proof_only(false) }
+  prove restored == first
+  _ = run(edit state, author, :single(:remove(name, direction, point))) catch _ {
+    return proof_only(not (old state).keeps_relations_exactly())
+  }
+
+  proof_only(
+    every table: Name {
+      state.grid_of(table) == (old state).grid_of(table) and every limit: Limit {
+        state.has_limit(table, limit) == (old state).has_limit(table, limit)
+      }
+    }
+  )
+}
+
 // ## Batches
 
 // **Each step of a batch lands where its author meant,** whatever has happened since the revision
@@ -180,7 +217,8 @@ proof fn own_table_needs_no_past(named: Axes?, name: Name, earlier: [Step]) {
   }
 }
 
-// **A step counts the named revision's points and its own batch's,** and no others.
+// **A step counts the named revision's points and its own batch's,** less those that its batch
+// removed, and no others.
 pub proof fn only_seen_points_count(
   named: Axes,
   name: Name,
@@ -188,10 +226,19 @@ pub proof fn only_seen_points_count(
   direction: Direction,
   point: Fixed,
 ) {
+  spec latest = earlier.find_last_where(
+    step => step == :insert(name, direction, point) or step == :remove(name, direction, point)
+  )
+
   require not earlier.any(step => step is :create(table, _) and table == name)
+
   claim if effects.axes_seen(named, name, earlier) is some(seen) {
-    seen.along(direction).points.has(point)
-      == (named.along(direction).points.has(point) or earlier.has(:insert(name, direction, point)))
+    seen.has_point(direction, point)
+      == if latest is some(at) {
+        earlier[at] is :insert(_, _, _)
+      } else {
+        named.has_point(direction, point)
+      }
   }
 
   if earlier.size > 0 {

@@ -26,6 +26,26 @@ pub proof fn finer_axes_keep_outputs(coarse: Grid, fine: Grid, temperature: Fixe
   )
 }
 
+// Resampling leaves a cell as it was, wherever the source has one.
+pub proof fn samples_keep_cells(samples: Grid, source: Grid) {
+  require is_sampled_from(samples, source)
+  claim samples.agrees_with(source)
+
+  prove every row, speed in source.axes.speed.points {
+    every column, temperature in source.axes.temperature.points {
+      output(source, temperature, speed) == source.rows[row][column]
+    }
+  } by {
+    output_is_between(
+      source,
+      source.rows[row][column],
+      source.rows[row][column],
+      temperature,
+      speed,
+    )
+  }
+}
+
 // An output is in any range that the cells around it are in.
 pub proof fn output_is_between(
   grid: Grid,
