@@ -165,6 +165,23 @@ pub spec fn is_raised(before: Grid, after: Grid, region: Region, amount: Fixed) 
   }
 }
 
+// **An increase that fits raises every selected output by all of its amount,** whatever points have
+// been inserted or removed.
+pub proof fn increase_lands_in_full(
+  before: Grid,
+  after: Grid,
+  region: Region,
+  amount: Fixed,
+  temperature: Fixed,
+  speed: Fixed,
+) {
+  require region.fits(before.axes), is_raised(before, after, region, amount)
+  require region.contains(temperature, speed)
+  claim output(after, temperature, speed) == output(before, temperature, speed) + amount
+
+  surface.output_rises_with_cells(before, after, amount, temperature, speed)
+}
+
 // **Two increases both count,** and it doesn't matter which of them arrives first.
 pub proof fn both_increases_count(
   grid: Grid,

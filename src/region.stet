@@ -25,6 +25,9 @@ pub spec fn Extent.reaches(self, at: Fixed) -> Bool {
 // Whether the outputs in the extent still come only from cells in it. If one of its ends has been
 // removed, they also come from any point beyond that end.
 pub fn Extent.fits(self, present: Axis) -> Bool {
+  // An edit is never refused while all the points that it selected are there.
+  claim if @axis.points.all(point => present.points.has(point) or not @contains(point)) { result }
+
   (first, last) = (@axis.points[@indexes.first], @axis.points[@indexes.last])
   (present.points.has(first) or first < present.points[0])
     and (present.points.has(last) or last > present.points[present.size() - 1])

@@ -57,6 +57,7 @@ pub fn older_edit_lands(
     region_seen(old state, selection) is some(region)
       and before.grid_of(selection.name) is some(was)
       and state.grid_of(selection.name) is some(now)
+      and region.fits(was.axes)
       and if amount is some(added) {
         edits.is_raised(was, now, region, added)
       } else {

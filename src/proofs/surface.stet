@@ -95,6 +95,56 @@ proof fn row_is_between(patch: Patch, row: Int, least: Fixed, most: Fixed, tempe
     <= most.units * x.width(patch.column)
 }
 
+// An output rises by just as much as the cells around it, if they all rise alike.
+pub proof fn output_rises_with_cells(
+  before: Grid,
+  after: Grid,
+  amount: Fixed,
+  temperature: Fixed,
+  speed: Fixed,
+) {
+  require after.axes == before.axes
+  require every row in 0..before.rows.size {
+    every column in 0..before.axes.temperature.points.size {
+      if before.axes.speed.is_next_to(row, speed)
+          and before.axes.temperature.is_next_to(column, temperature) {
+        after.cell(column, row) == before.cell(column, row) + amount.units
+      }
+    }
+  }
+
+  claim output(after, temperature, speed) == output(before, temperature, speed) + amount
+
+  (was, now) = (patch_at(before, temperature, speed), patch_at(after, temperature, speed))
+  y = before.axes.speed
+  row_rises(was, now, y.low(was.row), amount, temperature)
+  if y.offset(was.row, speed) > 0 { row_rises(was, now, y.high(was.row), amount, temperature) }
+  prove now.total(temperature, speed) == was.total(temperature, speed) + amount.units * was.scale()
+  rounding_keeps_rise(
+    was.total(temperature, speed),
+    was.scale(),
+    amount.units,
+    output(before, temperature, speed).units,
+    output(after, temperature, speed).units,
+  )
+}
+
+proof fn row_rises(was: Patch, now: Patch, row: Int, amount: Fixed, temperature: Fixed) {
+  spec x = was.grid.axes.temperature
+
+  require now.grid.axes.temperature == x,
+    now.column == was.column,
+    x.covers(was.column, temperature)
+  require every column in 0..x.points.size {
+    if x.is_next_to(column, temperature) {
+      now.grid.cell(column, row) == was.grid.cell(column, row) + amount.units
+    }
+  }
+
+  claim now.row_total(row, temperature)
+    == was.row_total(row, temperature) + amount.units * x.width(was.column)
+}
+
 // ## A patch is bilinear
 
 // A coordinate, `at`, as a mix of two others.
@@ -314,4 +364,9 @@ proof fn close_values_round_close(
   require rounds_to(a, a_scale, a_rounded), rounds_to(b, b_scale, b_rounded)
   require is_close(a * b_scale, b, a_scale, b_scale)
   claim -1 <= b_rounded - a_rounded <= 1
+}
+
+proof fn rounding_keeps_rise(total: Int, scale: Int, rise: Int, before: Int, after: Int) {
+  require scale >= 1, rounds_to(total, scale, before), rounds_to(total + rise * scale, scale, after)
+  claim after == before + rise
 }
