@@ -68,6 +68,7 @@ interpolated bilinearly, and are flat beyond the ends of an axis. Names are 1 to
 | `RAISE table revision columns rows amount` | Adds an amount, which may be negative. Columns and rows are `2` or `2-5`, counted from 0 as they were at that revision. |
 | `SMOOTH table revision columns rows` | Moves each cell toward the straight lines between its neighbours. |
 | `INSERT table axis point` | Adds a `temperature` or a `speed`, with interpolated cells. |
+| `REMOVE table axis point` | Takes that point off, with its column or row. One that isn't on the axis gets `ERR missing`, and an axis's only point gets `ERR bad`. Like any edit, it's refused if it would break a relation. |
 | `LIMIT table kind least most`, `UNLIMIT table kind` | Bounds the `output`, the `temperature_slope` or the `speed_slope`. A slope is output per unit of the axis. |
 | `RELATE lower upper gap`, `UNRELATE lower upper` | Keeps `lower + gap <= upper` at every temperature and speed. |
 | `BATCH step ; step ; …` | Makes up to 64 of the edits above in one revision, or none of them. |
@@ -79,6 +80,10 @@ interpolated bilinearly, and are flat beyond the ends of an axis. Names are 1 to
 | `LOOKUP table temperature speed` | Replies `OK output`. |
 | `SHOW`, `REVIEW set` | Replies `OK revision n`, and then n facts about the present or the set. |
 | `WATCH`, `WATCH revision` | Turns on the feed, from a snapshot or from after that revision. |
+
+**An older RAISE or SMOOTH** is carried across removals too, if it can still land in full. It gets
+`ERR stale` if the first or last point that it selected on an axis is gone, and the axis still has a
+point beyond that end. Look at the table, and select again.
 
 **A batch** is one line, of up to 64 KB like any other. Its steps run in order, and limits and
 relations are judged only on the end result, by those that are declared at the end. So two tables that
@@ -92,9 +97,10 @@ are held exactly 5 apart can be raised together:
     OK 5
 
 A step's columns and rows count the points that its table had at the named revision, and those that
-earlier steps inserted. If an earlier step created the table, they count all its points, and any past
-revision may be named. A table that's dropped and created again is a new one. A refused batch gets the
-first of these that applies:
+earlier steps inserted, less those that earlier steps removed. If that ever leaves an axis with no
+points or more than 64, the step is `stale`. If an earlier step created the table, they count all its
+points, and any past revision may be named. A table that's dropped and created again is a new one. A
+refused batch gets the first of these that applies:
 1. `ERR args` for no steps, or `ERR full` for more than 64.
 2. `ERR reason step N detail` for the first step that can't be read, counting from 1.
 3. The same for the first step that can't run.
@@ -112,10 +118,12 @@ that the editor has. Then each revision brings `CHANGE revision author fact`. Th
 
     TABLE table temperatures speeds rows      DROP table  (its limits go too)
     CELLS table first-column first-row rows   UNCHANGED table
-    POINT table axis index point cells
+    POINT table axis index point cells        UNPOINT table axis index point
     LIMIT table kind least most               UNLIMIT table kind
     RELATE lower upper gap                    UNRELATE lower upper
     SET set proposer      APPROVED set approver      SWITCH set benches      DISCARD set
+
+UNPOINT gives the index that the point had just before, counting from 0. Its column or row goes too.
 
 A batch brings `CHANGE revision author BATCH n`, and then each step's fact on a line of its own, with
 no prefix and nothing between them. **Apply all n before you show any,** since the tables may break
@@ -130,6 +138,8 @@ There's room for 64 tables of 64 by 64 cells, 64 relations and 100 sets. The slo
 allow takes about 0.15 s, and the slowest batch about 0.2 s, in which other writes wait. A TRY takes as
 long as its batch, but others are served meanwhile. Give the server 1 GB of memory for all of that.
 The data takes up to 400 MB, of which 110 MB is the feed, and one large table can fill the feed.
+Each INSERT or REMOVE also keeps up to about 1 KB of old axes until its table is dropped, so every
+100,000 of them need up to 100 MB more.
 When memory is full, SWITCH may be refused with `ERR down`, even for a rollback. To recover, DISCARD
 sets that no bench has until it's accepted, or restart the server with more memory. The limit is the
 container's or the machine's, unless you set one, as in `STET_MEMORY=2G`.
@@ -144,8 +154,9 @@ seen before the restore.
 - An output is the exact bilinear value, rounded once to the nearest 0.001. The arithmetic of
   outputs, edits, limits and relations never overflows.
 - INSERT changes no output by more than 0.001, at any temperature and speed.
-- RAISE adds all of its amount to each stored cell in the selected region, nothing beyond the next
-  points that its author saw, and a part of it in between.
+- REMOVE takes just that point off its axis, and leaves every other point and cell as it was.
+- RAISE adds all of its amount to each stored cell and each output in the selected region. It adds
+  nothing to a cell beyond the next points that its author saw, and a part to one in between.
 - SMOOTH gives each stored cell in its region the exact blend that NOTES.md describes, rounded once
   with a tie going up, and changes no other. A cell stays within the range that it and its four
   neighbours had. An even slope is left alone, and an upward spike that isn't on the table's edge
@@ -162,12 +173,17 @@ seen before the restore.
 - SWITCH moves all the benches that it names, and no other command moves one.
 - A valid command is accepted: one that names things that exist, has room, and breaks no rule. So is a
   batch whose steps can each run, if its end result keeps the limits and relations. Which refusal any
-  other batch gets is only tested.
+  other batch gets is only tested. This leaves out the two kinds of `stale` edit that removals can
+  cause, which are described above.
+- If an INSERT is followed straight away by a REMOVE of that point, every table has the points, cells
+  and limits that it had before. The REMOVE is accepted if the relations held before rounding. That's
+  how they're checked, but for saved data they're only proved to hold after rounding.
 - TRY works out the facts that BATCH would record at that revision, or the refusal that it would get.
 
 **Whatever other requests come in between** (src/proofs/histories.stet)
 - An accepted RAISE or SMOOTH lands on the columns and rows that the table had at the named revision.
-  In a batch, they also count the points that earlier steps inserted or created, and no others.
+  In a batch, they also count the points that earlier steps inserted or created, less those that
+  earlier steps removed, and no others.
 - Two increases that were made on the same revision add up in the stored table, if they're accepted
   one straight after the other. Otherwise each adds its share to what's there when it arrives, and a
   SMOOTH between them may have flattened the first.
