@@ -107,19 +107,13 @@ pub spec fn axes_seen(named: Axes?, name: Name, earlier: [Step]) -> Axes? {
   match step {
     :create(table, grid) if table == name => grid.axes
     :drop(table) if table == name => none
-    :insert(table, direction, point) if table == name and seen is some(axes) => if axes.has_point(
-      direction, point,
-    ) {
-      seen
-    } else {
-      axes.with_point(direction, point)
+    :insert(table, direction, point) if table == name => {
+      axes = try seen
+      if axes.has_point(direction, point) { seen } else { axes.with_point(direction, point) }
     }
-    :remove(table, direction, point) if table == name and seen is some(axes) => if axes.has_point(
-      direction, point,
-    ) {
-      axes.without_point(direction, point)
-    } else {
-      seen
+    :remove(table, direction, point) if table == name => {
+      axes = try seen
+      if axes.has_point(direction, point) { axes.without_point(direction, point) } else { seen }
     }
     else => seen
   }
