@@ -156,7 +156,9 @@ seen before the restore.
 - INSERT changes no output by more than 0.001, at any temperature and speed.
 - REMOVE takes just that point off its axis, and leaves every other point and cell as it was.
 - RAISE adds all of its amount to each stored cell and each output in the selected region. It adds
-  nothing to a cell beyond the next points that its author saw, and a part to one in between.
+  nothing to a cell at or beyond the next points that its author saw, and a part to one in between.
+  If one of those next points has been removed, outputs beyond it can change too, and the part may
+  differ from what the cell would have got if the RAISE had come first.
 - SMOOTH gives each stored cell in its region the exact blend that NOTES.md describes, rounded once
   with a tie going up, and changes no other. A cell stays within the range that it and its four
   neighbours had. An even slope is left alone, and an upward spike that isn't on the table's edge
@@ -173,17 +175,20 @@ seen before the restore.
 - SWITCH moves all the benches that it names, and no other command moves one.
 - A valid command is accepted: one that names things that exist, has room, and breaks no rule. So is a
   batch whose steps can each run, if its end result keeps the limits and relations. Which refusal any
-  other batch gets is only tested. This leaves out the two kinds of `stale` edit that removals can
-  cause, which are described above.
+  other batch gets is only tested.
+- Removing points that an older RAISE or SMOOTH didn't select never makes it `stale`, unless its own
+  batch leaves it no points to count on an axis, or more than 64. If a selected point was removed and
+  the edit can still land in full, that it's accepted is only tested.
 - If an INSERT is followed straight away by a REMOVE of that point, every table has the points, cells
-  and limits that it had before. The REMOVE is accepted if the relations held before rounding. That's
-  how they're checked, but for saved data they're only proved to hold after rounding.
+  and limits that it had before. The REMOVE is accepted if the relations held exactly, with no help
+  from rounding, before the INSERT. The server checks them that way, but it isn't proved that they
+  always hold exactly.
 - TRY works out the facts that BATCH would record at that revision, or the refusal that it would get.
 
 **Whatever other requests come in between** (src/proofs/histories.stet)
-- An accepted RAISE or SMOOTH lands on the columns and rows that the table had at the named revision.
-  In a batch, they also count the points that earlier steps inserted or created, less those that
-  earlier steps removed, and no others.
+- An accepted RAISE or SMOOTH lands on the temperatures and speeds that its columns and rows had at
+  the named revision. In a batch, columns and rows also count the points that earlier steps inserted
+  or created, less those that earlier steps removed, and no others.
 - Two increases that were made on the same revision add up in the stored table, if they're accepted
   one straight after the other. Otherwise each adds its share to what's there when it arrives, and a
   SMOOTH between them may have flattened the first.
@@ -213,7 +218,9 @@ checked again on every delivery.
 **Where the proofs stop.** They run from a parsed command and its author's name to the stored data,
 and are about calls that return, so they don't rule out a panic outside the arithmetic. They rely on
 the store working as documented, which includes discarding a refused command's edits, and on the data
-having been written only by this program.
+having been written only by this program. They also assume that there's enough memory and disk. When
+memory is full, a valid command may get `ERR down` or lose its connection, even a DROP that would free
+memory (REVIEWS.md).
 
 **Only tested:** the parsing and writing of lines, including a set's way to a bench and when it's
 sent; that an editor's mirror equals the server's tables; sign-in, and the check of tokens at startup;
