@@ -590,3 +590,46 @@ test "an older SMOOTH blends with the neighbours that are left" {
     state_after(["CREATE s 0,1,2,3 0 0,8,8,0", "REMOVE s temperature 1", "SMOOTH s 1 2 0"])
   expect send(edit state, "SHOW") == "OK 3 1\nTABLE s 0,2,3 0 0,6,0"
 }
+
+const neighbour_is_gone = "a point next to the selection was removed after revision 1"
+
+test "an older edit is refused when a colleague removes or moves the point next to it" {
+  var state = state_after(["CREATE fan 60,80,100 0 0,40,100", "REMOVE fan temperature 100"])
+  expect send(edit state, "RAISE fan 1 1 0 -30") == "ERR stale {neighbour_is_gone}"
+
+  expect send(edit state, "INSERT fan temperature 95") == "OK 3"
+  for line in ["RAISE fan 1 1 0 10", "SMOOTH fan 1 1 0"] {
+    expect send(edit state, line) == "ERR stale {neighbour_is_gone}"
+  }
+
+  for verb in ["TRY", "BATCH"] {
+    expect send(edit state, "{verb} RAISE fan 1 0 0 4 ; RAISE fan 1 1 0 10")
+      == "ERR stale step 2 {neighbour_is_gone}"
+  }
+
+  expect send(edit state, "RAISE fan 1 0 0 4") == "OK 4"
+  expect send(edit state, "RAISE fan 3 1-2 0 10") == "OK 5"
+  expect send(edit state, "SHOW") == "OK 5 1\nTABLE fan 60,80,95 0 4,50,50"
+}
+
+test "an older edit is accepted once the point next to it is back, with the shares that it had" {
+  var state = state_after([
+    "CREATE fan 60,80,100 0 0,40,100",
+    "REMOVE fan temperature 80",
+    "INSERT fan temperature 70",
+  ])
+  expect send(edit state, "RAISE fan 1 0 0 10") == "ERR stale {neighbour_is_gone}"
+  expect send(edit state, "INSERT fan temperature 80") == "OK 4"
+  expect send(edit state, "RAISE fan 1 0 0 10") == "OK 5"
+  expect send(edit state, "SHOW") == "OK 5 1\nTABLE fan 60,70,80,100 0 10,30,50,100"
+}
+
+test "a batch may remove the point next to its own selection" {
+  var state = state_after([
+    "CREATE fan 60 0,50,100,150 0/20/40/60",
+    "BATCH REMOVE fan speed 50 ; RAISE fan 1 0 1 10",
+  ])
+  expect send(edit state, "RAISE fan 1 0 2 10") == "ERR stale {neighbour_is_gone}"
+  expect send(edit state, "RAISE fan 1 0 3 10") == "OK 3"
+  expect send(edit state, "SHOW") == "OK 3 1\nTABLE fan 60 0,100,150 0/50/70"
+}
