@@ -282,6 +282,23 @@ fn blend(cell: Fixed, x: Between, y: Between) -> Fixed {
   surface.rounded(total, 4 * area)
 }
 
+// **An edit that fits changes no output at or beyond the points next to its selection,** whatever
+// points have been inserted or removed.
+pub proof fn edit_stays_within_reach(
+  before: Grid,
+  after: Grid,
+  region: Region,
+  amount: Fixed,
+  temperature: Fixed,
+  speed: Fixed,
+) {
+  require region.fits(before.axes), not region.reaches(temperature, speed)
+  require is_raised(before, after, region, amount) or is_smoothed(before, after, region)
+  claim output(after, temperature, speed) == output(before, temperature, speed)
+
+  surface.output_rises_with_cells(before, after, 0, temperature, speed)
+}
+
 // ## What smoothing means
 // These terms are for claims, and count in thousandths.
 

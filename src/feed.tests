@@ -240,6 +240,28 @@ fn without_cell(points: [F64], values: [F64], i: Int) -> F64 {
   along([points[i - 1], points[i + 1]], [values[i - 1], values[i + 1]], points[i])
 }
 
+// No output changes at or beyond the points that the author saw next to the selection.
+fn expect_no_stray_change(
+  seen: MirroredTable,
+  before: MirroredTable,
+  after: MirroredTable,
+  request: [Str],
+) {
+  for y in seen.speeds + before.speeds {
+    for x in seen.temperatures + before.temperatures {
+      if leaves_out(request[3], seen.temperatures, x) or leaves_out(request[4], seen.speeds, y) {
+        expect (after.at(x, y) - before.at(x, y)).abs() <= float_error
+      }
+    }
+  }
+}
+
+fn leaves_out(word: Str, points: [F64], at: F64) -> Bool {
+  (first, last) = word.cut('-')
+  points[..index(first)].any(point => at <= point)
+    or points[index(last else first) + 1..].any(point => at >= point)
+}
+
 // Gives the points of the named revision, or of the table that an earlier step created, and those
 // that earlier steps inserted, less those that they removed. The cells aren't used.
 fn table_seen(name: Str, named: Mirror, earlier: [[Str]]) -> MirroredTable {
@@ -272,6 +294,7 @@ fn Mirror.follow(edit self, history: [Mirror], earlier: [[Str]], step: [Str], fa
   @apply(fact.words().list())
   if step is ["RAISE" | "SMOOTH", name, revision, ..] {
     seen = table_seen(name, history[index(revision)], earlier)
+    expect_no_stray_change(seen, before[name], @tables[name], step)
     if step[0] == "RAISE" {
       expect_increase(seen, before[name], @tables[name], step)
     } else {
