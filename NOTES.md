@@ -1,9 +1,6 @@
 # Notes
 
 ## Open questions
-- **What if a point that I selected was removed before my RAISE or SMOOTH arrived?** The ticket doesn't
-  say. To keep rules 4, 5 and 12, the edit is refused as `stale` if it could no longer land in full. It
-  could instead be made on the cells that remain, but then OK might mean that nothing was raised.
 - **May a table's old axes be forgotten?** An edit may name a revision of any age, so all are kept until
   the table is dropped. With REMOVE there's no bound on how many, and README.md gives their cost.
 
@@ -28,15 +25,18 @@
 13. TRY changes nothing, and tells me exactly what BATCH would do at that revision.
 14. Removing a point leaves every other point and cell as it was, in every table and every set.
 15. If I insert a point and remove it straight away, my table is exactly as it was before.
+16. My accepted RAISE or SMOOTH changes no output at or beyond the points that I saw next to my
+    selection, whatever was inserted or removed meanwhile.
 
 ## Other rules
 - An axis point can't be moved. One that isn't on the axis gets `missing` from REMOVE, even if the axis
   has only one.
-- An older RAISE or SMOOTH is refused as `stale` if the first or last point that it selected on an axis
-  is gone, and the axis still has a point beyond that end. Other removals don't stop it, and a point
-  that was inserted again counts as the same one.
-- A point that was inserted beside an older increase gets the share that it would have had if the
-  increase had come first, to within rounding.
+- An older RAISE or SMOOTH is refused as `stale` if a point next to its selection is gone, on either
+  side of either axis. "Next to" goes by the points that its columns and rows count. It's also refused
+  if the first or last point that it selected on an axis is gone, and the axis still has a point beyond
+  that end. Other removals don't stop it, and a point that was inserted again counts as the same one.
+- A cell's share of an older increase is how much the output there would have risen on the axes that
+  its author saw, even if one of those points was removed and inserted again.
 - An older SMOOTH blends today's cells in its region with today's neighbours, including increases and
   points that its author hadn't seen. Each cell keeps half of its value, and takes a quarter from its
   neighbours on each axis. At the end of an axis, that quarter is its own.

@@ -81,9 +81,11 @@ interpolated bilinearly, and are flat beyond the ends of an axis. Names are 1 to
 | `SHOW`, `REVIEW set` | Replies `OK revision n`, and then n facts about the present or the set. |
 | `WATCH`, `WATCH revision` | Turns on the feed, from a snapshot or from after that revision. |
 
-**An older RAISE or SMOOTH** is carried across removals too, if it can still land in full. It gets
-`ERR stale` if the first or last point that it selected on an axis is gone, and the axis still has a
-point beyond that end. Look at the table, and select again.
+**An older RAISE or SMOOTH** is carried across removals too, if it can still land in full, and nowhere
+else. It gets `ERR stale` in these cases, and then you should look at the table and select again:
+- A point next to its selection is gone, on either side of either axis.
+- The first or last point that it selected on an axis is gone, and the axis still has a point beyond
+  that end.
 
 **A batch** is one line, of up to 64 KB like any other. Its steps run in order, and limits and
 relations are judged only on the end result, by those that are declared at the end. So two tables that
@@ -157,8 +159,8 @@ seen before the restore.
 - REMOVE takes just that point off its axis, and leaves every other point and cell as it was.
 - RAISE adds all of its amount to each stored cell and each output in the selected region. It adds
   nothing to a cell at or beyond the next points that its author saw, and a part to one in between.
-  If one of those next points has been removed, outputs beyond it can change too, and the part may
-  differ from what the cell would have got if the RAISE had come first.
+- An accepted RAISE or SMOOTH changes no output at or beyond those next points, whatever has been
+  inserted or removed.
 - SMOOTH gives each stored cell in its region the exact blend that NOTES.md describes, rounded once
   with a tie going up, and changes no other. A cell stays within the range that it and its four
   neighbours had. An even slope is left alone, and an upward spike that isn't on the table's edge
@@ -176,9 +178,10 @@ seen before the restore.
 - A valid command is accepted: one that names things that exist, has room, and breaks no rule. So is a
   batch whose steps can each run, if its end result keeps the limits and relations. Which refusal any
   other batch gets is only tested.
-- Removing points that an older RAISE or SMOOTH didn't select never makes it `stale`, unless its own
-  batch leaves it no points to count on an axis, or more than 64. If a selected point was removed and
-  the edit can still land in full, that it's accepted is only tested.
+- Removing points that an older RAISE or SMOOTH didn't select, and that aren't next to its selection,
+  never makes it `stale`, unless its own batch leaves it no points to count on an axis, or more than
+  64. If a selected point was removed and the edit can still land in full, that it's accepted is only
+  tested.
 - If an INSERT is followed straight away by a REMOVE of that point, every table has the points, cells
   and limits that it had before. The REMOVE is accepted if the relations held exactly, with no help
   from rounding, before the INSERT. The server checks them that way, but it isn't proved that they

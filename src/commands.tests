@@ -524,9 +524,10 @@ test "a table keeps its limits when a point is removed" {
 
 test "a step doesn't count a point that its batch removed, but does count one that a colleague did" {
   expect fan_after([
+    "INSERT fan temperature 90",
     "REMOVE fan temperature 60",
-    "BATCH REMOVE fan temperature 80 ; REMOVE fan speed 0 ; RAISE fan 1 1 0 8",
-  ]) == "100 100 68"
+    "BATCH REMOVE fan temperature 80 ; REMOVE fan speed 0 ; RAISE fan 2 2 0 8",
+  ]) == "90,100 100 40,68"
 }
 
 test "a batch may insert a point that a colleague removed, or remove one that they inserted" {
@@ -554,8 +555,8 @@ test "a step is stale if its batch would empty or overfill an axis of the revisi
 
 test "an older increase that still fits gives the same table as if it had come before a removal" {
   (raise, remove) = each(
-    ("RAISE fan 1 1 0 8", "REMOVE fan temperature 60"),
-    ("RAISE fan 1 2 1 8", "REMOVE fan temperature 80"),
+    ("RAISE fan 1 2 0 8", "REMOVE fan temperature 60"),
+    ("RAISE fan 1 0 1 8", "REMOVE fan temperature 100"),
     ("RAISE fan 1 0-2 0 8", "REMOVE fan temperature 80"),
     ("RAISE fan 1 1-2 0 8", "REMOVE fan temperature 100"),
     ("RAISE fan 1 1 0-1 8", "REMOVE fan speed 0"),
@@ -587,7 +588,7 @@ test "an older edit lands on a point that was removed and inserted again" {
 
 test "an older SMOOTH blends with the neighbours that are left" {
   var state =
-    state_after(["CREATE s 0,1,2,3 0 0,8,8,0", "REMOVE s temperature 1", "SMOOTH s 1 2 0"])
+    state_after(["CREATE s 0,1,2,3 0 0,8,8,0", "REMOVE s temperature 1", "SMOOTH s 1 0-2 0"])
   expect send(edit state, "SHOW") == "OK 3 1\nTABLE s 0,2,3 0 0,6,0"
 }
 
@@ -632,4 +633,17 @@ test "a batch may remove the point next to its own selection" {
   expect send(edit state, "RAISE fan 1 0 2 10") == "ERR stale {neighbour_is_gone}"
   expect send(edit state, "RAISE fan 1 0 3 10") == "OK 3"
   expect send(edit state, "SHOW") == "OK 3 1\nTABLE fan 60 0,100,150 0/50/70"
+}
+
+test "an older edit needs the next point on both sides of both axes" {
+  (point, cells) = each(
+    ("temperature 60", "1 0"),
+    ("temperature 80", "2 1"),
+    ("temperature 100", "0-1 0"),
+    ("speed 0", "1 1"),
+    ("speed 100", "0-2 0"),
+  )
+  var state = state_after([create_fan, "REMOVE fan {point}"])
+  step = each("RAISE fan 1 {cells} 8", "SMOOTH fan 1 {cells}")
+  expect send(edit state, step) == "ERR stale {neighbour_is_gone}"
 }

@@ -213,8 +213,15 @@ fn edit_cells(
 ) -> Text {
   before = state.table_named(selection.name).grid
   region = region_of(state, earlier, selection)
-  if not region.fits(before.axes) {
+  if not region.lands_in_full(before.axes) {
     fail Rejection(:stale, "a selected point was removed after revision {selection.seen}")
+  }
+
+  if not region.keeps_neighbours(before.axes) {
+    fail Rejection(
+      :stale,
+      "a point next to the selection was removed after revision {selection.seen}",
+    )
   }
 
   after = edited(before, region)

@@ -96,7 +96,7 @@ pub proof fn removal_undoes_insertion(
 
 // Adds `amount` to a region, which may have been selected on older axes. What's added is the change
 // in output that its author would have seen, so a point that was inserted on the slope beside the
-// region gets its share, as it would have if the increase had come first.
+// region gets its share.
 pub fn raised(grid: Grid, region: Region, amount: Fixed) -> Grid {
   claim if succeeds { is_raised(grid, result, region, amount) }
   claim succeeds == every row, speed in grid.axes.speed.points {

@@ -718,8 +718,8 @@ test "removals are made, refused, batched, repeated and fed to an editor" {
 
 test "an increase that races a removal lands on its own point or is refused" {
   with_server(() => {
-    expect send("ann", create_fan) == "OK 1"
-    requests = ["REMOVE fan temperature 80", "RAISE fan 1 1 0 4", "RAISE fan 1 2 0 6"]
+    expect send("ann", "CREATE fan 60,80,100,120 0 0,40,100,100") == "OK 1"
+    requests = ["REMOVE fan temperature 60", "RAISE fan 1 0 0 4", "RAISE fan 1 2 0 6"]
     replies = simulate(only: [], () => tasks.map_index(3, i => send(engineers[i], requests[i])))
     if replies[1] == "ERR stale a selected point was removed after revision 1" {
       expect replies.sorted()[1..] == ["OK 2", "OK 3"]
@@ -727,7 +727,22 @@ test "an increase that races a removal lands on its own point or is refused" {
       expect replies.sorted() == ["OK 2", "OK 3", "OK 4"] and replies[1] < replies[0]
     }
 
-    expect send("ann", "SHOW").lines()[1..] == ["TABLE fan 60,100 0,100 0,106/0,60"]
+    expect send("ann", "SHOW").lines()[1..] == ["TABLE fan 80,100,120 0 40,106,100"]
+  })
+}
+
+test "an increase that races a move of the point next to it comes first or is refused" {
+  with_server(() => {
+    expect send("ann", "CREATE fan 60,80,100 0 0,40,100") == "OK 1"
+    requests = ["RAISE fan 1 1 0 10", "REMOVE fan temperature 100\nINSERT fan temperature 95"]
+    replies = simulate(only: [], () => tasks.map_index(2, i => send(engineers[i], requests[i])))
+    wait(1s)
+    if replies[0] == "OK 2" {
+      expect send("cy", "SHOW") == "OK 4 1\nTABLE fan 60,80,95 0 0,50,50"
+    } else {
+      expect replies[0] == "ERR stale a point next to the selection was removed after revision 1"
+      expect send("cy", "SHOW") == "OK 3 1\nTABLE fan 60,80,95 0 0,40,40"
+    }
   })
 }
 

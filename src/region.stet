@@ -24,13 +24,19 @@ pub spec fn Extent.reaches(self, at: Fixed) -> Bool {
 
 // Whether the outputs in the extent still come only from cells in it. If one of its ends has been
 // removed, they also come from any point beyond that end.
-pub fn Extent.fits(self, present: Axis) -> Bool {
-  // An edit is never refused while all the points that it selected are there.
+fn Extent.lands_in_full(self, present: Axis) -> Bool {
+  // It does while all the points that were selected are there.
   claim if @axis.points.all(point => present.points.has(point) or not @contains(point)) { result }
 
   (first, last) = (@axis.points[@indexes.first], @axis.points[@indexes.last])
   (present.points.has(first) or first < present.points[0])
     and (present.points.has(last) or last > present.points[present.size() - 1])
+}
+
+// Without the next point on each side, a change to the extent would spread to outputs beyond it.
+fn Extent.keeps_neighbours(self, present: Axis) -> Bool {
+  (@indexes.first == 0 or present.points.has(@axis.points[@indexes.first - 1]))
+    and (@indexes.last == @axis.size() - 1 or present.points.has(@axis.points[@indexes.last + 1]))
 }
 
 pub data Region { temperatures: Extent, speeds: Extent }
@@ -77,8 +83,30 @@ pub fn Region.contains(self, temperature: Fixed, speed: Fixed) -> Bool {
   @temperatures.contains(temperature) and @speeds.contains(speed)
 }
 
-pub fn Region.fits(self, present: Axes) -> Bool {
-  @temperatures.fits(present.temperature) and @speeds.fits(present.speed)
+pub fn Region.lands_in_full(self, present: Axes) -> Bool {
+  @temperatures.lands_in_full(present.temperature) and @speeds.lands_in_full(present.speed)
+}
+
+pub fn Region.keeps_neighbours(self, present: Axes) -> Bool {
+  @temperatures.keeps_neighbours(present.temperature) and @speeds.keeps_neighbours(present.speed)
+}
+
+// Whether an edit of the region can be carried to these axes.
+pub spec fn Region.fits(self, present: Axes) -> Bool {
+  @lands_in_full(present) and @keeps_neighbours(present)
+}
+
+// **An edit fits while the points that it selected, and those next to them, are there.**
+pub proof fn other_removals_leave_a_fit(region: Region, present: Axes) {
+  require region.temperatures.has_lost_no_nearby_point(present.temperature)
+  require region.speeds.has_lost_no_nearby_point(present.speed)
+  claim region.fits(present)
+}
+
+spec fn Extent.has_lost_no_nearby_point(self, present: Axis) -> Bool {
+  every index, point in @axis.points {
+    if @indexes.first - 1 <= index <= @indexes.last + 1 { present.points.has(point) }
+  }
 }
 
 pub spec fn Region.reaches(self, temperature: Fixed, speed: Fixed) -> Bool {

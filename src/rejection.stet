@@ -13,7 +13,7 @@ pub type Reason =
   | unapproved  // The set hasn't been approved.
   | used        // Something else depends on what it would remove.
   | range       // An output would go out of the range of a number.
-  | stale       // The revision is from before the table was created, or for PROPOSE, an edit.
+  | stale       // What it names has changed too much since that revision.
   | full        // A quota has been reached.
 
 pub data Rejection { reason: Reason, detail: Text }
