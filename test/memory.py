@@ -1,0 +1,70 @@
+#!/usr/bin/env python3
+# Runs the built server when it's short of memory, which a simulation can't show.
+import contextlib
+import tempfile
+from concurrent.futures import ThreadPoolExecutor
+
+from harness import Engineer, create, start_server
+
+
+@contextlib.contextmanager
+def server_with(memory):
+    with tempfile.TemporaryDirectory(dir=".") as data:
+        server = start_server(data, STET_MEMORY=memory)
+        try:
+            yield
+        finally:
+            server.kill()
+            server.wait()
+
+
+def at_once(work, items):
+    with ThreadPoolExecutor(len(items)) as pool:
+        return list(pool.map(work, items))
+
+
+# Returns the revision, or None if there's no room. Any other reply is wrong, and so is none at all.
+def write(engineer, request):
+    engineer.send(request)
+    reply = engineer.read()
+    assert reply[:1] == ["OK"] or reply[:2] == ["ERR", "down"], (request[:40], reply)
+    return reply[1] if reply[0] == "OK" else None
+
+
+def create_largest_tables(ann):
+    for number in range(64):
+        assert ann.ok(create(number, "-800000.125")) == [str(number + 1)]
+
+
+def check_drop_after_many_removals():
+    ann = Engineer("ann")
+    points = ",".join(str(point) for point in range(63))
+    ann.ok(f"CREATE fan {points} 0 {points}")
+
+    def move_points(number):
+        bob = Engineer("bob")
+        for _ in range(125):
+            bob.send("\n".join([f"INSERT fan speed {number}", f"REMOVE fan speed {number}"] * 50))
+            if any([bob.read()[0] != "OK" for _ in range(100)]):
+                return
+
+    at_once(move_points, range(1, 21))
+    assert ann.listing("TRY DROP fan") == [["DROP", "fan"]]
+    assert ann.ok("DROP fan") == ["250002"]
+    ann.ok("CREATE fan 0 0 0")
+
+
+def check_proposal_gets_a_reply():
+    ann = Engineer("ann")
+    create_largest_tables(ann)
+    while write(ann, "PROPOSE 64"):
+        pass
+
+
+for check, memory in [
+    (check_drop_after_many_removals, "64M"),
+    (check_proposal_gets_a_reply, "32M"),
+]:
+    print(check.__name__, memory, flush=True)
+    with server_with(memory):
+        check()
