@@ -61,9 +61,56 @@ def check_proposal_gets_a_reply():
         pass
 
 
+# Ever smaller writes use up the last of the room. The tables have to be the largest.
+def fill_memory(ann):
+    [revision, _] = ann.ok("TRY RAISE t0 64 0 0 0")
+    ann.read()
+    while write(ann, f"PROPOSE {revision}"):
+        pass
+    while write(ann, "RAISE t0 64 0-63 0-63 1"):
+        pass
+
+
+def check_every_request_gets_a_reply():
+    ann = Engineer("ann")
+    create_largest_tables(ann)
+    fill_memory(ann)
+    steps = [
+        " ; ".join(f"RAISE t{number} 64 0-63 0-63 1" for number in range(64)),
+        "SMOOTH t0 64 0-63 0-63",
+        "REMOVE t0 speed -999000.125",
+        "LIMIT t0 output -1000000 1000000",
+        "RELATE t1 t2 0",
+    ]
+    for request in ["PROPOSE 64", *steps[1:], *[f"BATCH {step}" for step in steps]]:
+        for prefix in ["", "ONCE k "]:
+            ann.send(prefix + request)
+            assert ann.read()[0] in ["OK", "ERR"]
+
+    # These only free memory, so they have to work.
+    assert ann.listing("TRY DROP t63") == [["DROP", "t63"]]
+    for request in ["DROP t63", "ONCE d DROP t62", "BATCH DROP t61 ; DROP t60", "DISCARD 65"]:
+        ann.ok(request)
+
+
+# The table has as many old axes as are kept, and they're as large as they can be.
+def check_drop_when_full():
+    ann = Engineer("ann")
+    create_largest_tables(ann)
+    for _ in range(510):
+        ann.ok("REMOVE t1 speed -998999.125")
+        ann.ok("INSERT t1 speed -998999.125")
+    fill_memory(ann)
+    assert ann.listing("TRY DROP t1") == [["DROP", "t1"]]
+    ann.ok("DROP t1")
+
+
 for check, memory in [
     (check_drop_after_many_removals, "64M"),
     (check_proposal_gets_a_reply, "32M"),
+    (check_every_request_gets_a_reply, "32M"),
+    (check_every_request_gets_a_reply, "128M"),
+    (check_drop_when_full, "64M"),
 ]:
     print(check.__name__, memory, flush=True)
     with server_with(memory):
