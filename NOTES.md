@@ -54,8 +54,9 @@
   the number of steps, a step that can't be read, one that can't run, a limit, and a relation. The last
   two are judged only on the end result, by those that are declared at the end.
 - A line that's too long or isn't UTF-8 closes the connection, even if it begins with BATCH or TRY.
-- TRY doesn't foresee `ERR down` or `ERR unsure`. Under ONCE, a TRY that can't be read gets that
-  refusal, as a malformed SHOW does, and any other gets `ERR bad`.
+- TRY doesn't foresee `ERR down` or `ERR unsure`, but gets `ERR down` if it runs out of memory itself.
+  Under ONCE, a TRY that can't be read gets that refusal, as a malformed SHOW does, and any other gets
+  `ERR bad`.
 - A limit or a relation wins over a second increase, a removal, and the rounding of an inserted point.
   The request that would break it is refused.
 - A set has every table, and any engineer but its proposer may approve it.
@@ -70,7 +71,8 @@
   If memory is short while it's still reading a batch that's no longer kept, it's disconnected.
 - Revisions are used again after a restore from backup. Every editor then begins with a plain WATCH,
   and no request may name a revision that was seen before the restore.
-- When memory is full, a write that adds data gets `ERR down`, and so may SWITCH. Listings and sets are
+- When memory is full, a write that adds data gets `ERR down`, and so may SWITCH. It gets `ERR unsure`
+  if memory ran out as it was being saved. Listings and sets are
   still sent, unless they're too large for what's left. Then the connection ends with `ERR full` after
   30 seconds. For this, a TRY is as large as a listing of each step's whole table.
 - ONCE remembers each engineer's last 1,000 accepted keys. A refused command doesn't use up its key,

@@ -120,16 +120,18 @@ fn respond(
       state = database.state()
       if query is not :preview(_) { return queries.run(state, query) }
 
-      // A preview takes as long as a batch, so others are served meanwhile.
-      cores.compute(() => queries.run(state, query)) else fail listener.EndReason.aborted
+      // A preview takes as long as a batch, so others are served meanwhile. Like a batch, it can
+      // run out of memory.
+      tasks.isolated(() => cores.compute(() => queries.run(state, query)))
+        else fail listener.EndReason.aborted
     }
     :command(command) => {
       check_benches(command, roster)
-      save(command, state => commands.run(edit state, engineer, command))
+      save(state => commands.run(edit state, engineer, command))
     }
     :once(ticket, command) => {
       check_benches(command, roster)
-      save(command, state => commands.run_once(edit state, engineer, ticket, command))
+      save(state => commands.run_once(edit state, engineer, ticket, command))
     }
     :watch(none) => {
       mirror = :empty
@@ -158,22 +160,11 @@ fn check_benches(command: Command, roster: Roster) {
 }
 
 // Runs `change` on a draft of the State, and returns the reply once its edits are on disk.
-fn save(
-  command: Command,
-  change: pure fn(edit State) -> Revision fails Rejection uses nothing,
-) -> Text {
-  // A batch can run out of memory partway, which would otherwise end the connection.
-  revision = if command is :batch(_) {
-    tasks.isolated(() => commit(change))
-  } else {
-    commit(change)
-  }
-
+fn save(change: pure fn(edit State) -> Revision fails Rejection uses nothing) -> Text {
+  // A change can run out of memory partway, which would otherwise end the connection.
+  revision =
+    tasks.isolated(() => database.change(rules.no_caller(), (state, _) => change(edit state)))
   "OK {revision}"
-}
-
-fn commit(change: pure fn(edit State) -> Revision fails Rejection uses nothing) -> Revision {
-  database.change(rules.no_caller(), (state, _) => change(edit state))
 }
 
 fn unsaved_reply(had_no_effect: Bool) -> Text {

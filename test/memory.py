@@ -6,6 +6,11 @@ from concurrent.futures import ThreadPoolExecutor
 
 from harness import Engineer, create, start_server
 
+DOWN = [["ERR", "down"]]
+
+# Under 32 MB, a proposal can run out of memory after the store has begun to take it.
+DOWN_OR_UNSURE = [*DOWN, ["ERR", "unsure"]]
+
 
 @contextlib.contextmanager
 def server_with(memory):
@@ -24,10 +29,10 @@ def at_once(work, items):
 
 
 # Returns the revision, or None if there's no room. Any other reply is wrong, and so is none at all.
-def write(engineer, request):
+def write(engineer, request, refusals=DOWN):
     engineer.send(request)
     reply = engineer.read()
-    assert reply[:1] == ["OK"] or reply[:2] == ["ERR", "down"], (request[:40], reply)
+    assert reply[:1] == ["OK"] or reply[:2] in refusals, (request[:40], reply)
     return reply[1] if reply[0] == "OK" else None
 
 
@@ -57,15 +62,15 @@ def check_drop_after_many_removals():
 def check_proposal_gets_a_reply():
     ann = Engineer("ann")
     create_largest_tables(ann)
-    while write(ann, "PROPOSE 64"):
+    while write(ann, "PROPOSE 64", DOWN_OR_UNSURE):
         pass
 
 
 # Ever smaller writes use up the last of the room. The tables have to be the largest.
-def fill_memory(ann):
+def fill_memory(ann, refusals=DOWN):
     [revision, _] = ann.ok("TRY RAISE t0 64 0 0 0")
     ann.read()
-    while write(ann, f"PROPOSE {revision}"):
+    while write(ann, f"PROPOSE {revision}", refusals):
         pass
     while write(ann, "RAISE t0 64 0-63 0-63 1"):
         pass
@@ -74,7 +79,7 @@ def fill_memory(ann):
 def check_every_request_gets_a_reply():
     ann = Engineer("ann")
     create_largest_tables(ann)
-    fill_memory(ann)
+    fill_memory(ann, DOWN_OR_UNSURE)
     steps = [
         " ; ".join(f"RAISE t{number} 64 0-63 0-63 1" for number in range(64)),
         "SMOOTH t0 64 0-63 0-63",
