@@ -1,8 +1,7 @@
 # Notes
 
 ## Open questions
-- **May a table's old axes be forgotten?** An edit may name a revision of any age, so all are kept until
-  the table is dropped. With REMOVE there's no bound on how many, and README.md gives their cost.
+There are none.
 
 ## Rules that must always hold
 1. An axis always increases strictly.
@@ -42,6 +41,9 @@
   neighbours on each axis. At the end of an axis, that quarter is its own.
 - An edit that names a revision from before its table was created is refused as `stale`, unless an
   earlier step of its own batch created the table. One that's dropped and created again is new.
+- A RAISE or SMOOTH may be refused as `stale` once more than 1,000 revisions after the one that it names
+  have changed its table's axes, but never sooner for its age. Its own batch doesn't count, and nor does
+  one that left the axes as they were, unless that was saved before there was this limit.
 - A step's columns and rows count the points of the named revision, and those that earlier steps
   inserted, less those that earlier steps removed. If the earlier steps would take one of that
   revision's axes to no points or more than 64, the step is refused as `stale`. In a table that an

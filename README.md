@@ -86,6 +86,7 @@ else. It gets `ERR stale` in these cases, and then you should look at the table 
 - A point next to its selection is gone, on either side of either axis.
 - The first or last point that it selected on an axis is gone, and the axis still has a point beyond
   that end.
+- More than 1,000 revisions after the one that it names have changed its table's axes.
 
 **A batch** is one line, of up to 64 KB like any other. Its steps run in order, and limits and
 relations are judged only on the end result, by those that are declared at the end. So two tables that
@@ -140,8 +141,10 @@ There's room for 64 tables of 64 by 64 cells, 64 relations and 100 sets. The slo
 allow takes about 0.15 s, and the slowest batch about 0.2 s, in which other writes wait. A TRY takes as
 long as its batch, but others are served meanwhile. Give the server 1 GB of memory for all of that.
 The data takes up to 400 MB, of which 110 MB is the feed, and one large table can fill the feed.
-Each INSERT or REMOVE also keeps up to about 1 KB of old axes until its table is dropped, so every
-100,000 of them need up to 100 MB more.
+Each table also keeps its axes from before its latest 1,000 changes to them, which take up to 80 MB in
+all. Data from before that limit loses its excess a little at each edit of the table. If there's too
+much to DROP at once, the reply is `ERR down`, and a restart with more memory lets it through.
+
 When memory is full, SWITCH may be refused with `ERR down`, even for a rollback. To recover, DISCARD
 sets that no bench has until it's accepted, or restart the server with more memory. The limit is the
 container's or the machine's, unless you set one, as in `STET_MEMORY=2G`.

@@ -33,6 +33,15 @@ pub fn run(edit state: State, author: Name, command: Command) -> Revision {
     effects.is_carried_out(old state, state, author, command)
   }
 
+  // It records no other revision for the feed.
+  claim if succeeds {
+    every at: Revision {
+      if at != result and state.changes.row(at) is not none {
+        identical(state.changes.row(at), (old state).changes.row(at))
+      }
+    }
+  }
+
   // **A valid command is accepted,** unless it names a revision that's still to come.
   spec is_timely = effects.is_based_before(command, (old state).revision + 1)
   claim if succeeds { is_timely }
@@ -47,6 +56,7 @@ pub fn run(edit state: State, author: Name, command: Command) -> Revision {
 
   state.begin_revision()
   change = apply(edit state, author, command)
+  forget_old_axes(edit state, command)
   if command.is_edit() { state.mark_edit() }
   state.record(change)
   state.revision
@@ -152,4 +162,19 @@ fn apply(edit state: State, author: Name, command: Command) -> Change {
   }
 
   Change { author, fact }
+}
+
+// This waits until all the steps have run, or an earlier one could make a later one stale.
+fn forget_old_axes(edit state: State, command: Command) {
+  claim if (old state).knows_its_axes() {
+    state.knows_its_axes() and state.forgets_only_old_axes(old state)
+  }
+
+  for name in command.tables() {
+    invariant if (old state).knows_its_axes() {
+      state.knows_its_axes() and state.forgets_only_old_axes(old state)
+    }
+
+    state.forget_excess_axes(name)
+  }
 }

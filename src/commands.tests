@@ -647,3 +647,31 @@ test "an older edit needs the next point on both sides of both axes" {
   step = each("RAISE fan 1 {cells} 8", "SMOOTH fan 1 {cells}")
   expect send(edit state, step) == "ERR stale {neighbour_is_gone}"
 }
+
+// ## Old axes
+
+// Revisions 2 to 1001 each change the fan's axes, and leave them as they began.
+fn state_after_1000_axis_changes() -> State {
+  var state = state_after([create_fan])
+  for _ in 0..500 {
+    for verb in ["INSERT", "REMOVE"] {
+      expect send(edit state, "{verb} fan temperature 70") == "OK {state.revision}"
+    }
+  }
+
+  state
+}
+
+test "an edit is only stale for its age after more than 1,000 changes, not counting its own batch" {
+  var state = state_after_1000_axis_changes()
+  steps = "INSERT fan speed 50 ; RAISE fan 1 0 1 8"
+  expect send(edit state, "TRY {steps}")
+    == "OK 1001 2\nPOINT fan speed 1 50 0,30,80\nCELLS fan 0 1 8"
+  expect send(edit state, "BATCH {steps}") == "OK 1002"
+
+  for line in ["RAISE fan 1 0 0 1", "SMOOTH fan 1 0 0"] {
+    expect send(edit state, line) == "ERR stale the axes have changed too often after revision 1"
+  }
+
+  expect send(edit state, "RAISE fan 2 3 0 1") == "OK 1003"
+}

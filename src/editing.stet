@@ -242,6 +242,10 @@ fn region_of(state: State, earlier: [Step], selection: Selection) -> Region {
 
   past = state.axes_at(selection.name, selection.seen)
   seen = with_own_points(past, selection.name, earlier) else {
+    if past is none and state.has_full_history(selection.name) {
+      fail Rejection(:stale, "the axes have changed too often after revision {selection.seen}")
+    }
+
     if past is none {
       fail Rejection(:stale, "{selection.name} was created after revision {selection.seen}")
     }

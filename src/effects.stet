@@ -13,7 +13,7 @@ import ./words { Name }
 pub spec fn is_carried_out(before: State, after: State, author: Name, command: Command) -> Bool {
   after.revision == before.revision + 1
     and contents_follow(before, after, command)
-    and past_axes_follow(before, after, steps_of(command))
+    and past_axes_last(before, after, steps_of(command))
     and latest_edit_follows(before, after, command)
     and set_tables_follow(before, after, command)
     and set_relations_follow(before, after, command)
@@ -37,7 +37,7 @@ pub spec fn batch_follows(before: State, after: State, steps: [Step]) -> Bool {
     any last: State {
       first.has_same_workspace(before)
         and steps_follow(first, last, steps)
-        and last.has_same_workspace(after)
+        and after.has_same_contents(last)
     }
   }
 }
@@ -119,8 +119,23 @@ pub spec fn axes_seen(named: Axes?, name: Name, earlier: [Step]) -> Axes? {
   }
 }
 
-// **What's recalled of an earlier revision never changes,** until the table is dropped. It was true
-// at that revision, by `State.knows_its_axes`.
+// **What's recalled of an earlier revision never changes,** until the table is dropped or outgrows
+// it. It was true at that revision, by `State.knows_its_axes`.
+pub spec fn past_axes_last(before: State, after: State, steps: [Step]) -> Bool {
+  every name: Name {
+    every at: Revision {
+      if at < after.revision {
+        if steps.has(:drop(name)) {
+          after.recalled_axes(name, at) is none
+        } else {
+          after.recalls_or_has_outgrown(before, name, at)
+        }
+      }
+    }
+  }
+}
+
+// While a command's steps run, nothing is forgotten for its age.
 pub spec fn past_axes_follow(before: State, after: State, steps: [Step]) -> Bool {
   every name: Name {
     if steps.has(:drop(name)) {

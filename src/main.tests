@@ -746,6 +746,22 @@ test "an increase that races a move of the point next to it comes first or is re
   })
 }
 
+test "an increase is carried across 1,000 changes to its axes, and a restart" {
+  set_time_limit(120s)
+  with_server(() => {
+    expect send("ann", "CREATE fan 60,80,100 0 0,40,100") == "OK 1"
+    requests = "INSERT fan temperature 70\nREMOVE fan temperature 70\n".repeat(499)
+    replies = write_bytes_until("bob", requests, 50s, reply => reply.bytes().ends_with("OK 999\n"))
+    expect replies.bytes().ends_with("OK 999\n")
+    expect send("bob", "INSERT fan temperature 70") == "OK 1000"
+    expect send("bob", "INSERT fan temperature 90") == "OK 1001"
+
+    restart()
+    expect send("ann", "RAISE fan 1 1 0 10") == "OK 1002"
+    expect send("ann", "SHOW") == "OK 1002 1\nTABLE fan 60,70,80,90,100 0 0,25,50,75,100"
+  })
+}
+
 test "when all the points of an axis are removed at once, one is left" {
   with_server(() => {
     expect send("ann", "CREATE fan 0,1,2 0 10,11,12") == "OK 1"

@@ -54,6 +54,15 @@ pub fn Step.table(self) -> Name? {
   }
 }
 
+// Returns that table for each of the command's steps.
+pub fn Command.tables(self) -> List<Name> {
+  match self {
+    :single(step) if step.table() is some(name) => [name]
+    :batch(steps) => steps.filter_map(step => step.table())
+    else => []
+  }
+}
+
 // An edit makes a proposal of any earlier revision stale, even if it changes nothing.
 pub fn Command.is_edit(self) -> Bool {
   self is not :propose(_) | :approve(_) | :switch(_, _) | :discard(_)

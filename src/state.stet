@@ -16,6 +16,13 @@ const max_tables = 64
 const max_relations = 64
 const kept_changes = 2_000
 
+// An edit may name a revision after which this many have changed its table's axes.
+const kept_axis_changes = 1_000
+
+// Older data may have any number of past axes, and there isn't memory to forget them all at once.
+// At this rate, the longest batch forgets about as many as a DROP.
+const axes_forgotten_per_step = 16
+
 // Counts the accepted changes, from 0 in a new store.
 pub type Revision = distinct Int
 
@@ -49,8 +56,7 @@ pub type State {
   // The gap between each related pair of tables, by the lower one's name and the upper one's.
   pub readonly relations: store.Table<(Name, Name), Fixed> = store.Table(),
 
-  // All the axes that each table has had, by the revision that made them. An edit may name a
-  // revision of any age, so they're kept until the table is dropped.
+  // The latest axes that each table has had, by the revision that made them.
   past_axes: store.Table<(Name, Revision), Axes> = store.Table(),
 
   // The latest changes, for editors to catch up on.
@@ -340,12 +346,18 @@ pub spec fn State.keeps_limits_of(self, name: Name) -> Bool {
 // ## Past axes
 
 // Returns the axes that a table had at an earlier revision than the one that's being made, or none
-// if it was created after that.
+// if it was created after that or they've been forgotten.
 pub fn State.axes_at(self, name: Name, revision: Revision) -> Axes? {
   claim succeeds == (revision < @revision)
   claim if succeeds and @knows_its_axes() { result == @recalled_axes(name, revision) }
 
   @check_is_past(revision)
+  @find_axes(name, revision)
+}
+
+fn State.find_axes(self, name: Name, revision: Revision) -> Axes? {
+  claim if @has_no_future_axes() { result == @recalled_axes(name, revision) }
+
   keys = @past_axes.all().under(name).through((name, revision)).reversed().limit(1).keys()
   prove every key in keys { key.0 == name and key.1 <= revision }
   prove every made: Revision {
@@ -373,11 +385,61 @@ fn State.remember_axes(edit self, name: Name, axes: Axes) {
       }
     }
   } by {
-    new_row_is_latest(old @past_axes, @past_axes, name, @revision, other, at)
+    last_row_decides(old @past_axes, @past_axes, name, @revision, other, at)
   }
 
-  // In a batch, these replace any axes that an earlier step made.
-  @past_axes.put((name, @revision), axes)
+  // In a batch, these replace any axes that an earlier step made. If they undo those, the revision
+  // hasn't changed the axes, and mustn't push older ones out.
+  if @past_axes.has((name, @revision)) and @find_axes(name, @revision - 1) == axes {
+    @past_axes.remove((name, @revision))
+  } else {
+    @past_axes.put((name, @revision), axes)
+  }
+}
+
+pub fn State.forget_excess_axes(edit self, name: Name) {
+  claim if (old self).knows_its_axes() { @knows_its_axes() and @forgets_only_old_axes(old self) }
+
+  for _ in 0..axes_forgotten_per_step {
+    invariant if (old self).knows_its_axes() {
+      @knows_its_axes() and @forgets_only_old_axes(old self)
+    }
+
+    // One row has the axes from before those changes.
+    if @past_axes.count_under(name) <= kept_axis_changes + 1 { return }
+    @forget_oldest_axes(name)
+  }
+}
+
+fn State.forget_oldest_axes(edit self, name: Name) {
+  claim if (old self).knows_its_axes() { @knows_its_axes() }
+  claim if (old self).knows_its_axes() and (old @past_axes).count_in(:under(name)) > 1_001 {
+    @forgets_only_old_axes(old self)
+  }
+
+  keys = @past_axes.all().under(name).limit(2).keys()
+  [oldest, next] = keys[..] else panic("a table's present axes are never forgotten")
+  prove oldest.0 == name and next.0 == name and oldest.1 < next.1
+  prove every made: Revision {
+    if @past_axes.row((name, made)) is not none { made == oldest.1 or made >= next.1 }
+  }
+
+  @past_axes.remove(oldest)
+  prove every other: Name {
+    every at: Revision {
+      if (old self).has_no_future_axes() {
+        @recalled_axes(other, at)
+          == if other == name and at < next.1 { none } else { (old self).recalled_axes(other, at) }
+      }
+    }
+  } by {
+    oldest_row_is_forgotten(old @past_axes, @past_axes, name, next.1, other, at)
+  }
+}
+
+// Whether any of the table's past axes may have been forgotten for their age.
+pub fn State.has_full_history(self, name: Name) -> Bool {
+  @past_axes.count_under(name) > kept_axis_changes
 }
 
 fn State.forget_axes(edit self, name: Name) {
@@ -407,7 +469,7 @@ fn State.forget_axes(edit self, name: Name) {
   }
 }
 
-// This is none if the table doesn't exist, or was created after that revision.
+// This is none if the table doesn't exist, was created after that revision, or has outgrown it.
 pub spec fn State.recalled_axes(self, name: Name, revision: Revision) -> Axes? {
   latest_axes(@past_axes, name, revision)
 }
@@ -428,6 +490,28 @@ pub spec fn State.knows_its_axes(self) -> Bool {
 pub spec fn State.recalls_same_past(self, before: State, name: Name) -> Bool {
   every at: Revision {
     if at < @revision { @recalled_axes(name, at) == before.recalled_axes(name, at) }
+  }
+}
+
+// Whether more than 1,000 later revisions have given the table new axes.
+pub spec fn State.has_outgrown(self, name: Name, at: Revision) -> Bool {
+  @past_axes.count_in(:under(name)) > 1_000 and every made: Revision {
+    if @past_axes.row((name, made)) is not none { made > at }
+  }
+}
+
+// **Past axes are never forgotten sooner than that,** and never recalled wrongly.
+pub spec fn State.recalls_or_has_outgrown(self, before: State, name: Name, at: Revision) -> Bool {
+  @recalled_axes(name, at) == before.recalled_axes(name, at)
+    or (@recalled_axes(name, at) is none and @has_outgrown(name, at))
+}
+
+pub spec fn State.forgets_only_old_axes(self, before: State) -> Bool {
+  every name: Name {
+    every at: Revision {
+      @recalls_or_has_outgrown(before, name, at)
+        and if before.has_outgrown(name, at) { @has_outgrown(name, at) }
+    }
   }
 }
 

@@ -122,3 +122,20 @@ test "a table's old axes are kept for just 1,000 changes to them, whatever else 
       == if fan - temperature <= 1_000 { some(grid_at(temperature).axes) } else { none }
   }
 }
+
+test "data that was saved with more old axes than that loses a few at each edit" {
+  var state = State.new()
+  run_line(edit state, "CREATE fan 0 0 0")
+  for temperature in 1..=1_020 {
+    state.begin_revision()
+    state.replace_grid("fan", grid_at(temperature))
+    state.record(Change { author: "ann", fact: "moved" })
+  }
+
+  for left in [1_005, 1_001, 1_001] {
+    run_line(edit state, "RAISE fan 1021 0 0 1")
+    expect state.past_axes.count_under("fan") == left
+  }
+
+  expect state.axes_at("fan", 20) is none and state.axes_at("fan", 21) == grid_at(20).axes
+}
