@@ -1,10 +1,11 @@
 #!/usr/bin/env python3
 # Runs the built server when it's short of memory, which a simulation can't show.
 import contextlib
+import socket
 import tempfile
 from concurrent.futures import ThreadPoolExecutor
 
-from harness import Engineer, create, start_server
+from harness import PORT, TOKENS, Engineer, create, start_server
 
 DOWN = [["ERR", "down"]]
 
@@ -110,12 +111,64 @@ def check_drop_when_full():
     ann.ok("DROP t1")
 
 
+class Bench:
+    def __init__(self):
+        self.socket = socket.create_connection(("127.0.0.1", PORT), timeout=10)
+        self.socket.sendall(f"BENCH {TOKENS['rig']}\n".encode())
+        self.lines = (line.split() for line in self.socket.makefile() if line != "IDLE\n")
+        assert next(self.lines) == ["OK", "rig"]
+
+    def expect_set(self, set_id):
+        assert next(self.lines) == ["BEGIN", set_id, "64"]
+        for table in TABLES_OF_SET[set_id]:
+            assert next(self.lines) == ["LOAD", set_id, *table]
+        assert next(self.lines) == ["END", set_id]
+
+
+def largest_tables(first_cell):
+    tables = sorted(create(number, "-800000.125").split()[1:] for number in range(64))
+    tables[0][3] = tables[0][3].replace("-800000.125", first_cell, 1)
+    return tables
+
+
+TABLES_OF_SET = {"65": largest_tables("-800000.125"), "68": largest_tables("-799999.125")}
+
+
+def run_bad_set(ann, bob):
+    create_largest_tables(ann)
+    assert ann.ok("PROPOSE 64") + bob.ok("APPROVE 65") + ann.ok("RAISE t0 64 0 0 1") == ["65", "66", "67"]
+    assert ann.ok("PROPOSE 67") + bob.ok("APPROVE 68") + bob.ok("SWITCH 68 rig") == ["68", "69", "70"]
+
+
+def check_rollback_when_full():
+    ann, bob = Engineer("ann"), Engineer("bob")
+    run_bad_set(ann, bob)
+    bench = Bench()
+    bench.expect_set("68")
+
+    sets = list(iter(lambda: write(ann, "PROPOSE 67"), None))
+    while not write(bob, "SWITCH 65 rig"):
+        bob.ok(f"DISCARD {sets.pop()}")
+    bench.expect_set("65")
+    Bench().expect_set("65")
+
+    editor = Engineer("bob")
+    editor.ok("WATCH")
+    [heading, _, count] = editor.read()
+    assert heading == "SNAPSHOT" and int(count) == 64 + len(sets) + 5
+    snapshot = [editor.read() for _ in range(int(count))]
+    assert snapshot[:64] == [["TABLE", *table] for table in TABLES_OF_SET["68"]]
+    assert snapshot[-1] == ["SWITCH", "65", "rig"]
+
+
 for check, memory in [
     (check_drop_after_many_removals, "64M"),
     (check_proposal_gets_a_reply, "32M"),
     (check_every_request_gets_a_reply, "32M"),
     (check_every_request_gets_a_reply, "128M"),
     (check_drop_when_full, "64M"),
+    (check_rollback_when_full, "256M"),
+    (check_rollback_when_full, "128M"),
 ]:
     print(check.__name__, memory, flush=True)
     with server_with(memory):
