@@ -3,6 +3,7 @@
 import contextlib
 import socket
 import tempfile
+import time
 from concurrent.futures import ThreadPoolExecutor
 
 from harness import PORT, TOKENS, Engineer, create, start_server
@@ -112,8 +113,8 @@ def check_drop_when_full():
 
 
 class Bench:
-    def __init__(self):
-        self.socket = socket.create_connection(("127.0.0.1", PORT), timeout=10)
+    def __init__(self, timeout=10):
+        self.socket = socket.create_connection(("127.0.0.1", PORT), timeout)
         self.socket.sendall(f"BENCH {TOKENS['rig']}\n".encode())
         self.lines = (line.split() for line in self.socket.makefile() if line != "IDLE\n")
         assert next(self.lines) == ["OK", "rig"]
@@ -161,6 +162,45 @@ def check_rollback_when_full():
     assert snapshot[-1] == ["SWITCH", "65", "rig"]
 
 
+# Checks the tables of a listing as they arrive, and returns its other facts.
+def read_listing(engineer, set_id):
+    [heading, _, count] = engineer.read()
+    assert heading in ["OK", "SNAPSHOT"]
+    for table in TABLES_OF_SET[set_id]:
+        assert engineer.read() == ["TABLE", *table]
+    return [engineer.read() for _ in range(int(count) - 64)]
+
+
+def check_every_read_when_full():
+    ann, bob = Engineer("ann"), Engineer("bob")
+    run_bad_set(ann, bob)
+    fill_memory(ann)
+
+    def read_all(request):
+        if request == "BENCH":
+            return Bench(timeout=60).expect_set("68")
+        reader = Engineer("bob")
+        reader.send(request)
+        if request == "WATCH":
+            assert reader.read() == ["OK"]
+        assert read_listing(reader, "68")[-1:] == ([] if request == "REVIEW 68" else [["SWITCH", "68", "rig"]])
+
+    at_once(read_all, ["BENCH", "SHOW", "REVIEW 68", "WATCH"] * 25)
+
+
+# The bench is still in the middle of the bad set when that's discarded, and memory fills again.
+def check_slow_bench_when_full():
+    ann, bob = Engineer("ann"), Engineer("bob")
+    run_bad_set(ann, bob)
+    bench = Bench()
+    bob.ok("SWITCH 65 rig")
+    bob.ok("DISCARD 68")
+    fill_memory(ann)
+    time.sleep(3)
+    bench.expect_set("68")
+    bench.expect_set("65")
+
+
 for check, memory in [
     (check_drop_after_many_removals, "64M"),
     (check_proposal_gets_a_reply, "32M"),
@@ -169,6 +209,9 @@ for check, memory in [
     (check_drop_when_full, "64M"),
     (check_rollback_when_full, "256M"),
     (check_rollback_when_full, "128M"),
+    (check_every_read_when_full, "64M"),
+    (check_every_read_when_full, "256M"),
+    (check_slow_bench_when_full, "128M"),
 ]:
     print(check.__name__, memory, flush=True)
     with server_with(memory):
