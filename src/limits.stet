@@ -13,18 +13,25 @@ pub type Kind = output | temperature_slope | speed_slope
 pub data Limit { kind: Kind, least: Fixed, most: Fixed }
 
 // A table may break its limits partway through a change, but not when it's saved
-// (`State.is_valid`).
-pub type Table { pub readonly grid: Grid, pub readonly limits: List<Limit> = [] }
+// (`State.is_valid`). Its copies share one grid, so a reader can hold all the tables in little
+// memory.
+pub type Table { pub readonly grid: Frozen<Grid>, pub readonly limits: List<Limit> = [] }
 
 pub Table is Bytes, Equal
 
-pub fn Table.new(take grid: Grid) -> Table { Table { grid } }
+pub fn Table.new(take grid: Grid) -> Table { Table { grid: Frozen.of(grid) } }
 
 pub fn Table.with_grid(self, take grid: Grid) -> Table {
   // An edit never removes a limit.
   claim result.grid == grid and result.limits == @limits
 
-  Table { grid, limits: @limits }
+  Table { grid: Frozen.of(grid), limits: @limits }
+}
+
+pub fn Table.with_own_grid(self) -> Table {
+  claim result == self
+
+  @with_grid(@grid.value)
 }
 
 // The limit replaces any other of its kind.

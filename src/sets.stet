@@ -94,7 +94,9 @@ pub fn Sets.propose(edit self, id: SetId, proposer: Name, take contents: Content
   if @statuses.size() >= max_sets { fail Rejection(:full, "there are {max_sets} sets") }
   @statuses.insert(id, Status { proposer })
   @relations.insert(id, contents.relations)
-  for (name, table) in contents.tables { @tables.insert((id, name), table) }
+
+  // Nothing is shared after a restart, so sets that only fit by sharing couldn't be loaded again.
+  for (name, table) in contents.tables { @tables.insert((id, name), table.with_own_grid()) }
 }
 
 pub fn Sets.approve(edit self, id: SetId, approver: Name) {
