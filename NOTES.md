@@ -26,6 +26,8 @@ There are none.
 15. If I insert a point and remove it straight away, my table is exactly as it was before.
 16. My accepted RAISE or SMOOTH changes no output at or beyond the points that I saw next to my
     selection, whatever was inserted or removed meanwhile.
+17. Once SWITCH gets OK, a bench that's connected and reading gets its whole set, even when saved data
+    has filled the memory.
 
 ## Other rules
 - An axis point can't be moved. One that isn't on the axis gets `missing` from REMOVE, even if the axis
@@ -74,9 +76,11 @@ There are none.
 - Revisions are used again after a restore from backup. Every editor then begins with a plain WATCH,
   and no request may name a revision that was seen before the restore.
 - When memory is full, a write that adds data gets `ERR down`, and so may SWITCH. It gets `ERR unsure`
-  if memory ran out as it was being saved. Listings and sets are
-  still sent, unless they're too large for what's left. Then the connection ends with `ERR full` after
-  30 seconds. For this, a TRY is as large as a listing of each step's whole table.
+  if memory ran out as it was being saved. Listings, snapshots and sets of any size are still sent.
+- A TRY waits until there's memory to list each step's whole table. After 30 seconds of that, the
+  connection ends with `ERR full`.
+- When memory is short, an engineer who reads nothing for 2 seconds in the middle of a listing, a
+  snapshot or a TRY's reply may be cut off. A bench always has its minute.
 - ONCE remembers each engineer's last 1,000 accepted keys. A refused command doesn't use up its key,
   and a key that comes with a different command is refused.
 - Requests may be sent in a burst, and no reply waits for a later write. A client may close its

@@ -2,7 +2,7 @@
 // switch. One that's slow skips ahead to its latest set.
 import server/listener
 import ./delivery
-import ./facts
+import ./output
 import ./rejection { Rejection }
 import ./sets { SetId }
 import ./state { database }
@@ -13,7 +13,7 @@ pub const heartbeat_interval = 10s
 
 pub fn serve(edit connection: listener.Connection, bench: Name) {
   // What's written out for a bench is just what `set_for` gave for that bench.
-  claim before delivery.text(id, tables) {
+  claim before delivery.lines_of(id, tables) {
     last sets.Sets.set_for(_, bench) returned some((found, all)) and found == id and all == tables
   }
 
@@ -23,14 +23,11 @@ pub fn serve(edit connection: listener.Connection, bench: Name) {
   // Any engineer's change ends the wait below, so it can't start the interval afresh each time.
   var next_heartbeat = Clock.monotonic() + heartbeat_interval
   loop {
-    saved = database.state().sets.benches.get(bench)
-    if saved != sent {
-      next = saved else panic("a bench always keeps a set")
-      connection.reserve_memory(facts.listing_memory(database.state().sets.number_count(next)))
-
+    if database.state().sets.benches.get(bench) != sent {
       // One read gives the id and the tables, so a switch can't come between them.
       (id, tables) = database.state().sets.set_for(bench) else panic("a bench always keeps a set")
-      connection.send(delivery.text(id, tables))
+      last = output.write(delivery.lines_of(id, tables), piece => connection.send(piece))
+      connection.send(last)
       sent = id
     }
 

@@ -1,3 +1,4 @@
+import ./helpers { text_of }
 import ./queries
 
 const create_fan = "CREATE fan 60,80,100 0,100 0,40,100/0,20,60"
@@ -12,7 +13,7 @@ fn send(edit state: State, line: Str, author: Name = "ann") -> Text {
 
 fn respond(edit state: State, line: Str, author: Name) -> Text {
   match protocol.parse(line) {
-    :query(query) => queries.run(state, query)
+    :query(query) => text_of(queries.run(state, query))
     :command(command) => "OK {run(edit state, author, command)}"
     :once(ticket, command) => "OK {run_once(edit state, author, ticket, command)}"
     :watch(_) => panic("WATCH needs a connection")

@@ -4,6 +4,7 @@ must only panic explicitly
 
 import ./grid { Grid }
 import ./limits { Table }
+import ./output { Line }
 import ./rejection { Rejection }
 import ./sets { SetId }
 import ./state { Revision }
@@ -15,14 +16,9 @@ pub type Message = begin(set: SetId, table_count: Size) | load(Part) | end(set: 
 
 pub const heartbeat = "IDLE\n"
 
-pub fn text(id: SetId, tables: [(Name, Table)]) -> Text {
-  var lines = "BEGIN {id} {tables.size}\n"
-  for (name, table) in tables {
-    lines.add("LOAD {id} {name} {words.grid_text(table.grid)}\n")
-  }
-
-  lines.add("END {id}\n")
-  lines
+pub fn lines_of(id: SetId, tables: [(Name, Table)]) -> List<Line> {
+  loads = tables.map(((name, table)) => Line { start: "LOAD {id} {name} ", grid: table.grid })
+  [Line { start: "BEGIN {id} {tables.size}" }] + loads + [Line { start: "END {id}" }]
 }
 
 pub fn parse(line: [u8]) -> Message {

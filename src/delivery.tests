@@ -1,4 +1,5 @@
 import ./fixed { Fixed }
+import ./helpers { text_of }
 
 // Returns the ids of the sets that these lines complete.
 fn sets_in(lines: Str) -> List<SetId> {
@@ -41,7 +42,7 @@ test "a bench ends up with every table that was sent, as it was sent" (
   })
 
   var arrival: Arrival? = none, received: WholeSet? = none
-  lines = text(7, tables)
+  lines = text_of(lines_of(7, tables))
   for line in lines.lines() {
     expect received is none
     received = receive(edit arrival, parse(line))

@@ -2,15 +2,16 @@
 // only what's on disk.
 import cores
 import error
+import net
 import tasks
 import server/config
 import server/listener
 import server/rules
 import ./commands
-import ./facts
 import ./feed
+import ./output { Line }
 import ./people { Roster }
-import ./protocol { Command }
+import ./protocol { Command, Step }
 import ./queries
 import ./rejection { Rejection }
 import ./state { database, Revision, State }
@@ -26,7 +27,7 @@ pub fn serve(edit connection: listener.Connection, roster: Roster, engineer: Nam
   loop {
     line = next_line(edit connection, edit mirror)
     reply = respond(edit connection, edit mirror, roster, engineer, line) catch e {
-      match e {
+      one_line(match e {
         // The client has lost its way, so its later lines mustn't run as commands.
         Rejection(refusal) if refusal.reason is :unknown =>
           return connection.send("{refusal.reply()}\n")
@@ -38,12 +39,45 @@ pub fn serve(edit connection: listener.Connection, roster: Roster, engineer: Nam
         tasks.StopReport(stop) if stop.reason is :memory => unsaved_reply(not stop.had_side_effect)
         tasks.StopReport(stop) => fail listener.EndReason.stopped(stop.reason)
         listener.EndReason(reason) => fail reason
-      }
+      })
     }
 
-    connection.send("{reply}\n")
+    send_lines(edit connection, reply)
   }
 }
+
+fn one_line(take text: Text) -> List<Line> { [Line { start: text }] }
+
+// A reader holds on to its tables after they've been edited or discarded. Enough of those would
+// fill the server, so one that has paused is cut off if memory runs short.
+fn send_lines(edit connection: listener.Connection, lines: [Line]) {
+  (socket, revision) = (connection.socket, database.state().revision)
+  last = output.write(
+    lines,
+    piece => tasks.cancel_when(
+      () => {
+        connection.send(piece)
+        connection.flush()  // In a burst, the pieces would pile up otherwise.
+      },
+      () => {
+        while wait_for_pause(socket)
+          and (database.state().revision == revision or config.has_memory_for_growth()) {}
+      },
+    ),
+  )
+  connection.send(last)
+}
+
+// Waits until the client has read nothing for 2 seconds. Returns false if that's canceled.
+fn wait_for_pause(socket: net.Conn) -> Bool {
+  loop {
+    before = bytes_read_by(socket)
+    if tasks.sleep(2s) is not :woke { return false }
+    if bytes_read_by(socket) == before { return true }
+  }
+}
+
+fn bytes_read_by(socket: net.Conn) -> Int { Net.bytes_written(socket) - Net.unacked_bytes(socket) }
 
 // Sends the feed, if it's on, until a request arrives.
 fn next_line(edit connection: listener.Connection, edit mirror: Mirror) -> List<u8> {
@@ -69,9 +103,9 @@ fn next_line(edit connection: listener.Connection, edit mirror: Mirror) -> List<
 fn send_update(edit connection: listener.Connection, mirror: Mirror) -> Revision {
   changes = if mirror is :at(seen) { feed.changes_after(database.state(), seen) } else { none }
   update = changes else {
-    connection.flush()
-    connection.reserve_memory(facts.listing_memory(database.state().number_count()))
-    feed.snapshot(database.state())
+    snapshot = feed.snapshot(database.state())
+    send_lines(edit connection, snapshot.lines)
+    return snapshot.revision
   }
 
   if update.rest.is_empty() {
@@ -108,23 +142,15 @@ fn respond(
   roster: Roster,
   engineer: Name,
   line: [u8],
-) -> Text {
+) -> List<Line> {
   request = protocol.parse(line)
 
   // In a burst, `send` holds earlier output back. All but a LOOKUP may wait for the disk or memory.
   if request is not :query(:lookup(_, _, _)) { connection.flush() }
 
   match request {
-    :query(query) => {
-      connection.reserve_memory(facts.listing_memory(queries.number_count(database.state(), query)))
-      state = database.state()
-      if query is not :preview(_) { return queries.run(state, query) }
-
-      // A preview takes as long as a batch, so others are served meanwhile. Like a batch, it can
-      // run out of memory.
-      tasks.isolated(() => cores.compute(() => queries.run(state, query)))
-        else fail listener.EndReason.aborted
-    }
+    :query(:preview(steps)) => preview(edit connection, steps)
+    :query(query) => queries.run(database.state(), query)
     :command(command) => {
       check_benches(command, roster)
       save(state => commands.run(edit state, engineer, command))
@@ -135,7 +161,7 @@ fn respond(
     }
     :watch(none) => {
       mirror = :empty
-      "OK"
+      one_line("OK")
     }
     :watch(some(seen)) => {
       if seen > database.state().revision {
@@ -143,9 +169,19 @@ fn respond(
       }
 
       mirror = :at(seen)
-      "OK"
+      one_line("OK")
     }
   }
+}
+
+// A preview takes as long as a batch, so others are served meanwhile. Like a batch, it can run out
+// of memory.
+fn preview(edit connection: listener.Connection, steps: List<Step>) -> List<Line> {
+  bytes = queries.preview_memory(database.state(), steps)
+  connection.reserve_memory(bytes)
+  state = database.state()
+  tasks.isolated(() => cores.compute(() => queries.run(state, :preview(steps))))
+    else fail listener.EndReason.aborted
 }
 
 // A misspelled name would leave the real bench on its old set. A bench that has lost its token can
@@ -160,11 +196,11 @@ fn check_benches(command: Command, roster: Roster) {
 }
 
 // Runs `change` on a draft of the State, and returns the reply once its edits are on disk.
-fn save(change: pure fn(edit State) -> Revision fails Rejection uses nothing) -> Text {
+fn save(change: pure fn(edit State) -> Revision fails Rejection uses nothing) -> List<Line> {
   // A change can run out of memory partway, which would otherwise end the connection.
   revision =
     tasks.isolated(() => database.change(rules.no_caller(), (state, _) => change(edit state)))
-  "OK {revision}"
+  one_line("OK {revision}")
 }
 
 fn unsaved_reply(had_no_effect: Bool) -> Text {

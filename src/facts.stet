@@ -3,13 +3,10 @@
 import ./fixed { Fixed }
 import ./grid { Direction, Grid }
 import ./limits { Limit }
+import ./output { Line }
 import ./sets { Contents, SetId }
 import ./state { State }
 import ./words { Name }
-
-// The memory that it takes to write out tables with this many numbers: 8 bytes to copy each, and up
-// to 13 in each of three copies of the text. The other facts fit in what every connection has.
-pub fn listing_memory(number_count: Size) -> Int { number_count * (8 + 3 * 13) }
 
 pub fn new_table(name: Name, grid: Grid) -> Text { "TABLE {name} {words.grid_text(grid)}" }
 
@@ -27,28 +24,31 @@ pub fn approval(id: SetId, approver: Name) -> Text { "APPROVED {id} {approver}" 
 
 pub fn switch(id: SetId, benches: [Name]) -> Text { "SWITCH {id} {benches.join(",")}" }
 
-pub fn of_contents(contents: Contents) -> List<Text> {
-  var lines = List<Text>()
+pub fn of_contents(contents: Contents) -> List<Line> {
+  var lines = List<Line>()
   for (name, table) in contents.tables {
-    lines.push(new_table(name, table.grid))
-    for declared in table.limits { lines.push(limit(name, declared)) }
+    lines.push(Line { start: "TABLE {name} ", grid: table.grid })
+    for declared in table.limits { lines.push(Line { start: limit(name, declared) }) }
   }
 
   for related in contents.relations {
-    lines.push(relation(related.lower, related.upper, related.gap))
+    lines.push(Line { start: relation(related.lower, related.upper, related.gap) })
   }
 
   lines
 }
 
-pub fn of_state(state: State) -> List<Text> {
+pub fn of_state(state: State) -> List<Line> {
   var lines = of_contents(state.contents())
   for (id, status) in state.sets.statuses.all().to_list() {
-    lines.push(proposal(id, status.proposer))
-    if status.approver is some(approver) { lines.push(approval(id, approver)) }
+    lines.push(Line { start: proposal(id, status.proposer) })
+    if status.approver is some(approver) { lines.push(Line { start: approval(id, approver) }) }
   }
 
-  for (bench, id) in state.sets.benches.all().to_list() { lines.push(switch(id, [bench])) }
+  for (bench, id) in state.sets.benches.all().to_list() {
+    lines.push(Line { start: switch(id, [bench]) })
+  }
+
   lines
 }
 

@@ -1,6 +1,7 @@
 // What a watching editor is sent. The feed is read from the saved changes, so it has each of them
 // in order, and a slow editor holds up nobody.
 import ./facts
+import ./output { Line }
 import ./queries
 import ./state { Revision, State }
 
@@ -10,10 +11,11 @@ const update_size = 32 << 10
 // has the other facts, so a slow editor gets them even once the feed has dropped that batch.
 pub data Update { text: Text, rest: List<Frozen<Text>> = [], revision: Revision }
 
-pub fn snapshot(state: State) -> Update {
-  lines = facts.of_state(state)
-  Update {
-    text: "{queries.listing("SNAPSHOT {state.revision}", lines)}\n",
+pub data Snapshot { lines: List<Line>, revision: Revision }
+
+pub fn snapshot(state: State) -> Snapshot {
+  Snapshot {
+    lines: queries.listing("SNAPSHOT {state.revision}", facts.of_state(state)),
     revision: state.revision,
   }
 }

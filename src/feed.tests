@@ -3,6 +3,7 @@
 // rules.
 import sim
 import ./commands
+import ./helpers { text_of }
 import ./protocol
 import ./state { Change }
 import ./words
@@ -74,7 +75,7 @@ fn Mirror.apply(edit self, fact: [Str]) {
 
 fn mirror_of_snapshot(state: State) -> Mirror {
   var mirror = Mirror {}
-  text = snapshot(state).text
+  text = text_of(snapshot(state).lines)
   for line in text.lines()[1..] { mirror.apply(line.words().list()) }
   mirror
 }
@@ -83,7 +84,7 @@ fn mirror_of_snapshot(state: State) -> Mirror {
 fn expect_frozen_sets(state: State, history: [Mirror]) {
   for id, _ in history[history.size - 1].sets {
     var reviewed = Mirror {}
-    text = queries.run(state, :review(Revision(index(id))))
+    text = text_of(queries.run(state, :review(Revision(index(id)))))
     for line in text.lines()[1..] { reviewed.apply(line.words().list()) }
     expect reviewed == Mirror { ..history[index(id)], sets: Map(), benches: Map() }
   }
@@ -348,7 +349,7 @@ fn random_request(revision: Int, mirror: Mirror) -> Text {
 
 fn reply_to_preview(state: State, steps: Str) -> Text {
   :query(query) = protocol.parse("TRY {steps}") else panic("TRY is a query")
-  queries.run(state, query) catch refusal { refusal.reply() }
+  text_of(queries.run(state, query)) catch refusal { refusal.reply() }
 }
 
 // Most steps that can't run are left out, or few batches would be accepted.

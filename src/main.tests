@@ -657,6 +657,30 @@ test "an editor that's stuck in a batch gets the rest of it before a reply or a 
   })
 }
 
+test "a reader that's stuck in a listing gets all of it as it was, whatever is removed meanwhile" {
+  with_server(() => {
+    axis = List.filled_by(64, i => "{i - 800_000}.125").join(",")
+    grid = "{axis} {axis} {List.filled_by(64, _ => axis).join("/")}"
+    for name in ["a", "b", "c"] { expect send("ann", "CREATE {name} {grid}").starts_with("OK") }
+    expect send("ann", "PROPOSE 3") == "OK 4"
+
+    tables = "TABLE a {grid}\nTABLE b {grid}\nTABLE c {grid}"
+    (request, expected): (Text, Text) = each(
+      ("SHOW", "OK 4 4\n{tables}\nSET 4 ann"),
+      ("REVIEW 4", "OK 4 3\n{tables}"),
+      (
+        "WATCH",
+        "OK\nSNAPSHOT 4 4\n{tables}\nSET 4 ann\nCHANGE 5 ann DROP c\nCHANGE 6 ann DISCARD 4",
+      ),
+    )
+    begun = write_bytes("bob", "{request}\n", 0s).bytes().utf8_lossy()
+    wait(1s)
+    expect send("ann", "DROP c") == "OK 5" and send("ann", "DISCARD 4") == "OK 6"
+    wait(30s)
+    expect begun == "" and receive("bob") == expected
+  })
+}
+
 fn expect_removals_leave_the_rest() {
   requests = [create_fan, "INSERT fan temperature 850", "REMOVE fan temperature 850"]
   for i, request in requests { expect send("ann", request) == "OK {i + 1}" }

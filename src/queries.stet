@@ -3,30 +3,32 @@ import ./axis
 import ./editing
 import ./facts
 import ./fixed
+import ./output { Line }
 import ./protocol { Query, Step }
 import ./state { State }
 import ./surface
 import ./words { Name }
 
 // Returns the reply.
-pub fn run(state: State, query: Query) -> Text {
+pub fn run(state: State, query: Query) -> List<Line> {
   match query {
     :show => listing("OK {state.revision}", facts.of_state(state))
     :review(id) => listing("OK {id}", facts.of_contents(state.sets.contents_of(id)))
-    :lookup(name, temperature, speed) =>
-      "OK {fixed.text(surface.output(state.table_named(name).grid, temperature, speed))}"
-    :preview(steps) => listing("OK {state.revision}", editing.preview(state, steps))
+    :lookup(name, temperature, speed) => {
+      found = surface.output(state.table_named(name).grid, temperature, speed)
+      [Line { start: "OK {fixed.text(found)}" }]
+    }
+    :preview(steps) => {
+      var lines = List<Line>()
+      for fact in take editing.preview(state, steps) { lines.push(Line { start: fact }) }
+      listing("OK {state.revision}", lines)
+    }
   }
 }
 
-// Counts the numbers in the tables that the reply lists.
-pub fn number_count(state: State, query: Query) -> Size {
-  match query {
-    :show => state.number_count()
-    :review(id) => state.sets.number_count(id)
-    :lookup(_, _, _) => 0
-    :preview(steps) => most_numbers_in(state, steps)
-  }
+// A number takes 8 bytes in the draft, and up to 13 in each of three copies of the facts.
+pub fn preview_memory(state: State, steps: [Step]) -> Size {
+  most_numbers_in(state, steps) * (8 + 3 * 13)
 }
 
 // A step's fact lists no more than its whole table, which earlier steps may have made larger.
@@ -45,8 +47,7 @@ fn most_numbers_in(state: State, steps: [Step]) -> Size {
 }
 
 // The first line ends with the number of lines that follow it.
-pub fn listing(heading: Str, lines: [Text]) -> Text {
-  var reply = "{heading} {lines.size}"
-  for line in lines { reply.add("\n{line}") }
-  reply
+pub fn listing(heading: Str, take lines: List<Line>) -> List<Line> {
+  lines.insert(0, Line { start: "{heading} {lines.size}" })
+  lines
 }

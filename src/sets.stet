@@ -54,11 +54,6 @@ fn Sets.tables_of(self, id: SetId) -> List<(Name, Table)> {
   rows.map((((_, name), table)) => (name, table))
 }
 
-// This is 0 for a set that doesn't exist.
-pub fn Sets.number_count(self, id: SetId) -> Size {
-  @tables.all().under(id).map(row => row.read(table => table.grid.number_count())).sum()
-}
-
 fn Sets.status_of(self, id: SetId) -> Status { @statuses.get(id) else fail no_such_set(id) }
 
 fn no_such_set(id: SetId) -> Rejection { Rejection(:missing, "there's no set {id}") }

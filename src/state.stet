@@ -196,10 +196,6 @@ pub fn State.contents(self) -> Contents {
   }
 }
 
-pub fn State.number_count(self) -> Size {
-  @tables.all().map(row => row.read(table => table.grid.number_count())).sum()
-}
-
 // ## Tables
 // An edit may break a limit or a relation. editing.stet checks those once a command's edits are
 // made.

@@ -72,7 +72,17 @@ pub fn numbers_text(numbers: [Fixed]) -> Text {
 pub fn rows_text(rows: [List<Fixed>]) -> Text { rows.map(row => numbers_text(row)).join("/") }
 
 pub fn grid_text(grid: Grid) -> Text {
-  temperatures = numbers_text(grid.axes.temperature.points)
-  speeds = numbers_text(grid.axes.speed.points)
-  "{temperatures} {speeds} {rows_text(grid.rows)}"
+  var text = ""
+  write_grid(grid, part => text.add(part))
+  text
+}
+
+// No part is longer than a row or an axis.
+pub fn write_grid<E>(grid: Grid, add: fn(Str) fails E) fails E {
+  add("{numbers_text(grid.axes.temperature.points)} ")
+  add("{numbers_text(grid.axes.speed.points)} ")
+  for index, row in grid.rows {
+    if index > 0 { add("/") }
+    add(numbers_text(row))
+  }
 }

@@ -201,6 +201,31 @@ def check_slow_bench_when_full():
     bench.expect_set("65")
 
 
+# Each reader pauses in a different version of all the tables. Together, those wouldn't fit.
+def check_paused_readers():
+    ann = Engineer("ann")
+    create_largest_tables(ann)
+    batch = "BATCH " + " ; ".join(f"RAISE t{number} 64 0 0 1" for number in range(64))
+    readers = [Engineer("bob") for _ in range(30)]
+    for reader in readers:
+        reader.socket.setsockopt(socket.SOL_SOCKET, socket.SO_RCVBUF, 65536)
+
+    # While there's room, a reader may pause, and still gets the tables that it asked for.
+    readers[0].send("SHOW")
+    readers[0].socket.recv(1, socket.MSG_PEEK)
+    ann.ok(batch)
+    time.sleep(5)
+    assert read_listing(readers[0], "65") == []
+
+    for reader in readers:
+        reader.send("SHOW\nSHOW")
+        reader.socket.recv(1, socket.MSG_PEEK)
+        deadline = time.monotonic() + 20
+        while not write(ann, batch):
+            assert time.monotonic() < deadline
+            time.sleep(0.5)
+
+
 for check, memory in [
     (check_drop_after_many_removals, "64M"),
     (check_proposal_gets_a_reply, "32M"),
@@ -212,6 +237,7 @@ for check, memory in [
     (check_every_read_when_full, "64M"),
     (check_every_read_when_full, "256M"),
     (check_slow_bench_when_full, "128M"),
+    (check_paused_readers, "64M"),
 ]:
     print(check.__name__, memory, flush=True)
     with server_with(memory):
