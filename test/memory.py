@@ -226,6 +226,34 @@ def check_paused_readers():
             time.sleep(0.5)
 
 
+# Each client sends a large read and an increase, and closes its sending side.
+def send_and_close(request):
+    ann = Engineer("ann")
+    create_largest_tables(ann)
+    clients = [Engineer("bob") for _ in range(60)]
+    for client in clients:
+        client.send(f"{request}\nRAISE t1 64 0 0 1")
+        client.socket.shutdown(socket.SHUT_WR)
+
+    def read_replies(client):
+        heading = client.read()
+        assert heading[::2] == ["OK", "64"], heading
+        assert all(len(client.read()[-1]) == 64 * 64 * 12 - 1 for _ in range(64))
+        assert client.read()[0] == "OK" and client.read() == []
+
+    at_once(read_replies, clients)
+    assert ann.ok("TRY RAISE t1 64 0 0 1") == ["124", "1"]
+    assert ann.read() == ["CELLS", "t1", "0", "0", "-799939.125"]
+
+
+def check_closing_after_show():
+    send_and_close("SHOW")
+
+
+def check_closing_after_try():
+    send_and_close("TRY " + " ; ".join(f"RAISE t{number} 64 0-63 0-63 1" for number in range(64)))
+
+
 for check, memory in [
     (check_drop_after_many_removals, "64M"),
     (check_proposal_gets_a_reply, "32M"),
@@ -238,6 +266,8 @@ for check, memory in [
     (check_every_read_when_full, "256M"),
     (check_slow_bench_when_full, "128M"),
     (check_paused_readers, "64M"),
+    (check_closing_after_show, "1G"),
+    (check_closing_after_try, "256M"),
 ]:
     print(check.__name__, memory, flush=True)
     with server_with(memory):
