@@ -13,6 +13,8 @@ DOWN = [["ERR", "down"]]
 # Under 32 MB, a proposal can run out of memory after the store has begun to take it.
 DOWN_OR_UNSURE = [*DOWN, ["ERR", "unsure"]]
 
+LARGEST_TRY = "TRY " + " ; ".join(f"RAISE t{number} 64 0-63 0-63 1" for number in range(64))
+
 
 @contextlib.contextmanager
 def server_with(memory):
@@ -251,7 +253,32 @@ def check_closing_after_show():
 
 
 def check_closing_after_try():
-    send_and_close("TRY " + " ; ".join(f"RAISE t{number} 64 0-63 0-63 1" for number in range(64)))
+    send_and_close(LARGEST_TRY)
+
+
+# Each kind of request that changes nothing is sent by several clients, and half of them close.
+def check_closing_changes_no_reply():
+    run_bad_set(Engineer("ann"), Engineer("bob"))
+    line_counts = {
+        "SHOW": 70,
+        "REVIEW 65": 65,
+        LARGEST_TRY: 65,
+        "WATCH": 71,
+        "WATCH 0": 71,
+        "LOOKUP t0 0 0": 1,
+        "DISCARD 68": 1,
+    }
+    clients = [(Engineer("bob"), request, closes) for request in line_counts for closes in [False, True] * 8]
+
+    def digest_of_replies(client):
+        engineer, request, closes = client
+        engineer.send(request)
+        if closes:
+            engineer.socket.shutdown(socket.SHUT_WR)
+        return request, hash(tuple(hash(engineer.lines.readline()) for _ in range(line_counts[request])))
+
+    replies = set(at_once(digest_of_replies, clients))
+    assert len(replies) == len(line_counts), sorted(request[:9] for request, _ in replies)
 
 
 for check, memory in [
@@ -268,6 +295,7 @@ for check, memory in [
     (check_paused_readers, "64M"),
     (check_closing_after_show, "1G"),
     (check_closing_after_try, "256M"),
+    (check_closing_changes_no_reply, "64M"),
 ]:
     print(check.__name__, memory, flush=True)
     with server_with(memory):
