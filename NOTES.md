@@ -28,6 +28,7 @@ There are none.
     selection, whatever was inserted or removed meanwhile.
 17. Once SWITCH gets OK, a bench that's connected and reading gets its whole set, even when saved data
     has filled the memory.
+18. Closing my sending side never changes the replies to the requests that I sent.
 
 ## Other rules
 - An axis point can't be moved. One that isn't on the axis gets `missing` from REMOVE, even if the axis
@@ -85,6 +86,7 @@ There are none.
   and a key that comes with a different command is refused.
 - Requests may be sent in a burst, and no reply waits for a later write. A client may close its
   sending side and still get them all, but if it disconnects, the rest of its burst may not be run.
+  A watching editor that closes that side is sent the feed up to the present, and is then disconnected.
 - A caller has 30 seconds to sign in, and an engineer who isn't watching may be silent for 30 minutes.
   A client is also dropped if a line takes 30 seconds to arrive, or its output is stuck for a minute.
 - The simulated bench waits for its first set, and keeps its set while it reconnects. It exits with 2

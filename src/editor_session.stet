@@ -95,8 +95,26 @@ fn next_line(edit connection: listener.Connection, edit mirror: Mirror) -> List<
     }
 
     connection.mark_idle()
-    return connection.read_line_or(words.max_line_size, news.key, () => news.is_due()) else continue
+    line = connection.read_line_or(
+      words.max_line_size,
+      news.key,
+      () => news.is_due(),
+    ) catch :closed {
+      finish_feed(edit connection, sent)
+      fail listener.EndReason.closed
+    }
+
+    return line else continue
   }
+}
+
+// An editor that has closed its sending side may still be reading, so it's brought up to date.
+fn finish_feed(edit connection: listener.Connection, seen: Revision) {
+  latest = database.state().revision
+  var sent = seen
+  while sent < latest { sent = send_update(edit connection, :at(sent)) }
+  connection.flush()
+  connection.mark_idle()
 }
 
 // Returns the revision that the editor has been brought up to.
@@ -178,10 +196,24 @@ fn respond(
 // of memory.
 fn preview(edit connection: listener.Connection, steps: List<Step>) -> List<Line> {
   bytes = queries.preview_memory(database.state(), steps)
-  connection.reserve_memory(bytes)
+  wait_for_memory(edit connection, bytes)
   state = database.state()
   tasks.isolated(() => cores.compute(() => queries.run(state, :preview(steps))))
     else fail listener.EndReason.aborted
+}
+
+// `reserve_memory` would stop waiting once the client closed its sending side. So it's never
+// allowed to wait, and all clients have the same chance.
+fn wait_for_memory(edit connection: listener.Connection, bytes: Size) {
+  deadline = Clock.monotonic() + 30s
+  loop {
+    return tasks.limit_waits(0s, () => connection.reserve_memory(bytes)) catch reason {
+      if reason is not :idle | :full { fail reason }
+      if Clock.monotonic() >= deadline { fail listener.EndReason.full }
+      if tasks.sleep(20ms) is not :woke { fail listener.EndReason.aborted }
+      continue
+    }
+  }
 }
 
 // A misspelled name would leave the real bench on its old set. A bench that has lost its token can
