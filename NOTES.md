@@ -78,8 +78,8 @@ There are none.
   and no request may name a revision that was seen before the restore.
 - When memory is full, a write that adds data gets `ERR down`, and so may SWITCH. It gets `ERR unsure`
   if memory ran out as it was being saved. Listings, snapshots and sets of any size are still sent.
-- A TRY waits until there's memory to list each step's whole table. After 30 seconds of that, the
-  connection ends with `ERR full`.
+- A TRY waits until there's memory to list each step's whole table, apart from a DROP's. After 30
+  seconds of that, the connection ends with `ERR full`.
 - When memory is short, an engineer who reads nothing for 2 seconds in the middle of a listing, a
   snapshot or a TRY's reply may be cut off. A bench always has its minute.
 - ONCE remembers each engineer's last 1,000 accepted keys. A refused command doesn't use up its key,

@@ -676,3 +676,7 @@ test "an edit is only stale for its age after more than 1,000 changes, not count
 
   expect send(edit state, "RAISE fan 2 3 0 1") == "OK 1003"
 }
+
+test "a preview of a DROP needs no memory set aside" {
+  expect queries.preview_memory(state_after([create_fan]), [:drop("fan")]) == 0
+}

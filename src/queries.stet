@@ -35,6 +35,7 @@ pub fn preview_memory(state: State, steps: [Step]) -> Size {
 fn most_numbers_in(state: State, steps: [Step]) -> Size {
   var counts = Map<Name, Size>(), total: Size = 0
   for step in steps {
+    if step is :drop(_) { continue }  // This mustn't wait for memory, since it's how to free some.
     name = step.table() else continue
     stored = state.tables.read(name, table => table.grid.number_count()) else 0
     edit count = counts.get_or_insert(name, stored)
