@@ -2,7 +2,9 @@
 import os
 import socket
 import subprocess
+import tempfile
 import time
+from concurrent.futures import ThreadPoolExecutor
 
 PROGRAM, PORT = os.environ["PROGRAM"], int(os.environ["PORT"])
 ADDRESS = f"127.0.0.1:{PORT}"
@@ -13,6 +15,7 @@ ENV = {
     "BENCHES": f"rig:{TOKENS['rig']}",
     "BENCH_TOKEN": TOKENS["rig"],
 }
+DOWN = [["ERR", "down"]]
 servers, slowest = [], {}
 
 
@@ -64,3 +67,50 @@ def create(number, cell, temperature_count=64):
 
     rows = "/".join([",".join([cell] * temperature_count)] * 64)
     return f"CREATE t{number} {axis(temperature_count)} {axis(64)} {rows}"
+
+
+def at_once(work, items):
+    with ThreadPoolExecutor(len(items)) as pool:
+        return list(pool.map(work, items))
+
+
+# Returns the revision, or None if there's no room. Any other reply is wrong, and so is none at all.
+def write(engineer, request, refusals=DOWN):
+    engineer.send(request)
+    reply = engineer.read()
+    assert reply[:1] == ["OK"] or reply[:2] in refusals, (request[:40], reply)
+    return reply[1] if reply[0] == "OK" else None
+
+
+def create_largest_tables(ann):
+    for number in range(64):
+        assert ann.ok(create(number, "-800000.125")) == [str(number + 1)]
+
+
+def run_bad_set(ann, bob):
+    create_largest_tables(ann)
+    assert ann.ok("PROPOSE 64") + bob.ok("APPROVE 65") + ann.ok("RAISE t0 64 0 0 1") == ["65", "66", "67"]
+    assert ann.ok("PROPOSE 67") + bob.ok("APPROVE 68") + bob.ok("SWITCH 68 rig") == ["68", "69", "70"]
+
+
+# Ever smaller writes use up the last of the room. The tables have to be the largest.
+# Returns how much that added to every cell of t0.
+def fill_memory(ann, refusals=DOWN):
+    [revision, _] = ann.ok("TRY RAISE t0 64 0 0 0")
+    ann.read()
+    while write(ann, f"PROPOSE {revision}", refusals):
+        pass
+    return len(list(iter(lambda: write(ann, "RAISE t0 64 0-63 0-63 1"), None)))
+
+
+# Gives each check a new server with that much memory.
+def run_checks(checks):
+    for check, memory in checks:
+        print(check.__name__, memory, flush=True)
+        with tempfile.TemporaryDirectory(dir=".") as data:
+            server = start_server(data, STET_MEMORY=memory)
+            try:
+                check()
+            finally:
+                server.kill()
+                server.wait()

@@ -1,0 +1,79 @@
+#!/usr/bin/env python3
+# Clients close their sending side, and go on reading from the built server.
+import socket
+
+from harness import Engineer, at_once, create_largest_tables, fill_memory, run_bad_set, run_checks
+
+LARGEST_TRY = "TRY " + " ; ".join(f"RAISE t{number} 64 0-63 0-63 1" for number in range(64))
+
+
+# Each client sends a large read and an increase, and closes its sending side.
+def send_and_close(request):
+    ann = Engineer("ann")
+    create_largest_tables(ann)
+    clients = [Engineer("bob") for _ in range(60)]
+    for client in clients:
+        client.send(f"{request}\nRAISE t1 64 0 0 1")
+        client.socket.shutdown(socket.SHUT_WR)
+
+    def read_replies(client):
+        heading = client.read()
+        assert heading[::2] == ["OK", "64"], heading
+        assert all(len(client.read()[-1]) == 64 * 64 * 12 - 1 for _ in range(64))
+        assert client.read()[0] == "OK" and client.read() == []
+
+    at_once(read_replies, clients)
+    assert ann.ok("TRY RAISE t1 64 0 0 1") == ["124", "1"]
+    assert ann.read() == ["CELLS", "t1", "0", "0", "-799939.125"]
+
+
+def check_closing_after_show():
+    send_and_close("SHOW")
+
+
+def check_closing_after_try():
+    send_and_close(LARGEST_TRY)
+
+
+# Each kind of request that changes nothing is sent by several clients, and half of them close.
+def check_closing_changes_no_reply():
+    run_bad_set(Engineer("ann"), Engineer("bob"))
+    line_counts = {
+        "SHOW": 70,
+        "REVIEW 65": 65,
+        LARGEST_TRY: 65,
+        "WATCH": 71,
+        "WATCH 0": 71,
+        "LOOKUP t0 0 0": 1,
+        "DISCARD 68": 1,
+    }
+    clients = [(Engineer("bob"), request, closes) for request in line_counts for closes in [False, True] * 8]
+
+    def digest_of_replies(client):
+        engineer, request, closes = client
+        engineer.send(request)
+        if closes:
+            engineer.socket.shutdown(socket.SHUT_WR)
+        return request, hash(tuple(hash(engineer.lines.readline()) for _ in range(line_counts[request])))
+
+    replies = set(at_once(digest_of_replies, clients))
+    assert len(replies) == len(line_counts), sorted(request[:9] for request, _ in replies)
+
+
+def check_try_that_never_fits():
+    ann = Engineer("ann")
+    create_largest_tables(ann)
+    fill_memory(ann)
+    bob = Engineer("bob")
+    for engineer in [ann, bob]:
+        engineer.send(LARGEST_TRY)
+    bob.socket.shutdown(socket.SHUT_WR)
+    assert bob.read()[:2] == ann.read()[:2] == ["ERR", "full"]
+
+
+run_checks([
+    (check_closing_after_show, "1G"),
+    (check_closing_after_try, "256M"),
+    (check_closing_changes_no_reply, "64M"),
+    (check_try_that_never_fits, "64M"),
+])
