@@ -140,14 +140,16 @@ It also gets `IDLE` every 10 seconds.
 There's room for 64 tables of 64 by 64 cells, 64 relations and 100 sets. The slowest edit that those
 allow takes about 0.15 s, and the slowest batch about 0.2 s, in which other writes wait. A TRY takes as
 long as its batch, but others are served meanwhile. Give the server 1 GB of memory for all of that.
-The data takes up to 400 MB, of which 110 MB is the feed, and one large table can fill the feed.
-Each table also keeps its axes from before its latest 1,000 changes to them, which take up to 80 MB in
-all. Data from before that limit loses its excess a little at each edit of the table. If there's too
-much to DROP at once, the reply is `ERR down`, and a restart with more memory lets it through.
+The data takes up to 480 MB, of which 110 MB is the feed, and one large table can fill the feed. Up to
+80 MB is old axes, which each table keeps for its latest 1,000 changes to them. Data that was saved
+before that limit loses its excess a little at each edit of the table.
 
-When memory is full, SWITCH may be refused with `ERR down`, even for a rollback. To recover, DISCARD
-sets that no bench has until it's accepted, or restart the server with more memory. The limit is the
-container's or the machine's, unless you set one, as in `STET_MEMORY=2G`.
+**When memory is full,** benches still get their sets, and editors their listings and snapshots. But
+SWITCH may be refused with `ERR down`, even for a rollback. To recover, DISCARD sets that no bench has
+until it's accepted, or restart the server with more memory. The limit is the container's or the
+machine's, unless you set one, as in `STET_MEMORY=2G`. DROP frees memory too. Drop one table at a time,
+since a batch of many may get `ERR down`. So may a table with a large excess of old axes, which takes a
+restart with more memory.
 
 **After a restore from backup,** revisions are used again, and the server can't tell an old one from a
 new one. So every editor has to begin with a plain WATCH, and no request may name a revision that was
@@ -182,9 +184,12 @@ seen before the restore.
   batch whose steps can each run, if its end result keeps the limits and relations. Which refusal any
   other batch gets is only tested.
 - Removing points that an older RAISE or SMOOTH didn't select, and that aren't next to its selection,
-  never makes it `stale`, unless its own batch leaves it no points to count on an axis, or more than
-  64. If a selected point was removed and the edit can still land in full, that it's accepted is only
-  tested.
+  never makes it `stale`, unless its axes have been forgotten, or its own batch leaves it no points to
+  count on an axis, or more than 64. If a selected point was removed and the edit can still land in
+  full, that it's accepted is only tested.
+- The axes that a table had at a revision are only forgotten when it's dropped, or once it has more
+  than 1,000 later ones on record. That just the revisions that change its axes add to that record, and
+  that the older ones do get forgotten, is only tested.
 - If an INSERT is followed straight away by a REMOVE of that point, every table has the points, cells
   and limits that it had before. The REMOVE is accepted if the relations held exactly, with no help
   from rounding, before the INSERT. The server checks them that way, but it isn't proved that they
@@ -225,8 +230,7 @@ checked again on every delivery.
 and are about calls that return, so they don't rule out a panic outside the arithmetic. They rely on
 the store working as documented, which includes discarding a refused command's edits, and on the data
 having been written only by this program. They also assume that there's enough memory and disk. When
-memory is full, a valid command may get `ERR down` or lose its connection, even a DROP that would free
-memory (REVIEWS.md).
+memory is full, a valid command may get `ERR down` or `ERR unsure`.
 
 **Only tested:** the parsing and writing of lines, including a set's way to a bench and when it's
 sent; that an editor's mirror equals the server's tables; sign-in, and the check of tokens at startup;
@@ -234,13 +238,16 @@ that a command runs under the name that signed in; that a misplaced token isn't 
 that SWITCH refuses just the benches that are unknown; that ONCE's hash tells commands apart; races
 between connections; that confirmed writes survive crashes and power failures, and that those never
 leave part of a batch; that TRY saves nothing; which changes the feed keeps; that a burst's replies
-aren't held back; that reads work when memory is full; and that the simulated bench reconnects,
-installs each set that it's sent, and prints the right outputs from it.
+aren't held back; that closing the sending side changes no reply; that reads, DROP and a set's
+delivery work when memory is full; and that the simulated bench reconnects, installs each set that it's
+sent, and prints the right outputs from it.
 
 ## Where things are
 - **The arithmetic:** axis, grid and surface (interpolation), region and edits, limits and relations.
   The lemmas are in src/proofs/.
 - **The stored data:** state, sets and receipts. editing runs single edits, batches and previews, and
   effects says what each command does.
-- **The protocol:** words, protocol, commands, queries, facts, feed and delivery, none of which wait.
+- **The protocol:** words, protocol, commands, queries, facts, feed, delivery and output, none of which
+  wait.
 - **The connections:** talk, people, editor_session and bench_session. bench is the simulated bench.
+- **Tests of the built program:** test/ has the largest sizes, short memory and half-closed connections.

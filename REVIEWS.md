@@ -1,5 +1,7 @@
 # Reviews
 
+Bugs 1 to 6 below have been fixed. The owner has decided the gaps, and NOTES.md has today's rules.
+
 ## 2027-01-08, at 6f56bcb (after REMOVE)
 
 ### Bugs, worst first
