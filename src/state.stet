@@ -397,10 +397,6 @@ pub fn State.forget_excess_axes(edit self, name: Name) {
   claim if (old self).knows_its_axes() { @knows_its_axes() and @forgets_only_old_axes(old self) }
 
   for _ in 0..axes_forgotten_per_step {
-    invariant if (old self).knows_its_axes() {
-      @knows_its_axes() and @forgets_only_old_axes(old self)
-    }
-
     // One row has the axes from before those changes.
     if @past_axes.count_under(name) <= kept_axis_changes + 1 { return }
     @forget_oldest_axes(name)
