@@ -2,6 +2,7 @@ import ./helpers { text_of }
 import ./queries
 
 const create_fan = "CREATE fan 60,80,100 0,100 0,40,100/0,20,60"
+const create_one_row_fan = "CREATE fan 60,80,100 0 0,40,100"
 
 // Handles a request as talk.stet does, but without a disk. A refused request's draft is discarded.
 fn send(edit state: State, line: Str, author: Name = "ann") -> Text {
@@ -267,6 +268,16 @@ test "a command that's sent again with ONCE counts once, and each engineer has t
     ("ONCE k2", "args"),
     ("ONCE k2 ONCE k3 DROP fan", "args"),
   ])
+}
+
+test "ONCE refuses a read without using up its key, and a repeated DROP spares a new table" {
+  var state = state_after([create_one_row_fan])
+  expect send(edit state, "ONCE k TRY DROP") == "ERR args step 1 usage: DROP table"
+  expect send(edit state, "ONCE k WATCH") == "ERR bad ONCE is for a command that writes"
+  expect send(edit state, "ONCE k DROP fan") == "OK 2"
+  expect send(edit state, create_one_row_fan) == "OK 3"
+  expect send(edit state, "ONCE k DROP fan") == "OK 2"
+  expect send(edit state, "LOOKUP fan 80 0") == "OK 40"
 }
 
 test "ONCE tells apart commands that differ only in their verb, or in where a word ends" {
@@ -596,7 +607,7 @@ test "an older SMOOTH blends with the neighbours that are left" {
 const neighbour_is_gone = "a point next to the selection was removed after revision 1"
 
 test "an older edit is refused when a colleague removes or moves the point next to it" {
-  var state = state_after(["CREATE fan 60,80,100 0 0,40,100", "REMOVE fan temperature 100"])
+  var state = state_after([create_one_row_fan, "REMOVE fan temperature 100"])
   expect send(edit state, "RAISE fan 1 1 0 -30") == "ERR stale {neighbour_is_gone}"
 
   expect send(edit state, "INSERT fan temperature 95") == "OK 3"
@@ -615,11 +626,8 @@ test "an older edit is refused when a colleague removes or moves the point next 
 }
 
 test "an older edit is accepted once the point next to it is back, with the shares that it had" {
-  var state = state_after([
-    "CREATE fan 60,80,100 0 0,40,100",
-    "REMOVE fan temperature 80",
-    "INSERT fan temperature 70",
-  ])
+  var state =
+    state_after([create_one_row_fan, "REMOVE fan temperature 80", "INSERT fan temperature 70"])
   expect send(edit state, "RAISE fan 1 0 0 10") == "ERR stale {neighbour_is_gone}"
   expect send(edit state, "INSERT fan temperature 80") == "OK 4"
   expect send(edit state, "RAISE fan 1 0 0 10") == "OK 5"
@@ -649,6 +657,19 @@ test "an older edit needs the next point on both sides of both axes" {
   expect send(edit state, step) == "ERR stale {neighbour_is_gone}"
 }
 
+test "with one point left, an older edit is refused for its own point first, or lands on what's left" {
+  var state = state_after([
+    create_one_row_fan,
+    "BATCH REMOVE fan temperature 80 ; REMOVE fan temperature 100",
+  ])
+  expect send(edit state, "RAISE fan 1 1 0 5")
+    == "ERR stale a selected point was removed after revision 1"
+  expect send(edit state, "RAISE fan 1 3 0 5")
+    == "ERR bad the table had no such cells at revision 1"
+  expect send(edit state, "RAISE fan 1 0-2 0 5") == "OK 3"
+  expect send(edit state, "SHOW") == "OK 3 1\nTABLE fan 60 0 5"
+}
+
 // ## Old axes
 
 // Revisions 2 to 1001 each change the fan's axes, and leave them as they began.
@@ -675,6 +696,23 @@ test "an edit is only stale for its age after more than 1,000 changes, not count
   }
 
   expect send(edit state, "RAISE fan 2 3 0 1") == "OK 1003"
+}
+
+test "an edit is stale for its age once its axes are forgotten, until its table is created again" {
+  var state = state_after([create_one_row_fan])
+  for _ in 0..501 {
+    for verb in ["INSERT", "REMOVE"] {
+      expect send(edit state, "{verb} fan temperature 70") == "OK {state.revision}"
+    }
+  }
+
+  expect send(edit state, "TRY RAISE fan 2 0 0 5")
+    == "ERR stale step 1 the axes have changed too often after revision 2"
+  expect send(edit state, "TRY RAISE fan 3 0 0 5") == "OK 1003 1\nCELLS fan 0 0 5"
+
+  expect send(edit state, "DROP fan") == "OK 1004"
+  expect send(edit state, create_one_row_fan) == "OK 1005"
+  expect send(edit state, "RAISE fan 3 0 0 5") == "ERR stale fan was created after revision 3"
 }
 
 test "a preview of a DROP needs no memory set aside" {

@@ -10,6 +10,7 @@ import server/scenarios {
 with scenarios
 
 const create_fan = "CREATE fan 60,80,100 0,100 0,40,100/0,20,60"
+const create_one_row_fan = "CREATE fan 60,80,100 0 0,40,100"
 const fan = "TABLE fan 60,80,100 0,100 0,40,100/0,20,60"
 
 const engineers: List<Text> = ["ann", "bob", "cy"]
@@ -78,6 +79,15 @@ test "a line that isn't a command closes the connection, and the lines after it 
   })
 }
 
+test "a line that isn't UTF-8 closes the connection, even if it begins as a batch" {
+  with_server(() => {
+    expect send("ann", create_one_row_fan) == "OK 1"
+    reply = write_bytes("ann", concat(["BATCH DROP ", [255], "\nDROP fan\n"]), 1s)
+    expect reply.bytes() == "ERR unknown a request is a line of text\n" and reply.is_closed()
+    expect send("bob", "SHOW") == "OK 1 1\nTABLE fan 60,80,100 0 0,40,100"
+  })
+}
+
 test "a line that's too long closes the connection" {
   with_server(() => {
     reply = write_bytes("ann", "SHOW {" ".repeat(70_000)}\n", 1s)
@@ -101,6 +111,15 @@ test "a write whose sync fails isn't reported as unsaved" {
     expect send("ann", create_fan) == "OK 1"
     set_disk_fault(:error)
     expect send("ann", "RAISE fan 1 0 0 1") == "ERR unsure it may have been saved"
+  })
+}
+
+test "a second server on the same data exits with 3, and the first carries on" {
+  with_server(() => {
+    expect send("ann", create_one_row_fan) == "OK 1"
+    second = start_command("ENGINEERS={tokens_of(engineers)} serve --listen 127.0.0.1:8091")
+    expect second.wait_for_exit(1m) == 3 and second.stdout() == ""
+    expect send("ann", "RAISE fan 1 0 0 5") == "OK 2"
   })
 }
 
@@ -249,6 +268,21 @@ test "an editor can carry on from its revision after a restart" {
     reconnect("bob")
     expect send("bob", "WATCH 3") == "ERR missing there's no revision 3 yet"
     expect send("bob", "WATCH 1") == "OK\nCHANGE 2 ann DROP fan"
+  })
+}
+
+test "an editor can WATCH again on the same connection, and still gets each later change once" {
+  with_server(() => {
+    expect send("ann", create_one_row_fan) == "OK 1"
+    expect send("bob", "WATCH 1") == "OK"
+    expect send("ann", "RAISE fan 1 0 0 5") == "OK 2"
+    expect receive("bob") == "CHANGE 2 ann CELLS fan 0 0 5"
+
+    expect send("bob", "WATCH 3") == "ERR missing there's no revision 3 yet"
+    expect send("bob", "WATCH 1") == "OK\nCHANGE 2 ann CELLS fan 0 0 5"
+    expect send("bob", "WATCH") == "OK\nSNAPSHOT 2 1\nTABLE fan 60,80,100 0 5,40,100"
+    expect send("ann", "DROP fan") == "OK 3"
+    expect receive("bob") == "CHANGE 3 ann DROP fan" and receive("bob") == ""
   })
 }
 
@@ -757,7 +791,7 @@ test "an increase that races a removal lands on its own point or is refused" {
 
 test "an increase that races a move of the point next to it comes first or is refused" {
   with_server(() => {
-    expect send("ann", "CREATE fan 60,80,100 0 0,40,100") == "OK 1"
+    expect send("ann", create_one_row_fan) == "OK 1"
     requests = ["RAISE fan 1 1 0 10", "REMOVE fan temperature 100\nINSERT fan temperature 95"]
     replies = simulate(only: [], () => tasks.map_index(2, i => send(engineers[i], requests[i])))
     wait(1s)
@@ -773,7 +807,7 @@ test "an increase that races a move of the point next to it comes first or is re
 test "an increase is carried across 1,000 changes to its axes, and a restart" {
   set_time_limit(120s)
   with_server(() => {
-    expect send("ann", "CREATE fan 60,80,100 0 0,40,100") == "OK 1"
+    expect send("ann", create_one_row_fan) == "OK 1"
     requests = "INSERT fan temperature 70\nREMOVE fan temperature 70\n".repeat(499)
     replies = write_bytes_until("bob", requests, 50s, reply => reply.bytes().ends_with("OK 999\n"))
     expect replies.bytes().ends_with("OK 999\n")
@@ -842,6 +876,20 @@ test "a bench is sent its whole set when it's switched and when it connects, and
     expect receive("rig1") == ""
     wait(10s)
     expect receive("rig1") == "IDLE"
+  })
+}
+
+test "a bench is sent nothing for a switch to the set that it has, or for a DROP of its table" {
+  with_server(() => {
+    expect send("ann", create_one_row_fan) == "OK 1" and send("ann", "PROPOSE 1") == "OK 2"
+    expect send("bob", "APPROVE 2") == "OK 3" and send("bob", "SWITCH 2 rig1") == "OK 4"
+    welcome = "OK rig1\nBEGIN 2 1\nLOAD 2 fan 60,80,100 0 0,40,100\nEND 2"
+    expect connect_bench("rig1") == welcome
+
+    expect send("bob", "SWITCH 2 rig1") == "OK 5" and send("ann", "DROP fan") == "OK 6"
+    expect receive("rig1") == ""
+    close("rig1")
+    expect connect_bench("rig1") == welcome
   })
 }
 

@@ -60,6 +60,14 @@ def check_closing_changes_no_reply():
     assert len(replies) == len(line_counts), sorted(request[:9] for request, _ in replies)
 
 
+def check_watcher_gets_its_own_change():
+    assert Engineer("ann").ok("CREATE fan 60,80,100 0 0,40,100") == ["1"]
+    bob = Engineer("bob")
+    bob.send("WATCH 1\nRAISE fan 1 0 0 5")
+    bob.socket.shutdown(socket.SHUT_WR)
+    assert bob.lines.read() == "OK\nOK 2\nCHANGE 2 bob CELLS fan 0 0 5\n"
+
+
 def check_try_that_never_fits():
     ann = Engineer("ann")
     create_largest_tables(ann)
@@ -75,5 +83,6 @@ run_checks([
     (check_closing_after_show, "1G"),
     (check_closing_after_try, "256M"),
     (check_closing_changes_no_reply, "64M"),
+    (check_watcher_gets_its_own_change, "1G"),
     (check_try_that_never_fits, "64M"),
 ])
