@@ -1,41 +1,25 @@
-import ./helpers { text_of }
+import ./helpers { create_fan, create_one_row_fan, expect_accepted, reply_to, send, state_after }
 import ./queries
 
-const create_fan = "CREATE fan 60,80,100 0,100 0,40,100/0,20,60"
-const create_one_row_fan = "CREATE fan 60,80,100 0 0,40,100"
-
-// Handles a request as talk.stet does, but without a disk. A refused request's draft is discarded.
-fn send(edit state: State, line: Str, author: Name = "ann") -> Text {
-  var draft = copy state
-  reply = respond(edit draft, line, author) catch e { return e.reply() }
-  state = draft
-  reply
-}
-
-fn respond(edit state: State, line: Str, author: Name) -> Text {
-  match protocol.parse(line) {
-    :query(query) => text_of(queries.run(state, query))
-    :command(command) => "OK {run(edit state, author, command)}"
-    :once(ticket, command) => "OK {run_once(edit state, author, ticket, command)}"
-    :watch(_) => panic("WATCH needs a connection")
-  }
-}
-
-fn state_after(lines: [Str]) -> State {
-  var state = State.new()
-  for line in lines { expect send(edit state, line) == "OK {state.revision}" }
-
-  state
-}
+const create_boost = "CREATE boost 60,100 0 10,110"
 
 // Expects each request to be refused with the reason beside it.
 fn expect_refusals(state: State, cases: [(Str, Str)]) {
   for (line, reason) in cases {
-    var draft = copy state
-    reply = send(edit draft, line)
+    reply = reply_to(state, line)
     expect (line, reply.words().list().first_items(2).join(" ")) == (line, "ERR {reason}")
   }
 }
+
+// Returns the axes and rows of the table named fan, after these commands have edited it.
+fn fan_after(lines: [Str]) -> Text {
+  var state = state_after([create_fan])
+  for line in lines { expect_accepted(edit state, line) }
+
+  send(edit state, "SHOW").lines()[1].trim_prefix("TABLE fan ")
+}
+
+// ## Tables
 
 test "a table has to have increasing axes, and cells that match them" {
   expect_refusals(state_after([create_fan]), [
@@ -81,13 +65,7 @@ test "INSERT interpolates between points, and repeats the edge beyond them" {
   expect_refusals(state, [("INSERT fan speed 99", "full")])
 }
 
-// Returns the axes and rows of the table named fan, after these commands have edited it.
-fn fan_after(lines: [Str]) -> Text {
-  var state = state_after([create_fan])
-  for line in lines { expect send(edit state, line) == "OK {state.revision}" }
-
-  send(edit state, "SHOW").lines()[1].trim_prefix("TABLE fan ")
-}
+// ## Raising and smoothing
 
 test "two increases that were made on the same revision both count" {
   expect fan_after(["RAISE fan 1 0-1 0-1 5", "RAISE fan 1 1-2 1 -0.5"])
@@ -168,6 +146,13 @@ test "an older SMOOTH covers the points and the increases that its author hadn't
   ]) == "60,70,80,90,100 0,100 0,20,42.25,76,100/0,10,20,40,60"
 }
 
+test "an edit of a dropped table isn't carried to a new one with its name" {
+  state = state_after([create_fan, "INSERT fan speed 50", "DROP fan", create_fan])
+  expect_refusals(state, [("RAISE fan 2 0 0 1", "stale"), ("SMOOTH fan 3 0 0", "stale")])
+}
+
+// ## Limits
+
 test "an edit may reach a limit, but not pass it" {
   var state = state_after([
     create_fan,
@@ -216,7 +201,7 @@ test "a limit has to hold when it's declared, and can be replaced or removed" {
   expect send(edit state, "SHOW").lines()[2..] == ["LIMIT fan output -5 120"]
 }
 
-const create_boost = "CREATE boost 60,100 0 10,110"
+// ## Relations
 
 test "an edit to either table can't break a relation" {
   var state = state_after([create_fan, create_boost, "RELATE fan boost 5"])
@@ -251,10 +236,7 @@ test "there are at most 64 relations" {
   expect send(edit state, "RELATE t0 t1 -1").starts_with("OK")
 }
 
-test "an edit of a dropped table isn't carried to a new one with its name" {
-  state = state_after([create_fan, "INSERT fan speed 50", "DROP fan", create_fan])
-  expect_refusals(state, [("RAISE fan 2 0 0 1", "stale"), ("SMOOTH fan 3 0 0", "stale")])
-}
+// ## ONCE
 
 test "a command that's sent again with ONCE counts once, and each engineer has their own keys" {
   var state = state_after([create_fan, "ONCE k1 RAISE fan 1 0 0 5", "RAISE fan 1 0 0 1"])
@@ -295,6 +277,8 @@ test "an engineer's last 1,000 keys are remembered, however busy the others are"
   expect send(edit state, "ONCE k2 RAISE fan 1 0 0 1", "bob") == "OK 4"
   expect send(edit state, "ONCE k1 RAISE fan 1 0 0 1", "bob") == "OK 1004"
 }
+
+// ## Sets
 
 test "a set keeps all the tables, limits and relations as they were when it was proposed" {
   var state =
@@ -672,20 +656,16 @@ test "with one point left, an older edit is refused for its own point first, or 
 
 // ## Old axes
 
-// Revisions 2 to 1001 each change the fan's axes, and leave them as they began.
-fn state_after_1000_axis_changes() -> State {
-  var state = state_after([create_fan])
-  for _ in 0..500 {
-    for verb in ["INSERT", "REMOVE"] {
-      expect send(edit state, "{verb} fan temperature 70") == "OK {state.revision}"
-    }
+// Each round changes the fan's axes twice, and leaves them as they began.
+fn insert_and_remove_point(edit state: State, rounds: Int) {
+  for _ in 0..rounds {
+    for verb in ["INSERT", "REMOVE"] { expect_accepted(edit state, "{verb} fan temperature 70") }
   }
-
-  state
 }
 
 test "an edit is only stale for its age after more than 1,000 changes, not counting its own batch" {
-  var state = state_after_1000_axis_changes()
+  var state = state_after([create_fan])
+  insert_and_remove_point(edit state, rounds: 500)
   steps = "INSERT fan speed 50 ; RAISE fan 1 0 1 8"
   expect send(edit state, "TRY {steps}")
     == "OK 1001 2\nPOINT fan speed 1 50 0,30,80\nCELLS fan 0 1 8"
@@ -700,12 +680,7 @@ test "an edit is only stale for its age after more than 1,000 changes, not count
 
 test "an edit is stale for its age once its axes are forgotten, until its table is created again" {
   var state = state_after([create_one_row_fan])
-  for _ in 0..501 {
-    for verb in ["INSERT", "REMOVE"] {
-      expect send(edit state, "{verb} fan temperature 70") == "OK {state.revision}"
-    }
-  }
-
+  insert_and_remove_point(edit state, rounds: 501)
   expect send(edit state, "TRY RAISE fan 2 0 0 5")
     == "ERR stale step 1 the axes have changed too often after revision 2"
   expect send(edit state, "TRY RAISE fan 3 0 0 5") == "OK 1003 1\nCELLS fan 0 0 5"

@@ -2,9 +2,7 @@
 // from README.md and uses none of the server's code, so it also serves as a plain model of the
 // rules.
 import sim
-import ./commands
-import ./helpers { text_of }
-import ./protocol
+import ./helpers { reply_to, send, text_of }
 import ./state { Change }
 import ./words
 
@@ -84,7 +82,7 @@ fn mirror_of_snapshot(state: State) -> Mirror {
 fn expect_frozen_sets(state: State, history: [Mirror]) {
   for id, _ in history[history.size - 1].sets {
     var reviewed = Mirror {}
-    text = text_of(queries.run(state, :review(Revision(index(id)))))
+    text = reply_to(state, "REVIEW {id}")
     for line in text.lines()[1..] { reviewed.apply(line.words().list()) }
     expect reviewed == Mirror { ..history[index(id)], sets: Map(), benches: Map() }
   }
@@ -347,11 +345,6 @@ fn random_request(revision: Int, mirror: Mirror) -> Text {
   }
 }
 
-fn reply_to_preview(state: State, steps: Str) -> Text {
-  :query(query) = protocol.parse("TRY {steps}") else panic("TRY is a query")
-  text_of(queries.run(state, query)) catch refusal { refusal.reply() }
-}
-
 // Most steps that can't run are left out, or few batches would be accepted.
 fn random_batch(state: State, mirror: Mirror) -> Text {
   var steps = List<Text>()
@@ -360,7 +353,7 @@ fn random_batch(state: State, mirror: Mirror) -> Text {
     step = random_request(Int(state.revision), mirror)
     if not edit_verbs.has(step.cut(' ').0) { continue }
     steps.push(step)
-    is_refused = reply_to_preview(state, steps.join(" ; ")).contains(" step {steps.size} ")
+    is_refused = reply_to(state, "TRY {steps.join(" ; ")}").contains(" step {steps.size} ")
     if is_refused and Sim.below(30) > 0 { _ = steps.pop() }
   }
 
@@ -378,22 +371,21 @@ fn expect_mirror_follows(request_count: Int, has_batches: Bool) {
         random_request(history.size - 1, before)
       }
 
-      var draft = copy state
-      :command(command) = protocol.parse(request) else panic("these are all commands")
+      start = state.revision
+      previewed = request.strip_prefix("BATCH ").map(steps => reply_to(state, "TRY {steps}"))
       author = words.read_name(pick(["ann", "bob", "cy"]))
-      reply = "OK {commands.run(edit draft, author, command)}" catch refusal { refusal.reply() }
+      reply = send(edit state, request, author)
       parts = request.words().list()
       if parts[..] is ["PROPOSE", seen] {
         expect reply == reply_to_proposal(index(seen), verbs, before)
       }
 
-      previewed = request.strip_prefix("BATCH ").map(steps => reply_to_preview(state, steps))
       if reply.starts_with("ERR ") {
         if previewed is some(refusal) { expect refusal == reply }
         continue
       }
 
-      sent = feed_after(draft, state.revision)
+      sent = feed_after(state, start)
       prefix = "CHANGE {history.size} {author} "
       expect sent.starts_with(prefix)
       lines = sent.trim_prefix(prefix).lines()
@@ -401,14 +393,14 @@ fn expect_mirror_follows(request_count: Int, has_batches: Bool) {
       if previewed is some(preview) {
         steps = parts[1..].split_where(word => word == ";")
         expect lines[0] == "BATCH {steps.size}" and lines.size == 1 + steps.size
-        expect preview == "OK {state.revision} {steps.size}\n{lines[1..].join("\n")}"
+        expect preview == "OK {start} {steps.size}\n{lines[1..].join("\n")}"
         for i, step in steps { after.follow(history, steps[..i], step, lines[1 + i]) }
       } else {
         expect lines.size == 1
         after.follow(history, [], parts, lines[0])
       }
 
-      expect after == mirror_of_snapshot(draft)
+      expect after == mirror_of_snapshot(state)
       after.expect_rules()
       if parts[..] is ["PROPOSE", seen] {
         expect after == Mirror { ..history[index(seen)], sets: after.sets, benches: after.benches }
@@ -416,7 +408,6 @@ fn expect_mirror_follows(request_count: Int, has_batches: Bool) {
 
       history.push(after)
       verbs.push(parts[0])
-      state = draft
     }
 
     expect_frozen_sets(state, history)

@@ -6,11 +6,10 @@ import server/scenarios {
   HostProcess, checkpoint, listen_at, start_command, close, run_command, power_loss, send_sigterm,
   set_disk_fault, start, wait, write_bytes, write_bytes_until,
 }
+import ./helpers { create_fan, create_one_row_fan }
 
 with scenarios
 
-const create_fan = "CREATE fan 60,80,100 0,100 0,40,100/0,20,60"
-const create_one_row_fan = "CREATE fan 60,80,100 0 0,40,100"
 const fan = "TABLE fan 60,80,100 0,100 0,40,100/0,20,60"
 
 const engineers: List<Text> = ["ann", "bob", "cy"]

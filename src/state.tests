@@ -1,5 +1,4 @@
-import ./commands
-import ./protocol
+import ./helpers { expect_accepted, state_after }
 import ./words
 
 // ## Rules
@@ -83,19 +82,13 @@ type AxisEdit = moves_point | moves_and_restores | changes_cells | moves_other_t
 
 fn grid_at(temperature: Int) -> Grid { words.read_grid("{temperature}", "0", "0") }
 
-fn run_line(edit state: State, line: Str) {
-  :command(command) = protocol.parse(line) else panic("the line is a command")
-  _ = commands.run(edit state, "ann", command)
-}
-
 fn move_point(name: Str, from: Int, to: Int) -> Text {
   "INSERT {name} temperature {to} ; REMOVE {name} temperature {from}"
 }
 
 test "a table's old axes are kept for just 1,000 changes to them, whatever else happens" {
   pattern = [each(AxisEdit.all), :moves_point, each(AxisEdit.all)]
-  var state = State.new(), fan = 0, pump = 0
-  run_line(edit state, "BATCH CREATE fan 0 0 0 ; CREATE fan-2 0 0 0")
+  var state = state_after(["BATCH CREATE fan 0 0 0 ; CREATE fan-2 0 0 0"]), fan = 0, pump = 0
 
   // The fan's only temperature at each revision, which counts the changes to its axes.
   var seen: List<(Revision, Int)> = [(1, 0)]
@@ -108,7 +101,7 @@ test "a table's old axes are kept for just 1,000 changes to them, whatever else 
         :moves_other_tables_point => move_point("fan-2", pump, pump + 1)
       }
 
-      run_line(edit state, "BATCH {steps}")
+      expect_accepted(edit state, "BATCH {steps}")
       if change is :moves_point { fan += 1 }
       if change is :moves_other_tables_point { pump += 1 }
       seen.push((state.revision, fan))
@@ -124,8 +117,7 @@ test "a table's old axes are kept for just 1,000 changes to them, whatever else 
 }
 
 test "data that was saved with more old axes than that loses a few at each edit" {
-  var state = State.new()
-  run_line(edit state, "CREATE fan 0 0 0")
+  var state = state_after(["CREATE fan 0 0 0"])
   for temperature in 1..=1_020 {
     state.begin_revision()
     state.replace_grid("fan", grid_at(temperature))
@@ -133,7 +125,7 @@ test "data that was saved with more old axes than that loses a few at each edit"
   }
 
   for left in [1_005, 1_001, 1_001] {
-    run_line(edit state, "RAISE fan 1021 0 0 1")
+    expect_accepted(edit state, "RAISE fan 1021 0 0 1")
     expect state.past_axes.count_under("fan") == left
   }
 
