@@ -1,71 +1,25 @@
 // These tests run the real main on a simulated network, disk and clock.
 import json
-import shlex
 import tasks
 import server/scenarios {
   HostProcess, checkpoint, listen_at, start_command, close, run_command, power_loss, send_sigterm,
   set_disk_fault, start, wait, write_bytes, write_bytes_until,
 }
 import ./helpers { create_fan, create_one_row_fan }
+import ./scenes/harness {
+  approve_two_sets, benches, connect_bench, engineer_tokens, engineers, fan, receive, reconnect,
+  restart, send, send_at_once, send_burst, server_command, set_3, set_7, sign_in, start_server,
+  token_of, tokens_of, with_server, without_server,
+}
 
 with scenarios
-
-const fan = "TABLE fan 60,80,100 0,100 0,40,100/0,20,60"
-
-const engineers: List<Text> = ["ann", "bob", "cy"]
-const benches: List<Text> = ["rig1", "rig2"]
-
-fn token_of(name: Str) -> Text { "the-test-token-of-{name}" }
-
-fn tokens_of(names: [Text]) -> Text { names.map(name => "{name}:{token_of(name)}").join(",") }
-
-// Starts the server, and gives each engineer a connection with their name.
-fn with_server(scenario: fn()) {
-  scenarios.run(
-    main,
-    settings: [
-      "serve",
-      "--listen",
-      "127.0.0.1:8090",
-      "ENGINEERS={tokens_of(engineers)}",
-      "BENCHES={tokens_of(benches)}",
-    ],
-    () => {
-      for name in engineers { sign_in(name) }
-      scenario()
-    },
-  )
-}
-
-fn sign_in(engineer: Str) {
-  expect send(engineer, "ENGINEER {token_of(engineer)}") == "OK {engineer}"
-}
-
-fn reconnect(engineer: Str) {
-  close(engineer)
-  sign_in(engineer)
-}
-
-fn restart() {
-  power_loss()
-  start([])
-  for name in engineers { reconnect(name) }
-}
-
-// Sends a request on the named connection, which stays open. Returns what arrives, which is empty
-// if nothing does.
-fn send(connection: Str, request: Str) -> Text {
-  write_bytes(connection, "{request}\n", 10s).bytes().utf8_lossy().trim_end()
-}
 
 test "a confirmed table is shared, and survives a power failure" {
   with_server(() => {
     expect send("ann", create_fan) == "OK 1"
     expect send("bob", create_fan) == "ERR exists there's already a table fan"
 
-    power_loss()
-    start([])
-    reconnect("bob")
+    restart()
     expect send("bob", "SHOW") == "OK 1 1\n{fan}"
   })
 }
@@ -116,7 +70,7 @@ test "a write whose sync fails isn't reported as unsaved" {
 test "a second server on the same data exits with 3, and the first carries on" {
   with_server(() => {
     expect send("ann", create_one_row_fan) == "OK 1"
-    second = start_command("ENGINEERS={tokens_of(engineers)} serve --listen 127.0.0.1:8091")
+    second = start_command(server_command(port: 8091))
     expect second.wait_for_exit(1m) == 3 and second.stdout() == ""
     expect send("ann", "RAISE fan 1 0 0 5") == "OK 2"
   })
@@ -136,7 +90,7 @@ test "increases and an insertion that arrive at once all count, in any order" {
   with_server(() => {
     expect send("ann", create_fan) == "OK 1"
     requests = ["RAISE fan 1 1-2 0 4", "RAISE fan 1 1-2 0 6", "INSERT fan temperature 70"]
-    replies = simulate(only: [], () => tasks.map_index(3, i => send(engineers[i], requests[i])))
+    replies = simulate(only: [], () => send_at_once(requests))
     expect replies.sorted() == ["OK 2", "OK 3", "OK 4"]
     expect send("ann", "SHOW") == "OK 4 1\nTABLE fan 60,70,80,100 0,100 0,25,50,110/0,10,20,60"
   })
@@ -152,32 +106,32 @@ test "nothing is run for a caller who hasn't signed in" {
 }
 
 test "the server doesn't start with a name that would break a line" {
-  scenarios.run(main, autostart: false, () => {
-    expect run_command("'ENGINEERS=a b:{token_of("a")}' serve --listen 127.0.0.1:8090").exit_code
-      == 2
+  without_server(() => {
+    expect run_command(server_command(["ENGINEERS=a b:{token_of("a")}"])).exit_code == 2
   })
 }
 
 test "the server doesn't start if a bench has an engineer's token" {
-  scenarios.run(main, autostart: false, () => {
-    tokens = "ENGINEERS={tokens_of(engineers)} BENCHES=rig1:{token_of("ann")}"
-    expect run_command("{tokens} serve --listen 127.0.0.1:8090").exit_code == 2
+  without_server(() => {
+    tokens = [engineer_tokens, "BENCHES=rig1:{token_of("ann")}"]
+    expect run_command(server_command(tokens)).exit_code == 2
   })
 }
 
-fn expect_token_is_refused(server: HostProcess, setting: Str) {
+fn expect_token_is_refused(tokens: [Text], setting: Str) {
+  server = start_command(server_command(tokens))
   expect server.wait_for_exit(1s) == 2 and server.stdout() == ""
   expect server.stderr() == "error: {setting}: a token has to be one word of up to 500 bytes\n"
 }
 
 test "the server doesn't start with a token that has a space or is too long" {
-  scenarios.run(main, autostart: false, () => {
-    (tokens, setting): (Text, Text) = each(
-      ("'ENGINEERS=ann:ann-0123456789 abcdef'", "ENGINEERS"),
-      ("ENGINEERS=ann:{"x".repeat(600)}", "ENGINEERS"),
-      ("ENGINEERS={tokens_of(engineers)} BENCHES=rig1:{"x".repeat(501)}", "BENCHES"),
+  without_server(() => {
+    (tokens, setting): (List<Text>, Text) = each(
+      (["ENGINEERS=ann:ann-0123456789 abcdef"], "ENGINEERS"),
+      (["ENGINEERS=ann:{"x".repeat(600)}"], "ENGINEERS"),
+      ([engineer_tokens, "BENCHES=rig1:{"x".repeat(501)}"], "BENCHES"),
     )
-    expect_token_is_refused(start_command("{tokens} serve --listen 127.0.0.1:8090"), setting)
+    expect_token_is_refused(tokens, setting)
   })
 }
 
@@ -187,18 +141,17 @@ fn expect_sign_in_or_refusal(token: Str) {
   pairs: List<(Text, Text)> = [(token_of("a"), "a"), (token, name), (token_of("z"), "z")]
   value =
     each(pairs.map(pair => "{pair.1}:{pair.0}").join(","), " {json.encode(Map.of_pairs(pairs))}")
-  tokens = shlex.join(["ENGINEERS={tokens_of(["bob"])}", "{setting}={value}"])
-  server = start_command("{tokens} serve --listen 127.0.0.1:8090")
+  tokens = ["ENGINEERS={tokens_of(["bob"])}", "{setting}={value}"]
   if 1 <= token.size <= 500 and not token.bytes.any(byte => byte.is_space()) {
-    wait(1s)
+    _ = start_server(tokens)
     expect send(name, "{role} {token}\r") == "OK {name}"
   } else {
-    expect_token_is_refused(server, setting)
+    expect_token_is_refused(tokens, setting)
   }
 }
 
 test "whatever is in a token, either it signs in or the server doesn't start" {
-  scenarios.run(main, autostart: false, () => {
+  without_server(() => {
     odd = each(" ", "\t", "\n", "\r", "\u{c}", ":", " x:", "/", "\u{a0}")
     token = token_of("ann")
     expect_sign_in_or_refusal(each("{odd}{token}", "{token}{odd}x", "{token}{odd}"))
@@ -206,18 +159,16 @@ test "whatever is in a token, either it signs in or the server doesn't start" {
 }
 
 test "however long a token is, either it signs in or the server doesn't start" {
-  scenarios.run(main, autostart: false, () => {
+  without_server(() => {
     letter = each("x", "é")
     expect_sign_in_or_refusal(letter.repeat(each(0, 1, 250, 251, 500, 501, 504, 20_000)))
   })
 }
 
 test "a simulated bench signs in with the longest token" {
-  scenarios.run(main, autostart: false, () => {
+  without_server(() => {
     token = "x".repeat(500)
-    tokens = "ENGINEERS={tokens_of(engineers)} BENCHES=rig1:{token}"
-    _ = start_command("{tokens} serve --listen 127.0.0.1:8090")
-    wait(1s)
+    _ = start_server([engineer_tokens, "BENCHES=rig1:{token}"])
     for name in engineers { sign_in(name) }
     approve_two_sets()
     expect send("ann", "SWITCH 3 rig1") == "OK 9"
@@ -236,11 +187,6 @@ test "a caller has 30 seconds to sign in, and an engineer may be silent for 30 m
     wait(5m)
     expect write_bytes("bob", "", 1s).is_closed()
   })
-}
-
-// Returns what has been pushed to a connection.
-fn receive(connection: Str) -> Text {
-  write_bytes(connection, "", 1s).bytes().utf8_lossy().trim_end()
 }
 
 test "an editor gets a snapshot, and then each accepted change, including its own" {
@@ -262,9 +208,7 @@ test "an editor gets a snapshot, and then each accepted change, including its ow
 test "an editor can carry on from its revision after a restart" {
   with_server(() => {
     for request in [create_fan, "DROP fan"] { expect send("ann", request).starts_with("OK") }
-    power_loss()
-    start([])
-    reconnect("bob")
+    restart()
     expect send("bob", "WATCH 3") == "ERR missing there's no revision 3 yet"
     expect send("bob", "WATCH 1") == "OK\nCHANGE 2 ann DROP fan"
   })
@@ -299,9 +243,7 @@ test "an editor that stops reading holds up nobody, and gets a snapshot if it fa
   with_server(() => {
     expect send("bob", "WATCH 0") == "OK"
     expect send("ann", create_fan) == "OK 1"
-    requests = "RAISE fan 1 0-2 0-1 0.001\n".repeat(3_500)
-    replies = write_bytes_until("ann", requests, 50s, reply => reply.bytes().ends_with("OK 3501\n"))
-    expect replies.bytes().ends_with("OK 3501\n")
+    send_burst("ann", ["RAISE fan 1 0-2 0-1 0.001"], times: 3_500, revision: 3501)
 
     pushed = receive("bob").lines().map(line => copy line)
     changes = pushed[..pushed.size - 2]
@@ -316,7 +258,7 @@ test "whatever fails, two increases that are retried with ONCE each count exactl
   with_server(() => {
     expect send("ann", create_fan) == "OK 1"
     requests = ["ONCE k RAISE fan 1 0 0 1", "ONCE k RAISE fan 1 0 0 10"]
-    first_replies = simulate(() => tasks.map_index(2, i => send(engineers[i], requests[i])))
+    first_replies = simulate(() => send_at_once(requests))
 
     for i, request in requests {
       reconnect(engineers[i])
@@ -338,9 +280,7 @@ test "an increase that races its own repeat and a colleague's counts once, even 
       simulate(only: [], () => tasks.map(["ann", "ann-again", "bob"], name => send(name, request)))
     expect replies[0] == replies[1] and replies[1..].sorted() == ["OK 2", "OK 3"]
 
-    power_loss()
-    start([])
-    reconnect("ann")
+    restart()
     expect send("ann", request) == replies[0]
     expect send("ann", "LOOKUP fan 60 0") == "OK 2"
   })
@@ -436,9 +376,7 @@ test "a proposal is refused just if there has been an edit since its revision, h
     expect send("ann", "ONCE j PROPOSE 13") == "OK 14"
 
     // These push the latest edit out of the feed.
-    switches = "SWITCH 3 rig1\n".repeat(2_100)
-    replies = write_bytes_until("bob", switches, 50s, reply => reply.bytes().ends_with("OK 2114\n"))
-    expect replies.bytes().ends_with("OK 2114\n")
+    send_burst("bob", ["SWITCH 3 rig1"], times: 2_100, revision: 2114)
     if each(false, true) { restart() }
     expect send("ann", "PROPOSE 12") == "ERR stale edited at revision 13"
     expect send("ann", "PROPOSE 13") == "OK 2115"
@@ -449,7 +387,7 @@ test "when a proposal races an edit, it's either refused or has the table that i
   with_server(() => {
     expect send("ann", create_fan) == "OK 1"
     requests = [each("PROPOSE 1", "ONCE k PROPOSE 1"), "RAISE fan 1 2 0 -90"]
-    replies = simulate(only: [], () => tasks.map_index(2, i => send(engineers[i], requests[i])))
+    replies = simulate(only: [], () => send_at_once(requests))
     if replies[0] == "OK 2" {
       expect replies[1] == "OK 3" and send("ann", "REVIEW 2") == "OK 2 1\n{fan}"
     } else {
@@ -462,7 +400,7 @@ test "whatever fails, a proposal is only refused for an edit that was saved" {
   with_server(() => {
     expect send("ann", create_fan) == "OK 1"
     requests = ["RAISE fan 1 2 0 -90", "PROPOSE 1"]
-    replies = simulate(() => tasks.map_index(2, i => send(engineers[i], requests[i])))
+    replies = simulate(() => send_at_once(requests))
 
     wait(1m)
     reconnect("cy")
@@ -628,7 +566,7 @@ test "a reader, a preview or a set that races a batch finds all of it or none" {
     expect send("ann", create_pair) == "OK 1"
     before = send("ann", "SHOW")
     requests: List<Text> = ["BATCH {raise_pair}", "TRY {raise_pair}", each("SHOW", "PROPOSE 1")]
-    replies = simulate(only: [], () => tasks.map_index(3, i => send(engineers[i], requests[i])))
+    replies = simulate(only: [], () => send_at_once(requests))
 
     made = if replies[2] == "OK 2" { 3 } else { 2 }
     expect replies[0] == "OK {made}"
@@ -651,7 +589,7 @@ test "batches that arrive at once each land on their author's points, in any ord
       3,
       i => "BATCH INSERT fan temperature {10 * i + 5} ; RAISE fan 1 {i + 1} 0 {i + 1}",
     )
-    replies = simulate(only: [], () => tasks.map_index(3, i => send(engineers[i], requests[i])))
+    replies = simulate(only: [], () => send_at_once(requests))
     expect replies.sorted() == ["OK 2", "OK 3", "OK 4"]
     expect send("ann", "SHOW") == "OK 4 1\nTABLE fan 0,5,10,15,20,25,30 0 0,1,0,2,0,3,0"
   })
@@ -777,7 +715,7 @@ test "an increase that races a removal lands on its own point or is refused" {
   with_server(() => {
     expect send("ann", "CREATE fan 60,80,100,120 0 0,40,100,100") == "OK 1"
     requests = ["REMOVE fan temperature 60", "RAISE fan 1 0 0 4", "RAISE fan 1 2 0 6"]
-    replies = simulate(only: [], () => tasks.map_index(3, i => send(engineers[i], requests[i])))
+    replies = simulate(only: [], () => send_at_once(requests))
     if replies[1] == "ERR stale a selected point was removed after revision 1" {
       expect replies.sorted()[1..] == ["OK 2", "OK 3"]
     } else {
@@ -792,7 +730,7 @@ test "an increase that races a move of the point next to it comes first or is re
   with_server(() => {
     expect send("ann", create_one_row_fan) == "OK 1"
     requests = ["RAISE fan 1 1 0 10", "REMOVE fan temperature 100\nINSERT fan temperature 95"]
-    replies = simulate(only: [], () => tasks.map_index(2, i => send(engineers[i], requests[i])))
+    replies = simulate(only: [], () => send_at_once(requests))
     wait(1s)
     if replies[0] == "OK 2" {
       expect send("cy", "SHOW") == "OK 4 1\nTABLE fan 60,80,95 0 0,50,50"
@@ -807,9 +745,8 @@ test "an increase is carried across 1,000 changes to its axes, and a restart" {
   set_time_limit(120s)
   with_server(() => {
     expect send("ann", create_one_row_fan) == "OK 1"
-    requests = "INSERT fan temperature 70\nREMOVE fan temperature 70\n".repeat(499)
-    replies = write_bytes_until("bob", requests, 50s, reply => reply.bytes().ends_with("OK 999\n"))
-    expect replies.bytes().ends_with("OK 999\n")
+    requests = ["INSERT fan temperature 70", "REMOVE fan temperature 70"]
+    send_burst("bob", requests, times: 499, revision: 999)
     expect send("bob", "INSERT fan temperature 70") == "OK 1000"
     expect send("bob", "INSERT fan temperature 90") == "OK 1001"
 
@@ -822,10 +759,8 @@ test "an increase is carried across 1,000 changes to its axes, and a restart" {
 test "when all the points of an axis are removed at once, one is left" {
   with_server(() => {
     expect send("ann", "CREATE fan 0,1,2 0 10,11,12") == "OK 1"
-    replies = simulate(
-      only: [],
-      () => tasks.map_index(3, i => send(engineers[i], "REMOVE fan temperature {i}")),
-    )
+    requests = List.filled_by(3, i => "REMOVE fan temperature {i}")
+    replies = simulate(only: [], () => send_at_once(requests))
     expect replies.sorted() == ["ERR bad that's the axis's only point", "OK 2", "OK 3"]
     left = replies.find_where(reply => reply.starts_with("ERR ")) else panic("one was refused")
     expect send("ann", "SHOW") == "OK 3 1\nTABLE fan {left} 0 {10 + left}"
@@ -843,22 +778,6 @@ test "when everyone approves a set at once, just one does, and it isn't the prop
     expect send("ann", "SHOW") == "OK 3 3\n{fan}\nSET 2 ann\nAPPROVED 2 {approver}"
   })
 }
-
-// Makes sets 3 and 7, in which both tables are all 1 and all 2.
-fn approve_two_sets() {
-  for request in ["CREATE fan 0 0 1", "CREATE pump 0 0 1", "PROPOSE 2"] { _ = send("ann", request) }
-  expect send("bob", "APPROVE 3") == "OK 4"
-  for request in ["RAISE fan 4 0 0 1", "RAISE pump 4 0 0 1", "PROPOSE 6"] {
-    _ = send("ann", request)
-  }
-
-  expect send("bob", "APPROVE 7") == "OK 8"
-}
-
-const set_3 = "BEGIN 3 2\nLOAD 3 fan 0 0 1\nLOAD 3 pump 0 0 1\nEND 3"
-const set_7 = "BEGIN 7 2\nLOAD 7 fan 0 0 2\nLOAD 7 pump 0 0 2\nEND 7"
-
-fn connect_bench(bench: Str) -> Text { send(bench, "BENCH {token_of(bench)}") }
 
 test "a bench is sent its whole set when it's switched and when it connects, and nothing else" {
   with_server(() => {
@@ -932,7 +851,7 @@ test "when switches and a discard race, a bench gets only whole sets, and ends o
     approve_two_sets()
     expect connect_bench("rig1") == "OK rig1"
     requests = ["SWITCH 3 rig1", "SWITCH 7 rig1", "DISCARD 3"]
-    _ = simulate(only: [], () => tasks.map_index(3, i => send(engineers[i], requests[i])))
+    _ = simulate(only: [], () => send_at_once(requests))
 
     pushed = receive("rig1")
     if send("ann", "SHOW").ends_with("SWITCH 3 rig1") {
@@ -982,16 +901,8 @@ fn reading(rig: HostProcess) -> Text {
   rig.stdout()[printed..].trim_end()
 }
 
-// The scene's `kill` would end the bench as well, so this server is a process of its own.
-fn start_server() -> HostProcess {
-  tokens = "ENGINEERS={tokens_of(engineers)} BENCHES={tokens_of(benches)}"
-  server = start_command("{tokens} serve --listen 127.0.0.1:8090")
-  wait(1s)
-  server
-}
-
 test "a simulated bench waits for a set, follows switches, and outlasts the server" {
-  scenarios.run(main, autostart: false, () => {
+  without_server(() => {
     server = start_server()
     for name in engineers { sign_in(name) }
     approve_two_sets()
@@ -1037,7 +948,7 @@ test "a simulated bench rolls back to an older set" {
 }
 
 test "a simulated bench reconnects when the server goes silent" {
-  scenarios.run(main, autostart: false, () => {
+  without_server(() => {
     listen_at("server", 9000)
     rig = start_bench("rig1", 9000)
     expect receive("server") == "BENCH {token_of("rig1")}"
@@ -1052,7 +963,7 @@ test "a simulated bench reconnects when the server goes silent" {
 }
 
 test "a simulated bench keeps its set when the next one is cut off at any line" {
-  scenarios.run(main, autostart: false, () => {
+  without_server(() => {
     listen_at("server", 9000)
     rig = start_bench("rig1", 9000)
     expect receive("server") == "BENCH {token_of("rig1")}"
@@ -1125,7 +1036,7 @@ test "a bench gets its heartbeat while engineers keep editing" {
 }
 
 test "no token appears in a reply or a log, even one that's sent in the wrong place" {
-  scenarios.run(main, autostart: false, () => {
+  without_server(() => {
     server = start_server()
     (ann, rig1) = (token_of("ann"), token_of("rig1"))
     var written = [
