@@ -421,128 +421,143 @@ test "a proposal isn't refused for an edit that's still on its way to the disk" 
   })
 }
 
-fn expect_batches_move_related_tables() {
-  setup = [
-    "CREATE off 60,90 0 0,80",
-    "CREATE on 60,90 0 5,85",
-    "RELATE off on 5",
-    "RELATE on off -5",
-  ]
-  for i, request in setup { expect send("ann", request) == "OK {i + 1}" }
-  expect receive("cy").ends_with("CHANGE 4 ann RELATE on off -5")
-
-  expect send("ann", "RAISE on 4 0-1 0 2").starts_with("ERR relation ")
-  both = "RAISE on 4 0-1 0 2 ; RAISE off 4 0-1 0 2"
-  expect send("ann", "TRY {both}") == "OK 4 2\nCELLS on 0 0 7,87\nCELLS off 0 0 2,82"
-  expect send("ann", "LOOKUP on 60 0") == "OK 5"
-  expect send("ann", "BATCH {both}") == "OK 5"
-  expect receive("cy") == "CHANGE 5 ann BATCH 2\nCELLS on 0 0 7,87\nCELLS off 0 0 2,82"
-
-  // Ann's column 1 is her own new point, and not Bob's.
-  expect send("bob", "INSERT on temperature 70").starts_with("ERR relation ")
-  expect send("bob", "BATCH INSERT on temperature 70 ; INSERT off temperature 70") == "OK 6"
-  inserts = "INSERT on temperature 80 ; INSERT off temperature 80"
-  expect send("ann", "BATCH {inserts} ; RAISE on 5 1 0 4 ; RAISE off 5 1 0 4") == "OK 7"
-  expect receive("cy").lines()[3..] == [
-    "CHANGE 7 ann BATCH 4",
-    "POINT on temperature 2 80 60.334",
-    "POINT off temperature 2 80 55.334",
-    "CELLS on 1 0 35.667,64.334",
-    "CELLS off 1 0 30.667,59.334",
-  ]
-
-  expect send("ann", "BATCH LIMIT on output 0 85 ; RAISE on 7 3 0 -2 ; RAISE off 7 3 0 -2")
-    == "OK 8"
-  expect receive("cy").starts_with("CHANGE 8 ann BATCH 3\n")
-  expect send("ann", "SHOW").lines() == [
-    "OK 8 5",
-    "TABLE off 60,70,80,90 0 2,30.667,59.334,80",
-    "TABLE on 60,70,80,90 0 7,35.667,64.334,85",
-    "LIMIT on output 0 85",
-    "RELATE off on 5",
-    "RELATE on off -5",
-  ]
-}
-
-fn expect_refusals_and_previews_change_nothing() {
-  shown = send("ann", "SHOW")
-  not_a_step = "bad step 2 a step edits a table, a limit or a relation"
-  cases = [
-    ("RAISE on 8 3 0 1", "limit on output at 90 0"),
-    ("RAISE on 8 0 0 1 ; RAISE off 8 0 0 2", "relation off on at 60 0"),
-    ("RAISE on 8 3 0 1 ; DROP off", "used step 2 off is related to on"),
-    (
-      "RAISE off 8 0 0 1000000 ; RAISE off 8 0 0 -1000000",
-      "range step 1 an output would be over 1000000 from 0",
-    ),
-    ("RAISE on 9 0 0 0", "missing step 1 there's no revision 9 yet"),
-    ("DROP nope ; PROPOSE 8", not_a_step),
-    ("DROP nope ; HELLO", not_a_step),
-    ("UNLIMIT on output ;", not_a_step),
-    ("UNLIMIT on output ; DROP", "args step 2 usage: DROP table"),
-  ]
-  for (steps, refusal) in cases {
-    for verb in ["BATCH", "TRY"] { expect send("ann", "{verb} {steps}") == "ERR {refusal}" }
-  }
-
-  expect send("ann", "TRY UNLIMIT on output") == "OK 8 1\nUNLIMIT on output"
-  expect send("ann", "ONCE t TRY UNLIMIT on output") == "ERR bad ONCE is for a command that writes"
-  expect send("ann", "BATCH") == "ERR args usage: BATCH step ; step ; ..."
-  expect send("ann", "SHOW") == shown and receive("cy") == ""
-  expect send("ann", "PROPOSE 8") == "OK 9"
-}
-
-fn expect_batch_survives_a_restart() {
-  steps =
-    "CREATE fan 60,100 0 0,40 ; INSERT fan temperature 80 ; RAISE fan 9 1 0 20 ; SMOOTH fan 9 0-2 0"
-  expect send("ann", "ONCE k BATCH {steps}") == "OK 10"
-  restart()
-  expect send("ann", "ONCE k BATCH {steps}") == "OK 10"
-  expect send("cy", "WATCH 9").lines() == [
-    "OK",
-    "CHANGE 10 ann BATCH 4",
-    "TABLE fan 60,100 0 0,40",
-    "POINT fan temperature 1 80 20",
-    "CELLS fan 1 0 40",
-    "CELLS fan 1 0 35",
-  ]
-  expect send("ann", "PROPOSE 9") == "ERR stale edited at revision 10"
-
-  expect send("bob", "RAISE fan 10 1 0 1") == "OK 11" and send("ann", "LOOKUP fan 80 0") == "OK 36"
-  expect send("ann", "BATCH DROP fan ; CREATE fan 50,110 0 0,100") == "OK 12"
-  expect send("bob", "RAISE fan 11 0 0 1") == "ERR stale fan was created after revision 11"
-}
-
-fn expect_longest_batches_fill_the_feed() {
-  step = "RAISE fan 12 0 0 0.001"
-  longest = "BATCH {step}{" ; {step}".repeat(63)}"
-  expect send("ann", "{longest} ; {step}") == "ERR full a batch has at most 64 steps"
-  for revision in 13..=44 {
-    if revision == 30 { restart() }
-    expect send("ann", longest) == "OK {revision}"
-  }
-
-  expect send("ann", "LOOKUP fan 50 0") == "OK 2.048"
-  expect send("bob", "WATCH 13").starts_with("OK\nCHANGE 14 ann BATCH 64\n")
-  expect send("cy", "WATCH 12").starts_with("OK\nSNAPSHOT 44 ")
-}
-
-test "batches are previewed, made, refused, repeated and fed to an editor" {
-  set_time_limit(120s)
-  with_server(() => {
-    expect send("cy", "WATCH") == "OK\nSNAPSHOT 0 0"
-    expect_batches_move_related_tables()
-    expect_refusals_and_previews_change_nothing()
-    expect_batch_survives_a_restart()
-    expect_longest_batches_fill_the_feed()
-  })
-}
-
 const create_pair =
   "BATCH CREATE off 60,90 0 0,80 ; CREATE on 60,90 0 5,85 ; RELATE off on 5 ; RELATE on off -5"
 
 const raise_pair = "RAISE on 1 0-1 0 2 ; RAISE off 1 0-1 0 2"
 const raised_pair = "CELLS on 0 0 7,87\nCELLS off 0 0 2,82"
+
+test "a batch raises two related tables together, as its preview said that it would" {
+  with_server(() => {
+    expect send("cy", "WATCH") == "OK\nSNAPSHOT 0 0"
+    setup = [
+      "CREATE off 60,90 0 0,80",
+      "CREATE on 60,90 0 5,85",
+      "RELATE off on 5",
+      "RELATE on off -5",
+    ]
+    for i, request in setup { expect send("ann", request) == "OK {i + 1}" }
+    expect receive("cy").ends_with("CHANGE 4 ann RELATE on off -5")
+
+    expect send("ann", "RAISE on 4 0-1 0 2").starts_with("ERR relation ")
+    both = "RAISE on 4 0-1 0 2 ; RAISE off 4 0-1 0 2"
+    expect send("ann", "TRY {both}") == "OK 4 2\n{raised_pair}"
+    expect send("ann", "LOOKUP on 60 0") == "OK 5"
+    expect send("ann", "BATCH {both}") == "OK 5"
+    expect receive("cy") == "CHANGE 5 ann BATCH 2\n{raised_pair}"
+  })
+}
+
+test "batches insert points in two related tables, raise those points, and then limit a table" {
+  with_server(() => {
+    expect send("ann", create_pair) == "OK 1" and send("ann", "BATCH {raise_pair}") == "OK 2"
+    expect send("cy", "WATCH 2") == "OK"
+    expect send("bob", "INSERT on temperature 70").starts_with("ERR relation ")
+    expect send("bob", "BATCH INSERT on temperature 70 ; INSERT off temperature 70") == "OK 3"
+
+    // Ann's column 1 is her own new point, and not Bob's.
+    inserts = "INSERT on temperature 80 ; INSERT off temperature 80"
+    expect send("ann", "BATCH {inserts} ; RAISE on 2 1 0 4 ; RAISE off 2 1 0 4") == "OK 4"
+    expect receive("cy").lines()[3..] == [
+      "CHANGE 4 ann BATCH 4",
+      "POINT on temperature 2 80 60.334",
+      "POINT off temperature 2 80 55.334",
+      "CELLS on 1 0 35.667,64.334",
+      "CELLS off 1 0 30.667,59.334",
+    ]
+
+    // This limit is broken until the next step.
+    expect send("ann", "BATCH LIMIT on output 0 85 ; RAISE on 4 3 0 -2 ; RAISE off 4 3 0 -2")
+      == "OK 5"
+    expect receive("cy").starts_with("CHANGE 5 ann BATCH 3\n")
+    expect send("ann", "SHOW").lines() == [
+      "OK 5 5",
+      "TABLE off 60,70,80,90 0 2,30.667,59.334,80",
+      "TABLE on 60,70,80,90 0 7,35.667,64.334,85",
+      "LIMIT on output 0 85",
+      "RELATE off on 5",
+      "RELATE on off -5",
+    ]
+  })
+}
+
+test "a refused batch or a preview changes nothing, tells no editor, and isn't an edit" {
+  with_server(() => {
+    expect send("ann", create_pair) == "OK 1" and send("ann", "LIMIT on output 0 85") == "OK 2"
+    expect send("cy", "WATCH 2") == "OK"
+    shown = send("ann", "SHOW")
+    not_a_step = "bad step 2 a step edits a table, a limit or a relation"
+    cases = [
+      ("RAISE on 2 1 0 1", "limit on output at 90 0"),
+      ("RAISE on 2 0 0 1 ; RAISE off 2 0 0 2", "relation off on at 60 0"),
+      ("RAISE on 2 1 0 1 ; DROP off", "used step 2 off is related to on"),
+      (
+        "RAISE off 2 1 0 1000000 ; RAISE off 2 1 0 -1000000",
+        "range step 1 an output would be over 1000000 from 0",
+      ),
+      ("RAISE on 3 0 0 0", "missing step 1 there's no revision 3 yet"),
+      ("DROP nope ; PROPOSE 2", not_a_step),
+      ("DROP nope ; HELLO", not_a_step),
+      ("UNLIMIT on output ;", not_a_step),
+      ("UNLIMIT on output ; DROP", "args step 2 usage: DROP table"),
+    ]
+    for (steps, refusal) in cases {
+      for verb in ["BATCH", "TRY"] { expect send("ann", "{verb} {steps}") == "ERR {refusal}" }
+    }
+
+    expect send("ann", "TRY UNLIMIT on output") == "OK 2 1\nUNLIMIT on output"
+    expect send("ann", "ONCE t TRY UNLIMIT on output")
+      == "ERR bad ONCE is for a command that writes"
+    expect send("ann", "BATCH") == "ERR args usage: BATCH step ; step ; ..."
+    expect send("ann", "SHOW") == shown and receive("cy") == ""
+    expect send("ann", "PROPOSE 2") == "OK 3"
+  })
+}
+
+test "a batch's table, its axes, its facts and its ONCE key all survive a restart" {
+  with_server(() => {
+    expect send("ann", create_pair) == "OK 1"
+    steps = "CREATE fan 60,100 0 0,40 ; INSERT fan temperature 80 ; RAISE fan 1 1 0 20 ; SMOOTH fan 1 0-2 0"
+    expect send("ann", "ONCE k BATCH {steps}") == "OK 2"
+
+    restart()
+    expect send("ann", "ONCE k BATCH {steps}") == "OK 2"
+    expect send("cy", "WATCH 1").lines() == [
+      "OK",
+      "CHANGE 2 ann BATCH 4",
+      "TABLE fan 60,100 0 0,40",
+      "POINT fan temperature 1 80 20",
+      "CELLS fan 1 0 40",
+      "CELLS fan 1 0 35",
+    ]
+    expect send("ann", "PROPOSE 1") == "ERR stale edited at revision 2"
+    expect send("bob", "RAISE fan 2 1 0 1") == "OK 3" and send("ann", "LOOKUP fan 80 0") == "OK 36"
+
+    // Those axes go with the table.
+    expect send("ann", "BATCH DROP fan ; CREATE fan 50,110 0 0,100") == "OK 4"
+    expect send("bob", "RAISE fan 3 0 0 1") == "ERR stale fan was created after revision 3"
+  })
+}
+
+test "a batch has at most 64 steps, and each counts toward the feed's limit, even across a restart" {
+  set_time_limit(120s)
+  with_server(() => {
+    expect send("ann", create_pair) == "OK 1" and send("ann", "CREATE fan 50,110 0 0,100") == "OK 2"
+    expect send("cy", "WATCH 2") == "OK"
+    step = "RAISE fan 2 0 0 0.001"
+    longest = "BATCH {step}{" ; {step}".repeat(63)}"
+    expect send("ann", "{longest} ; {step}") == "ERR full a batch has at most 64 steps"
+    for revision in 3..=34 {
+      if revision == 20 { restart() }
+      expect send("ann", longest) == "OK {revision}"
+    }
+
+    // The feed has room for all but the first of those 32.
+    expect send("ann", "LOOKUP fan 50 0") == "OK 2.048"
+    expect send("bob", "WATCH 3").starts_with("OK\nCHANGE 4 ann BATCH 64\n")
+    expect send("cy", "WATCH 2").starts_with("OK\nSNAPSHOT 34 ")
+  })
+}
 
 test "whatever fails, a batch is saved whole or not at all, and counts once when it's retried" {
   with_server(() => {
@@ -652,62 +667,76 @@ test "a reader that's stuck in a listing gets all of it as it was, whatever is r
   })
 }
 
-fn expect_removals_leave_the_rest() {
-  requests = [create_fan, "INSERT fan temperature 850", "REMOVE fan temperature 850"]
-  for i, request in requests { expect send("ann", request) == "OK {i + 1}" }
-  expect receive("cy").ends_with("\nCHANGE 3 ann UNPOINT fan temperature 3 850")
-  expect send("ann", "SHOW") == "OK 3 1\n{fan}"
-
-  expect send("ann", "PROPOSE 3") == "OK 4"
-  expect send("bob", "APPROVE 4") == "OK 5" and send("bob", "SWITCH 4 rig1") == "OK 6"
-  expect receive("rig1").ends_with("END 4")
-  expect send("ann", "REMOVE fan temperature 80.0") == "OK 7"
-  expect receive("cy").ends_with("\nCHANGE 7 ann UNPOINT fan temperature 1 80")
-  expect send("ann", "LOOKUP fan 80 0") == "OK 50"
-  expect send("ann", "REVIEW 4") == "OK 4 1\n{fan}" and receive("rig1") == ""
-
-  expect send("ann", "RAISE fan 7 1 0 -10") == "OK 8"
-  expect receive("cy") == "CHANGE 8 ann CELLS fan 1 0 90"
+test "a point that's inserted and removed leaves its table as it was" {
+  with_server(() => {
+    expect send("cy", "WATCH") == "OK\nSNAPSHOT 0 0"
+    requests = [create_fan, "INSERT fan temperature 850", "REMOVE fan temperature 850"]
+    for i, request in requests { expect send("ann", request) == "OK {i + 1}" }
+    expect receive("cy").ends_with("\nCHANGE 3 ann UNPOINT fan temperature 3 850")
+    expect send("ann", "SHOW") == "OK 3 1\n{fan}"
+  })
 }
 
-fn expect_refused_removals_change_nothing() {
-  cases = [
-    ("REMOVE fan temperature 80", "missing the axis has no such point"),
-    ("REMOVE nope speed 0", "missing there's no table nope"),
-    ("REMOVE fan load 0", "bad the axes are temperature and speed"),
-    ("REMOVE fan speed", "args usage: REMOVE table axis point"),
-    ("BATCH REMOVE fan speed 0 ; REMOVE fan speed 100", "bad step 2 that's the axis's only point"),
-  ]
-  for (request, refusal) in cases { expect send("ann", request) == "ERR {refusal}" }
-  expect send("ann", "SHOW")
-    == "OK 8 4\nTABLE fan 60,100 0,100 0,90/0,60\nSET 4 ann\nAPPROVED 4 bob\nSWITCH 4 rig1"
-}
-
-fn expect_removal_as_a_step() {
-  steps = "INSERT fan temperature 80 ; REMOVE fan temperature 60 ; RAISE fan 8 0 0-1 5"
-  facts = "POINT fan temperature 1 80 45,30\nUNPOINT fan temperature 0 60\nCELLS fan 0 0 50/35"
-  expect send("ann", "TRY {steps}") == "OK 8 3\n{facts}"
-  expect send("ann", "BATCH {steps}") == "OK 9"
-  expect receive("cy") == "CHANGE 9 ann BATCH 3\n{facts}"
-}
-
-fn expect_removal_survives_a_restart() {
-  expect send("ann", "ONCE k REMOVE fan speed 0") == "OK 10"
-  restart()
-  expect send("ann", "ONCE k REMOVE fan speed 0") == "OK 10"
-  expect send("cy", "WATCH 9") == "OK\nCHANGE 10 ann UNPOINT fan speed 0 0"
-  expect send("ann", "SHOW").lines()[1] == "TABLE fan 80,100 100 35,60"
-  expect send("ann", "LOOKUP fan 60 0") == "OK 35"
-  expect send("ann", "PROPOSE 9") == "ERR stale edited at revision 10"
-}
-
-test "removals are made, refused, batched, repeated and fed to an editor" {
+test "a removal reaches editors and renumbers the columns, but leaves sets and benches alone" {
   with_server(() => {
     expect send("cy", "WATCH") == "OK\nSNAPSHOT 0 0" and connect_bench("rig1") == "OK rig1"
-    expect_removals_leave_the_rest()
-    expect_refused_removals_change_nothing()
-    expect_removal_as_a_step()
-    expect_removal_survives_a_restart()
+    expect send("ann", create_fan) == "OK 1" and send("ann", "PROPOSE 1") == "OK 2"
+    expect send("bob", "APPROVE 2") == "OK 3" and send("bob", "SWITCH 2 rig1") == "OK 4"
+    expect receive("rig1").ends_with("END 2")
+
+    expect send("ann", "REMOVE fan temperature 80.0") == "OK 5"
+    expect receive("cy").ends_with("\nCHANGE 5 ann UNPOINT fan temperature 1 80")
+    expect send("ann", "LOOKUP fan 80 0") == "OK 50"
+    expect send("ann", "REVIEW 2") == "OK 2 1\n{fan}" and receive("rig1") == ""
+
+    expect send("ann", "RAISE fan 5 1 0 -10") == "OK 6"
+    expect receive("cy") == "CHANGE 6 ann CELLS fan 1 0 90"
+    expect send("ann", "SHOW")
+      == "OK 6 4\nTABLE fan 60,100 0,100 0,90/0,60\nSET 2 ann\nAPPROVED 2 bob\nSWITCH 2 rig1"
+  })
+}
+
+test "a refused removal changes nothing" {
+  with_server(() => {
+    expect send("ann", create_fan) == "OK 1" and send("ann", "REMOVE fan temperature 80") == "OK 2"
+    cases = [
+      ("REMOVE fan temperature 80", "missing the axis has no such point"),
+      ("REMOVE nope speed 0", "missing there's no table nope"),
+      ("REMOVE fan load 0", "bad the axes are temperature and speed"),
+      ("REMOVE fan speed", "args usage: REMOVE table axis point"),
+      (
+        "BATCH REMOVE fan speed 0 ; REMOVE fan speed 100",
+        "bad step 2 that's the axis's only point",
+      ),
+    ]
+    for (request, refusal) in cases { expect send("ann", request) == "ERR {refusal}" }
+    expect send("ann", "SHOW") == "OK 2 1\nTABLE fan 60,100 0,100 0,100/0,60"
+  })
+}
+
+test "a removal can be a step, and is previewed and fed to an editor like any other" {
+  with_server(() => {
+    expect send("ann", "CREATE fan 60,100 0,100 0,90/0,60") == "OK 1"
+    expect send("cy", "WATCH 1") == "OK"
+    steps = "INSERT fan temperature 80 ; REMOVE fan temperature 60 ; RAISE fan 1 0 0-1 5"
+    facts = "POINT fan temperature 1 80 45,30\nUNPOINT fan temperature 0 60\nCELLS fan 0 0 50/35"
+    expect send("ann", "TRY {steps}") == "OK 1 3\n{facts}"
+    expect send("ann", "BATCH {steps}") == "OK 2"
+    expect receive("cy") == "CHANGE 2 ann BATCH 3\n{facts}"
+  })
+}
+
+test "a removal, its fact and its ONCE key all survive a restart" {
+  with_server(() => {
+    expect send("ann", "CREATE fan 80,100 0,100 50,90/35,60") == "OK 1"
+    expect send("ann", "ONCE k REMOVE fan speed 0") == "OK 2"
+
+    restart()
+    expect send("ann", "ONCE k REMOVE fan speed 0") == "OK 2"
+    expect send("cy", "WATCH 1") == "OK\nCHANGE 2 ann UNPOINT fan speed 0 0"
+    expect send("ann", "SHOW") == "OK 2 1\nTABLE fan 80,100 100 35,60"
+    expect send("ann", "LOOKUP fan 60 0") == "OK 35"
+    expect send("ann", "PROPOSE 1") == "ERR stale edited at revision 2"
   })
 }
 
