@@ -17,7 +17,7 @@ pub fn tokens_of(names: [Text]) -> Text { names.map(name => "{name}:{token_of(na
 pub const engineer_tokens: Text = "ENGINEERS={tokens_of(engineers)}"
 const all_tokens: List<Text> = [engineer_tokens, "BENCHES={tokens_of(benches)}"]
 
-// ## The server
+// ## Processes
 
 fn server_arguments(tokens: [Text] = all_tokens, port: net.Port = scenarios.port) -> List<Text> {
   tokens + ["serve", "--listen", "127.0.0.1:{port}"]
@@ -50,6 +50,10 @@ pub fn start_server(tokens: [Text] = all_tokens) -> HostProcess {
   server = start_command(server_command(tokens))
   wait(1s)
   server
+}
+
+pub fn start_bench(token: Str, port: net.Port = scenarios.port) -> HostProcess {
+  start_command(shlex.join(["BENCH_TOKEN={token}", "bench", "--server", "127.0.0.1:{port}"]))
 }
 
 // ## Connections
