@@ -1,6 +1,9 @@
 #!/usr/bin/env python3
 # Writes to the built server when it's short of memory, which a simulation can't show.
-from harness import DOWN, Engineer, at_once, create_largest_tables, fill_memory, run_checks, write
+from harness import (
+    DOWN, Engineer, at_once, create_largest_tables, fill_memory, on_every_table, run_checks,
+    write_if_room,
+)
 
 # Under 32 MB, a proposal can run out of memory after the store has begun to take it.
 DOWN_OR_UNSURE = [*DOWN, ["ERR", "unsure"]]
@@ -27,7 +30,7 @@ def check_drop_after_many_removals():
 def check_proposal_gets_a_reply():
     ann = Engineer("ann")
     create_largest_tables(ann)
-    while write(ann, "PROPOSE 64", DOWN_OR_UNSURE):
+    while write_if_room(ann, "PROPOSE 64", DOWN_OR_UNSURE):
         pass
 
 
@@ -36,7 +39,7 @@ def check_every_request_gets_a_reply():
     create_largest_tables(ann)
     fill_memory(ann, DOWN_OR_UNSURE)
     steps = [
-        " ; ".join(f"RAISE t{number} 64 0-63 0-63 1" for number in range(64)),
+        on_every_table("RAISE {table} 64 0-63 0-63 1"),
         "SMOOTH t0 64 0-63 0-63",
         "REMOVE t0 speed -999000.125",
         "LIMIT t0 output -1000000 1000000",
@@ -47,7 +50,7 @@ def check_every_request_gets_a_reply():
             ann.send(prefix + request)
             assert ann.read()[0] in ["OK", "ERR"]
 
-    # These only free memory, so they have to work.
+    # These only free memory, so they have to work. Set 65 is the first that `fill_memory` proposed.
     assert ann.listing("TRY DROP t63") == [["DROP", "t63"]]
     for request in ["DROP t63", "ONCE d DROP t62", "BATCH DROP t61 ; DROP t60", "DISCARD 65"]:
         ann.ok(request)

@@ -2,9 +2,12 @@
 # Clients close their sending side, and go on reading from the built server.
 import socket
 
-from harness import Engineer, at_once, create_largest_tables, fill_memory, run_bad_set, run_checks
+from harness import (
+    BAD_SET, GOOD_SET, Engineer, at_once, create_largest_tables, fill_memory, make_good_and_bad_sets,
+    on_every_table, run_checks,
+)
 
-LARGEST_TRY = "TRY " + " ; ".join(f"RAISE t{number} 64 0-63 0-63 1" for number in range(64))
+LARGEST_TRY = "TRY " + on_every_table("RAISE {table} 64 0-63 0-63 1")
 
 
 # Each client sends a large read and an increase, and closes its sending side.
@@ -37,15 +40,15 @@ def check_closing_after_try():
 
 # Each kind of request that changes nothing is sent by several clients, and half of them close.
 def check_closing_changes_no_reply():
-    run_bad_set(Engineer("ann"), Engineer("bob"))
+    make_good_and_bad_sets(Engineer("ann"), Engineer("bob"))
     line_counts = {
         "SHOW": 70,
-        "REVIEW 65": 65,
+        f"REVIEW {GOOD_SET}": 65,
         LARGEST_TRY: 65,
         "WATCH": 71,
         "WATCH 0": 71,
         "LOOKUP t0 0 0": 1,
-        "DISCARD 68": 1,
+        f"DISCARD {BAD_SET}": 1,
     }
     clients = [(Engineer("bob"), request, closes) for request in line_counts for closes in [False, True] * 8]
 

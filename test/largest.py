@@ -1,19 +1,34 @@
 #!/usr/bin/env python3
 # Runs the built server and bench on real sockets, with the largest tables that the limits allow
-# and many clients at once. Tests of behavior, races and failures are in src/main.tests.
+# and many clients at once. Tests of behavior, races and failures are in src/scenes/.
 import socket
 
-from harness import PORT, TOKENS, Engineer, bench_reading, create, servers, slowest, start_server
+from harness import (
+    PORT, TOKENS, Engineer, bench_reading, fill_memory_with_feed, line_to_create, on_every_table,
+    run_checks, server, slowest, write_if_room,
+)
 
 
-def check_largest_tables(ann, bob):
-    ann.ok(create(0, "-900000.125", temperature_count=63))
+# Creates t0 to t63. t0 has every kind of limit, all 64 relations, and room for one more temperature.
+def create_related_tables(ann):
+    ann.ok(line_to_create(0, "-900000.125", temperature_count=63))
     for number in range(1, 64):
-        ann.ok(create(number, "-800000.125"))
+        ann.ok(line_to_create(number, "-800000.125"))
         ann.ok(f"RELATE t0 t{number} 1000")
     ann.ok("RELATE t1 t0 -200000")
     for kind in ["output", "temperature_slope", "speed_slope"]:
         ann.ok(f"LIMIT t0 {kind} -1000000 1000000")
+
+
+def expect_restart_keeps_everything():
+    everything = Engineer("ann").listing("SHOW")
+    server.kill_and_restart()
+    assert Engineer("ann").listing("SHOW") == everything
+
+
+def check_largest_tables():
+    ann, bob = Engineer("ann"), Engineer("bob")
+    create_related_tables(ann)
 
     # Each of these edits has to be checked against all 64 relations.
     ann.ok("INSERT t0 temperature -500000")
@@ -35,8 +50,13 @@ def check_largest_tables(ann, bob):
     assert reading.startswith(f"set {set_id}: "), reading
     assert set(reading.split()[2:]) == outputs
 
+    expect_restart_keeps_everything()
+    assert server.shut_down() == 0
 
-def check_many_editors(ann):
+
+def check_many_editors():
+    ann = Engineer("ann")
+    create_related_tables(ann)
     ann.ok("UNRELATE t0 t63")
     ann.ok("DROP t63")
     [created] = ann.ok("CREATE fan 60,100 0 0,0")
@@ -52,23 +72,12 @@ def check_many_editors(ann):
         cells = [line[-1] for line in lines if line[0] == "CHANGE"]
         assert cells == [str(total) for total in range(1, 201)], cells
 
-
-# The feed keeps every cell that these increases change, so they fill a small server.
-def fill_memory(ann):
-    [created] = ann.ok(create(0, "-900000.125"))
-    for _ in range(2000):
-        ann.send(f"RAISE t0 {created} 0-63 0-63 0.001")
-        reply = ann.read()
-        if reply[0] != "OK":
-            break
-    assert reply[:2] == ["ERR", "down"], reply
-
-    ann.send("BATCH " + " ; ".join([f"RAISE t0 {created} 0-63 0-63 1"] * 64))
-    assert ann.read()[:2] == ["ERR", "down"]
+    expect_restart_keeps_everything()
 
 
 # Every way of reading still works for tables of an ordinary size, whether they're few or many.
-def check_full_memory(ann, bob, table_count, point_count):
+def check_full_memory(table_count, point_count):
+    ann, bob = Engineer("ann"), Engineer("bob")
     axis = ",".join(str(point) for point in range(point_count))
     rows = "/".join([",".join(["1"] * point_count)] * point_count)
     names = [f"fan{number:02}" for number in range(table_count)]
@@ -77,7 +86,10 @@ def check_full_memory(ann, bob, table_count, point_count):
     [set_id] = ann.ok(f"PROPOSE {edited}")
     bob.ok(f"APPROVE {set_id}")
     bob.ok(f"SWITCH {set_id} rig")
-    fill_memory(ann)
+
+    [created] = ann.ok(line_to_create(0, "-900000.125"))
+    fill_memory_with_feed(ann, created)
+    assert not write_if_room(ann, "BATCH " + " ; ".join([f"RAISE t0 {created} 0-63 0-63 1"] * 64))
 
     tables = [["TABLE", name, axis, axis, rows] for name in names]
     assert ann.ok("LOOKUP fan00 90 25") == ["1"]
@@ -92,22 +104,24 @@ def check_full_memory(ann, bob, table_count, point_count):
     assert bench_reading().split() == ["set", f"{set_id}:", *[f"{name}=1" for name in names]]
 
 
-def on_every_table(step):
-    return " ; ".join(step.format(f"t{number}") for number in range(64))
-
-
-# Every step changes every cell of its table, and every limit and relation has to be checked.
-def check_slowest_batch(ann, bob):
+# Creates t0 to t63, each with every kind of limit and a relation to the next. Returns the last revision.
+def create_checkered_tables(ann):
     cells = ["-800000.125", "-700000.375"]
     checkered = "/".join(",".join(cells[(row + column) % 2] for column in range(64)) for row in range(64))
     for number in range(64):
-        ann.ok(f"{create(number, '0').rsplit(maxsplit=1)[0]} {checkered}")
+        ann.ok(f"{line_to_create(number, '0').rsplit(maxsplit=1)[0]} {checkered}")
     for kind in ["output", "temperature_slope", "speed_slope"]:
-        ann.ok("BATCH " + on_every_table(f"LIMIT {{}} {kind} -1000000 1000000"))
-    [revision] = ann.ok("BATCH " + " ; ".join(f"RELATE t{n} t{(n + 1) % 64} -200000" for n in range(64)))
+        ann.ok("BATCH " + on_every_table(f"LIMIT {{table}} {kind} -1000000 1000000"))
+    [revision] = ann.ok("BATCH " + on_every_table("RELATE {table} {next} -200000"))
+    return revision
 
+
+# Every step changes every cell of its table, and every limit and relation has to be checked.
+def check_slowest_batch():
+    ann, bob = Engineer("ann"), Engineer("bob")
+    revision = create_checkered_tables(ann)
     bob.ok(f"WATCH {revision}")
-    for step in ["RAISE {} 64 0-63 0-63 1", "SMOOTH {} 64 0-63 0-63"]:
+    for step in ["RAISE {table} 64 0-63 0-63 1", "SMOOTH {table} 64 0-63 0-63"]:
         facts = ann.listing(f"TRY {on_every_table(step)}")
         assert len(facts) == 64 and all(len(fact[-1]) > 45_000 for fact in facts)
         [revision] = ann.ok(f"BATCH {on_every_table(step)}")
@@ -116,7 +130,9 @@ def check_slowest_batch(ann, bob):
 
 
 # Each of these editors stops reading in a different batch. Together, those wouldn't fit in memory.
-def check_stuck_editors(ann):
+def check_stuck_editors():
+    ann = Engineer("ann")
+    create_checkered_tables(ann)
     stuck = []
     for _ in range(100):
         [revision] = ann.ok("BATCH " + " ; ".join(["RAISE t0 64 0-63 0-63 1"] * 64))
@@ -127,34 +143,13 @@ def check_stuck_editors(ann):
         stuck.append(editor)
 
 
-try:
-    server = start_server()
-    ann = Engineer("ann")
-    check_largest_tables(ann, Engineer("bob"))
-    check_many_editors(ann)
-
-    everything = ann.listing("SHOW")
-    server.kill()
-    server.wait()
-    server = start_server()
-    assert Engineer("ann").listing("SHOW") == everything
-
-    server.terminate()
-    assert server.wait(30) == 0
-
-    server = start_server("data-batches", STET_MEMORY="320M")
-    check_slowest_batch(Engineer("ann"), Engineer("bob"))
-    check_stuck_editors(Engineer("ann"))
-    server.kill()
-    server.wait()
-
-    for table_count, point_count in [(1, 1), (2, 64), (63, 8)]:
-        server = start_server(f"data-{table_count}", STET_MEMORY="64M")
-        check_full_memory(Engineer("ann"), Engineer("bob"), table_count, point_count)
-        server.kill()
-        server.wait()
-
-    print("slowest replies:", ", ".join(f"{verb} {seconds * 1000:.0f} ms" for verb, seconds in slowest.items()))
-finally:
-    for server in servers:
-        server.kill()
+run_checks([
+    (check_largest_tables, None),
+    (check_many_editors, None),
+    (check_slowest_batch, "320M"),
+    (check_stuck_editors, "320M"),
+    (check_full_memory, "64M", 1, 1),
+    (check_full_memory, "64M", 2, 64),
+    (check_full_memory, "64M", 63, 8),
+])
+print("slowest replies:", ", ".join(f"{verb} {seconds * 1000:.0f} ms" for verb, seconds in slowest.items()))
