@@ -141,7 +141,7 @@ fn apply(edit state: State, author: Name, command: Command) -> Change {
 
   fact: Text = match command {
     :single(step) => editing.run_single(edit state, step)
-    :batch(steps) => return Change.of_batch(author, editing.run_batch(edit state, steps))
+    :batch(steps) => return facts.of_batch(author, editing.run_batch(edit state, steps))
     :propose(seen) => {
       state.check_unedited_since(seen)
       state.sets.propose(state.revision, author, state.contents())
@@ -157,7 +157,7 @@ fn apply(edit state: State, author: Name, command: Command) -> Change {
     }
     :discard(id) => {
       state.sets.discard(id)
-      "DISCARD {id}"
+      facts.discarded_set(id)
     }
   }
 

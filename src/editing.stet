@@ -166,7 +166,7 @@ fn run_step(edit state: State, earlier: [Step], step: Step) -> Text {
     }
     :drop(name) => {
       state.drop_table(name)
-      "DROP {name}"
+      facts.dropped_table(name)
     }
     :insert(name, direction, point) => {
       refined = edits.with_point(state.table_named(name).grid, direction, point)
@@ -192,7 +192,7 @@ fn run_step(edit state: State, earlier: [Step], step: Step) -> Text {
     }
     :unlimit(name, kind) => {
       state.remove_limit(name, kind)
-      "UNLIMIT {name} {kind.name}"
+      facts.removed_limit(name, kind)
     }
     :relate(lower, upper, gap) => {
       state.relate(lower, upper, gap)
@@ -200,7 +200,7 @@ fn run_step(edit state: State, earlier: [Step], step: Step) -> Text {
     }
     :unrelate(lower, upper) => {
       state.unrelate(lower, upper)
-      "UNRELATE {lower} {upper}"
+      facts.removed_relation(lower, upper)
     }
   }
 }

@@ -462,7 +462,7 @@ test "the feed keeps as many whole batches as fit in 2,000 changes" (pattern: [S
         state.record(Change { author: "ann", fact: "DROP t" })
         changes.push("CHANGE {state.revision} ann DROP t\n")
       } else {
-        state.record(Change.of_batch("ann", steps))
+        state.record(facts.of_batch("ann", steps))
         changes.push("CHANGE {state.revision} ann BATCH {size}\n{steps.join("\n")}\n")
       }
 

@@ -30,16 +30,6 @@ pub type Revision = distinct Int
 // can take megabytes, so they're shared with the editors that are being sent them.
 pub data Change { author: Name, fact: Text, step_facts: List<Frozen<Text>> = [] }
 
-pub fn Change.of_batch(author: Name, take facts: List<Text>) -> Change {
-  claim result.step_facts.size == (old facts).size
-  claim every i, fact in old facts { result.step_facts[i].value == fact }
-
-  // `map` would copy them, which there may be no room for.
-  var step_facts = List<Frozen<Text>>()
-  for fact in take facts { step_facts.push(Frozen.of(fact)) }
-  Change { author, fact: "BATCH {step_facts.size}", step_facts }
-}
-
 // A batch counts as one change for each step. This is how many that is beyond the first.
 fn Change.extra_count(self) -> Size {
   if @step_facts.is_empty() { 0 } else { @step_facts.size - 1 }
