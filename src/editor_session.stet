@@ -167,8 +167,8 @@ fn respond(
   if request is not :query(:lookup(_, _, _)) { connection.flush() }
 
   match request {
-    :query(:preview(steps)) => preview(edit connection, steps)
     :query(query) => queries.run(database.state(), query)
+    :preview(steps) => preview(edit connection, steps)
     :command(command) => {
       check_benches(command, roster)
       save(state => commands.run(edit state, engineer, command))
@@ -194,11 +194,11 @@ fn respond(
 
 // A preview takes as long as a batch, so others are served meanwhile. Like a batch, it can run out
 // of memory.
-fn preview(edit connection: listener.Connection, steps: List<Step>) -> List<Line> {
+fn preview(edit connection: listener.Connection, steps: [Step]) -> List<Line> {
   bytes = queries.preview_memory(database.state(), steps)
   wait_for_memory(edit connection, bytes)
   state = database.state()
-  tasks.isolated(() => cores.compute(() => queries.run(state, :preview(steps))))
+  tasks.isolated(() => cores.compute(() => queries.preview(state, steps)))
     else fail listener.EndReason.aborted
 }
 

@@ -28,6 +28,7 @@ pub fn send(edit state: State, line: Str, author: Name = "ann") -> Text {
 fn respond(edit state: State, line: Str, author: Name) -> Text {
   match protocol.parse(line) {
     :query(query) => text_of(queries.run(state, query))
+    :preview(steps) => text_of(queries.preview(state, steps))
     :command(command) => "OK {commands.run(edit state, author, command)}"
     :once(ticket, command) => "OK {commands.run_once(edit state, author, ticket, command)}"
     :watch(_) => panic("WATCH needs a connection")

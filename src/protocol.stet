@@ -15,13 +15,14 @@ import ./words {
 
 const max_steps = 64
 
-pub type Request = query(Query) | command(Command) | once(Ticket, Command) | watch(after: Revision?)
-
-pub type Query =
-  | show
-  | lookup(name: Name, temperature: Fixed, speed: Fixed)
-  | review(SetId)
+pub type Request =
+  | query(Query)
   | preview(List<Step>)
+  | command(Command)
+  | once(Ticket, Command)
+  | watch(after: Revision?)
+
+pub type Query = show | lookup(name: Name, temperature: Fixed, speed: Fixed) | review(SetId)
 
 pub type Command =
   | single(Step)
@@ -92,7 +93,7 @@ fn parse_words(parts: [Str]) -> Request {
       :command(:switch(read_revision(id), benches.split(',').map(name => read_name(name))))
     ["DISCARD", id] => :command(:discard(read_revision(id)))
     ["REVIEW", id] => :query(:review(read_revision(id)))
-    ["TRY", _, ..] => :query(:preview(parse_steps(parts[1..])))
+    ["TRY", _, ..] => :preview(parse_steps(parts[1..]))
     ["SHOW"] => :query(:show)
     ["LOOKUP", name, temperature, speed] =>
       :query(:lookup(read_name(name), read_number(temperature), read_number(speed)))

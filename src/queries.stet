@@ -1,4 +1,4 @@
-// The commands that only read.
+// The requests that only read.
 import ./axis
 import ./editing
 import ./facts
@@ -18,12 +18,22 @@ pub fn run(state: State, query: Query) -> List<Line> {
       found = surface.output(state.table_named(name).grid, temperature, speed)
       [Line { start: "OK {fixed.text(found)}" }]
     }
-    :preview(steps) => {
-      var lines = List<Line>()
-      for fact in take editing.preview(state, steps) { lines.push(Line { start: fact }) }
-      listing("OK {state.revision}", lines)
-    }
   }
+}
+
+// The first line ends with the number of lines that follow it.
+pub fn listing(heading: Str, take lines: List<Line>) -> List<Line> {
+  lines.insert(0, Line { start: "{heading} {lines.size}" })
+  lines
+}
+
+// ## TRY
+
+// Returns the reply. Unlike a Query, this takes as much time and memory as the batch would.
+pub fn preview(state: State, steps: [Step]) -> List<Line> {
+  var lines = List<Line>()
+  for fact in take editing.preview(state, steps) { lines.push(Line { start: fact }) }
+  listing("OK {state.revision}", lines)
 }
 
 // A number takes 8 bytes in the draft, and up to 13 in each of three copies of the facts.
@@ -45,10 +55,4 @@ fn most_numbers_in(state: State, steps: [Step]) -> Size {
   }
 
   total
-}
-
-// The first line ends with the number of lines that follow it.
-pub fn listing(heading: Str, take lines: List<Line>) -> List<Line> {
-  lines.insert(0, Line { start: "{heading} {lines.size}" })
-  lines
 }
