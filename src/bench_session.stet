@@ -26,8 +26,7 @@ pub fn serve(edit connection: listener.Connection, bench: Name) {
     if database.state().sets.benches.get(bench) != sent {
       // One read gives the id and the tables, so a switch can't come between them.
       (id, tables) = database.state().sets.set_for(bench) else panic("a bench always keeps a set")
-      last = output.write(delivery.lines_of(id, tables), piece => connection.send(piece))
-      connection.send(last)
+      output.write(delivery.lines_of(id, tables), (piece, _) => connection.send(piece))
       sent = id
     }
 

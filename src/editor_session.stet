@@ -52,9 +52,11 @@ fn one_line(take text: Text) -> List<Line> { [Line { start: text }] }
 // fill the server, so one that has paused is cut off if memory runs short.
 fn send_lines(edit connection: listener.Connection, lines: [Line]) {
   (socket, revision) = (connection.socket, database.state().revision)
-  last = output.write(
-    lines,
-    piece => tasks.cancel_when(
+  output.write(lines, (piece, is_last) => {
+    // Most replies are one piece. Those need no watching, and a burst's can go out together.
+    if is_last { return connection.send(piece) }
+
+    tasks.cancel_when(
       () => {
         connection.send(piece)
         connection.flush()  // In a burst, the pieces would pile up otherwise.
@@ -63,9 +65,8 @@ fn send_lines(edit connection: listener.Connection, lines: [Line]) {
         while wait_for_pause(socket)
           and (database.state().revision == revision or config.has_memory_for_growth()) {}
       },
-    ),
-  )
-  connection.send(last)
+    )
+  })
 }
 
 // Waits until the client has read nothing for 2 seconds. Returns false if that's canceled.

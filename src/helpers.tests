@@ -12,8 +12,8 @@ pub const create_one_row_fan = "CREATE fan 60,80,100 0 0,40,100"
 // Gives the lines as a client would read them, without the last newline.
 pub fn text_of(lines: [Line]) -> Text {
   var sent = ""
-  last = output.write(lines, piece => sent.add(piece))
-  "{sent}{last}".strip_suffix("\n") else panic("every line ends with a newline")
+  output.write(lines, (piece, _) => sent.add(piece))
+  sent.strip_suffix("\n") else panic("every line ends with a newline")
 }
 
 // Handles a request as editor_session.stet does, but with no disk, and no roster to look a bench up

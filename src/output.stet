@@ -9,8 +9,8 @@ const piece_size = 16 << 10
 // The grid comes after `start`, and is shared with the store.
 pub data Line { start: Text, grid: Frozen<Grid>? = none }
 
-// Passes each piece of the text to `send`, except the last, which it returns.
-pub fn write<E>(lines: [Line], send: fn(Str) fails E) -> Text fails E {
+// Passes each piece of the text to `send`, along with whether it's the last.
+pub fn write<E>(lines: [Line], send: fn(Str, Bool) fails E) fails E {
   var piece = ""
   for line in lines {
     add(edit piece, line.start, send)
@@ -18,12 +18,12 @@ pub fn write<E>(lines: [Line], send: fn(Str) fails E) -> Text fails E {
     add(edit piece, "\n", send)
   }
 
-  piece
+  send(piece, true)
 }
 
-fn add<E>(edit piece: Text, part: Str, send: fn(Str) fails E) fails E {
+fn add<E>(edit piece: Text, part: Str, send: fn(Str, Bool) fails E) fails E {
   if piece.size + part.size > piece_size {
-    send(piece)
+    send(piece, false)
     piece.clear()
   }
 

@@ -12,7 +12,10 @@ test "the pieces are small, and add up to the lines" (sizes: [(PointCount, Point
   }
 
   var pieces = List<Text>()
-  last = write(lines, piece => pieces.push(piece))
-  pieces.push(last)
+  write(lines, (piece, is_last) => {
+    pieces.push(piece)
+    expect is_last == (pieces.sum(sent => sent.size) == expected.size)
+  })
+
   expect pieces.join("") == expected and pieces.all(piece => piece.size <= 16 << 10)
 }
