@@ -2,9 +2,7 @@
 // only what's on disk.
 import cores
 import error
-import net
 import tasks
-import server/config
 import server/listener
 import server/rules
 import ./commands
@@ -14,6 +12,7 @@ import ./people { Roster }
 import ./protocol { Command, Step }
 import ./queries
 import ./rejection { Rejection }
+import ./short_memory
 import ./state { database, Revision, State }
 import ./words { Name }
 
@@ -42,43 +41,11 @@ pub fn serve(edit connection: listener.Connection, roster: Roster, engineer: Nam
       })
     }
 
-    send_lines(edit connection, reply)
+    short_memory.send_lines(edit connection, reply)
   }
 }
 
 fn one_line(take text: Text) -> List<Line> { [Line { start: text }] }
-
-// A reader holds on to its tables after they've been edited or discarded. Enough of those would
-// fill the server, so one that has paused is cut off if memory runs short.
-fn send_lines(edit connection: listener.Connection, lines: [Line]) {
-  (socket, revision) = (connection.socket, database.state().revision)
-  output.write(lines, (piece, is_last) => {
-    // Most replies are one piece. Those need no watching, and a burst's can go out together.
-    if is_last { return connection.send(piece) }
-
-    tasks.cancel_when(
-      () => {
-        connection.send(piece)
-        connection.flush()  // In a burst, the pieces would pile up otherwise.
-      },
-      () => {
-        while wait_for_pause(socket)
-          and (database.state().revision == revision or config.has_memory_for_growth()) {}
-      },
-    )
-  })
-}
-
-// Waits until the client has read nothing for 2 seconds. Returns false if that's canceled.
-fn wait_for_pause(socket: net.Conn) -> Bool {
-  loop {
-    before = bytes_read_by(socket)
-    if tasks.sleep(2s) is not :woke { return false }
-    if bytes_read_by(socket) == before { return true }
-  }
-}
-
-fn bytes_read_by(socket: net.Conn) -> Int { Net.bytes_written(socket) - Net.unacked_bytes(socket) }
 
 // Sends the feed, if it's on, until a request arrives.
 fn next_line(edit connection: listener.Connection, edit mirror: Mirror) -> List<u8> {
@@ -123,36 +90,17 @@ fn send_update(edit connection: listener.Connection, mirror: Mirror) -> Revision
   changes = if mirror is :at(seen) { feed.changes_after(database.state(), seen) } else { none }
   update = changes else {
     snapshot = feed.snapshot(database.state())
-    send_lines(edit connection, snapshot.lines)
+    short_memory.send_lines(edit connection, snapshot.lines)
     return snapshot.revision
   }
 
   if update.rest.is_empty() {
     connection.send(update.text)
   } else {
-    send_large_batch(edit connection, update)
+    short_memory.send_large_batch(edit connection, update)
   }
 
   update.revision
-}
-
-// A slow editor holds on to its batch after the feed has dropped it. Enough of those would fill the
-// server, so they're cut off if memory runs short.
-fn send_large_batch(edit connection: listener.Connection, update: feed.Update) {
-  tasks.cancel_when(
-    () => {
-      connection.send(update.text)
-      for fact in update.rest { connection.send("{fact.value}\n") }
-    },
-    () => {
-      while tasks.sleep(100ms) is :woke and can_hold_batch(update.revision) {}
-    },
-  )
-}
-
-fn can_hold_batch(revision: Revision) -> Bool {
-  // This leaves room for the writes that may be made before the next look.
-  database.state().changes.has(revision) or config.has_memory_for_growth(64 << 20)
 }
 
 fn respond(
@@ -197,24 +145,10 @@ fn respond(
 // of memory.
 fn preview(edit connection: listener.Connection, steps: [Step]) -> List<Line> {
   bytes = queries.preview_memory(database.state(), steps)
-  wait_for_memory(edit connection, bytes)
+  short_memory.wait_and_reserve(edit connection, bytes)
   state = database.state()
   tasks.isolated(() => cores.compute(() => queries.preview(state, steps)))
     else fail listener.EndReason.aborted
-}
-
-// `reserve_memory` would stop waiting once the client closed its sending side. So it's never
-// allowed to wait, and all clients have the same chance.
-fn wait_for_memory(edit connection: listener.Connection, bytes: Size) {
-  deadline = Clock.monotonic() + 30s
-  loop {
-    return tasks.limit_waits(0s, () => connection.reserve_memory(bytes)) catch reason {
-      if reason is not :idle | :full { fail reason }
-      if Clock.monotonic() >= deadline { fail listener.EndReason.full }
-      if tasks.sleep(20ms) is not :woke { fail listener.EndReason.aborted }
-      continue
-    }
-  }
 }
 
 // A misspelled name would leave the real bench on its old set. A bench that has lost its token can
