@@ -1,4 +1,4 @@
-// Serves one engineer. A write gets its reply only once it's on disk, and reads and the feed show
+// Answers one engineer's requests. A write gets its reply only once it's on disk, and a read shows
 // only what's on disk.
 import cores
 import error
@@ -6,7 +6,7 @@ import tasks
 import server/listener
 import server/rules
 import ./commands
-import ./feed
+import ./editor_feed { Mirror }
 import ./output { Line }
 import ./people { Roster }
 import ./protocol { Command, Step }
@@ -16,13 +16,10 @@ import ./short_memory
 import ./state { database, Revision, State }
 import ./words { Name }
 
-// What the engineer's editor has been sent of the feed.
-type Mirror = off | empty | at(Revision)
-
 pub fn serve(edit connection: listener.Connection, roster: Roster, engineer: Name) {
   connection.idle_timeout = 30m
   connection.send("OK {engineer}\n")
-  var mirror = Mirror.off
+  var mirror: Mirror? = none  // The feed is off until a WATCH.
   loop {
     line = next_line(edit connection, edit mirror)
     reply = respond(edit connection, edit mirror, roster, engineer, line) catch e {
@@ -45,67 +42,18 @@ pub fn serve(edit connection: listener.Connection, roster: Roster, engineer: Nam
   }
 }
 
-fn one_line(take text: Text) -> List<Line> { [Line { start: text }] }
-
-// Sends the feed, if it's on, until a request arrives.
-fn next_line(edit connection: listener.Connection, edit mirror: Mirror) -> List<u8> {
-  if mirror is :off {
-    connection.mark_idle()  // A shutdown doesn't wait for a connection that is between requests.
-    return connection.read_line(words.max_line_size)
+fn next_line(edit connection: listener.Connection, edit mirror: Mirror?) -> List<u8> {
+  if edit mirror is some(watching) {
+    return editor_feed.send_until_request(edit connection, edit watching)
   }
 
-  connection.idle_timeout = forever  // An editor may only listen. TCP keepalive drops a dead one.
-  loop {
-    sent = send_update(edit connection, mirror)
-    mirror = :at(sent)
-    news = database.watch(state => state.revision > sent) catch _ {
-      fail listener.EndReason.aborted
-    }
-
-    connection.mark_idle()
-    line = connection.read_line_or(
-      words.max_line_size,
-      news.key,
-      () => news.is_due(),
-    ) catch :closed {
-      finish_feed(edit connection, sent)
-      fail listener.EndReason.closed
-    }
-
-    return line else continue
-  }
-}
-
-// An editor that has closed its sending side may still be reading, so it's brought up to date.
-fn finish_feed(edit connection: listener.Connection, seen: Revision) {
-  latest = database.state().revision
-  var sent = seen
-  while sent < latest { sent = send_update(edit connection, :at(sent)) }
-  connection.flush()
-  connection.mark_idle()
-}
-
-// Returns the revision that the editor has been brought up to.
-fn send_update(edit connection: listener.Connection, mirror: Mirror) -> Revision {
-  changes = if mirror is :at(seen) { feed.changes_after(database.state(), seen) } else { none }
-  update = changes else {
-    snapshot = feed.snapshot(database.state())
-    short_memory.send_lines(edit connection, snapshot.lines)
-    return snapshot.revision
-  }
-
-  if update.rest.is_empty() {
-    connection.send(update.text)
-  } else {
-    short_memory.send_large_batch(edit connection, update)
-  }
-
-  update.revision
+  connection.mark_idle()  // A shutdown doesn't wait for a connection that is between requests.
+  connection.read_line(words.max_line_size)
 }
 
 fn respond(
   edit connection: listener.Connection,
-  edit mirror: Mirror,
+  edit mirror: Mirror?,
   roster: Roster,
   engineer: Name,
   line: [u8],
@@ -126,16 +74,8 @@ fn respond(
       check_benches(command, roster)
       save(state => commands.run_once(edit state, engineer, ticket, command))
     }
-    :watch(none) => {
-      mirror = :empty
-      one_line("OK")
-    }
-    :watch(some(seen)) => {
-      if seen > database.state().revision {
-        fail Rejection(:missing, "there's no revision {seen} yet")
-      }
-
-      mirror = :at(seen)
+    :watch(after) => {
+      mirror = editor_feed.start(after)
       one_line("OK")
     }
   }
@@ -173,3 +113,5 @@ fn save(change: pure fn(edit State) -> Revision fails Rejection uses nothing) ->
 fn unsaved_reply(had_no_effect: Bool) -> Text {
   if had_no_effect { "ERR down nothing was saved" } else { "ERR unsure it may have been saved" }
 }
+
+fn one_line(take text: Text) -> List<Line> { [Line { start: text }] }
