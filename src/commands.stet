@@ -56,7 +56,9 @@ pub fn run(edit state: State, author: Name, command: Command) -> Revision {
 
   state.begin_revision()
   change = apply(edit state, author, command)
-  forget_old_axes(edit state, command)
+
+  // This waits until all the steps have run, or an earlier one could make a later one stale.
+  state.trim_past_axes(command.tables())
   if command.is_edit() { state.mark_edit() }
   state.record(change)
   state.revision
@@ -122,7 +124,7 @@ fn apply(edit state: State, author: Name, command: Command) -> Change {
   }
 
   claim if succeeds and (old state).knows_its_axes() {
-    effects.past_axes_follow(old state, state, effects.steps_of(command))
+    effects.only_drop_forgets_axes(old state, state, effects.steps_of(command))
   }
 
   claim if not effects.is_edit(command) { state.has_same_contents(old state) }
@@ -162,19 +164,4 @@ fn apply(edit state: State, author: Name, command: Command) -> Change {
   }
 
   Change { author, fact }
-}
-
-// This waits until all the steps have run, or an earlier one could make a later one stale.
-fn forget_old_axes(edit state: State, command: Command) {
-  claim if (old state).knows_its_axes() {
-    state.knows_its_axes() and state.forgets_only_old_axes(old state)
-  }
-
-  for name in command.tables() {
-    invariant if (old state).knows_its_axes() {
-      state.knows_its_axes() and state.forgets_only_old_axes(old state)
-    }
-
-    state.forget_excess_axes(name)
-  }
 }

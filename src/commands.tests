@@ -654,7 +654,7 @@ test "with one point left, an older edit is refused for its own point first, or 
   expect send(edit state, "SHOW") == "OK 3 1\nTABLE fan 60 0 5"
 }
 
-// ## Old axes
+// ## Past axes
 
 // Each round changes the fan's axes twice, and leaves them as they began.
 fn insert_and_remove_point(edit state: State, rounds: Int) {

@@ -38,7 +38,7 @@ pub fn run_batch(edit state: State, steps: [Step]) -> List<Text> {
   claim if succeeds { is_timely }
   claim if succeeds and (old state).knows_its_axes() {
     state.knows_its_axes()
-      and effects.past_axes_follow(old state, state, steps)
+      and effects.only_drop_forgets_axes(old state, state, steps)
       and effects.steps_follow(old state, state, steps)
   }
 
@@ -51,7 +51,7 @@ pub fn run_batch(edit state: State, steps: [Step]) -> List<Text> {
     invariant only_breaks_what_is_checked(old state, state, steps[..done])
     invariant if (old state).knows_its_axes() {
       state.knows_its_axes()
-        and effects.past_axes_follow(old state, state, steps[..done])
+        and effects.only_drop_forgets_axes(old state, state, steps[..done])
         and effects.steps_follow(old state, state, steps[..done])
     }
 
@@ -152,7 +152,7 @@ fn run_step(edit state: State, earlier: [Step], step: Step) -> Text {
   }
 
   claim if succeeds and (old state).knows_its_axes() {
-    effects.past_axes_follow(old state, state, [step])
+    effects.only_drop_forgets_axes(old state, state, [step])
   }
 
   claim if succeeds { effects.limits_follow(old state, state, step) }
@@ -242,7 +242,7 @@ fn region_of(state: State, earlier: [Step], selection: Selection) -> Region {
 
   past = state.axes_at(selection.name, selection.seen)
   seen = with_own_points(past, selection.name, earlier) else {
-    if past is none and state.has_full_history(selection.name) {
+    if past is none and state.may_have_trimmed_axes(selection.name) {
       fail Rejection(:stale, "the axes have changed too often after revision {selection.seen}")
     }
 

@@ -13,7 +13,7 @@ import ./words { Name }
 pub spec fn is_carried_out(before: State, after: State, author: Name, command: Command) -> Bool {
   after.revision == before.revision + 1
     and contents_follow(before, after, command)
-    and past_axes_last(before, after, steps_of(command))
+    and only_drop_or_age_forgets_axes(before, after, steps_of(command))
     and latest_edit_follows(before, after, command)
     and set_tables_follow(before, after, command)
     and set_relations_follow(before, after, command)
@@ -121,7 +121,7 @@ pub spec fn axes_seen(named: Axes?, name: Name, earlier: [Step]) -> Axes? {
 
 // **What's recalled of an earlier revision never changes,** until the table is dropped or outgrows
 // it. It was true at that revision, by `State.knows_its_axes`.
-pub spec fn past_axes_last(before: State, after: State, steps: [Step]) -> Bool {
+pub spec fn only_drop_or_age_forgets_axes(before: State, after: State, steps: [Step]) -> Bool {
   every name: Name {
     every at: Revision {
       if at < after.revision {
@@ -135,8 +135,8 @@ pub spec fn past_axes_last(before: State, after: State, steps: [Step]) -> Bool {
   }
 }
 
-// While a command's steps run, nothing is forgotten for its age.
-pub spec fn past_axes_follow(before: State, after: State, steps: [Step]) -> Bool {
+// This holds while a command's steps run, since past axes are only trimmed after the last one.
+pub spec fn only_drop_forgets_axes(before: State, after: State, steps: [Step]) -> Bool {
   every name: Name {
     if steps.has(:drop(name)) {
       every at: Revision {

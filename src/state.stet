@@ -77,8 +77,8 @@ pub State is saved_state.Stored {
       before.changes,
       (at, _, change) => change is none or before.revision < at <= revision,
     )
-    kept_history = tx.keeps_rule("the feed's past is never rewritten", is_only_extended)
-    proved require kept_history
+    kept_feed = tx.keeps_rule("the feed's past is never rewritten", is_only_extended)
+    proved require kept_feed
 
     kept_frozen = tx.keeps_rule("a set's tables never change", all_sets.stay_frozen(before.sets))
     proved require kept_frozen

@@ -56,7 +56,7 @@ def check_every_request_gets_a_reply():
         ann.ok(request)
 
 
-# The table has as many old axes as are kept, and they're as large as they can be.
+# The table has as many past axes as are kept, and they're as large as they can be.
 def check_drop_when_full():
     ann = Engineer("ann")
     create_largest_tables(ann)

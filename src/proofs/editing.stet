@@ -20,7 +20,7 @@ spec fn only_breaks_what_is_checked(before: State, after: State, steps: [Step]) 
 
 // A step selects the same cells in the State that the earlier ones left as in the first.
 proof fn selection_is_unmoved(first: State, reached: State, earlier: [Step], step: Step) {
-  claim if effects.past_axes_follow(first, reached, earlier)
+  claim if effects.only_drop_forgets_axes(first, reached, earlier)
       and effects.selects_before(step, reached.revision) {
     effects.selected_by(reached, earlier, step) == effects.selected_by(first, earlier, step)
   }

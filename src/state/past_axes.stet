@@ -1,4 +1,5 @@
 // The axes that each table had at earlier revisions, which an older edit's columns and rows count.
+// They're forgotten in two ways: a DROP clears them, and an edit trims those that are too old.
 part of state
 
 // An edit may name a revision after which this many have changed its table's axes.
@@ -6,7 +7,9 @@ const kept_axis_changes = 1_000
 
 // Older data may have any number of past axes, and there isn't memory to forget them all at once.
 // At this rate, the longest batch forgets about as many as a DROP.
-const axes_forgotten_per_step = 16
+const axes_trimmed_per_step = 16
+
+// ## Remembering
 
 // Returns the axes that a table had at an earlier revision than the one that's being made, or none
 // if it was created after that or they've been forgotten.
@@ -60,48 +63,10 @@ fn State.remember_axes(edit self, name: Name, axes: Axes) {
   }
 }
 
-pub fn State.forget_excess_axes(edit self, name: Name) {
-  claim if (old self).knows_its_axes() { @knows_its_axes() and @forgets_only_old_axes(old self) }
+// ## Forgetting
 
-  for _ in 0..axes_forgotten_per_step {
-    // One row has the axes from before those changes.
-    if @past_axes.count_under(name) <= kept_axis_changes + 1 { return }
-    @forget_oldest_axes(name)
-  }
-}
-
-fn State.forget_oldest_axes(edit self, name: Name) {
-  claim if (old self).knows_its_axes() { @knows_its_axes() }
-  claim if (old self).knows_its_axes() and (old @past_axes).count_in(:under(name)) > 1_001 {
-    @forgets_only_old_axes(old self)
-  }
-
-  keys = @past_axes.all().under(name).limit(2).keys()
-  [oldest, next] = keys[..] else panic("a table's present axes are never forgotten")
-  prove oldest.0 == name and next.0 == name and oldest.1 < next.1
-  prove every made: Revision {
-    if @past_axes.row((name, made)) is not none { made == oldest.1 or made >= next.1 }
-  }
-
-  @past_axes.remove(oldest)
-  prove every other: Name {
-    every at: Revision {
-      if (old self).has_no_future_axes() {
-        @recalled_axes(other, at)
-          == if other == name and at < next.1 { none } else { (old self).recalled_axes(other, at) }
-      }
-    }
-  } by {
-    oldest_row_is_forgotten(old @past_axes, @past_axes, name, next.1, other, at)
-  }
-}
-
-// Whether any of the table's past axes may have been forgotten for their age.
-pub fn State.has_full_history(self, name: Name) -> Bool {
-  @past_axes.count_under(name) > kept_axis_changes
-}
-
-fn State.forget_axes(edit self, name: Name) {
+// A new table with this name mustn't inherit the dropped one's axes.
+fn State.clear_past_axes(edit self, name: Name) {
   claim if (old self).has_no_future_axes() { @has_no_future_axes() }
   claim every other: Name {
     every at: Revision {
@@ -127,6 +92,56 @@ fn State.forget_axes(edit self, name: Name) {
     @past_axes.remove(key)
   }
 }
+
+// `names` has the table of each step that has just run, so it may have one several times.
+pub fn State.trim_past_axes(edit self, names: [Name]) {
+  claim if (old self).knows_its_axes() { @knows_its_axes() and @loses_only_outgrown_axes(old self) }
+
+  for name in names {
+    invariant if (old self).knows_its_axes() {
+      @knows_its_axes() and @loses_only_outgrown_axes(old self)
+    }
+
+    for _ in 0..axes_trimmed_per_step {
+      // One row has the axes from before those changes.
+      if @past_axes.count_under(name) <= kept_axis_changes + 1 { break }
+      @remove_oldest_axes(name)
+    }
+  }
+}
+
+// Whether the table has as many past axes as are kept, so that older ones may be gone.
+pub fn State.may_have_trimmed_axes(self, name: Name) -> Bool {
+  @past_axes.count_under(name) > kept_axis_changes
+}
+
+fn State.remove_oldest_axes(edit self, name: Name) {
+  claim if (old self).knows_its_axes() { @knows_its_axes() }
+  claim if (old self).knows_its_axes() and (old @past_axes).count_in(:under(name)) > 1_001 {
+    @loses_only_outgrown_axes(old self)
+  }
+
+  keys = @past_axes.all().under(name).limit(2).keys()
+  [oldest, next] = keys[..] else panic("a table's present axes are never forgotten")
+  prove oldest.0 == name and next.0 == name and oldest.1 < next.1
+  prove every made: Revision {
+    if @past_axes.row((name, made)) is not none { made == oldest.1 or made >= next.1 }
+  }
+
+  @past_axes.remove(oldest)
+  prove every other: Name {
+    every at: Revision {
+      if (old self).has_no_future_axes() {
+        @recalled_axes(other, at)
+          == if other == name and at < next.1 { none } else { (old self).recalled_axes(other, at) }
+      }
+    }
+  } by {
+    oldest_row_is_forgotten(old @past_axes, @past_axes, name, next.1, other, at)
+  }
+}
+
+// ## Terms for claims
 
 // This is none if the table doesn't exist, was created after that revision, or has outgrown it.
 pub spec fn State.recalled_axes(self, name: Name, revision: Revision) -> Axes? {
@@ -165,7 +180,7 @@ pub spec fn State.recalls_or_has_outgrown(self, before: State, name: Name, at: R
     or (@recalled_axes(name, at) is none and @has_outgrown(name, at))
 }
 
-pub spec fn State.forgets_only_old_axes(self, before: State) -> Bool {
+pub spec fn State.loses_only_outgrown_axes(self, before: State) -> Bool {
   every name: Name {
     every at: Revision {
       @recalls_or_has_outgrown(before, name, at)

@@ -9,7 +9,7 @@ fn move_point(name: Str, from: Int, to: Int) -> Text {
   "INSERT {name} temperature {to} ; REMOVE {name} temperature {from}"
 }
 
-test "a table's old axes are kept for just 1,000 changes to them, whatever else happens" {
+test "a table's past axes are kept for just 1,000 changes to them, whatever else happens" {
   pattern = [each(AxisEdit.all), :moves_point, each(AxisEdit.all)]
   var state = state_after(["BATCH CREATE fan 0 0 0 ; CREATE fan-2 0 0 0"]), fan = 0, pump = 0
 
@@ -39,7 +39,7 @@ test "a table's old axes are kept for just 1,000 changes to them, whatever else 
   }
 }
 
-test "data that was saved with more old axes than that loses a few at each edit" {
+test "data that was saved with more past axes than that loses a few at each edit" {
   var state = state_after(["CREATE fan 0 0 0"])
   for temperature in 1..=1_020 {
     state.begin_revision()

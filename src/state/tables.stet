@@ -49,7 +49,7 @@ pub fn State.drop_table(edit self, name: Name) {
   }
 
   @tables.remove(name)
-  @forget_axes(name)
+  @clear_past_axes(name)
 }
 
 pub fn State.replace_grid(edit self, name: Name, grid: Grid) {
