@@ -15,6 +15,11 @@ fn Change.extra_count(self) -> Size {
 // Every command ends with this.
 pub fn State.record(edit self, take change: Change) {
   claim @changes.row(@revision) == old change
+  claim every at: Revision {
+    if at != @revision and @changes.row(at) is not none {
+      identical(@changes.row(at), (old @changes).row(at))
+    }
+  }
 
   oldest = @revision - Revision(@changes.size())
   @extra_changes += change.extra_count()
