@@ -1,21 +1,25 @@
 # Joint Calibration Tables
 
-A TCP server where engineers tune shared lookup tables together. A table gives an output, such as a
-cooling fan's duty, for each temperature and speed. Edits that were made on older axes are carried
-to the current ones, limits are enforced, editors mirror every change, and test benches are switched
-to complete, approved sets. The same program is also a simulated bench.
+This is a TCP server where engineers tune shared lookup tables together. A table gives an output, such
+as a cooling fan's duty, for each temperature and speed. The server carries an edit that was made on
+older axes to the current ones, and refuses any that would break a declared limit. Editors mirror every
+change, and test benches are switched to complete, approved sets of tables. The same program is also a
+simulated bench.
+
+Start with [Running it](#running-it). After that come [the protocol](#the-protocol),
+[operating a server](#operating-a-server), [what's proved](#whats-proved-and-whats-only-tested) and
+[where things are](#where-things-are). NOTES.md has the rules that must always hold, and the finer points.
 
 ## Running it
+Build the program, give each engineer and bench a token, and start the server:
 
     stet build
     export ENGINEERS=ann:ann-0123456789abcdef,bob:bob-0123456789abcdef
     export BENCHES=rig1:rig1-0123456789abcdef
     tmp/main serve --listen 127.0.0.1:7000 --data data
 
-Use random tokens of your own, each one word of up to 500 bytes, or the server exits with 2. Nothing
-is encrypted, so beyond a trusted network, use a tunnel.
-
-Connect with any line client, such as `nc 127.0.0.1 7000`. Here `>` marks what Ann sends:
+From another terminal, connect with any line client, such as `nc 127.0.0.1 7000`. The examples on this
+page follow one another, on a new server. Here `>` marks what Ann sends:
 
     > ENGINEER ann-0123456789abcdef
     OK ann
@@ -37,7 +41,7 @@ Connect with any line client, such as `nc 127.0.0.1 7000`. Here `>` marks what A
     OK 5
 
 Her first RAISE names column 1 as it was at revision 1, so it lands on 80 degrees, and the newer
-point at 70 gets half of it. Then Bob approves her set, and switches a bench to it:
+point at 70 gets half of it. Then Bob connects, approves her set, and switches a bench to it:
 
     > ENGINEER bob-0123456789abcdef
     OK bob
@@ -81,42 +85,60 @@ interpolated bilinearly, and are flat beyond the ends of an axis. Names are 1 to
 | `SHOW`, `REVIEW set` | Replies `OK revision n`, and then n facts about the present or the set. |
 | `WATCH`, `WATCH revision` | Turns on the feed, from a snapshot or from after that revision. |
 
-**An older RAISE or SMOOTH** is carried across removals too, if it can still land in full, and nowhere
+### Older edits
+An older RAISE or SMOOTH is carried across removals too, if it can still land in full, and nowhere
 else. It gets `ERR stale` in these cases, and then you should look at the table and select again:
-- A point next to its selection is gone, on either side of either axis.
+- A point next to its selection is gone, on either side of either axis. "Next to" goes by the points
+  that its columns and rows count.
 - The first or last point that it selected on an axis is gone, and the axis still has a point beyond
   that end.
-- More than 1,000 revisions after the one that it names have changed its table's axes.
+- More than 1,000 revisions after the one that it names have changed its table's axes. Its own batch
+  doesn't count, and nor does one that left the axes as they were.
+- Its table was created after that revision, unless an earlier step of its own batch created it. A table
+  that's dropped and created again is a new one.
 
-**A batch** is one line, of up to 64 KB like any other. Its steps run in order, and limits and
+Other removals don't stop it, and a point that was inserted again counts as the same one.
+
+### Slope limits
+A slope limit only binds between neighbouring points, so **REMOVE can leave it nothing to bind.** On an
+axis with one point left, the output is flat, even if SHOW still lists a limit that says it must rise.
+That limit then refuses a plain INSERT on that axis, so insert and raise the point in one batch.
+
+### Batches
+A batch is one line, of up to 64 KB like any other. Its steps run in order, and limits and
 relations are judged only on the end result, by those that are declared at the end. So two tables that
 are held exactly 5 apart can be raised together:
 
-    > TRY RAISE on 4 0-1 0 2 ; RAISE off 4 0-1 0 2
-    OK 4 2
+    > BATCH CREATE off 60,90 0 0,80 ; CREATE on 60,90 0 5,85 ; RELATE off on 5 ; RELATE on off -5
+    OK 8
+    > RAISE on 8 0-1 0 2
+    ERR relation on off at 60 0
+    > TRY RAISE on 8 0-1 0 2 ; RAISE off 8 0-1 0 2
+    OK 8 2
     CELLS on 0 0 7,87
     CELLS off 0 0 2,82
-    > BATCH RAISE on 4 0-1 0 2 ; RAISE off 4 0-1 0 2
-    OK 5
+    > BATCH RAISE on 8 0-1 0 2 ; RAISE off 8 0-1 0 2
+    OK 9
 
 A step's columns and rows count the points that its table had at the named revision, and those that
 earlier steps inserted, less those that earlier steps removed. If that ever leaves an axis with no
 points or more than 64, the step is `stale`. If an earlier step created the table, they count all its
-points, and any past revision may be named. A table that's dropped and created again is a new one. A
-refused batch gets the first of these that applies:
+points, and any past revision may be named. A refused batch gets the first of these that applies:
 1. `ERR args` for no steps, or `ERR full` for more than 64.
 2. `ERR reason step N detail` for the first step that can't be read, counting from 1.
 3. The same for the first step that can't run.
 4. `ERR limit table kind at temperature speed`.
 5. `ERR relation lower upper at temperature speed`.
 
-**A proposal** should name a revision from SHOW or the feed, since the OK to your own edit doesn't
+### Proposals
+A proposal should name a revision from SHOW or the feed, since the OK to your own edit doesn't
 show what colleagues did before it. If there has been an edit after that revision, the reply is
 `ERR stale edited at revision N`, with the latest edit's. An *edit* is any accepted write but PROPOSE,
 APPROVE, SWITCH and DISCARD, whoever sent it, even if it changed nothing or was later reversed. A
 revision that's still to come gets `ERR missing`.
 
-**The feed** comes between replies. `SNAPSHOT revision n` is followed by n facts, which replace all
+### The feed
+The feed comes between replies. `SNAPSHOT revision n` is followed by n facts, which replace all
 that the editor has. Then each revision brings `CHANGE revision author fact`. The facts are:
 
     TABLE table temperatures speeds rows      DROP table  (its limits go too)
@@ -133,27 +155,60 @@ no prefix and nothing between them. **Apply all n before you show any,** since t
 their limits and relations partway. If the connection ends before the last, discard them, and WATCH
 from the revision before.
 
-**A bench** only listens. When it connects, and after each switch, it's sent `BEGIN set n`, then n of
+### Benches
+A bench only listens. When it connects, and after each switch, it's sent `BEGIN set n`, then n of
 `LOAD set table temperatures speeds rows`, and `END set`. It has to keep its old set until that END.
 It also gets `IDLE` every 10 seconds.
 
-There's room for 64 tables of 64 by 64 cells, 64 relations and 100 sets. The slowest edit that those
-allow takes about 0.15 s, and the slowest batch about 0.2 s, in which other writes wait. A TRY takes as
-long as its batch, but others are served meanwhile. Give the server 1 GB of memory for all of that.
-The data takes up to 480 MB, of which 110 MB is the feed, and one large table can fill the feed. Up to
-80 MB is old axes, which each table keeps for its latest 1,000 changes to them. Data that was saved
-before that limit loses its excess a little at each edit of the table.
+## Operating a server
+**Tokens.** ENGINEERS and BENCHES hold `name:token` pairs, with commas between them. Use random tokens
+of your own, each one word of up to 500 bytes. Nothing is encrypted, so beyond a trusted network, use a
+tunnel.
 
-**When memory is full,** benches still get their sets, and editors their listings and snapshots. But
-SWITCH may be refused with `ERR down`, even for a rollback. To recover, DISCARD sets that no bench has
-until it's accepted, or restart the server with more memory. The limit is the container's or the
-machine's, unless you set one, as in `STET_MEMORY=2G`. DROP frees memory too. Drop one table at a time,
-since a batch of many may get `ERR down`. So may a table with a large excess of old axes, which takes a
-restart with more memory.
+**Size and speed.** There's room for 64 tables of 64 by 64 cells, 64 relations and 100 sets. The slowest
+edit that those allow takes about 0.15 s, and the slowest batch about 0.2 s, in which other writes wait.
+A TRY takes as long as its batch, but others are served meanwhile.
 
-**After a restore from backup,** revisions are used again, and the server can't tell an old one from a
-new one. So every editor has to begin with a plain WATCH, and no request may name a revision that was
-seen before the restore.
+**Memory.** Give the server 1 GB for all of that. The limit is the container's or the machine's, unless
+you set one, as in `STET_MEMORY=2G`. The data takes up to 480 MB, of which 110 MB is the feed, and one
+large table can fill the feed. Up to 80 MB is past axes, which each table keeps for its latest 1,000
+changes to them. Data that was saved before that limit loses its excess a little at each edit of the table.
+
+**Disk.** Allow 4 GB, and more if a script sends large batches without a pause. The data itself takes a
+few hundred MB at most, but it's kept in a log that's only compacted from time to time. Each of the
+largest batches adds up to 8 MB, so a hundred or so can take the folder to 1 GB. Sent back to back for
+three minutes, they outran the compaction and took 13 GB, which was only given back at a restart.
+
+**Rolling back.** To roll a bench back, SWITCH it to an older approved set.
+- SWITCH waits behind the edits that are already queued. Behind 300 of the slowest, it took 32 seconds.
+- Its OK only means that the switch is saved, and that's all that SHOW lists. To know which set a bench
+  is running, look at the bench.
+
+**When memory is full,** benches still get their sets, and editors their listings and snapshots, though
+an engineer who pauses in one may be cut off (NOTES.md has the times). A write that adds data gets
+`ERR down`, or `ERR unsure` if memory ran out as it was being saved. So may SWITCH, even for a rollback.
+To recover, do one of these:
+- DISCARD sets that no bench has, until the write is accepted.
+- DROP tables, one at a time, since a batch of many may get `ERR down`.
+- Restart the server with more memory. It may take that to drop a table with a large excess of past axes.
+
+**After a restore from backup,** revisions and set numbers are used again, and the server can't tell an
+old one from a new one. So:
+- SWITCH every bench, since one may still be running an erased set whose number is used again.
+- Have every editor begin with a plain WATCH.
+- Send no request that names a revision that was seen before the restore.
+
+**Exit codes.** Stop the server with SIGTERM or SIGINT.
+
+| Code | The server | The simulated bench |
+|-|-|-|
+| 0 | It was stopped. | Its input ended. |
+| 1 | It failed in some other way, as when its port is taken. | A line of its input wasn't two numbers. |
+| 2 | A flag or a setting is wrong, such as a name or a token. | A flag is wrong, or its token is missing, can't be sent or was refused. |
+| 3 | Another server is using the data folder. | |
+| 4 | The data is damaged. | |
+| 101, 102 | It panicked, or ran out of memory. | |
+| 143 | It was stopped in the middle of a write. | |
 
 ## What's proved
 **The numbers**
