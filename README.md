@@ -210,99 +210,139 @@ old one from a new one. So:
 | 101, 102 | It panicked, or ran out of memory. | |
 | 143 | It was stopped in the middle of a write. | |
 
-## What's proved
-**The numbers**
+## What's proved, and what's only tested
+A rule that's proved holds for every input, and one that's only tested has been tried on examples.
+
+The proofs run from a parsed command and its author's name to the stored data. They're about calls that
+return, so they don't rule out a panic outside the arithmetic. They rely on the store working as
+documented, which includes discarding a refused command's edits, and on the data having been written
+only by this program. They also assume that there's enough memory and disk.
+
+### Axes and outputs
+Proved:
 - Every axis increases strictly.
 - An output is the exact bilinear value, rounded once to the nearest 0.001. The arithmetic of
   outputs, edits, limits and relations never overflows.
 - INSERT changes no output by more than 0.001, at any temperature and speed.
 - REMOVE takes just that point off its axis, and leaves every other point and cell as it was.
+- If an INSERT is followed straight away by a REMOVE of that point, every table has the points, cells
+  and limits that it had before. The REMOVE is accepted if the relations held exactly, with no help
+  from rounding, before the INSERT.
+
+### Raising and smoothing
+Proved:
 - RAISE adds all of its amount to each stored cell and each output in the selected region. It adds
   nothing to a cell at or beyond the next points that its author saw, and a part to one in between.
-- An accepted RAISE or SMOOTH changes no output at or beyond those next points, whatever has been
-  inserted or removed.
+- Two increases that were made on the same revision add up in the stored table, if they're accepted
+  one straight after the other. Otherwise each adds its share to what's there when it arrives, and a
+  SMOOTH between them may have flattened the first.
 - SMOOTH gives each stored cell in its region the exact blend that NOTES.md describes, rounded once
   with a tie going up, and changes no other. A cell stays within the range that it and its four
   neighbours had. An even slope is left alone, and an upward spike that isn't on the table's edge
   loses at least half of its height, to within rounding.
+
+### Carrying older edits
+Proved:
+- An accepted RAISE or SMOOTH lands on the temperatures and speeds that its columns and rows had at
+  the named revision, whatever requests came in between. In a batch, columns and rows also count the
+  points that earlier steps inserted or created, less those that earlier steps removed, and no others.
+- It changes no output at or beyond the points that its author saw next to the selection, whatever has
+  been inserted or removed.
+- Removing points that it didn't select, and that aren't next to its selection, never makes it `stale`,
+  unless its axes have been forgotten, or its own batch leaves it no points to count on an axis, or more
+  than 64.
+- A table's past axes are only forgotten when it's dropped, or once it has more than 1,000 later ones on
+  record.
+
+Only tested:
+- An edit is accepted if a selected point was removed, but it can still land in full.
+- Just the revisions that change a table's axes add to that record, and the older axes do get forgotten.
+
+### Limits and relations
+Proved:
+- No write leaves a limit broken, in the present tables or in a set's.
 - If a table keeps its limits, its range holds for every output, and its slopes between all
   neighbouring cells.
+- No write breaks a relation, at any temperature and speed, even between tables with different axes.
+- A limit stays until it's replaced or removed, or its table is dropped. A relation stays until it's
+  replaced or removed.
 
-**Each command** (src/effects.stet)
-- A single command, or a step, changes no table but the one that it names. A limit stays until it's
-  replaced or removed, or its table is dropped, and a relation stays until it's replaced or removed.
+Only tested:
+- Relations always hold exactly, with no help from rounding. The server checks them that way.
+
+### Commands, batches and repeats
+Proved:
+- A single command, or a step, changes no table but the one that it names.
 - An accepted batch does what all of its steps do, in order, in one revision.
-- PROPOSE freezes every table, limit and relation, and the set has just those until it's discarded.
-- A set's proposer and approver are the authors of those commands, and they're different.
-- SWITCH moves all the benches that it names, and no other command moves one.
 - A valid command is accepted: one that names things that exist, has room, and breaks no rule. So is a
-  batch whose steps can each run, if its end result keeps the limits and relations. Which refusal any
-  other batch gets is only tested.
-- Removing points that an older RAISE or SMOOTH didn't select, and that aren't next to its selection,
-  never makes it `stale`, unless its axes have been forgotten, or its own batch leaves it no points to
-  count on an axis, or more than 64. If a selected point was removed and the edit can still land in
-  full, that it's accepted is only tested.
-- The axes that a table had at a revision are only forgotten when it's dropped, or once it has more
-  than 1,000 later ones on record. That just the revisions that change its axes add to that record, and
-  that the older ones do get forgotten, is only tested.
-- If an INSERT is followed straight away by a REMOVE of that point, every table has the points, cells
-  and limits that it had before. The REMOVE is accepted if the relations held exactly, with no help
-  from rounding, before the INSERT. The server checks them that way, but it isn't proved that they
-  always hold exactly.
+  batch whose steps can each run, if its end result keeps the limits and relations.
 - TRY works out the facts that BATCH would record at that revision, or the refusal that it would get.
-
-**Whatever other requests come in between** (src/proofs/histories.stet)
-- An accepted RAISE or SMOOTH lands on the temperatures and speeds that its columns and rows had at
-  the named revision. In a batch, columns and rows also count the points that earlier steps inserted
-  or created, less those that earlier steps removed, and no others.
-- Two increases that were made on the same revision add up in the stored table, if they're accepted
-  one straight after the other. Otherwise each adds its share to what's there when it arrives, and a
-  SMOOTH between them may have flattened the first.
-- A set has exactly the tables, limits and relations of the revision that its proposer named.
-- PROPOSE is refused as stale just when an edit has been accepted since that revision. The revision
-  in that reply is only tested.
 - A repeated ONCE changes nothing and gets the first one's revision, if its author has sent fewer than
   1,000 commands in between.
 
-**Every write,** including any that's added later (src/state.stet)
-- It leaves no limit broken, in the present tables or in a set's.
-- It breaks no relation, at any temperature and speed, even between tables with different axes.
-- If it changes a table, a limit, a relation, a set, an approval or a bench, it makes one revision and
-  records it for the feed. No earlier record is rewritten. What the record says is only tested.
-- A set's tables never change. It's approved at most once, and not by its proposer.
+Only tested:
+- A refused batch gets the first refusal that applies.
+- TRY saves nothing.
+- ONCE's hash tells commands apart.
+
+### Sets and benches
+Proved:
+- A set has exactly the tables, limits and relations of the revision that its proposer named, whatever
+  requests came in between. They never change until it's discarded.
+- PROPOSE is refused as stale just when an edit has been accepted since that revision.
+- A set's proposer and approver are the authors of those commands, and they're different. It's approved
+  at most once.
+- SWITCH moves all the benches that it names, and no other command moves one.
 - A bench only has an approved set.
-
-The last three are also checked at run time, and a change that breaks one isn't saved. Approval is
-checked again on every delivery.
-
-**The benches**
 - What the server hands over to be sent to a bench is every table of the set that the bench was
   switched to, once each, and no others.
 - The simulated bench only holds a set that has as many tables as were announced, all different and
   all marked as from that set.
 
-**Where the proofs stop.** They run from a parsed command and its author's name to the stored data,
-and are about calls that return, so they don't rule out a panic outside the arithmetic. They rely on
-the store working as documented, which includes discarding a refused command's edits, and on the data
-having been written only by this program. They also assume that there's enough memory and disk. When
-memory is full, a valid command may get `ERR down` or `ERR unsure`.
+The server also checks at run time that sets don't change, that they're approved in that way, and that
+benches only have approved ones. A change that fails isn't saved. Approval is checked again on every
+delivery.
 
-**Only tested:** the parsing and writing of lines, including a set's way to a bench and when it's
-sent; that an editor's mirror equals the server's tables; sign-in, and the check of tokens at startup;
-that a command runs under the name that signed in; that a misplaced token isn't echoed or logged;
-that SWITCH refuses just the benches that are unknown; that ONCE's hash tells commands apart; races
-between connections; that confirmed writes survive crashes and power failures, and that those never
-leave part of a batch; that TRY saves nothing; which changes the feed keeps; that a burst's replies
-aren't held back; that closing the sending side changes no reply; that reads, DROP and a set's
-delivery work when memory is full; and that the simulated bench reconnects, installs each set that it's
-sent, and prints the right outputs from it.
+Only tested:
+- A stale proposal's reply gives the latest edit's revision.
+- SWITCH refuses just the benches that are unknown.
+- A set reaches its bench intact, when the bench connects and when it's switched.
+- The simulated bench reconnects, installs each set that it's sent, and prints the right outputs from it.
+
+### Editors' mirrors
+Proved, and also checked at run time:
+- A write that changes a table, a limit, a relation, a set, an approval or a bench makes one revision,
+  and records it for the feed. No earlier record is rewritten.
+
+Only tested:
+- The record says what changed, so an editor's mirror equals the server's tables.
+- The feed keeps the changes that NOTES.md says it does.
+
+### Connections, failures and memory
+These are all only tested:
+- Lines are parsed and written as this page says.
+- Only a valid token signs in, and the tokens are checked at startup.
+- A command runs under the name that signed in.
+- A misplaced token isn't echoed or logged.
+- The rules hold when connections race.
+- A burst's replies aren't held back, and closing the sending side changes no reply.
+- Confirmed writes survive crashes and power failures, and those never leave part of a batch.
+- Reads, DROP and a set's delivery work when memory is full.
 
 ## Where things are
-- **The arithmetic:** axis, grid and surface (interpolation), region and edits, limits and relations.
-  The lemmas are in src/proofs/.
-- **The stored data:** state, sets and receipts. editing runs single edits, batches and previews, and
-  effects says what each command does.
-- **The protocol:** words, protocol, commands, queries, facts, feed, delivery and output, none of which
-  wait.
-- **The connections:** talk, people, editor_session and bench_session. bench is the simulated bench.
-- **Tests of the built program:** test/ has the largest sizes, short memory and half-closed connections.
+The modules are in src/.
+- **The arithmetic** is in axis, grid and surface (interpolation), region and edits, and limits and
+  relations.
+- **The stored data** is in state, sets and receipts. state/ has a part of state for each of tables,
+  relations, past axes and the feed's record of changes.
+- **Requests** are parsed by words and protocol, and run by commands, editing and queries. facts, feed,
+  delivery and output write what's sent. None of these waits.
+- **Connections** are signed in by talk and people, and served by editor_session, editor_feed and
+  bench_session. short_memory keeps engineers from filling the memory. bench is the simulated bench.
+- **Claims** are beside the code. effects says what each command does, proofs/histories has the rules
+  that span several commands, and the rest of proofs/ has lemmas.
+- **Tests** of a module are beside it, and share helpers.tests. main.tests and scenes/ run the whole
+  program on a simulated network and disk, and share scenes/harness.tests.
+
+The scripts in test/ run the built program, for the largest sizes, short memory and half-closed
+connections. To check everything, run `stet prove --thorough` and `stet test --thorough --scripts`.
