@@ -216,7 +216,8 @@ A rule that's proved holds for every input, and one that's only tested has been 
 The proofs run from a parsed command and its author's name to the stored data. They're about calls that
 return, so they don't rule out a panic outside the arithmetic. They rely on the store working as
 documented, which includes discarding a refused command's edits, and on the data having been written
-only by this program. They also assume that there's enough memory and disk.
+only by this program. They also assume that there's enough memory and disk, without which a valid
+command may get `ERR down` or `ERR unsure`.
 
 ### Axes and outputs
 Proved:
@@ -339,8 +340,9 @@ The modules are in src/.
   delivery and output write what's sent. None of these waits.
 - **Connections** are signed in by talk and people, and served by editor_session, editor_feed and
   bench_session. short_memory keeps engineers from filling the memory. bench is the simulated bench.
-- **Claims** are beside the code. effects says what each command does, proofs/histories has the rules
-  that span several commands, and the rest of proofs/ has lemmas.
+- **Claims** are beside the code. effects says what each command does, and state has the rules for
+  every write, including any that's added later. proofs/histories has those that span several commands,
+  and the rest of proofs/ has lemmas.
 - **Tests** of a module are beside it, and share helpers.tests. main.tests and scenes/ run the whole
   program on a simulated network and disk, and share scenes/harness.tests.
 
